@@ -1,0 +1,53 @@
+# Notes
+
+## Open questions for the owner
+- **What is in a tank after a day of piped water?** The brief doesn't say, and a request can outlast
+  one. We also ask for the tank's size, and take it to be full the morning after. That overrides a
+  figure given on the water day itself, so a home that didn't fill needs correcting the next day.
+- **Does a repair save the water of the day it's made?** We say no, since the plumber may come in the
+  evening. So the last day to repair is safe at any hour.
+- **Does a plumber keep the address once the job is over?** We say no.
+- **Can a customer jump the queue by exaggerating?** Yes, until a plumber or the dispatcher corrects
+  the figures. Each request shows whose figures it has.
+
+## Rules that must always hold
+- A home facing more dry days always ranks above one facing fewer.
+- Projected water never falls below zero.
+- A repair on the last day shown leaves the home with no dry day, and a repair a day later doesn't.
+- An address is visible only to its customer, the dispatcher and the one plumber who has the job now.
+  The same goes for the name, phone number and note that come with it.
+- A job has at most one plumber. She takes it herself, and only while nobody else has it.
+- Only a request's customer, its plumber and the dispatcher can change it, and only its customer and
+  the dispatcher can change its address.
+- Nobody reports a leak in another person's name. A request is never deleted, and never moves to
+  another customer or neighborhood.
+- Every change to a request goes in its history, and the history is never rewritten.
+- Only the dispatcher changes neighborhoods and their water days.
+
+## Other rules that a user would notice
+### Who may do what
+- Anyone can join, as a customer. A customer reports leaks, and sees their own requests, their place
+  in the queue and everyone's water days. They may cancel a request, and reopen one that's closed.
+- A customer may correct their figures while no plumber has the job.
+- A plumber sees every request without its address. She takes jobs, and on her own jobs she plans the
+  visit, corrects the figures, marks the repair or hands the job back. She can also report a leak at
+  her own home.
+- The dispatcher sees everything, gives out roles and enters requests that come by phone, which
+  belong to no account. She may do whatever a customer or a job's plumber may, but doesn't take jobs.
+- A plumber who is disabled or given another role loses her jobs, which go back to waiting.
+- A customer can't report or reopen a leak while they have three open.
+
+### Counting days
+- Days are Jordan's, whatever the device's clock says. Amounts are whole liters, up to 100,000.
+- Figures count from the morning of the day they're given, and run down by themselves from then on.
+- A dry day is one with no piped water on which the tank can't cover the whole day's use and loss.
+  They're counted from today until the next water day after today.
+- Among homes facing as many dry days, the tank that empties sooner goes first, then the older request.
+- A job that's taken stays in the queue until it's repaired. A planned visit doesn't change its rank.
+- A visit can be planned for today or the 13 days after.
+
+### Water days
+- A neighborhood gets water on chosen weekdays, every one to four weeks.
+- The dispatcher can add or cancel a single day, from last week to four weeks after this one.
+- Changing the usual days leaves past days, and single days that were added or canceled, as they were.
+- Two neighborhoods can't share a name, and one that has ever had a request can't be removed.
