@@ -1,0 +1,88 @@
+// The days on which a neighborhood gets piped water.
+import time
+import ./days
+import ./days { Day, Weekday }
+
+pub type Weekdays = List<Weekday> where 1 <= it.size <= 7, "Choose at least one day."
+pub type Weeks = Int where 1 <= it <= 4, "Choose from one to four weeks."
+
+// The usual water days. The seven days from `counted_from` are one of the weeks with water.
+pub data Rota { weekdays: Weekdays, every_weeks: Weeks, counted_from: time.Date }
+
+// `rota` applies from the day `since`. The water days of an earlier rota are kept in `added`.
+pub data Schedule { rota: Rota, since: Day = 0, added: List<Day> = [], canceled: List<Day> = [] }
+
+// How many days a search looks ahead or back. The rarest rota comes round within this, even if
+// every day on the calendar is canceled.
+pub const horizon = 70
+
+// The dispatcher's calendar has last week, this week and the four after it.
+pub const calendar_length = 42
+
+pub fn calendar_start(today: Day) -> Day { days.start_of_week(today) - 7 }
+
+pub fn is_on_calendar(day: Day, today: Day) -> Bool {
+  calendar_start(today) <= day < calendar_start(today) + calendar_length
+}
+
+fn Rota.includes(self, day: Day) -> Bool {
+  week = (day - @counted_from.day_number()).floor_div(7)
+  week.floor_mod(@every_weeks) == 0 and @weekdays.has(days.weekday(day))
+}
+
+pub fn Schedule.is_usual(self, day: Day) -> Bool { day >= @since and @rota.includes(day) }
+
+pub fn Schedule.has_water(self, day: Day) -> Bool {
+  @added.has(day) or (@is_usual(day) and not @canceled.has(day))
+}
+
+pub fn Schedule.next_after(self, today: Day) -> Day {
+  claim today < result <= today + horizon
+  claim @has_water(result) or result == today + horizon
+  claim every day in today + 1..result { not @has_water(day) }
+
+  for day in today + 1..today + horizon {
+    if @has_water(day) { return day }
+  }
+
+  today + horizon
+}
+
+pub fn Schedule.last_before(self, today: Day) -> Day? {
+  claim if result is some(found) { found < today and @has_water(found) }
+  claim every day in today - horizon..today {
+    if @has_water(day) { result is some(found) and day <= found }
+  }
+
+  for day in reverse today - horizon..today {
+    if @has_water(day) { return day }
+  }
+
+  none
+}
+
+// Adds or cancels one day.
+pub fn Schedule.set_day(edit self, day: Day, has_water: Bool) {
+  claim @has_water(day) == has_water
+  claim every other: time.DayNumber {
+    if other != day { @has_water(other) == (old self).has_water(other) }
+  }
+
+  @added.retain(other => other != day)
+  @canceled.retain(other => other != day)
+  if has_water == @is_usual(day) { return }
+  if has_water { @added.push(day) } else { @canceled.push(day) }
+}
+
+// The past has to stay as it was, or a tank would be taken to have filled on a day with no water.
+pub fn Schedule.change_rota(edit self, rota: Rota, today: Day) {
+  claim @rota == rota
+  claim every day in today - horizon..today { @has_water(day) == (old self).has_water(day) }
+
+  var added = @added.filter(day => day >= today)
+  for day in today - horizon..today {
+    if @has_water(day) { added.push(day) }
+  }
+
+  self = Schedule { rota, since: today, added, canceled: @canceled.filter(day => day >= today) }
+}
