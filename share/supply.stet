@@ -1,6 +1,5 @@
 // The days on which a neighborhood gets piped water.
 import time
-import ./days
 import ./days { Day, Weekday }
 
 pub type Weekdays = List<Weekday> where 1 <= it.size <= 7, "Choose at least one day."

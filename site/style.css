@@ -3,6 +3,13 @@
 /* The build works out the page's colors from this one. `stet doc PAGE-PARTS.look` has the other settings, and the classes. */
 @palette { color: #0b6a99; gray: warm }
 
+/* A main column with a narrower one beside it, which goes below on a small screen. */
+.two-panes { display: grid; grid-template-columns: minmax(0, 1fr); gap: 1.25rem; align-items: start }
+
+@media (width >= 56rem) {
+  .two-panes { grid-template-columns: minmax(0, 8fr) minmax(0, 5fr) }
+}
+
 .account-link { display: flex; align-items: center; gap: 0.5rem; color: inherit; text-decoration: none }
 
 .sign-in { width: 100%; max-width: 24rem; margin-inline: auto }

@@ -13,6 +13,7 @@ test "each route keeps users apart" with scenarios {
     :shared("/_calls/account/join"),
     :shared("/_calls/reset/*"),
     :shared("/_calls/neighborhoods/list"),
+    :shared("/_calls/neighborhoods/one"),
   ])
 }
 
@@ -32,6 +33,11 @@ test "only the dispatcher can tell what a member's email address is" with scenar
   })
 }
 
+const only_for_dispatchers = """
+  /_calls/people/* /_calls/neighborhoods/*
+  except /_calls/neighborhoods/list /_calls/neighborhoods/one /_calls/neighborhoods/today
+  """
+
 // This is called for each of two customers, on one server.
 fn set_up_users(name: Str) -> Customer {
   (user, signed_out, desk) = (joined(name), joined("old-{name}"), dispatcher())
@@ -40,12 +46,11 @@ fn set_up_users(name: Str) -> Customer {
   Customer {
     people: [user],
     staff: [copy desk, copy fitter],
-    staff_only: ["/_calls/people/*", "/_calls/neighborhoods/add"],
-    refused: [
-      (signed_out, "/_calls/account/me"),
-      (copy fitter, "/_calls/people/*"),
-      (fitter, "/_calls/neighborhoods/* except /_calls/neighborhoods/list"),
+    staff_only: [
+      "/_calls/people/*", "/_calls/neighborhoods/add", "/_calls/neighborhoods/change",
+      "/_calls/neighborhoods/set_day", "/_calls/neighborhoods/remove",
     ],
+    refused: [(signed_out, "/_calls/account/me"), (fitter, only_for_dispatchers)],
     leavers: [(leaver, desk.new_call(Server.people.set_disabled(leaver_id, true)))],
   }
 }

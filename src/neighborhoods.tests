@@ -1,30 +1,112 @@
 import test_tabs { css }
-import server/scenarios { anonymous }
+import server/scenarios { TestClient, anonymous, wait }
+import ../share/days { Weekday, march }
+import ../share/supply { weekly }
 import ./account { dispatcher, joined }
 import ./main { play }
 import ./people { plumber }
 
 with scenarios
 
-test "the dispatcher adds a neighborhood, but not twice" with test_tabs {
+// Adds a neighborhood that gets water once a week, and returns its id.
+pub fn add_weekly(desk: TestClient, name: Name, weekday: Weekday) -> Text {
+  desk.send(Server.neighborhoods.add(Details { name, rota: weekly([weekday]) }))
+}
+
+test "the dispatcher adds a neighborhood that gets water every other week" with test_tabs {
   play(() => {
-    tab = dispatcher().open_tab("/")
-    for name in ["Marka", "MARKA "] {
-      tab.type("Name", name)
-      tab.click("Add")
+    tab = dispatcher().open_tab("/water-days")
+    expect tab.is_visible("The dispatcher hasn't added any neighborhoods yet.")
+    tab.click("Add a neighborhood")
+    tab.type("Name", "Sahab")
+    tab.click("Add")
+    expect tab.has_text(css("dialog"), "Choose at least one day.")
+
+    tab.click("Tuesday")
+    tab.click("Wednesday")
+    tab.type("How often", "Every 2 weeks")
+    tab.type("Counting from", "2027-03-09")
+    tab.click("Add")
+    expect tab.texts(css("tbody tr > *"))[..3]
+      == ["Sahab", "Tuesday and Wednesday, every 2 weeks", "Tue, Mar 9"]
+    expect tab.texts(css(".fortnight .water")) == ["9", "10"]
+  })
+}
+
+test "the dispatcher moves one water day, and then changes the usual one" with test_tabs {
+  play(() => {
+    desk = dispatcher()
+    tab = desk.open_tab("/water-days/{add_weekly(desk, "Marka", :thursday)}")
+    tab.click("Thu, Mar 4")
+    tab.click("Sat, Mar 6")
+    expect tab.texts(css(".calendar button small")) == ["Off", "Extra"]
+
+    tab.click("Thursday")
+    tab.click("Tuesday")
+    tab.click("Save")
+    expect tab.attribute("Thu, Feb 25", "aria-pressed") == "true"
+    expect tab.attribute("Tue, Feb 23", "aria-pressed") == "false"
+    expect joined("huda").open_tab("/water-days").texts(css(".fortnight .water")) == ["2", "6", "9"]
+  })
+}
+
+test "the dispatcher removes a neighborhood" with test_tabs {
+  play(() => {
+    desk = dispatcher()
+    tab = desk.open_tab("/water-days/{add_weekly(desk, "Marka", :thursday)}")
+    tab.click("Remove")
+    tab.click("Remove it")
+    expect tab.address() == "/water-days" and desk.send(Server.neighborhoods.list()).is_empty()
+  })
+}
+
+test "a name that's taken, a stale edit and a day off the calendar are refused" {
+  play(() => {
+    desk = dispatcher()
+    (id, _) = (add_weekly(desk, "Marka", :thursday), add_weekly(desk, "Sahab", :sunday))
+    expect add_weekly(desk, "MARKA ", :monday) fails e and e.message.contains("already")
+
+    marka = Details { name: "Marka", rota: weekly([:thursday]) }
+    renaming = Edit.of(marka, Details { ..marka, name: "Sahab" })
+    expect desk.send(Server.neighborhoods.change(id, renaming)) fails e
+      and e.message.contains("already")
+    stale = Edit.of(Details { ..marka, rota: weekly([:monday]) }, marka)
+    expect desk.send(Server.neighborhoods.change(id, stale)) fails e
+      and e.code == "changed_elsewhere"
+
+    for day in [march(-8), march(35), Int.max_value()] {
+      expect desk.send(Server.neighborhoods.set_day(id, day, true)) fails e and e.kind is :invalid
     }
 
-    expect tab.is_visible("There's already a neighborhood with that name.")
-    expect tab.texts(css("main li")) == ["Marka"]
+    for day in [march(-7), march(34)] { desk.send(Server.neighborhoods.set_day(id, day, true)) }
   })
 }
 
 test "nobody else can change the neighborhoods" {
   play(() => {
+    id = add_weekly(dispatcher(), "Marka", :thursday)
     for person in [joined("huda"), plumber("rana")] {
-      expect person.send(Server.neighborhoods.add("Sahab")) fails e and e.kind is :forbidden
+      marka = person.send(Server.neighborhoods.one(id))
+      details = Details { name: marka.name, rota: marka.schedule.rota }
+      expect add_weekly(person, "Sahab", :monday) fails e and e.kind is :forbidden
+      expect person.send(Server.neighborhoods.change(id, Edit.of(details, details))) fails e
+        and e.kind is :forbidden
+      expect person.send(Server.neighborhoods.set_day(id, march(2), true)) fails e
+        and e.kind is :forbidden
+      expect person.send(Server.neighborhoods.remove(Seen.of(marka))) fails e
+        and e.kind is :forbidden
     }
 
     expect anonymous().send(Server.neighborhoods.list()) fails e and e.kind is :signed_out
+  })
+}
+
+test "the day changes at midnight in Amman" {
+  play(() => {
+    desk = dispatcher()
+    wait(11h + 50m)
+    expect desk.send(Server.neighborhoods.today()) == march(1)
+    wait(10m)
+    expect desk.send(Server.neighborhoods.today()) == march(2)
   })
 }

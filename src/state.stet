@@ -4,14 +4,14 @@ import unicode
 import server/members
 import server/saved_state
 import server/store
-import ./roles
+import ../share/supply { Schedule }
 import ./roles { Role }
 
 // A form shows the message that follows each `where`.
 pub type Name = Text
   where not it.is_blank() and it.char_count() <= 100, "Enter a name of up to 100 characters."
 
-pub data Neighborhood { name: Name }
+pub data Neighborhood { name: Name, schedule: Schedule }
 
 pub data NeighborhoodIndexes { name: store.Index<Text> }
 

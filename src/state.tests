@@ -1,5 +1,6 @@
 // These tests break each rule in `State.rules` on purpose. The mutations never do, so nothing else
 // would notice if a rule were weakened or removed.
+import ../share/supply { weekly }
 
 // Dina is the dispatcher, Rana and Lina are plumbers, and everyone else is a customer.
 table role_of(user_id: Str) -> Role {
@@ -8,9 +9,13 @@ table role_of(user_id: Str) -> Role {
   else             => :customer
 }
 
+fn neighborhood(name: Name) -> Neighborhood {
+  Neighborhood { name, schedule: Schedule { rota: weekly([:thursday]) } }
+}
+
 fn sample_state() -> State {
   var db = State {}
-  db.neighborhoods.insert("marka", Neighborhood { name: "Marka" })
+  db.neighborhoods.insert("marka", neighborhood("Marka"))
   db
 }
 
@@ -29,7 +34,7 @@ test "only the dispatcher can set someone else's name" {
 }
 
 test "only the dispatcher changes neighborhoods" {
-  sahab = Neighborhood { name: "Sahab" }
+  sahab = neighborhood("Sahab")
   expect is_allowed("dina", db => db.neighborhoods.put("sahab", sahab))
   id = each("marka", "sahab")
   expect not is_allowed(each("huda", "rana"), db => db.neighborhoods.put(id, sahab))

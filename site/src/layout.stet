@@ -35,6 +35,9 @@ pub view Shell(children: view()) in Layout {
         {translate("Before the Tank Runs Dry")}
       </a>
       <nav>
+        <NavLink section="water-days">
+          <Icon name={icons.calendar_days}/>{translate("Water days")}
+        </NavLink>
         if @me.role is :dispatcher {
           <NavLink section="people"><Icon name={icons.users}/>{translate("People")}</NavLink>
         }
