@@ -4,6 +4,8 @@
 - **What is in a tank after a day of piped water?** The brief doesn't say, and a request can outlast
   one. We also ask for the tank's size, and take it to be full the morning after. That overrides a
   figure given on the water day itself, so a home that didn't fill needs correcting the next day.
+- **Does "prevent any" dry days mean all of them, or at least one?** The queue shows the last day that
+  prevents all of them. A request's own page also shows the last day that saves at least one.
 - **Does a repair save the water of the day it's made?** We say no, since the plumber may come in the
   evening. So the last day to repair is safe at any hour.
 - **Does a plumber keep the address once the job is over?** We say no.

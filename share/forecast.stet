@@ -1,0 +1,106 @@
+// How a home fares until its next water day. The server ranks by this, and the page draws it.
+//
+// A `repair` is the day that the leak is mended, or none if it isn't. The leak is counted through
+// the whole of that day, since the plumber may come in the evening.
+import time
+import ./days { Day }
+import ./supply { Schedule }
+import ./tank { Figures, Reading }
+
+// `figures` are this morning's.
+pub data Forecast {
+  figures: Figures,
+  today: time.DayNumber,
+  has_water_today: Bool,
+  next_water: time.DayNumber,
+} where today < next_water
+
+pub fn Forecast.new(reading: Reading, schedule: Schedule, today: Day) -> Forecast {
+  Forecast {
+    figures: reading.as_of(today, schedule),
+    today,
+    has_water_today: schedule.has_water(today),
+    next_water: schedule.next_after(today),
+  }
+}
+
+// The first day on which the home has only its tank, and what the tank holds then.
+fn Forecast.first_day(self) -> Day {
+  if @has_water_today { @today + 1 } else { @today }
+}
+
+fn Forecast.first_water(self) -> Int {
+  if @has_water_today { @figures.tank_size } else { @figures.water_left }
+}
+
+// Today, and each day after it that comes before the next water day.
+pub fn Forecast.days(self) -> List<Day> { List.filled_by(@next_water - @today, i => @today + i) }
+
+// What would be left at the end of `day`. It's negative if the tank can't cover that much.
+fn Forecast.balance(self, day: Day, repair: Day?) -> Int {
+  days_of_use = max(0, day + 1 - @first_day())
+  days_of_loss = max(0, min(day, repair else day) + 1 - @first_day())
+  @first_water() - days_of_use * @figures.daily_use - days_of_loss * @figures.daily_loss
+}
+
+// The water in the tank at the end of `day`.
+pub fn Forecast.water_after(self, day: Day, repair: Day? = none) -> Int {
+  claim 0 <= result <= @figures.tank_size
+
+  max(0, @balance(day, repair))
+}
+
+pub fn Forecast.is_dry(self, day: Day, repair: Day? = none) -> Bool { @balance(day, repair) < 0 }
+
+// The sums above agree with living through the days one at a time.
+pub proof fn follows_from_the_day_before(home: Forecast, day: time.DayNumber, repair: Day?) {
+  require day >= home.today and (repair is none or repair is some(made) and made >= home.today)
+
+  spec morning = if day == home.today {
+    home.figures.water_left
+  } else {
+    home.water_after(day - 1, repair)
+  }
+
+  spec is_mended = repair is some(made) and made < day
+  spec needed = home.figures.daily_use + if is_mended { 0 } else { home.figures.daily_loss }
+  spec is_filled = day == home.today and home.has_water_today
+  claim home.is_dry(day, repair) == (not is_filled and morning < needed)
+  claim home.water_after(day, repair)
+    == if is_filled { home.figures.tank_size } else { max(0, morning - needed) }
+}
+
+pub fn Forecast.dry_days(self, repair: Day? = none) -> Int {
+  @days().count(day => @is_dry(day, repair))
+}
+
+// The day that the tank gives out if nothing mends or fills it.
+pub fn Forecast.empties_on(self) -> Day {
+  claim @is_dry(result) and not @is_dry(result - 1)
+
+  @first_day() + @first_water() / (@figures.daily_use + @figures.daily_loss)
+}
+
+pub type Deadline =
+  | not_needed  // The water lasts even with the leak.
+  | repair_by(Day)
+  | too_late  // Even a repair today leaves a dry day.
+
+pub fn Forecast.deadline(self) -> Deadline {
+  claim match result {
+    :not_needed => @dry_days() == 0
+    :repair_by(day) => day >= @today and @dry_days(day) == 0 and @dry_days(day + 1) > 0
+    :too_late => @dry_days(@today) > 0
+  }
+
+  last_day = @next_water - 1
+  if not @is_dry(last_day) { return :not_needed }
+  if @is_dry(last_day, repair: @today) { return :too_late }
+  :repair_by(@today + @balance(last_day, repair: @today) / @figures.daily_loss)
+}
+
+// The last day on which a repair still saves at least one dry day.
+pub fn Forecast.last_useful_repair(self) -> Day? {
+  unrepaired = @dry_days()
+  @days().last_where(day => @dry_days(day) < unrepaired)
+}
