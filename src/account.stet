@@ -3,8 +3,9 @@ import calls
 import server/backend { Password, Session, User }
 import ../share/joining { anyone_may_join }
 import ./account_mail
+import ./request { Name }
 import ./roles { Role }
-import ./state { database, Name, State }
+import ./state { database, State }
 
 pub data Me { name: Text, role: Role }
 

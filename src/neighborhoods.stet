@@ -5,7 +5,8 @@ import server/backend { Now, Staff, Tx, User }
 import ../share/days { Day }
 import ../share/supply { Rota, Schedule }
 import ./jordan
-import ./state { Name, State }
+import ./request { Name }
+import ./state { State }
 
 pub data Neighborhood { key id: Text, name: Name, schedule: Schedule }
 pub data Details { name: Name, rota: Rota }
@@ -58,6 +59,10 @@ export mutation set_day(_: Staff, now: Now, edit db: State, id: Text, day: Day, 
 export mutation remove(_: Staff, edit db: State, seen: Seen<Neighborhood>) {
   id = seen.value.id
   seen.check_unchanged(shown(id, find(db, id)))
+  if db.requests.count_by(it => it.neighborhood, id) > 0 {
+    fail calls.invalid("This neighborhood has requests, so it can't be removed.")
+  }
+
   db.neighborhoods.remove(id)
 }
 

@@ -2,14 +2,12 @@
 // synced to a log on disk before the reply is sent.
 import unicode
 import server/members
+import server/private_rows { Private }
 import server/saved_state
 import server/store
 import ../share/supply { Schedule }
+import ./request { Contact, Event, Job, Name, Request }
 import ./roles { Role }
-
-// A form shows the message that follows each `where`.
-pub type Name = Text
-  where not it.is_blank() and it.char_count() <= 100, "Enter a name of up to 100 characters."
 
 pub data Neighborhood { name: Name, schedule: Schedule }
 
@@ -21,11 +19,36 @@ pub NeighborhoodIndexes is store.Indexes<Text, Neighborhood> {
   }
 }
 
+// `open` and `closed` are by number.
+pub data RequestIndexes {
+  open: store.Index<Int>,
+  closed: store.Index<Int>,
+  customer: store.Index<Text>,
+  plumber: store.Index<Text>,
+  neighborhood: store.Index<Text>,
+}
+
+pub RequestIndexes is store.Indexes<Text, Request> {
+  fn add_keys(edit self, _id: Text, request: Request) {
+    if request.is_open() { @open.add(request.number) } else { @closed.add(request.number) }
+    if request.customer_id is some(id) { @customer.add(id) }
+    if request.plumber_id() is some(id) { @plumber.add(id) }
+    @neighborhood.add(request.neighborhood_id)
+  }
+}
+
 pub type State {
   // By user id. Show these to others, and not email addresses.
   pub names: store.Table<Text, Name> = store.Table(),
   pub neighborhoods: store.Table<Text, Neighborhood, store.InMemory, NeighborhoodIndexes> =
     store.Table(),
+  pub requests: store.Table<Text, Request, store.InMemory, RequestIndexes> = store.Table(),
+
+  // By the request's id, which is also the row's owner. Only `access.contact` can look inside.
+  pub contacts: store.Table<Text, Private<Contact>> = store.Table(),
+
+  // By the request's id and then the event's.
+  pub history: store.Table<(Text, Text), Event> = store.Table(),
 }
 
 pub State is store.Tables
@@ -50,8 +73,9 @@ pub State is saved_state.Stored {
   // This runs after every change, whichever mutation, job or sign-up made it. If a rule is broken,
   // nothing is saved.
   fn rules(before: State, after: State, edit tx: saved_state.Tx) {
-    State { names, neighborhoods } = after
-    is_dispatcher = roles.with_rank(tx.role) is :dispatcher
+    State { names, neighborhoods, requests, contacts, history } = after
+    role = roles.with_rank(tx.role)
+    is_dispatcher = role is :dispatcher
 
     only_own_name = names.all_changes(before.names, (member_id, _, _) => member_id == tx.user_id)
     tx.guard_rule("only the dispatcher can set someone else's name", only_own_name or is_dispatcher)
@@ -61,5 +85,83 @@ pub State is saved_state.Stored {
       is_dispatcher or neighborhoods.all_changes(before.neighborhoods, (_, _, _) => false),
     )
     proved require kept_neighborhoods
+
+    is_own_report = requests.all_new_values(
+      before.requests,
+      request => request.customer_id,
+      customer_id => if customer_id is some(id) { id == tx.user_id } else { is_dispatcher },
+    )
+    kept_reporters = tx.keeps_rule("nobody reports a leak in another's name", is_own_report)
+    proved require kept_reporters
+
+    stays_put = requests.all_changes(before.requests, (_, old_request, new_request) => {
+      was = old_request else return true
+      new_request is some(request)
+        and request.customer_id == was.customer_id
+        and request.neighborhood_id == was.neighborhood_id
+    })
+
+    kept_in_place = tx.keeps_rule("a request is never deleted or moved", stays_put)
+    proved require kept_in_place
+
+    taken_fairly = requests.all_changes(before.requests, (_, old_request, new_request) => {
+      plumber_id = new_request?.plumber_id() else return true
+      was = old_request else return false
+      was.plumber_id() == plumber_id
+        or (was.status is :waiting and plumber_id == tx.user_id and role is :plumber)
+    })
+
+    kept_taking = tx.keeps_rule("a plumber takes a job herself, while it's waiting", taken_fairly)
+    proved require kept_taking
+
+    by_its_people = requests.all_changes(before.requests, (_, old_request, new_request) => {
+      was = old_request else return true
+      taken = Request { ..was, status: :taken(Job { plumber_id: tx.user_id }) }
+      was.customer_id == tx.user_id or was.plumber_id() == tx.user_id or new_request == taken
+    })
+
+    kept_requests = tx.keeps_rule(
+      "only its customer, its plumber and the dispatcher change a request",
+      is_dispatcher or by_its_people,
+    )
+    proved require kept_requests
+
+    by_its_customer = contacts.all_changes(
+      before.contacts,
+      (id, _, _) => requests.get(id)?.customer_id == tx.user_id,
+    )
+    kept_contacts = tx.keeps_rule(
+      "only its customer and the dispatcher change an address",
+      is_dispatcher or by_its_customer,
+    )
+    proved require kept_contacts
+
+    is_recorded = requests.all_changes(before.requests, (id, _, _) => {
+      history.count_under(id) > before.history.count_under(id)
+    })
+
+    kept_recording = tx.keeps_rule("every change to a request is in its history", is_recorded)
+    proved require kept_recording
+
+    is_fixed = history.all_old_rows(before.history, _ => false)
+    kept_history = tx.keeps_rule("the history is never rewritten", is_fixed)
+    proved require kept_history
+  }
+
+  fn invariants(before: State, after: State, edit checks: saved_state.Checks) {
+    State { neighborhoods, requests, .. } = after
+
+    is_served = requests.all_new_values(
+      before.requests,
+      it => it.neighborhood_id,
+      id => neighborhoods.has(id),
+    )
+    checks.guard_rule("a request's neighborhood exists", is_served)
+
+    is_unused = neighborhoods.all_changes(before.neighborhoods, (id, _, _) => {
+      neighborhoods.has(id) or requests.count_by(it => it.neighborhood, id) == 0
+    })
+
+    checks.guard_rule("a neighborhood that has requests isn't removed", is_unused)
   }
 }

@@ -1,6 +1,8 @@
 // These tests break each rule in `State.rules` on purpose. The mutations never do, so nothing else
 // would notice if a rule were weakened or removed.
 import ../share/supply { weekly }
+import ../share/tank { Reading, figures }
+import ./request { Status }
 
 // Dina is the dispatcher, Rana and Lina are plumbers, and everyone else is a customer.
 table role_of(user_id: Str) -> Role {
@@ -13,19 +15,54 @@ fn neighborhood(name: Name) -> Neighborhood {
   Neighborhood { name, schedule: Schedule { rota: weekly([:thursday]) } }
 }
 
+fn leak_at(customer_id: Text?, status: Status = :waiting) -> Request {
+  Request {
+    number: 1,
+    customer_id,
+    neighborhood_id: "marka",
+    leak: :pipe,
+    reported_at: Moment.epoch(),
+    reading: Reading { figures: figures(900, 200, 100), day: 0 },
+    estimated_by: :customer,
+    status,
+  }
+}
+
+fn taken_by(plumber_id: Str) -> Status { :taken(Job { plumber_id }) }
+
+// Huda has one request that's waiting, and one that Rana has taken.
 fn sample_state() -> State {
   var db = State {}
   db.neighborhoods.insert("marka", neighborhood("Marka"))
+  db.neighborhoods.insert("wehdat", neighborhood("Wehdat"))
+  db.requests.insert("waiting", leak_at("huda"))
+  db.requests.insert("taken", leak_at("huda", taken_by("rana")))
+  db.history.insert(("taken", "1"), some_event())
   db
 }
 
-fn is_allowed(user_id: Str, make_edit: fn(edit State)) -> Bool {
+fn some_event() -> Event { Event { at: Moment.epoch(), user_id: "rana", what: :taken } }
+
+// Returns the name of the rule that the edit breaks, or "" if it breaks none.
+fn broken_rule(user_id: Str, make_edit: fn(edit State)) -> Text {
   before = sample_state()
   var after = copy before
   var tx = saved_state.fake_tx(user_id, Moment.epoch(), role_of(user_id).rank())
   make_edit(edit after)
   saved_state.run_rules(before, after, edit tx)
-  tx.broken_rule is none
+  if tx.broken_rule is some(rule) { "{rule.text()}" } else { "" }
+}
+
+fn is_allowed(user_id: Str, make_edit: fn(edit State)) -> Bool {
+  broken_rule(user_id, make_edit).is_empty()
+}
+
+// The same for saving a request, along with an event.
+fn rule_against(user_id: Str, id: Str, request: Request) -> Text {
+  broken_rule(user_id, db => {
+    db.requests.put(id, request)
+    db.history.insert((id, "2"), some_event())
+  })
 }
 
 test "only the dispatcher can set someone else's name" {
@@ -38,4 +75,51 @@ test "only the dispatcher changes neighborhoods" {
   expect is_allowed("dina", db => db.neighborhoods.put("sahab", sahab))
   id = each("marka", "sahab")
   expect not is_allowed(each("huda", "rana"), db => db.neighborhoods.put(id, sahab))
+}
+
+test "nobody reports a leak in another's name" {
+  expect rule_against("omar", "new", leak_at("omar")) == ""
+  expect rule_against("dina", "new", leak_at(none)) == ""
+  expect rule_against(each("omar", "dina"), "new", leak_at("huda")).contains("another's name")
+  expect rule_against("rana", "new", leak_at(none)).contains("another's name")
+}
+
+test "a request is never deleted or moved" {
+  moved = Request { ..leak_at("huda"), neighborhood_id: "wehdat" }
+  expect rule_against("dina", "waiting", moved).contains("moved")
+  expect rule_against("dina", "waiting", leak_at("dina")).contains("moved")
+  expect broken_rule("dina", db => db.requests.remove("waiting")).contains("deleted")
+}
+
+test "a plumber takes a job herself, while it's waiting" {
+  linas = leak_at("huda", taken_by("lina"))
+  expect rule_against("lina", "waiting", linas) == ""
+  expect rule_against("lina", "taken", linas).contains("takes a job")
+  expect rule_against(each("rana", "dina", "huda"), "waiting", linas).contains("takes a job")
+  expect rule_against("omar", "waiting", leak_at("huda", taken_by("omar"))).contains("takes a job")
+}
+
+test "only its customer, its plumber and the dispatcher change a request" {
+  repaired = leak_at("huda", :repaired)
+  expect rule_against(each("huda", "rana", "dina"), "taken", repaired) == ""
+  expect rule_against(each("omar", "lina"), "taken", repaired).contains("change a request")
+}
+
+test "only its customer and the dispatcher change an address" {
+  contact = Private("taken", Contact { name: "Huda", phone: "079", address: "Elsewhere" })
+  expect is_allowed(each("huda", "dina"), db => db.contacts.put("taken", contact))
+  expect not is_allowed(each("omar", "rana"), db => db.contacts.put("taken", contact))
+}
+
+test "every change is in the history, which is never rewritten" {
+  expect not is_allowed("huda", db => db.requests.put("waiting", leak_at("huda", :canceled)))
+  expect not is_allowed("dina", db => db.history.remove(("taken", "1")))
+  forged = Event { ..some_event(), user_id: "lina" }
+  expect not is_allowed("dina", db => db.history.put(("taken", "1"), forged))
+}
+
+test "a request's neighborhood exists" {
+  expect rule_against("huda", "new", Request { ..leak_at("huda"), neighborhood_id: "?" }) != ""
+  expect is_allowed("dina", db => db.neighborhoods.remove("wehdat"))
+  expect not is_allowed("dina", db => db.neighborhoods.remove("marka"))
 }

@@ -3,7 +3,7 @@ import calls
 import messages { translate }
 import ../../share/joining { anyone_may_join }
 import ../../src/account
-import ../../src/state { Name }
+import ../../src/request { Name }
 import ./layout { Field }
 
 pub view SignInForm() {

@@ -1,0 +1,57 @@
+// What's saved about one leak.
+import ../share/days { Day }
+import ../share/tank { Figures, Reading }
+import ./roles { Role }
+
+pub type Leak = tank | float_valve | pipe | toilet | tap | heater | unknown
+
+pub data Job { plumber_id: Text, visit: Day? = none }
+
+pub type Status = waiting | taken(Job) | repaired | canceled
+
+// Every plumber sees this, so it has no text that someone could type an address into. A request
+// that came by phone has no `customer_id`.
+pub data Request {
+  number: Int,
+  customer_id: Text?,
+  neighborhood_id: Text,
+  leak: Leak,
+  reported_at: Moment,
+  reading: Reading,
+  estimated_by: Role,
+  status: Status = :waiting,
+}
+
+pub fn Request.is_open(self) -> Bool { @status is :waiting | :taken(_) }
+
+pub fn Request.plumber_id(self) -> Text? {
+  if @status is :taken(job) { job.plumber_id } else { none }
+}
+
+// A form shows the message that follows each `where`.
+pub type Name = Text
+  where not it.is_blank() and it.char_count() <= 100, "Enter a name of up to 100 characters."
+
+pub type Phone = Text
+  where not it.is_blank() and it.char_count() <= 30, "Enter a phone number of up to 30 characters."
+
+pub type Address = Text
+  where not it.is_blank() and it.char_count() <= 300, "Enter an address of up to 300 characters."
+
+pub type Note = Text where it.char_count() <= 1_000, "Keep the note to 1,000 characters."
+
+// Everything that could lead someone to the home.
+pub data Contact { name: Name, phone: Phone, address: Address, note: Note = "" }
+
+pub type Happening =
+  | reported(Figures)
+  | corrected(Figures)
+  | readdressed
+  | taken
+  | planned(Day)
+  | released
+  | repaired
+  | canceled
+  | reopened
+
+pub data Event { at: Moment, user_id: Text, what: Happening }
