@@ -1,9 +1,12 @@
 import server/access_test { Customer }
 import server/scenarios { anonymous }
 import server/two_worlds
+import ../share/tank { figures }
 import ./account { dispatcher, joined }
 import ./main { play }
+import ./neighborhoods { add_weekly }
 import ./people { invited, plumber }
+import ./requests { report_leak }
 
 // This fails if a user can see or change what's another's, or use what's only for staff. It finds
 // each export by itself. What the app is meant to share is listed here.
@@ -14,6 +17,7 @@ test "each route keeps users apart" with scenarios {
     :shared("/_calls/reset/*"),
     :shared("/_calls/neighborhoods/list"),
     :shared("/_calls/neighborhoods/one"),
+    :shared_input("POST /_calls/requests/report", "neighborhood_id"),
   ])
 }
 
@@ -43,6 +47,12 @@ fn set_up_users(name: Str) -> Customer {
   (user, signed_out, desk) = (joined(name), joined("old-{name}"), dispatcher())
   expect signed_out.post("/_calls/sign_out", "").status() == 204
   (fitter, (leaver, leaver_id)) = (plumber("fitter-{name}"), invited("left-{name}", :dispatcher))
+  _ = report_leak(
+    user,
+    add_weekly(desk, "Area {name[..1]}", :sunday),
+    figures(900, 200, 100),
+    "{name} Street",
+  )
   Customer {
     people: [user],
     staff: [copy desk, copy fitter],

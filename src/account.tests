@@ -16,7 +16,8 @@ pub fn joined(name: Str) -> TestClient {
 }
 
 fn post_join(name: Str, code: Text?) -> Reply {
-  anonymous().post_call(Server.account.join(name, "{name}@example.com", "a-password", code))
+  anonymous()
+    .post_call(Server.account.join(name, "{name.lower_ascii()}@example.com", "a-password", code))
 }
 
 // Returns the code in the newest mail to them, which starts with that or with a link that ends in
@@ -32,7 +33,7 @@ pub fn mailed_code(name: Str, since: Checkpoint) -> Text {
 pub fn dispatcher() -> TestClient { signed_in("dispatcher") }
 
 pub fn signed_in(name: Str) -> TestClient {
-  signing_in = Server.account.sign_in("{name}@example.com", "a-password")
+  signing_in = Server.account.sign_in("{name.lower_ascii()}@example.com", "a-password")
   as_user(name).with_login(anonymous().post_call(signing_in))
 }
 

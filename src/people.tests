@@ -9,7 +9,7 @@ import ./roles { Role }
 // Returns someone whom the dispatcher has invited, and their account's id.
 pub fn invited(name: Str, role: Role = :customer) -> (TestClient, Text) {
   (desk, since) = (dispatcher(), checkpoint())
-  desk.send(Server.people.invite(name, "{name}@example.com", role))
+  desk.send(Server.people.invite(name, "{name.lower_ascii()}@example.com", role))
   anonymous().send(Server.reset.set_password(mailed_code(name, since), "a-password"))
   (signed_in(name), id_of(desk, name.lower_ascii()))
 }

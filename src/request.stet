@@ -43,6 +43,9 @@ pub type Note = Text where it.char_count() <= 1_000, "Keep the note to 1,000 cha
 // Everything that could lead someone to the home.
 pub data Contact { name: Name, phone: Phone, address: Address, note: Note = "" }
 
+// The private half of a request. Whoever may see its contact is sent all of that.
+pub data Household { contact: Contact }
+
 pub type Happening =
   | reported(Figures)
   | corrected(Figures)

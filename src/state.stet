@@ -6,7 +6,7 @@ import server/private_rows { Private }
 import server/saved_state
 import server/store
 import ../share/supply { Schedule }
-import ./request { Contact, Event, Job, Name, Request }
+import ./request { Event, Household, Job, Name, Request }
 import ./roles { Role }
 
 pub data Neighborhood { name: Name, schedule: Schedule }
@@ -45,7 +45,7 @@ pub type State {
   pub requests: store.Table<Text, Request, store.InMemory, RequestIndexes> = store.Table(),
 
   // By the request's id, which is also the row's owner. Only `access.contact` can look inside.
-  pub contacts: store.Table<Text, Private<Contact>> = store.Table(),
+  pub households: store.Table<Text, Private<Household>> = store.Table(),
 
   // By the request's id and then the event's.
   pub history: store.Table<(Text, Text), Event> = store.Table(),
@@ -73,7 +73,7 @@ pub State is saved_state.Stored {
   // This runs after every change, whichever mutation, job or sign-up made it. If a rule is broken,
   // nothing is saved.
   fn rules(before: State, after: State, edit tx: saved_state.Tx) {
-    State { names, neighborhoods, requests, contacts, history } = after
+    State { names, neighborhoods, requests, households, history } = after
     role = roles.with_rank(tx.role)
     is_dispatcher = role is :dispatcher
 
@@ -126,15 +126,15 @@ pub State is saved_state.Stored {
     )
     proved require kept_requests
 
-    by_its_customer = contacts.all_changes(
-      before.contacts,
+    by_its_customer = households.all_changes(
+      before.households,
       (id, _, _) => requests.get(id)?.customer_id == tx.user_id,
     )
-    kept_contacts = tx.keeps_rule(
+    kept_households = tx.keeps_rule(
       "only its customer and the dispatcher change an address",
       is_dispatcher or by_its_customer,
     )
-    proved require kept_contacts
+    proved require kept_households
 
     is_recorded = requests.all_changes(before.requests, (id, _, _) => {
       history.count_under(id) > before.history.count_under(id)

@@ -2,7 +2,7 @@
 // would notice if a rule were weakened or removed.
 import ../share/supply { weekly }
 import ../share/tank { Reading, figures }
-import ./request { Status }
+import ./request { Contact, Status }
 
 // Dina is the dispatcher, Rana and Lina are plumbers, and everyone else is a customer.
 table role_of(user_id: Str) -> Role {
@@ -106,9 +106,10 @@ test "only its customer, its plumber and the dispatcher change a request" {
 }
 
 test "only its customer and the dispatcher change an address" {
-  contact = Private("taken", Contact { name: "Huda", phone: "079", address: "Elsewhere" })
-  expect is_allowed(each("huda", "dina"), db => db.contacts.put("taken", contact))
-  expect not is_allowed(each("omar", "rana"), db => db.contacts.put("taken", contact))
+  contact = Contact { name: "Huda", phone: "079", address: "Elsewhere" }
+  moved = Private("taken", Household { contact })
+  expect is_allowed(each("huda", "dina"), db => db.households.put("taken", moved))
+  expect not is_allowed(each("omar", "rana"), db => db.households.put("taken", moved))
 }
 
 test "every change is in the history, which is never rewritten" {

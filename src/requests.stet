@@ -1,0 +1,72 @@
+// Reporting a leak, and following it afterwards.
+import calls
+import server/backend { Now, Tx, User }
+import server/private_rows { Private }
+import ../share/days { Day }
+import ../share/tank { Figures, Reading }
+import ./access
+import ./history { Entry }
+import ./jordan
+import ./neighborhoods
+import ./request { Contact, Household, Leak, Request }
+import ./state { State }
+import ./summary { Summary, summarize }
+
+pub data Report { neighborhood_id: Text, leak: Leak, figures: Figures, contact: Contact }
+
+// `contact` is none for a plumber who doesn't have the job.
+pub data Detail {
+  summary: Summary,
+  contact: Contact?,
+  estimated_on: Day,
+  refilled_on: Day?,
+  history: List<Entry>,
+}
+
+export query mine(user: User, now: Now, db: State) -> List<Summary> {
+  today = jordan.today(now)
+  access.own_requests(db, user)
+    .map(id => summarize(db, id, access.visible_request(db, user, id), today))
+}
+
+export query one(user: User, now: Now, db: State, id: Text) -> Detail {
+  saved = access.visible_request(db, user, id)
+  today = jordan.today(now)
+  schedule = neighborhoods.find(db, saved.neighborhood_id).schedule
+  Detail {
+    summary: summarize(db, id, saved, today),
+    contact: access.contact(db, user, id),
+    estimated_on: saved.reading.day,
+    refilled_on: saved.reading.refilled_on(today, schedule),
+    history: history.entries(db, id, saved),
+  }
+}
+
+export mutation report(user: User, edit db: State, edit tx: Tx, given: Report) -> Text {
+  _ = neighborhoods.find(db, given.neighborhood_id)
+  check_has_room(db, user)
+  reported = Request {
+    number: db.requests.size() + 1,
+    customer_id: access.customer_for_report(user),
+    neighborhood_id: given.neighborhood_id,
+    leak: given.leak,
+    reported_at: tx.now,
+    reading: Reading { figures: given.figures, day: jordan.today(tx.now) },
+    estimated_by: :customer,
+  }
+
+  id = tx.new_id()
+  if db.requests.has(id) { panic("a new id isn't in use") }
+  db.households.insert(id, Private(id, Household { contact: given.contact }))
+  history.save(edit db, edit tx, id, reported, :reported(given.figures))
+  id
+}
+
+// Anyone can join, so this keeps one account from flooding the queue.
+fn check_has_room(db: State, user: User) {
+  customer_id = access.customer_for_report(user) else return
+  own = db.requests.all_with_key(it => it.customer, customer_id).values()
+  if own.count(it => it.is_open()) >= 3 {
+    fail calls.invalid("You already have three open requests. Cancel one first, or call us.")
+  }
+}

@@ -1,0 +1,94 @@
+import server/scenarios { TestClient, anonymous, kill, start }
+import ../share/days { march }
+import ../share/tank { figures }
+import ./account { dispatcher, joined }
+import ./main { play }
+import ./neighborhoods { add_weekly }
+import ./people { plumber }
+
+with scenarios
+
+pub fn contact_at(address: Str) -> Contact {
+  Contact { name: "Umm Khaled", phone: "079 555 0101", address, note: "The blue gate" }
+}
+
+// Reports a leak, and returns the request's id.
+pub fn report_leak(
+  customer: TestClient,
+  neighborhood_id: Str,
+  figures: Figures,
+  address: Str = "12 Olive Street",
+) -> Text {
+  customer.send(Server.requests.report(Report {
+    neighborhood_id,
+    leak: :pipe,
+    figures,
+    contact: contact_at(address),
+  }))
+}
+
+// Where most scenes begin. It's Monday the 1st, and Marka gets water on Sunday the 7th. Huda's tank
+// will be dry from Thursday, unless her leak is repaired by Tuesday.
+pub data Opening { desk: TestClient, huda: TestClient, marka: Text, id: Text }
+
+pub fn opening() -> Opening {
+  (desk, huda) = (dispatcher(), joined("Huda"))
+  marka = add_weekly(desk, "Marka", :sunday)
+  id = report_leak(huda, marka, figures(1_800, 200, 300))
+  Opening { desk, huda, marka, id }
+}
+
+test "a request is seen whole by its customer and the dispatcher, in part by a plumber, and by nobody else" {
+  play(() => {
+    Opening { desk, huda, id, .. } = opening()
+    reading = Server.requests.one(id)
+    expect huda.send(reading).summary.forecast.deadline() == :repair_by(march(2))
+    expect huda.send(reading).contact == contact_at("12 Olive Street")
+    expect desk.send(reading).contact == contact_at("12 Olive Street")
+
+    for_rana = plumber("Rana").post_call(reading)
+    expect for_rana.contains("Marka")
+    for secret in ["Olive", "Huda", "Khaled", "555 0101", "gate"] {
+      expect not for_rana.contains(secret)
+    }
+
+    omar = joined("Omar")
+    expect omar.send(reading) fails e and e.kind is :not_found
+    expect omar.send(Server.requests.mine()).is_empty()
+    expect anonymous().send(reading) fails e and e.kind is :signed_out
+  })
+}
+
+test "a customer can have three requests open, and the dispatcher can enter any number" {
+  play(() => {
+    Opening { desk, huda, marka, .. } = opening()
+    some_figures = figures(900, 200, 100)
+    for _ in 0..4 { _ = report_leak(desk, marka, some_figures) }
+    for _ in 0..2 { _ = report_leak(huda, marka, some_figures) }
+    expect report_leak(huda, marka, some_figures) fails e and e.message.contains("three open")
+    expect huda.send(Server.requests.mine()).map(it => it.number) == [7, 6, 1]
+  })
+}
+
+test "a request needs a neighborhood, which then can't be removed" {
+  play(() => {
+    Opening { desk, huda, marka, .. } = opening()
+    expect report_leak(huda, "nowhere", figures(900, 200, 100)) fails e and e.kind is :not_found
+    removing =
+      Server.neighborhoods.remove(calls.Seen.of(desk.send(Server.neighborhoods.one(marka))))
+    expect desk.send(removing) fails e and e.message.contains("has requests")
+  })
+}
+
+test "a report is saved once, even if it's sent again after the server is killed" {
+  play(() => {
+    Opening { huda, marka, .. } = opening()
+    same_call = huda.with_header("idempotency-key", "k1")
+    id = report_leak(same_call, marka, figures(900, 200, 100))
+    kill()
+    start([])
+    expect report_leak(same_call, marka, figures(900, 200, 100)) == id
+    expect huda.send(Server.requests.mine()).size == 2
+    expect huda.send(Server.requests.one(id)).contact?.address == "12 Olive Street"
+  })
+}

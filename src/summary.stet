@@ -1,0 +1,50 @@
+// A request as the page shows it in a list. It has nothing about whose home it is.
+import ../share/days { Day }
+import ../share/forecast { Forecast }
+import ./account
+import ./neighborhoods
+import ./request { Leak, Request }
+import ./roles { Role }
+import ./state { State }
+
+pub type Stage = waiting | taken | repaired | canceled
+
+pub data Summary {
+  key id: Text,
+  number: Int,
+  neighborhood_id: Text,
+  neighborhood: Text,
+  leak: Leak,
+  reported_at: Moment,
+  estimated_by: Role,
+  stage: Stage,
+  plumber: Text?,
+  visit: Day?,
+  forecast: Forecast,
+}
+
+pub fn summarize(db: State, id: Str, saved: Request, today: Day) -> Summary {
+  place = neighborhoods.find(db, saved.neighborhood_id)
+  Summary {
+    id,
+    number: saved.number,
+    neighborhood_id: saved.neighborhood_id,
+    neighborhood: place.name,
+    leak: saved.leak,
+    reported_at: saved.reported_at,
+    estimated_by: saved.estimated_by,
+    stage: stage_of(saved),
+    plumber: saved.plumber_id().map(plumber_id => account.name_of(db, plumber_id)),
+    visit: if saved.status is :taken(job) { job.visit } else { none },
+    forecast: Forecast(saved.reading, place.schedule, today),
+  }
+}
+
+fn stage_of(saved: Request) -> Stage {
+  match saved.status {
+    :waiting => :waiting
+    :taken(_) => :taken
+    :repaired => :repaired
+    :canceled => :canceled
+  }
+}
