@@ -3,6 +3,17 @@
 /* The build works out the page's colors from this one. `stet doc PAGE-PARTS.look` has the other settings, and the classes. */
 @palette { color: #0b6a99; gray: warm }
 
+:root { --water: light-dark(#6ec3ea, #2b86b3); --font-size: 15px; --radius: 0.6rem }
+
+/* A few labeled figures, side by side. */
+.facts { display: grid; grid-template-columns: repeat(auto-fit, minmax(5.5rem, 1fr)); gap: 0.75rem }
+.facts dt { color: var(--muted-foreground); font-size: 0.8rem }
+.facts dd { margin: 0; font-weight: 600 }
+
+address { display: grid; gap: 0.5rem; font-style: normal; white-space: pre-line; overflow-wrap: anywhere }
+.with-icon { display: flex; gap: 0.6rem }
+.with-icon > svg { flex: none; margin-top: 0.2em; color: var(--muted-foreground) }
+
 /* A main column with a narrower one beside it, which goes below on a small screen. */
 .two-panes { display: grid; grid-template-columns: minmax(0, 1fr); gap: 1.25rem; align-items: start }
 

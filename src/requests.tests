@@ -1,4 +1,5 @@
-import server/scenarios { TestClient, anonymous, kill, start }
+import test_tabs { css }
+import server/scenarios { TestClient, anonymous, kill, start, wait }
 import ../share/days { march }
 import ../share/tank { figures }
 import ./account { dispatcher, joined }
@@ -90,5 +91,59 @@ test "a report is saved once, even if it's sent again after the server is killed
     expect report_leak(same_call, marka, figures(900, 200, 100)) == id
     expect huda.send(Server.requests.mine()).size == 2
     expect huda.send(Server.requests.one(id)).contact?.address == "12 Olive Street"
+  })
+}
+
+// ## Through the page
+
+test "a request's page shows its forecast, and what a repair would do" with test_tabs {
+  play(() => {
+    Opening { huda, id, .. } = opening()
+    tab = huda.open_tab("/requests/{id}")
+    expect tab.is_visible("3 dry days")
+    expect tab.texts(css(".milestones dd")) == ["Tomorrow", "Thu, Mar 4", "Sun, Mar 7"]
+    expect tab.texts(css(".advice")) == [
+      "A repair by Tue, Mar 2 prevents every dry day. Until Wed, Mar 3, one still saves at least a day.",
+    ]
+    expect tab.texts(css(".figures dd")) == ["1,800 L", "200 L", "300 L", "2,000 L"]
+    expect tab.attribute(css(".tank .water"), "height") == "45"
+    expect tab.texts(css(".chart b")) == ["1,300", "800", "300", "Dry", "Dry", "Dry", "Water"]
+    expect tab.attribute(css(".chart li:first-child .level"), "style")?.contains("65%") == true
+    expect tab.texts(css("address p"))
+      == ["Umm Khaled", "12 Olive Street", "079 555 0101", "The blue gate"]
+    expect tab.attribute("079 555 0101", "href") == "tel:0795550101"
+
+    tab.type("Day of the repair", "If repaired on Tue, Mar 2")
+    expect tab.texts(css(".chart b")) == ["1,300", "800", "600", "400", "200", "0", "Water"]
+  })
+}
+
+test "the forecast moves on as days pass, and starts again after a water day" with test_tabs {
+  play(() => {
+    Opening { huda, id, .. } = opening()
+    wait(48h)
+    var tab = huda.open_tab("/requests/{id}")
+    expect tab.texts(css(".milestones dd")) == ["Too late", "Tomorrow", "Sun, Mar 7"]
+    expect tab.texts(css(".advice")) == ["A repair today would leave 2 dry days."]
+    tab.close()
+
+    wait(72h)
+    tab = huda.open_tab("/requests/{id}")
+    expect tab.is_visible("1 dry day") and tab.is_visible("About 0 liters in the tank today")
+    expect tab.has_text(css(".advice"), "The home needs a tanker")
+    tab.close()
+
+    wait(24h)
+    tab = huda.open_tab("/requests/{id}")
+    expect tab.texts(css(".chart b"))
+      == ["Water", "1,500", "1,000", "500", "0", "Dry", "Dry", "Water"]
+    tab.close()
+
+    wait(48h)
+    tab = huda.open_tab("/requests/{id}")
+    expect tab.texts(css(".milestones dd")) == ["Today", "Fri, Mar 12", "Sun, Mar 14"]
+    expect tab.texts(css(".source")) == [
+      "Estimated by the customer on Mon, Mar 1. We count on the tank having filled on Sun, Mar 7.",
+    ]
   })
 }

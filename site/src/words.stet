@@ -2,16 +2,23 @@
 import locale
 import messages { translate }
 import ../../share/days { Day, Weekday }
+import ../../share/forecast { Forecast }
 import ../../share/supply { Rota }
+import ../../src/request { Leak }
 import ../../src/roles { Role }
 
 table Say                         | text: Literal? {
   date(weekday: Text, date: Text) | `{weekday}, {date}`
   how_often(weeks: Int)           | `{weeks, plural, one {Every week} other {Every # weeks}}`
   rota(days: Text, weeks: Int)    | `{weeks, plural, one {Every {days}} other {{days}, every # weeks}}`
+  dry_days(count: Int)            | `{count, plural, =0 {No dry days} one {# dry day} other {# dry days}}`
+  request_number(number: Text)    | `Request {number}`
 }
 
 Say is translated
+
+// Times are shown as they are in Jordan, wherever the reader is.
+pub const jordan = "Asia/Amman"
 
 pub fn weekday(named: Weekday, short: Bool = false) -> Text {
   locale.weekday_name(if named is :sunday { 7 } else { Int(named) }, short)
@@ -44,4 +51,32 @@ pub fn role_name(role: Role) -> Text {
     :plumber => translate("Plumber")
     :dispatcher => translate("Dispatcher")
   }
+}
+
+pub fn request_number(number: Int) -> Text { say(:request_number("{number}")) }
+
+pub fn leak(kind: Leak) -> Text {
+  match kind {
+    :tank => translate("Cracked tank")
+    :float_valve => translate("Overflowing tank")
+    :pipe => translate("Leaking pipe")
+    :toilet => translate("Running toilet")
+    :tap => translate("Dripping tap")
+    :heater => translate("Leaking water heater")
+    :unknown => translate("Hidden or other leak")
+  }
+}
+
+pub fn dry_days(count: Int) -> Text { say(:dry_days(count)) }
+
+pub fn deadline(home: Forecast) -> Text {
+  match home.deadline() {
+    :not_needed => translate("No deadline")
+    :repair_by(last_day) => day(last_day, home.today)
+    :too_late => translate("Too late")
+  }
+}
+
+pub fn dry_from(home: Forecast) -> Text {
+  if home.dry_days() == 0 { "–" } else { day(home.empties_on(), home.today) }
 }

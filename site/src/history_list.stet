@@ -1,0 +1,52 @@
+// What has happened to a request, newest first.
+import locale
+import messages { translate }
+import ../../share/tank { Figures }
+import ../../src/history { Entry }
+import ../../src/request { Happening }
+import ./words
+
+table Say            | text: Literal? {
+  planned(day: Text) | `Visit planned for {day}`
+  figures(left: Int, size: Int, used: Int, lost: Int) | `{left, number} of {size, number} liters left, using {used, number} and losing {lost, number} a day`
+}
+
+Say is translated
+
+pub view HistoryList(entries: List<Entry>) {
+  <div class="card stack">
+    <h2>{translate("History")}</h2>
+    <ol class="list history">
+      for i, entry in entries key entries.size - i {
+        <li>
+          <div>
+            <b>{title(entry.what)}</b>
+            if entry.what is :reported(figures) | :corrected(figures) { <p>{describe(figures)}</p> }
+            <small>
+              <bdi>{entry.by else translate("The customer")}</bdi>
+              " · {locale.date_time(entry.at, zone: words.jordan)}"
+            </small>
+          </div>
+        </li>
+      }
+    </ol>
+  </div>
+}
+
+fn title(what: Happening) -> Text {
+  match what {
+    :reported(_) => translate("Leak reported")
+    :corrected(_) => translate("Figures corrected")
+    :readdressed => translate("Contact details changed")
+    :taken => translate("Job taken")
+    :planned(day) => say(:planned(words.date(day)))
+    :released => translate("Put back in the queue")
+    :repaired => translate("Repaired")
+    :canceled => translate("Canceled")
+    :reopened => translate("Reopened")
+  }
+}
+
+fn describe(figures: Figures) -> Text {
+  say(:figures(figures.water_left, figures.tank_size, figures.daily_use, figures.daily_loss))
+}

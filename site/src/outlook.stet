@@ -1,0 +1,132 @@
+// A home's forecast, in words and as a chart.
+import icons { Icon }
+import locale
+import messages { translate }
+import ../../share/days { Day }
+import ../../share/forecast { Forecast }
+import ./tank_gauge { TankGauge }
+import ./words
+
+table Say                 | text: Literal? {
+  left_now(liters: Int)   | `About {liters, number} liters in the tank today`
+  repair_by(day: Text)    | `A repair by {day} prevents every dry day.`
+  still_helps(day: Text)  | `Until {day}, one still saves at least a day.`
+  would_leave(count: Int) | `A repair today would leave {count, plural, one {# dry day} other {# dry days}}.`
+  if_repaired(day: Text)  | `If repaired on {day}`
+}
+
+Say is translated
+
+pub view Outlook(forecast: Forecast) {
+  live dry_days = forecast.dry_days()
+
+  <div class="verdict">
+    <TankGauge figures={forecast.figures}/>
+    <div>
+      <h2 class={if @dry_days > 0 { "danger" } else { "success" }}>
+        {words.dry_days(@dry_days)}
+      </h2>
+      <p class="muted">{say(:left_now(forecast.figures.water_left))}</p>
+    </div>
+  </div>
+  <dl class="facts milestones">
+    <div>
+      <dt>{translate("Repair by")}</dt>
+      <dd>{words.deadline(forecast)}</dd>
+    </div>
+    <div>
+      <dt>{translate("Dry from")}</dt>
+      <dd>{words.dry_from(forecast)}</dd>
+    </div>
+    <div>
+      <dt>{translate("Next water")}</dt>
+      <dd>{words.day(forecast.next_water, forecast.today)}</dd>
+    </div>
+  </dl>
+  <p class="advice">{advice(forecast).join(" ")}</p>
+}
+
+fn advice(forecast: Forecast) -> List<Text> {
+  var sentences = List<Text>()
+  if forecast.has_water_today {
+    sentences.push(translate("Piped water comes today, so we count on a full tank tomorrow."))
+  }
+
+  last_useful = forecast.last_useful_repair()
+  deadline = forecast.deadline()
+  sentences.push(match deadline {
+    :not_needed => translate("Even with the leak, the water should last until the next water day.")
+    :repair_by(day) => say(:repair_by(words.date(day)))
+    :too_late if last_useful is not none => say(:would_leave(forecast.dry_days(forecast.today)))
+    :too_late => translate(
+      "A repair alone can't save any of these days. The home needs a tanker, or to use less."
+    )
+  })
+
+  if last_useful is some(day) and deadline != :repair_by(day) and day > forecast.today {
+    sentences.push(say(:still_helps(words.date(day))))
+  }
+
+  sentences
+}
+
+// A bar for each evening's water. Choosing a day shows what a repair on it would do.
+pub view WaterChart(forecast: Forecast) {
+  var repair: Day? = none
+
+  <div class="row">
+    <h3>{translate("Liters left each evening")}</h3>
+    <select class="end" aria-label={translate("Day of the repair")} value={edit @repair}>
+      <option value="">{translate("With no repair")}</option>
+      for day in forecast.days() {
+        <option value={day}>{say(:if_repaired(words.date(day)))}</option>
+      }
+    </select>
+  </div>
+  <ol class="chart">
+    for day in forecast.days() {
+      if day == forecast.today and forecast.has_water_today {
+        <WaterDay day={day}/>
+      } else {
+        <TankDay forecast={forecast} day={day} repair={@repair}/>
+      }
+    }
+    <WaterDay day={forecast.next_water}/>
+  </ol>
+}
+
+view TankDay(forecast: Forecast, day: Day, repair: Day?) {
+  live liters = forecast.water_after(day, repair)
+  live is_dry = forecast.is_dry(day, repair)
+
+  <li class.dry={@is_dry}>
+    <DayLabel day={day}/>
+    <div class="bar">
+      <div
+        class="level"
+        style.height="{(@liters * 100).ceil_div(forecast.figures.tank_size)}%"
+      ></div>
+      if @is_dry { <Icon name={icons.sun}/> }
+      if forecast.deadline() == :repair_by(day) { <Icon name={icons.wrench}/> }
+    </div>
+    <b>
+      {if @is_dry { translate("Dry") } else { locale.number(@liters) }}
+    </b>
+  </li>
+}
+
+view WaterDay(day: Day) {
+  <li class="piped">
+    <DayLabel day={day}/>
+    <div class="bar"><Icon name={icons.droplet}/></div>
+    <b>{translate("Water")}</b>
+  </li>
+}
+
+view DayLabel(day: Day) {
+  <small>
+    {words.weekday(days.weekday(day), short: true)}
+    <br/>
+    {locale.number(days.date(day).day)}
+  </small>
+}

@@ -1,0 +1,47 @@
+// One request, for its customer, the plumbers and the dispatcher.
+import ../../src/requests
+import ./contact_card { ContactCard }
+import ./figures_card { FiguresCard }
+import ./history_list { HistoryList }
+import ./layout { Shell }
+import ./outlook { Outlook, WaterChart }
+import ./words
+
+view RequestScreen(id: Text) at "/requests/{id}" in Shell {
+  live detail = await Server.requests.one(id)
+  live request = @detail.summary
+  live is_open = @request.stage is :waiting | :taken
+
+  <title>{words.request_number(@request.number)}</title>
+  <main class="flow">
+    <header>
+      <hgroup>
+        <h1>{words.leak(@request.leak)}</h1>
+        <p>
+          <a href="/water-days/{@request.neighborhood_id}">{@request.neighborhood}</a>
+          " · {words.request_number(@request.number)}"
+        </p>
+      </hgroup>
+    </header>
+    <div class="two-panes">
+      <div class="stack">
+        if @is_open {
+          <div class="card stack">
+            <Outlook forecast={@request.forecast}/>
+            <WaterChart
+              forecast={@request.forecast}
+              key={(@request.forecast.today, @request.forecast.next_water)}
+            />
+          </div>
+          <FiguresCard detail={@detail}/>
+        } else {
+          <HistoryList entries={@detail.history}/>
+        }
+      </div>
+      <div class="stack">
+        <ContactCard detail={@detail}/>
+        if @is_open { <HistoryList entries={@detail.history}/> }
+      </div>
+    </div>
+  </main>
+}
