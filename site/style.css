@@ -10,6 +10,10 @@
 .facts dt { color: var(--muted-foreground); font-size: 0.8rem }
 .facts dd { margin: 0; font-weight: 600 }
 
+.cards, .field-pairs { display: grid; gap: 1rem }
+.cards { grid-template-columns: repeat(auto-fill, minmax(min(24rem, 100%), 1fr)); padding: 0; list-style: none }
+.field-pairs { grid-template-columns: repeat(auto-fit, minmax(min(15rem, 100%), 1fr)) }
+
 address { display: grid; gap: 0.5rem; font-style: normal; white-space: pre-line; overflow-wrap: anywhere }
 .with-icon { display: flex; gap: 0.6rem }
 .with-icon > svg { flex: none; margin-top: 0.2em; color: var(--muted-foreground) }

@@ -1,4 +1,4 @@
-import test_tabs { css }
+import test_tabs { BrowserTab, css }
 import server/scenarios { TestClient, anonymous, kill, start, wait }
 import ../share/days { march }
 import ../share/tank { figures }
@@ -145,5 +145,67 @@ test "the forecast moves on as days pass, and starts again after a water day" wi
     expect tab.texts(css(".source")) == [
       "Estimated by the customer on Mon, Mar 1. We count on the tank having filled on Sun, Mar 7.",
     ]
+  })
+}
+
+fn fill_in_report(tab: BrowserTab) {
+  tab.type("Neighborhood", "Marka")
+  tab.type("What's wrong", "Running toilet")
+  tab.type("Water left (liters)", "1500")
+  tab.type("Daily use (liters)", "160")
+  tab.type("Daily loss (liters)", "150")
+  tab.type("Phone", "078 555 0199")
+  tab.type("Address", "4 Fig Lane")
+}
+
+test "a customer sees the forecast while typing, and then follows the request" with test_tabs {
+  play(() => {
+    tab = joined("Omar").open_tab("/")
+    expect tab.has_text(css("main"), "You have no open requests.")
+    tab.click("Report a leak")
+    expect tab.is_visible("The dispatcher hasn't added any neighborhoods yet.")
+    _ = add_weekly(dispatcher(), "Marka", :sunday)
+    wait(3s)
+
+    fill_in_report(tab)
+    milestones: List<Text> = ["Wed, Mar 3", "Fri, Mar 5", "Sun, Mar 7"]
+    expect tab.is_visible("2 dry days") and tab.texts(css(".milestones dd")) == milestones
+    tab.click("Send the request")
+    expect tab.texts(css("address p")) == ["Omar", "4 Fig Lane", "078 555 0199"]
+
+    tab.visit("/")
+    expect tab.texts(css(".cards h2")) == ["Running toilet"]
+    expect tab.is_visible("2 dry days") and tab.texts(css(".milestones dd")) == milestones
+    expect tab.is_visible("Waiting for a plumber")
+  })
+}
+
+test "figures that can't be right are explained, and what was typed stays" with test_tabs {
+  play(() => {
+    tab = opening().huda.open_tab("/report")
+    mistakes = [
+      ("Water left (liters)", "2001", "The water left can't be more than the tank holds."),
+      ("Daily use (liters)", "0", "Enter from 1 to 100,000 liters."),
+      ("Daily loss (liters)", "-5", "Enter from 0 to 100,000 liters."),
+    ]
+
+    for (field, typed, message) in mistakes {
+      fill_in_report(tab)
+      tab.type(field, typed)
+      tab.click("Send the request")
+      expect tab.has_text(css("main"), message) and tab.value("Address") == "4 Fig Lane"
+    }
+  })
+}
+
+test "a leak is reported once, whatever the network does" with test_tabs {
+  play(() => {
+    huda = opening().huda
+    tab = huda.open_tab("/report")
+    fill_in_report(tab)
+    tab.set_network(each(:lost_request(1), :lost_reply(1), :repeat(5s)))
+    tab.click("Send the request")
+    wait(45s)
+    expect huda.send(Server.requests.mine()).size == 2 and tab.address().starts_with("/requests/")
   })
 }

@@ -8,6 +8,7 @@ import ./account_screen
 import ./home_screen
 import ./neighborhood_screen
 import ./people_screen
+import ./report_screen
 import ./request_screen
 import ./reset_screens
 import ./sign_in { SignInForm }

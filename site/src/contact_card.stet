@@ -1,8 +1,10 @@
 // A home's address, for those who may see it.
+import editing { Draft }
 import icons { Icon }
 import messages { translate }
 import ../../src/request { Contact }
 import ../../src/requests { Detail }
+import ./layout { Field }
 
 pub view ContactCard(detail: Detail) {
   <div class="card stack">
@@ -35,4 +37,23 @@ pub view PrivacyNote() {
       )}
     </small>
   </p>
+}
+
+pub view ContactFields(edit contact: Draft<Contact>) {
+  <div class="field-pairs">
+    <Field label={translate("Who to ask for")} value={edit @contact.name} required/>
+    <Field label={translate("Phone")} type="tel" value={edit @contact.phone} required/>
+  </div>
+  <Field
+    label={translate("Address")}
+    hint={translate("The street, building and floor, and a landmark.")}
+    value={edit @contact.address}
+    required
+  />
+  <div>
+    <label>
+      {translate("Anything else the plumber should know")}
+      <textarea value={edit @contact.note}></textarea>
+    </label>
+  </div>
 }

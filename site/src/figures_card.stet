@@ -1,7 +1,10 @@
 // The figures that a forecast rests on.
+import editing { Draft }
 import messages { translate }
+import ../../share/tank { Figures }
 import ../../src/requests { Detail }
 import ../../src/roles { Role }
+import ./layout { Field }
 import ./words
 
 table Say                       | text: Literal? {
@@ -27,5 +30,38 @@ pub view FiguresCard(detail: Detail) {
       {say(:source(detail.summary.estimated_by, words.date(detail.estimated_on)))}
       if detail.refilled_on is some(day) { " {say(:refilled(words.date(day)))}" }
     </p>
+  </div>
+}
+
+pub view FigureFields(edit figures: Draft<Figures>) {
+  <div class="field-pairs">
+    <Field
+      label={translate("Tank size (liters)")}
+      hint={translate("A cubic meter is 1,000 liters. Add up all the tanks.")}
+      value={edit @figures.tank_size}
+      inputmode="numeric"
+      required
+    />
+    <Field
+      label={translate("Water left (liters)")}
+      hint={translate("Lift the lid, or knock down the side to find the level.")}
+      value={edit @figures.water_left}
+      inputmode="numeric"
+      required
+    />
+    <Field
+      label={translate("Daily use (liters)")}
+      hint={translate("About 80 for each person in the home.")}
+      value={edit @figures.daily_use}
+      inputmode="numeric"
+      required
+    />
+    <Field
+      label={translate("Daily loss (liters)")}
+      hint={translate("A drip is about 20, a trickle 200, a steady stream 700.")}
+      value={edit @figures.daily_loss}
+      inputmode="numeric"
+      required
+    />
   </div>
 }

@@ -1,7 +1,10 @@
 // The first screen.
-import messages { translate }
+import ../../src/requests
 import ./layout { Shell }
+import ./my_requests_screen { MyRequests }
 
 view HomeScreen() at "/" in Shell {
-  <main class="flow"><a href="/water-days">{translate("See when the water comes")}</a></main>
+  live own = await Server.requests.mine()
+
+  <MyRequests own={@own}/>
 }

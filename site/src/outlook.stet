@@ -29,6 +29,11 @@ pub view Outlook(forecast: Forecast) {
       <p class="muted">{say(:left_now(forecast.figures.water_left))}</p>
     </div>
   </div>
+  <Milestones forecast={forecast}/>
+  <p class="advice">{advice(forecast).join(" ")}</p>
+}
+
+pub view Milestones(forecast: Forecast) {
   <dl class="facts milestones">
     <div>
       <dt>{translate("Repair by")}</dt>
@@ -43,7 +48,6 @@ pub view Outlook(forecast: Forecast) {
       <dd>{words.day(forecast.next_water, forecast.today)}</dd>
     </div>
   </dl>
-  <p class="advice">{advice(forecast).join(" ")}</p>
 }
 
 fn advice(forecast: Forecast) -> List<Text> {

@@ -6,13 +6,17 @@ import ../../share/forecast { Forecast }
 import ../../share/supply { Rota }
 import ../../src/request { Leak }
 import ../../src/roles { Role }
+import ../../src/summary { Stage, Summary }
 
-table Say                         | text: Literal? {
-  date(weekday: Text, date: Text) | `{weekday}, {date}`
-  how_often(weeks: Int)           | `{weeks, plural, one {Every week} other {Every # weeks}}`
-  rota(days: Text, weeks: Int)    | `{weeks, plural, one {Every {days}} other {{days}, every # weeks}}`
-  dry_days(count: Int)            | `{count, plural, =0 {No dry days} one {# dry day} other {# dry days}}`
-  request_number(number: Text)    | `Request {number}`
+table Say                             | text: Literal? {
+  date(weekday: Text, date: Text)     | `{weekday}, {date}`
+  how_often(weeks: Int)               | `{weeks, plural, one {Every week} other {Every # weeks}}`
+  rota(days: Text, weeks: Int)        | `{weeks, plural, one {Every {days}} other {{days}, every # weeks}}`
+  dry_days(count: Int)                | `{count, plural, =0 {No dry days} one {# dry day} other {# dry days}}`
+  request_number(number: Text)        | `Request {number}`
+  has_job(plumber: Text)              | `{plumber} has the job`
+  is_coming(plumber: Text, day: Text) | `{plumber} plans to come on {day}`
+  was_due(plumber: Text, day: Text)   | `{plumber} was due on {day}`
 }
 
 Say is translated
@@ -79,4 +83,23 @@ pub fn deadline(home: Forecast) -> Text {
 
 pub fn dry_from(home: Forecast) -> Text {
   if home.dry_days() == 0 { "–" } else { day(home.empties_on(), home.today) }
+}
+
+pub fn stage(reached: Stage) -> Text {
+  match reached {
+    :waiting => translate("Waiting")
+    :taken => translate("Taken")
+    :repaired => translate("Repaired")
+    :canceled => translate("Canceled")
+  }
+}
+
+pub fn progress(request: Summary) -> Text {
+  if request.stage is :waiting { return translate("Waiting for a plumber") }
+  plumber = request.plumber else return stage(request.stage)
+  match request.visit {
+    none => say(:has_job(plumber))
+    some(visit) if visit < request.forecast.today => say(:was_due(plumber, date(visit)))
+    some(visit) => say(:is_coming(plumber, date(visit)))
+  }
 }

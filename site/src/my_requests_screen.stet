@@ -1,0 +1,57 @@
+// The requests for the user's own home.
+import icons { Icon }
+import locale
+import messages { translate }
+import ../../src/requests
+import ../../src/summary { Summary }
+import ./request_card { RequestCard }
+import ./words
+
+pub view MyRequests(own: List<Summary>) {
+  live open = own.filter(it => it.stage is :waiting | :taken)
+  live closed = own.filter(it => it.stage is :repaired | :canceled)
+
+  <title>{translate("My home")}</title>
+  <main class="flow">
+    <header>
+      <hgroup>
+        <h1>{translate("My home")}</h1>
+        <p>{translate("We go first to the homes that face the most dry days.")}</p>
+      </hgroup>
+      <a class="button primary" href="/report">
+        <Icon name={icons.plus}/>{translate("Report a leak")}
+      </a>
+    </header>
+    if @open.is_empty() {
+      <p class="empty">
+        {translate("You have no open requests. If you're losing water, tell us.")}
+      </p>
+    } else {
+      <ul class="cards">
+        for request in @open {
+          <RequestCard request={request}>
+            <p class="with-icon"><Icon name={icons.wrench}/>{words.progress(request)}</p>
+          </RequestCard>
+        }
+      </ul>
+    }
+    if not @closed.is_empty() {
+      <h2>{translate("Earlier requests")}</h2>
+      <ul class="list">
+        for request in @closed { <ClosedRow request={request}/> }
+      </ul>
+    }
+  </main>
+}
+
+view ClosedRow(request: Summary) {
+  <li>
+    <div>
+      <a href="/requests/{request.id}">{words.leak(request.leak)}</a>
+      <small>{locale.moment_date(request.reported_at, zone: words.jordan)}</small>
+    </div>
+    <span class="badge" class.success={request.stage is :repaired}>
+      {words.stage(request.stage)}
+    </span>
+  </li>
+}

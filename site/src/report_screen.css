@@ -1,0 +1,1 @@
+.preview { position: sticky; top: 5rem }
