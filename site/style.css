@@ -5,6 +5,8 @@
 
 :root { --water: light-dark(#6ec3ea, #2b86b3); --font-size: 15px; --radius: 0.6rem }
 
+.card :is(h2, h3, p) { margin-block: 0 }
+
 /* A few labeled figures, side by side. */
 .facts { display: grid; grid-template-columns: repeat(auto-fit, minmax(5.5rem, 1fr)); gap: 0.75rem }
 .facts dt { color: var(--muted-foreground); font-size: 0.8rem }
@@ -19,7 +21,13 @@ address { display: grid; gap: 0.5rem; font-style: normal; white-space: pre-line;
 .with-icon > svg { flex: none; margin-top: 0.2em; color: var(--muted-foreground) }
 
 /* A main column with a narrower one beside it, which goes below on a small screen. */
-.two-panes { display: grid; grid-template-columns: minmax(0, 1fr); gap: 1.25rem; align-items: start }
+.two-panes {
+  display: grid;
+  grid-template-columns: minmax(0, 1fr);
+  align-items: start;
+  gap: 1.25rem;
+  max-width: none;
+}
 
 @media (width >= 56rem) {
   .two-panes { grid-template-columns: minmax(0, 8fr) minmax(0, 5fr) }

@@ -9,6 +9,12 @@ import ./state { State }
 
 pub fn role_of(user: User) -> Role { roles.with_rank(user.role) }
 
+pub fn check_works_here(user: User) {
+  if role_of(user) is :customer {
+    fail calls.forbidden("Only the cooperative's plumbers and dispatcher can see this.")
+  }
+}
+
 // A stranger can't tell a request from one that doesn't exist.
 pub fn visible_request(db: State, user: User, id: Str) -> Request {
   if db.requests.get(id) is some(found) {

@@ -57,8 +57,9 @@ fn set_up_users(name: Str) -> Customer {
     people: [user],
     staff: [copy desk, copy fitter],
     staff_only: [
-      "/_calls/people/*", "/_calls/neighborhoods/add", "/_calls/neighborhoods/change",
-      "/_calls/neighborhoods/set_day", "/_calls/neighborhoods/remove",
+      "/_calls/people/*", "/_calls/queue/list", "/_calls/neighborhoods/add",
+      "/_calls/neighborhoods/change", "/_calls/neighborhoods/set_day",
+      "/_calls/neighborhoods/remove",
     ],
     refused: [(signed_out, "/_calls/account/me"), (fitter, only_for_dispatchers)],
     leavers: [(leaver, desk.new_call(Server.people.set_disabled(leaver_id, true)))],

@@ -2,7 +2,6 @@
 import ../share/days { Day }
 import ../share/forecast { Forecast }
 import ./account
-import ./neighborhoods
 import ./request { Leak, Request }
 import ./roles { Role }
 import ./state { State }
@@ -24,7 +23,7 @@ pub data Summary {
 }
 
 pub fn summarize(db: State, id: Str, saved: Request, today: Day) -> Summary {
-  place = neighborhoods.find(db, saved.neighborhood_id)
+  place = db.neighborhoods.get(saved.neighborhood_id) else panic("an invariant keeps it there")
   Summary {
     id,
     number: saved.number,

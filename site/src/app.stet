@@ -6,8 +6,10 @@ import site
 import ./layout { Layout }
 import ./account_screen
 import ./home_screen
+import ./my_requests_screen
 import ./neighborhood_screen
 import ./people_screen
+import ./queue_screen
 import ./report_screen
 import ./request_screen
 import ./reset_screens

@@ -1,10 +1,14 @@
-// The first screen.
-import ../../src/requests
+// The first screen sends each person to the one that they use most.
+import router
+import ../../src/account
 import ./layout { Shell }
-import ./my_requests_screen { MyRequests }
 
 view HomeScreen() at "/" in Shell {
-  live own = await Server.requests.mine()
+  live me = await Server.account.me()
 
-  <MyRequests own={@own}/>
+  task move_on {
+    router.replace(if @me.role is :customer { "/my-home" } else { "/queue" })
+  }
+
+  <main aria-busy="true"></main>
 }

@@ -6,6 +6,7 @@ import router
 import widgets/dialog
 import widgets/toasts
 import ../../src/account
+import ../../src/roles { Role }
 import ./sign_in { SignInAgain }
 
 // Goes around every screen, including those for visitors.
@@ -34,14 +35,7 @@ pub view Shell(children: view()) in Layout {
         <Icon name={icons.droplet}/>
         {translate("Before the Tank Runs Dry")}
       </a>
-      <nav>
-        <NavLink section="water-days">
-          <Icon name={icons.calendar_days}/>{translate("Water days")}
-        </NavLink>
-        if @me.role is :dispatcher {
-          <NavLink section="people"><Icon name={icons.users}/>{translate("People")}</NavLink>
-        }
-      </nav>
+      <Navigation role={@me.role}/>
       <a class="account-link" href="/account" aria-label={translate("Your account")}>
         <Avatar name={@me.name}/>
         <span class="wide-only">{@me.name}</span>
@@ -49,6 +43,23 @@ pub view Shell(children: view()) in Layout {
     </header>
     children()
   </div>
+}
+
+view Navigation(role: Role) {
+  <nav>
+    if role is not :customer {
+      <NavLink section="queue"><Icon name={icons.list_ordered}/>{translate("Queue")}</NavLink>
+    }
+    if role is not :dispatcher {
+      <NavLink section="my-home"><Icon name={icons.house}/>{translate("My home")}</NavLink>
+    }
+    <NavLink section="water-days">
+      <Icon name={icons.calendar_days}/>{translate("Water days")}
+    </NavLink>
+    if role is :dispatcher {
+      <NavLink section="people"><Icon name={icons.users}/>{translate("People")}</NavLink>
+    }
+  </nav>
 }
 
 view NavLink(section: Str, children: view()) {

@@ -4,12 +4,14 @@ import locale
 import messages { translate }
 import ../../src/requests
 import ../../src/summary { Summary }
-import ./request_card { RequestCard }
+import ./layout { Shell }
+import ./request_card { Progress, RequestCard }
 import ./words
 
-pub view MyRequests(own: List<Summary>) {
-  live open = own.filter(it => it.stage is :waiting | :taken)
-  live closed = own.filter(it => it.stage is :repaired | :canceled)
+view MyRequestsScreen() at "/my-home" in Shell {
+  live own = await Server.requests.mine()
+  live open = @own.filter(it => it.stage is :waiting | :taken)
+  live closed = @own.filter(it => it.stage is :repaired | :canceled)
 
   <title>{translate("My home")}</title>
   <main class="flow">
@@ -30,7 +32,7 @@ pub view MyRequests(own: List<Summary>) {
       <ul class="cards">
         for request in @open {
           <RequestCard request={request}>
-            <p class="with-icon"><Icon name={icons.wrench}/>{words.progress(request)}</p>
+            <Progress request={request}/>
           </RequestCard>
         }
       </ul>

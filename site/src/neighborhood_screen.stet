@@ -65,11 +65,12 @@ view CalendarDay(place: Neighborhood, day: Day, today: Day, ...button) {
     ...
   >
     {locale.date(days.date(day), :month_and_day)}
-    if @has_water { <Icon name={icons.droplet}/> }
     if @is_changed {
       <small>
         {if @has_water { translate("Extra") } else { translate("Off") }}
       </small>
+    } else if @has_water {
+      <Icon name={icons.droplet}/>
     }
   </button>
 }

@@ -1,8 +1,17 @@
 // A request in a short list, such as a customer's own.
+import icons { Icon }
+import messages
+import ../../src/queue
 import ../../src/summary { Summary }
 import ./outlook { Milestones }
 import ./tank_gauge { TankGauge }
 import ./words
+
+table Say            | text: Literal? {
+  place(number: Int) | `Number {number, number} in the queue`
+}
+
+Say is translated
 
 pub view RequestCard(request: Summary, children: view()) {
   live home = request.forecast
@@ -27,4 +36,15 @@ pub view DryDaysBadge(count: Int) {
   <span class="badge dry-days" class.danger={count > 0} class.success={count == 0}>
     {words.dry_days(count)}
   </span>
+}
+
+pub view Progress(request: Summary) {
+  live place = Server.queue.place(request.id)
+
+  <div class="stack progress">
+    <p class="with-icon"><Icon name={icons.wrench}/>{words.progress(request)}</p>
+    if @place is some(some(number)) {
+      <p class="with-icon"><Icon name={icons.list_ordered}/>{say(:place(number))}</p>
+    }
+  </div>
 }

@@ -1,0 +1,11 @@
+.request { display: flex; align-items: center; gap: 0.75rem; padding-block: 0.3rem; --tank-width: 1.9rem }
+.request a { font-weight: 600 }
+.place { min-width: 1.4rem; color: var(--muted-foreground); font-size: 1.1rem; text-align: center }
+
+.lines { display: inline-grid; justify-items: start; gap: 0.1rem }
+.lines small { color: var(--muted-foreground); font-weight: 400 }
+.deadline.badge { font-size: 0.85rem; font-weight: 600 }
+
+.strip { display: flex; flex-wrap: wrap; gap: 2px; max-width: 10.5rem; margin-top: 0.2rem }
+.strip i { width: 0.6rem; height: 0.4rem; border-radius: 2px; background: var(--water) }
+.strip .dry { background: var(--destructive) }

@@ -1,0 +1,153 @@
+// Every open request, in the order that the server ranked them. No column can be sorted, so that
+// the driest homes are always at the top.
+import fields
+import icons { Icon }
+import locale
+import messages { translate }
+import extra/data_table
+import ../../share/days
+import ../../share/forecast { Forecast }
+import ../../src/account
+import ../../src/neighborhoods
+import ../../src/queue
+import ../../src/summary { Summary }
+import ./layout { Shell }
+import ./request_card { DryDaysBadge }
+import ./tank_gauge { TankGauge }
+import ./words
+
+data Row {
+  place: Int,
+  leak: Text,
+  number: Text,
+  neighborhood: Text,
+  plumber: Text,
+  request: Summary,
+}
+
+Row is fields.Fields
+
+fn Row.new(place: Int, request: Summary) -> Row {
+  Row {
+    place,
+    leak: words.leak(request.leak),
+    number: words.request_number(request.number),
+    neighborhood: request.neighborhood,
+    plumber: request.plumber else words.stage(:waiting),
+    request,
+  }
+}
+
+view QueueScreen() at "/queue" in Shell {
+  live me = await Server.account.me()
+  live today = await Server.neighborhoods.today()
+  live ranked = await Server.queue.list()
+
+  <title>{translate("Queue")}</title>
+  <main class="flow">
+    <header>
+      <hgroup>
+        <h1>{translate("Driest homes first")}</h1>
+        <p>{locale.date(days.date(@today), :full)}</p>
+      </hgroup>
+      if @me.role is :dispatcher {
+        <a class="button primary" href="/report">
+          <Icon name={icons.phone}/>{translate("Enter a phone request")}
+        </a>
+      }
+    </header>
+    <Totals ranked={@ranked}/>
+    <QueueTable ranked={@ranked}/>
+  </main>
+}
+
+view Totals(ranked: List<Summary>) {
+  live homes = ranked.map(it => it.forecast)
+
+  <dl class="stats">
+    <Total label={translate("Dry today")} count={@homes.count(it => it.is_dry(it.today))}/>
+    <Total label={translate("Last day to repair")} count={@homes.count(is_last_day)}/>
+    <Total
+      label={translate("Waiting for a plumber")}
+      count={ranked.count(it => it.stage is :waiting)}
+    />
+    <Total
+      label={translate("Liters lost a day")}
+      count={@homes.sum(it => Int(it.figures.daily_loss))}
+    />
+  </dl>
+}
+
+view Total(label: Str, count: Int) {
+  <div><dt>{label}</dt><dd>{locale.number(count)}</dd></div>
+}
+
+fn is_last_day(home: Forecast) -> Bool { home.deadline() == :repair_by(home.today) }
+
+view QueueTable(ranked: List<Summary>) {
+  live rows = List.filled_by(ranked.size, i => Row(i + 1, ranked[i]))
+  live columns = [
+    data_table.column("leak", translate("Request"), sortable: false, also_shows: ["number"]),
+    data_table.column("neighborhood", translate("Neighborhood"), sortable: false, filter: true),
+    data_table.column("dry_days", translate("Facing"), has_data: false),
+    data_table.column("deadline", translate("Repair by"), has_data: false),
+    data_table.column("next_water", translate("Next water"), has_data: false),
+    data_table.column("plumber", translate("Plumber"), sortable: false, filter: true),
+  ]
+  live table = data_table.table(@rows, row => row.request.id, @columns)
+
+  <data_table.DataTable
+    table={@table}
+    label={translate("Queue")}
+    empty={translate("No leaks are waiting to be repaired.")}
+  >
+    view cell(row, field) {
+      home = row.request.forecast
+      match field {
+        "leak" => <RequestCell row={row}/>
+        "dry_days" => <DryDaysCell home={home}/>
+        "deadline" => <DeadlineCell home={home}/>
+        "next_water" => <span class="next-water">{words.day(home.next_water, home.today)}</span>
+        else => "{@table.cell_text(row, field)}"
+      }
+    }
+  </data_table.DataTable>
+}
+
+view RequestCell(row: Row) {
+  <div class="request">
+    <b class="place">{locale.number(row.place)}</b>
+    <TankGauge figures={row.request.forecast.figures}/>
+    <div class="lines">
+      <a class="row-link" href="/requests/{row.request.id}">{row.leak}</a>
+      <small class="request-number">{row.number}</small>
+    </div>
+  </div>
+}
+
+// The strip has a mark for each day until the water comes.
+view DryDaysCell(home: Forecast) {
+  <div class="lines">
+    <DryDaysBadge count={home.dry_days()}/>
+    <span class="strip" aria-hidden="true">
+      for day in home.days() { <i class.dry={home.is_dry(day)}></i> }
+    </span>
+  </div>
+}
+
+table Say           | text: Literal? {
+  saves(count: Int) | `{count, plural, =0 {Needs a tanker} one {Today saves # day} other {Today saves # days}}`
+}
+
+Say is translated
+
+view DeadlineCell(home: Forecast) {
+  <div class="lines">
+    <span class="deadline" class.badge={is_last_day(home)} class.warning={is_last_day(home)}>
+      {words.deadline(home)}
+    </span>
+    if home.deadline() is :too_late {
+      <small class="saves">{say(:saves(home.dry_days() - home.dry_days(home.today)))}</small>
+    }
+  </div>
+}

@@ -1,0 +1,83 @@
+import test_tabs { BrowserTab, css }
+import server/scenarios { becomes_true, wait }
+import ../share/days { march }
+import ../share/tank { figures }
+import ./account { dispatcher, joined }
+import ./main { play }
+import ./neighborhoods { add_weekly }
+import ./people { plumber }
+import ./requests { Opening, opening, report_leak }
+
+with scenarios
+
+// Adds five requests to Huda's. Sorting them by age, water left or loss gives the wrong order.
+fn busy_monday() -> Opening {
+  scene = opening()
+  sahab = add_weekly(scene.desk, "Sahab", :tuesday)
+  _ = report_leak(scene.desk, sahab, figures(0, 200, 900))  // Empty, but water comes tomorrow.
+  _ = report_leak(scene.desk, scene.marka, figures(2_000, 200, 20))  // It lasts.
+  _ = report_leak(scene.desk, scene.marka, figures(900, 200, 400))  // Dry from Tuesday.
+  _ = report_leak(scene.desk, scene.marka, figures(1_500, 200, 300))  // It ties with Huda's.
+  _ = report_leak(scene.desk, sahab, figures(500, 200, 20))  // It only just lasts.
+  scene
+}
+
+fn numbers(tab: BrowserTab) -> Text {
+  tab.texts(css(".request-number")).map(text => text.replace("Request ", "")).join(" ")
+}
+
+test "a plumber sees the driest homes first, each with its last day to repair" with test_tabs {
+  play(() => {
+    _ = busy_monday()
+    tab = plumber("Rana").open_tab("/")
+    expect numbers(tab) == "4 1 5 2 6 3"
+    expect tab.texts(css(".dry-days"))
+      == ["5 dry days", "3 dry days", "3 dry days", "1 dry day", "No dry days", "No dry days"]
+    expect tab.texts(css(".deadline"))
+      == ["Too late", "Tomorrow", "Today", "Too late", "No deadline", "No deadline"]
+    expect tab.texts(css(".saves")) == ["Today saves 1 day", "Needs a tanker"]
+    expect tab.texts(css(".next-water"))[2..4] == ["Sun, Mar 7", "Tomorrow"]
+    expect tab.count(css(".strip i")) == 26 and tab.count(css(".strip .dry")) == 12
+    expect tab.texts(css(".stats dd")) == ["1", "1", "6", "1,940"]
+
+    tab.type("Search", "sahab")
+    wait(1s)
+    expect tab.texts(css(".place")) == ["4", "5"]
+  })
+}
+
+test "an open queue reorders itself when a water day is canceled" with test_tabs {
+  play(() => {
+    desk = busy_monday().desk
+    tab = plumber("Rana").open_tab("/queue")
+    sahab = copy desk.send(Server.neighborhoods.list())[1].id
+    desk.send(Server.neighborhoods.set_day(sahab, march(2), false))
+    expect becomes_true(5s, () => numbers(tab) == "2 6 4 1 5 3")
+  })
+}
+
+test "an open queue reorders itself at midnight" with test_tabs {
+  play(() => {
+    desk = busy_monday().desk
+    wait(11h + 59m)
+    tab = desk.open_tab("/queue")
+    expect numbers(tab) == "4 1 5 2 6 3"
+    wait(70s)
+    expect numbers(tab) == "4 2 1 5 3 6"
+  })
+}
+
+test "a customer sees their own place, and not the queue" with test_tabs {
+  play(() => {
+    Opening { huda, id, .. } = busy_monday()
+    expect huda.open_tab("/").is_visible("Number 2 in the queue")
+    expect huda.send(Server.queue.list()) fails e and e.kind is :forbidden
+    expect joined("Omar").send(Server.queue.place(id)) fails e and e.kind is :not_found
+  })
+}
+
+test "an empty queue says so" with test_tabs {
+  play(() => {
+    expect dispatcher().open_tab("/").is_visible("No leaks are waiting to be repaired.")
+  })
+}
