@@ -1,13 +1,16 @@
 // Who may see and do what. Queries and mutations get their requests and addresses from these
 // functions, and don't test the user themselves.
-import calls
+import calls { Seen }
 import server/backend { User }
 import server/private_rows
-import ./request { Contact, Request }
+import ./history { Version }
+import ./request { Contact, Request, Status }
 import ./roles { Role }
 import ./state { State }
 
 pub fn role_of(user: User) -> Role { roles.with_rank(user.role) }
+
+// ## Seeing
 
 pub fn check_works_here(user: User) {
   if role_of(user) is :customer {
@@ -27,6 +30,11 @@ pub fn visible_request(db: State, user: User, id: Str) -> Request {
 // The ids of the requests for the user's own home, newest first.
 pub fn own_requests(db: State, user: User) -> List<Text> {
   db.requests.all_with_key(it => it.customer, user.id).reversed().keys()
+}
+
+pub fn own_jobs(db: State, user: User) -> List<Text> {
+  check_works_here(user)
+  db.requests.all_with_key(it => it.plumber, user.id).keys()
 }
 
 // Whose a new request is. The dispatcher enters those that come by phone, which have no account.
@@ -57,4 +65,52 @@ fn is_in_charge(user: User, found: Request) -> Bool {
     :plumber => found.plumber_id() == user.id
     :customer => false
   }
+}
+
+// ## Doing
+
+pub type Action = take_job | plan | release | finish | cancel | reopen
+
+// The page offers just these.
+pub fn allowed(user: User, found: Request) -> List<Action> {
+  Action.all.filter(action => refusal(user, found, action) is none)
+}
+
+// Returns the request if the user may do `action` to it. Otherwise the page shows why not.
+pub fn request_for(db: State, user: User, id: Str, action: Action) -> Request {
+  found = visible_request(db, user, id)
+  if refusal(user, found, action) is some(reason) { fail calls.forbidden(reason) }
+  found
+}
+
+// The same, but it's also refused if the request has changed since the user saw it.
+pub fn request_as_seen(db: State, user: User, seen: Seen<Version>, action: Action) -> Request {
+  found = request_for(db, user, seen.value.id, action)
+  seen.check_unchanged(history.version(db, seen.value.id))
+  found
+}
+
+// The status comes first, since it's what explains a button on a screen that's out of date.
+fn refusal(user: User, found: Request, action: Action) -> Str? {
+  if status_refusal(action, found.status) is some(reason) { return reason }
+
+  role = role_of(user)
+  speaks_for_home = found.customer_id == user.id or role is :dispatcher
+  match action {
+    :take_job => if role is :plumber { none } else { "Only a plumber can take a job." }
+    :plan | :release | :finish if is_in_charge(user, found) => none
+    :plan | :release | :finish => "Only the job's plumber or the dispatcher can do that."
+    :cancel | :reopen if speaks_for_home => none
+    :cancel | :reopen => "Only the customer or the dispatcher can do that."
+  }
+}
+
+table status_refusal(action: Action, status: Status) -> Str? {
+  :reopen                      | :repaired or :canceled => none
+  :reopen                      | _                      => "This request is already open."
+  _                            | :repaired              => "This leak has already been repaired."
+  _                            | :canceled              => "This request has been canceled."
+  :take_job                    | :taken(_)              => "This job has already been taken."
+  :plan or :release or :finish | :waiting               => "No plumber has this job now."
+  _                            | _                      => none
 }

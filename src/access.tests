@@ -57,7 +57,7 @@ fn set_up_users(name: Str) -> Customer {
     people: [user],
     staff: [copy desk, copy fitter],
     staff_only: [
-      "/_calls/people/*", "/_calls/queue/list", "/_calls/neighborhoods/add",
+      "/_calls/people/*", "/_calls/queue/list", "/_calls/jobs/*", "/_calls/neighborhoods/add",
       "/_calls/neighborhoods/change", "/_calls/neighborhoods/set_day",
       "/_calls/neighborhoods/remove",
     ],

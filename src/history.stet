@@ -7,6 +7,11 @@ import ./state { State }
 // `by` is none for the customer, whose name is as private as their address.
 pub data Entry { at: Moment, by: Text?, what: Happening }
 
+// What someone had seen when they decided something. Every change to a request adds an event.
+pub data Version { id: Text, events: Int }
+
+pub fn version(db: State, id: Str) -> Version { Version { id, events: db.history.count_under(id) } }
+
 // Saves a request, along with what has just happened to it.
 pub fn save(edit db: State, edit tx: Tx, id: Str, take changed: Request, take what: Happening) {
   db.requests.put(id, changed)

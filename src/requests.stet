@@ -1,11 +1,11 @@
 // Reporting a leak, and following it afterwards.
-import calls
+import calls { Seen }
 import server/backend { Now, Tx, User }
 import server/private_rows { Private }
 import ../share/days { Day }
 import ../share/tank { Figures, Reading }
-import ./access
-import ./history { Entry }
+import ./access { Action }
+import ./history { Entry, Version }
 import ./jordan
 import ./neighborhoods
 import ./request { Contact, Household, Leak, Request }
@@ -21,6 +21,8 @@ pub data Detail {
   estimated_on: Day,
   refilled_on: Day?,
   history: List<Entry>,
+  version: Version,
+  allowed: List<Action>,
 }
 
 export query mine(user: User, now: Now, db: State) -> List<Summary> {
@@ -39,6 +41,8 @@ export query one(user: User, now: Now, db: State, id: Text) -> Detail {
     estimated_on: saved.reading.day,
     refilled_on: saved.reading.refilled_on(today, schedule),
     history: history.entries(db, id, saved),
+    version: history.version(db, id),
+    allowed: access.allowed(user, saved),
   }
 }
 
@@ -60,6 +64,19 @@ export mutation report(user: User, edit db: State, edit tx: Tx, given: Report) -
   db.households.insert(id, Private(id, Household { contact: given.contact }))
   history.save(edit db, edit tx, id, reported, :reported(given.figures))
   id
+}
+
+export mutation cancel(user: User, edit db: State, edit tx: Tx, seen: Seen<Version>) {
+  var changed = access.request_as_seen(db, user, seen, :cancel)
+  changed.status = :canceled
+  history.save(edit db, edit tx, seen.value.id, changed, :canceled)
+}
+
+export mutation reopen(user: User, edit db: State, edit tx: Tx, seen: Seen<Version>) {
+  var changed = access.request_as_seen(db, user, seen, :reopen)
+  check_has_room(db, user)
+  changed.status = :waiting
+  history.save(edit db, edit tx, seen.value.id, changed, :reopened)
 }
 
 // Anyone can join, so this keeps one account from flooding the queue.

@@ -28,6 +28,10 @@ pub fn report_leak(
   }))
 }
 
+pub fn as_seen(person: TestClient, id: Str) -> Seen<Version> {
+  Seen.of(person.send(Server.requests.one(id)).version)
+}
+
 // Where most scenes begin. It's Monday the 1st, and Marka gets water on Sunday the 7th. Huda's tank
 // will be dry from Thursday, unless her leak is repaired by Tuesday.
 pub data Opening { desk: TestClient, huda: TestClient, marka: Text, id: Text }
@@ -62,12 +66,17 @@ test "a request is seen whole by its customer and the dispatcher, in part by a p
 
 test "a customer can have three requests open, and the dispatcher can enter any number" {
   play(() => {
-    Opening { desk, huda, marka, .. } = opening()
+    Opening { desk, huda, marka, id } = opening()
     some_figures = figures(900, 200, 100)
     for _ in 0..4 { _ = report_leak(desk, marka, some_figures) }
     for _ in 0..2 { _ = report_leak(huda, marka, some_figures) }
     expect report_leak(huda, marka, some_figures) fails e and e.message.contains("three open")
     expect huda.send(Server.requests.mine()).map(it => it.number) == [7, 6, 1]
+
+    huda.send(Server.requests.cancel(as_seen(huda, id)))
+    _ = report_leak(huda, marka, some_figures)
+    expect huda.send(Server.requests.reopen(as_seen(huda, id))) fails e
+      and e.message.contains("three open")
   })
 }
 
@@ -75,8 +84,7 @@ test "a request needs a neighborhood, which then can't be removed" {
   play(() => {
     Opening { desk, huda, marka, .. } = opening()
     expect report_leak(huda, "nowhere", figures(900, 200, 100)) fails e and e.kind is :not_found
-    removing =
-      Server.neighborhoods.remove(calls.Seen.of(desk.send(Server.neighborhoods.one(marka))))
+    removing = Server.neighborhoods.remove(Seen.of(desk.send(Server.neighborhoods.one(marka))))
     expect desk.send(removing) fails e and e.message.contains("has requests")
   })
 }

@@ -1,0 +1,51 @@
+// A job's way from the queue to its repair.
+import calls { Seen }
+import server/backend { Now, Tx, User }
+import ../share/days { Day }
+import ../share/visits
+import ./access
+import ./history { Version }
+import ./jordan
+import ./queue
+import ./request { Contact, Job }
+import ./state { State }
+import ./summary { Summary, summarize }
+
+pub data OwnJob { summary: Summary, contact: Contact? }
+
+// A plumber's own jobs, in the queue's order.
+export query mine(user: User, now: Now, db: State) -> List<OwnJob> {
+  today = jordan.today(now)
+  held = access.own_jobs(db, user)
+    .map(id => summarize(db, id, access.visible_request(db, user, id), today))
+  queue.ranked(held).map(it => OwnJob { summary: it, contact: access.contact(db, user, it.id) })
+}
+
+export mutation take_job(user: User, edit db: State, edit tx: Tx, id: Text) {
+  var changed = access.request_for(db, user, id, :take_job)
+  changed.status = :taken(Job { plumber_id: tx.user_id })
+  history.save(edit db, edit tx, id, changed, :taken)
+}
+
+export mutation plan(user: User, edit db: State, edit tx: Tx, seen: Seen<Version>, day: Day) {
+  var changed = access.request_as_seen(db, user, seen, :plan)
+  if not visits.possible_days(jordan.today(tx.now)).has(day) {
+    fail calls.invalid("Choose a day in the next two weeks.", field: "day")
+  }
+
+  plumber_id = changed.plumber_id() else panic("only a job that's taken can be planned")
+  changed.status = :taken(Job { plumber_id, visit: day })
+  history.save(edit db, edit tx, seen.value.id, changed, :planned(day))
+}
+
+export mutation release(user: User, edit db: State, edit tx: Tx, seen: Seen<Version>) {
+  var changed = access.request_as_seen(db, user, seen, :release)
+  changed.status = :waiting
+  history.save(edit db, edit tx, seen.value.id, changed, :released)
+}
+
+export mutation finish(user: User, edit db: State, edit tx: Tx, seen: Seen<Version>) {
+  var changed = access.request_as_seen(db, user, seen, :finish)
+  changed.status = :repaired
+  history.save(edit db, edit tx, seen.value.id, changed, :repaired)
+}
