@@ -1,10 +1,12 @@
 import tasks
-import server/scenarios { TestClient }
+import test_tabs { css }
+import server/scenarios { TestClient, becomes_true, wait }
 import ../share/days { march }
+import ../share/tank { figures }
 import ./account { joined }
 import ./main { play }
 import ./people { plumber }
-import ./requests { Opening, as_seen, opening }
+import ./requests { Opening, as_seen, opening, report_leak }
 
 with scenarios
 
@@ -88,5 +90,93 @@ test "a canceled job leaves the queue and its plumber, and comes back waiting if
 
     huda.send(Server.requests.reopen(as_seen(huda, id)))
     expect desk.send(Server.queue.list())[0].stage is :waiting and not sees_address(rana, id)
+  })
+}
+
+// ## Through the page
+
+test "a customer watches a plumber take, plan and finish the job, and reopens it" with test_tabs {
+  play(() => {
+    Opening { huda, id, .. } = opening()
+    (home, van) = (huda.open_tab("/"), plumber("Rana").open_tab("/"))
+    van.click("Leaking pipe")
+    expect not van.received_text().contains("Olive")
+    van.click("Take this job")
+    expect van.is_visible("12 Olive Street")
+    expect becomes_true(5s, () => home.is_visible("Rana has the job"))
+
+    van.click("Plan the visit")
+    van.type("Day", "Wed, Mar 3: 2 dry days")
+    van.click("Save")
+    expect becomes_true(5s, () => home.is_visible("Rana plans to come on Wed, Mar 3"))
+
+    van.click("Mark repaired")
+    van.click("Yes, it's repaired")
+    expect not van.is_visible("12 Olive Street")
+    expect becomes_true(5s, () => home.texts(css(".list .badge")) == ["Repaired"])
+
+    home.visit("/requests/{id}")
+    home.click("It's still leaking")
+    expect home.texts(css(".history b"))
+      == ["Reopened", "Repaired", "Visit planned for Wed, Mar 3", "Job taken", "Leak reported"]
+    expect home.texts(css(".history bdi"))
+      == ["The customer", "Rana", "Rana", "Rana", "The customer"]
+  })
+}
+
+test "of two plumbers who both see a job as free, the slower is told that it's taken"
+    with test_tabs {
+  play(() => {
+    page = "/requests/{opening().id}"
+    (rana, lina) = (plumber("Rana").open_tab(page), plumber("Lina").open_tab(page))
+    lina.set_network(:late_request(2s))
+    lina.click("Take this job")
+    rana.click("Take this job")
+    expect becomes_true(9s, () => lina.is_visible("This job has already been taken."))
+    expect becomes_true(9s, () => lina.is_visible("Rana has the job"))
+    expect not lina.received_text().contains("Olive")
+  })
+}
+
+test "a plumber whose reply is lost isn't told that her own job is taken" with test_tabs {
+  play(() => {
+    page = "/requests/{opening().id}"
+    tab = plumber("Rana").open_tab(page)
+    tab.set_network(:lost_reply(1))
+    tab.click("Take this job")
+    wait(45s)
+    expect tab.is_visible("12 Olive Street") and not tab.screen().contains("already")
+  })
+}
+
+test "a plumber's jobs are driest first, and one that's put back leaves her screen" with test_tabs {
+  play(() => {
+    Opening { desk, marka, id, .. } = opening()
+    (rana, drier) = (plumber("Rana"), report_leak(desk, marka, figures(0, 200, 50), "4 Fig Lane"))
+    tab = rana.open_tab("/my-jobs")
+    expect tab.is_visible("You have no jobs now.")
+    for job in [copy id, drier] { rana.send(Server.jobs.take_job(job)) }
+    expect becomes_true(5s, () => tab.texts(css(".dry-days")) == ["6 dry days", "3 dry days"])
+    expect tab.texts(css("address p:nth-child(2)")) == ["4 Fig Lane", "12 Olive Street"]
+
+    office = desk.open_tab("/requests/{id}")
+    office.click("Put back")
+    office.click("Put it back")
+    expect becomes_true(5s, () => not tab.screen().contains("Olive"))
+  })
+}
+
+test "a visit that was missed says so, and the customer can give up" with test_tabs {
+  play(() => {
+    Opening { huda, id, .. } = opening()
+    rana = plumber("Rana")
+    rana.send(Server.jobs.take_job(id))
+    rana.send(Server.jobs.plan(as_seen(rana, id), march(1)))
+    wait(24h)
+    tab = huda.open_tab("/requests/{id}")
+    expect tab.is_visible("Rana was due on Mon, Mar 1")
+    tab.click("Cancel the request")
+    tab.click("Cancel it")
+    expect tab.texts(css(".job-bar p")) == ["Canceled"] and tab.count(css(".chart")) == 0
   })
 }

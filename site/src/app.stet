@@ -6,6 +6,7 @@ import site
 import ./layout { Layout }
 import ./account_screen
 import ./home_screen
+import ./my_jobs_screen
 import ./my_requests_screen
 import ./neighborhood_screen
 import ./people_screen

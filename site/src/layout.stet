@@ -50,6 +50,9 @@ view Navigation(role: Role) {
     if role is not :customer {
       <NavLink section="queue"><Icon name={icons.list_ordered}/>{translate("Queue")}</NavLink>
     }
+    if role is :plumber {
+      <NavLink section="my-jobs"><Icon name={icons.wrench}/>{translate("My jobs")}</NavLink>
+    }
     if role is not :dispatcher {
       <NavLink section="my-home"><Icon name={icons.house}/>{translate("My home")}</NavLink>
     }
@@ -80,4 +83,11 @@ pub view Field(label: Str, hint: Str = "", ...input) {
       if not hint.is_empty() { <small>{hint}</small> }
     </label>
   </div>
+}
+
+pub view SaveOrCancel(on.cancel) {
+  <footer>
+    <button type="button" on.click={on.cancel()}>{translate("Cancel")}</button>
+    <button class="primary">{translate("Save")}</button>
+  </footer>
 }

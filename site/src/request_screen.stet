@@ -3,6 +3,7 @@ import ../../src/requests
 import ./contact_card { ContactCard }
 import ./figures_card { FiguresCard }
 import ./history_list { HistoryList }
+import ./job_bar { JobBar }
 import ./layout { Shell }
 import ./outlook { Outlook, WaterChart }
 import ./words
@@ -23,6 +24,7 @@ view RequestScreen(id: Text) at "/requests/{id}" in Shell {
         </p>
       </hgroup>
     </header>
+    <JobBar detail={@detail}/>
     <div class="two-panes">
       <div class="stack">
         if @is_open {

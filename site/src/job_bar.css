@@ -1,0 +1,1 @@
+.job-bar { justify-content: space-between; gap: 1rem }
