@@ -7,6 +7,9 @@
 
 .card :is(h2, h3, p) { margin-block: 0 }
 
+dialog.roomy { width: 38rem }
+dialog.roomy form { max-width: none }
+
 /* A few labeled figures, side by side. */
 .facts { display: grid; grid-template-columns: repeat(auto-fit, minmax(5.5rem, 1fr)); gap: 0.75rem }
 .facts dt { color: var(--muted-foreground); font-size: 0.8rem }

@@ -69,7 +69,7 @@ fn is_in_charge(user: User, found: Request) -> Bool {
 
 // ## Doing
 
-pub type Action = take_job | plan | release | finish | cancel | reopen
+pub type Action = take_job | plan | release | finish | cancel | reopen | correct | readdress
 
 // The page offers just these.
 pub fn allowed(user: User, found: Request) -> List<Action> {
@@ -90,6 +90,11 @@ pub fn request_as_seen(db: State, user: User, seen: Seen<Version>, action: Actio
   found
 }
 
+// The part that the user plays in this request. A plumber is a customer at her own home.
+pub fn standing(user: User, found: Request) -> Role {
+  if is_in_charge(user, found) { role_of(user) } else { :customer }
+}
+
 // The status comes first, since it's what explains a button on a screen that's out of date.
 fn refusal(user: User, found: Request, action: Action) -> Str? {
   if status_refusal(action, found.status) is some(reason) { return reason }
@@ -100,8 +105,12 @@ fn refusal(user: User, found: Request, action: Action) -> Str? {
     :take_job => if role is :plumber { none } else { "Only a plumber can take a job." }
     :plan | :release | :finish if is_in_charge(user, found) => none
     :plan | :release | :finish => "Only the job's plumber or the dispatcher can do that."
-    :cancel | :reopen if speaks_for_home => none
-    :cancel | :reopen => "Only the customer or the dispatcher can do that."
+    :cancel | :reopen | :readdress if speaks_for_home => none
+    :cancel | :reopen | :readdress => "Only the customer or the dispatcher can do that."
+    :correct if is_in_charge(user, found) => none
+    :correct if not speaks_for_home => "Only the job's plumber can correct its figures."
+    :correct if found.status is :waiting => none
+    :correct => "A plumber has this job. Give her or the dispatcher your new figures."
   }
 }
 

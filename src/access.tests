@@ -17,6 +17,7 @@ test "each route keeps users apart" with scenarios {
     :shared("/_calls/reset/*"),
     :shared("/_calls/neighborhoods/list"),
     :shared("/_calls/neighborhoods/one"),
+    :shared_reply("POST /_calls/queue/place"),  // A place depends on the other homes.
     :shared_input("POST /_calls/requests/report", "neighborhood_id"),
   ])
 }

@@ -2,16 +2,51 @@
 import editing { Draft }
 import icons { Icon }
 import messages { translate }
+import widgets/dialog
+import ../../src/corrections
 import ../../src/request { Contact }
 import ../../src/requests { Detail }
-import ./layout { Field }
+import ./layout { Field, SaveOrCancel }
 
 pub view ContactCard(detail: Detail) {
+  var is_editing = false
+
   <div class="card stack">
-    <h2>{translate("The home")}</h2>
-    if detail.contact is some(contact) { <ContactLines contact={contact}/> }
+    <header class="row">
+      <h2>{translate("The home")}</h2>
+      if detail.allowed.has(:readdress) {
+        <button class="small end" on.click={@is_editing = true}>
+          {translate("Change the details")}
+        </button>
+      }
+    </header>
+    if detail.contact is some(contact) {
+      <ContactLines contact={contact}/>
+      if @is_editing {
+        <ContactEditor id={detail.summary.id} contact={contact} on.close={@is_editing = false}/>
+      }
+    }
     <PrivacyNote/>
   </div>
+}
+
+view ContactEditor(id: Text, contact: Contact, on.close) {
+  var draft = Draft.of(contact)
+
+  <dialog.Dialog class="roomy" aria-label={translate("Contact details")} on.close={on.close()}>
+    <form
+      edits={edit @draft}
+      key={id}
+      on.submit={
+        await Server.corrections.readdress(id, form)
+        on.close()
+      }
+    >
+      <h2>{translate("Contact details")}</h2>
+      <ContactFields contact={edit @draft}/>
+      <SaveOrCancel on.cancel={on.close()}/>
+    </form>
+  </dialog.Dialog>
 }
 
 pub view ContactLines(contact: Contact) {

@@ -1,10 +1,12 @@
 // The figures that a forecast rests on.
 import editing { Draft }
 import messages { translate }
+import widgets/dialog
+import ../../src/corrections
 import ../../share/tank { Figures }
 import ../../src/requests { Detail }
 import ../../src/roles { Role }
-import ./layout { Field }
+import ./layout { Field, SaveOrCancel }
 import ./words
 
 table Say                       | text: Literal? {
@@ -17,9 +19,17 @@ Say is translated
 
 pub view FiguresCard(detail: Detail) {
   live figures = detail.summary.forecast.figures
+  var is_editing = false
 
   <div class="card stack">
-    <h2>{translate("The figures")}</h2>
+    <header class="row">
+      <h2>{translate("The figures")}</h2>
+      if detail.allowed.has(:correct) {
+        <button class="small end" on.click={@is_editing = true}>
+          {translate("Correct the figures")}
+        </button>
+      }
+    </header>
     <dl class="facts figures">
       <div><dt>{translate("Water left")}</dt><dd>{say(:liters(@figures.water_left))}</dd></div>
       <div><dt>{translate("Daily use")}</dt><dd>{say(:liters(@figures.daily_use))}</dd></div>
@@ -30,7 +40,29 @@ pub view FiguresCard(detail: Detail) {
       {say(:source(detail.summary.estimated_by, words.date(detail.estimated_on)))}
       if detail.refilled_on is some(day) { " {say(:refilled(words.date(day)))}" }
     </p>
+    if @is_editing {
+      <FiguresEditor id={detail.summary.id} figures={@figures} on.close={@is_editing = false}/>
+    }
   </div>
+}
+
+view FiguresEditor(id: Text, figures: Figures, on.close) {
+  var draft = Draft.of(figures)
+
+  <dialog.Dialog class="roomy" aria-label={translate("Today's figures")} on.close={on.close()}>
+    <form
+      edits={edit @draft}
+      key={id}
+      on.submit={
+        await Server.corrections.correct(id, form)
+        on.close()
+      }
+    >
+      <h2>{translate("Today's figures")}</h2>
+      <FigureFields figures={edit @draft}/>
+      <SaveOrCancel on.cancel={on.close()}/>
+    </form>
+  </dialog.Dialog>
 }
 
 pub view FigureFields(edit figures: Draft<Figures>) {

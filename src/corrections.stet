@@ -1,0 +1,47 @@
+// Putting right what a request first said.
+import calls { Edit }
+import server/backend { Tx, User }
+import server/private_rows { Private }
+import ../share/tank { Figures, Reading }
+import ./access
+import ./history
+import ./jordan
+import ./neighborhoods
+import ./request { Contact, Household }
+import ./state { State }
+
+// The form starts from the figures as they stand today, and what's saved is a reading for today.
+export mutation correct(
+  user: User,
+  edit db: State,
+  edit tx: Tx,
+  id: Text,
+  typed: Edit<Figures>,
+) -> Figures {
+  var changed = access.request_for(db, user, id, :correct)
+  today = jordan.today(tx.now)
+  schedule = neighborhoods.find(db, changed.neighborhood_id).schedule
+  figures = typed.over(changed.reading.as_of(today, schedule))
+  changed.reading = Reading { figures, day: today }
+  changed.estimated_by = access.standing(user, changed)
+  history.save(edit db, edit tx, id, changed, :corrected(figures))
+  figures
+}
+
+export mutation readdress(
+  user: User,
+  edit db: State,
+  edit tx: Tx,
+  id: Text,
+  typed: Edit<Contact>,
+) -> Contact {
+  saved = access.request_for(db, user, id, :readdress)
+  current = access.contact(db, user, id) else panic("whoever may change an address may see it")
+  contact = typed.over(current)
+  if contact != current {
+    db.households.put(id, Private(id, Household { contact }))
+    history.save(edit db, edit tx, id, saved, :readdressed)
+  }
+
+  contact
+}
