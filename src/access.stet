@@ -86,7 +86,7 @@ pub fn request_for(db: State, user: User, id: Str, action: Action) -> Request {
 // The same, but it's also refused if the request has changed since the user saw it.
 pub fn request_as_seen(db: State, user: User, seen: Seen<Version>, action: Action) -> Request {
   found = request_for(db, user, seen.value.id, action)
-  seen.check_unchanged(history.version(db, seen.value.id))
+  seen.check_unchanged(Version { id: seen.value.id, revision: found.revision })
   found
 }
 

@@ -24,7 +24,7 @@ export mutation correct(
   figures = typed.over(changed.reading.as_of(today, schedule))
   changed.reading = Reading { figures, day: today }
   changed.estimated_by = access.standing(user, changed)
-  history.save(edit db, edit tx, id, changed, :corrected(figures))
+  history.save(edit db, tx, id, changed, :corrected(figures))
   figures
 }
 
@@ -40,7 +40,7 @@ export mutation readdress(
   contact = typed.over(current)
   if contact != current {
     db.households.put(id, Private(id, Household { contact }))
-    history.save(edit db, edit tx, id, saved, :readdressed)
+    history.save(edit db, tx, id, saved, :readdressed)
   }
 
   contact

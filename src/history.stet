@@ -7,15 +7,14 @@ import ./state { State }
 // `by` is none for the customer, whose name is as private as their address.
 pub data Entry { at: Moment, by: Text?, what: Happening }
 
-// What someone had seen when they decided something. Every change to a request adds an event.
-pub data Version { id: Text, events: Int }
-
-pub fn version(db: State, id: Str) -> Version { Version { id, events: db.history.count_under(id) } }
+// What someone had seen when they decided something.
+pub data Version { id: Text, revision: Int }
 
 // Saves a request, along with what has just happened to it.
-pub fn save(edit db: State, edit tx: Tx, id: Str, take changed: Request, take what: Happening) {
+pub fn save(edit db: State, tx: Tx, id: Str, take changed: Request, take what: Happening) {
+  changed.revision += 1
+  db.history.insert((id, changed.revision), Event { at: tx.now, user_id: tx.user_id, what })
   db.requests.put(id, changed)
-  db.history.insert((id, tx.new_id()), Event { at: tx.now, user_id: tx.user_id, what })
 }
 
 // Newest first.

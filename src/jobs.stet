@@ -24,7 +24,7 @@ export query mine(user: User, now: Now, db: State) -> List<OwnJob> {
 export mutation take_job(user: User, edit db: State, edit tx: Tx, id: Text) {
   var changed = access.request_for(db, user, id, :take_job)
   changed.status = :taken(Job { plumber_id: tx.user_id })
-  history.save(edit db, edit tx, id, changed, :taken)
+  history.save(edit db, tx, id, changed, :taken)
 }
 
 export mutation plan(user: User, edit db: State, edit tx: Tx, seen: Seen<Version>, day: Day) {
@@ -35,17 +35,38 @@ export mutation plan(user: User, edit db: State, edit tx: Tx, seen: Seen<Version
 
   plumber_id = changed.plumber_id() else panic("only a job that's taken can be planned")
   changed.status = :taken(Job { plumber_id, visit: day })
-  history.save(edit db, edit tx, seen.value.id, changed, :planned(day))
+  history.save(edit db, tx, seen.value.id, changed, :planned(day))
 }
 
 export mutation release(user: User, edit db: State, edit tx: Tx, seen: Seen<Version>) {
   var changed = access.request_as_seen(db, user, seen, :release)
   changed.status = :waiting
-  history.save(edit db, edit tx, seen.value.id, changed, :released)
+  history.save(edit db, tx, seen.value.id, changed, :released)
 }
 
 export mutation finish(user: User, edit db: State, edit tx: Tx, seen: Seen<Version>) {
   var changed = access.request_as_seen(db, user, seen, :finish)
   changed.status = :repaired
-  history.save(edit db, edit tx, seen.value.id, changed, :repaired)
+  history.save(edit db, tx, seen.value.id, changed, :repaired)
+}
+
+// For someone who has stopped being a plumber, so that no home goes on waiting for her.
+pub fn release_all(edit db: State, tx: Tx, plumber_id: Str) {
+  for id in db.requests.all_with_key(it => it.plumber, plumber_id).keys() {
+    // No event has gone, and each request that has changed so far has a new one.
+    invariant every key: (Text, Int) {
+      if (old db).history.has(key) { db.history.has(key) }
+    }
+
+    invariant every other: Text {
+      identical(db.requests.row(other), (old db).requests.row(other))
+        or (db.requests.row(other) is some(row)
+          and db.history.has((other, row.revision))
+          and not (old db).history.has((other, row.revision)))
+    }
+
+    var changed = db.requests.get(id) else continue
+    changed.status = :waiting
+    history.save(edit db, tx, id, changed, :released)
+  }
 }

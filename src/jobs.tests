@@ -5,7 +5,7 @@ import ../share/days { march }
 import ../share/tank { figures }
 import ./account { joined }
 import ./main { play }
-import ./people { plumber }
+import ./people { invited, plumber }
 import ./requests { Opening, as_seen, opening, report_leak }
 
 with scenarios
@@ -90,6 +90,27 @@ test "a canceled job leaves the queue and its plumber, and comes back waiting if
 
     huda.send(Server.requests.reopen(as_seen(huda, id)))
     expect desk.send(Server.queue.list())[0].stage is :waiting and not sees_address(rana, id)
+  })
+}
+
+test "a plumber who leaves loses her jobs, and her colleague doesn't" {
+  play(() => {
+    Opening { desk, marka, id, .. } = opening()
+    ((rana, rana_id), lina) = (invited("Rana", :plumber), plumber("Lina"))
+    rana.send(Server.jobs.take_job(id))
+    for taker in [copy rana, lina] {
+      taker.send(Server.jobs.take_job(report_leak(desk, marka, figures(2_000, 100, 10))))
+    }
+
+    if each(true, false) {
+      desk.send(Server.people.set_role(rana_id, :customer))
+    } else {
+      desk.send(Server.people.set_disabled(rana_id, true))
+    }
+
+    expect desk.send(Server.queue.list()).map(it => it.plumber else "nobody")
+      == ["nobody", "nobody", "Lina"]
+    expect not sees_address(rana, id)
   })
 }
 

@@ -8,6 +8,7 @@ import server/members
 import server/password_reset
 import ./account
 import ./account_mail
+import ./jobs
 import ./request { Name }
 import ./roles { Role }
 import ./state { database, State }
@@ -70,20 +71,22 @@ export mutation withdraw(staff: Staff, edit db: State, edit tx: Tx, id: Text) {
   db.names.remove(id)
 }
 
-export mutation set_role(staff: Staff, edit _db: State, edit tx: Tx, id: Text, role: Role) {
+export mutation set_role(staff: Staff, edit db: State, edit tx: Tx, id: Text, role: Role) {
   members.set_role(edit tx, id, role.rank(), members.as_staff(staff), database)
+  if role is not :plumber { jobs.release_all(edit db, tx, id) }
 }
 
 // For someone who has left. They're signed out and can't sign in, and their rows stay.
 export mutation set_disabled(
   staff: Staff,
-  edit _db: State,
+  edit db: State,
   edit tx: Tx,
   id: Text,
   is_disabled: Bool,
 ) {
   if is_disabled {
     members.disable(edit tx, id, members.as_staff(staff), database)
+    jobs.release_all(edit db, tx, id)
   } else {
     members.enable(edit tx, id, members.as_staff(staff), database)
   }

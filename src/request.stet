@@ -20,6 +20,7 @@ pub data Request {
   reading: Reading,
   estimated_by: Role,
   status: Status = :waiting,
+  revision: Int = 0,  // The number of its latest event.
 }
 
 pub fn Request.is_open(self) -> Bool { @status is :waiting | :taken(_) }

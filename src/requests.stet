@@ -41,7 +41,7 @@ export query one(user: User, now: Now, db: State, id: Text) -> Detail {
     estimated_on: saved.reading.day,
     refilled_on: saved.reading.refilled_on(today, schedule),
     history: history.entries(db, id, saved),
-    version: history.version(db, id),
+    version: Version { id, revision: saved.revision },
     allowed: access.allowed(user, saved),
   }
 }
@@ -62,21 +62,21 @@ export mutation report(user: User, edit db: State, edit tx: Tx, given: Report) -
   id = tx.new_id()
   if db.requests.has(id) { panic("a new id isn't in use") }
   db.households.insert(id, Private(id, Household { contact: given.contact }))
-  history.save(edit db, edit tx, id, reported, :reported(given.figures))
+  history.save(edit db, tx, id, reported, :reported(given.figures))
   id
 }
 
 export mutation cancel(user: User, edit db: State, edit tx: Tx, seen: Seen<Version>) {
   var changed = access.request_as_seen(db, user, seen, :cancel)
   changed.status = :canceled
-  history.save(edit db, edit tx, seen.value.id, changed, :canceled)
+  history.save(edit db, tx, seen.value.id, changed, :canceled)
 }
 
 export mutation reopen(user: User, edit db: State, edit tx: Tx, seen: Seen<Version>) {
   var changed = access.request_as_seen(db, user, seen, :reopen)
   check_has_room(db, user)
   changed.status = :waiting
-  history.save(edit db, edit tx, seen.value.id, changed, :reopened)
+  history.save(edit db, tx, seen.value.id, changed, :reopened)
 }
 
 // Anyone can join, so this keeps one account from flooding the queue.

@@ -47,8 +47,8 @@ pub type State {
   // By the request's id, which is also the row's owner. Only `access.contact` can look inside.
   pub households: store.Table<Text, Private<Household>> = store.Table(),
 
-  // By the request's id and then the event's.
-  pub history: store.Table<(Text, Text), Event> = store.Table(),
+  // By the request's id, and the revision that the event made.
+  pub history: store.Table<(Text, Int), Event> = store.Table(),
 }
 
 pub State is store.Tables
@@ -116,7 +116,8 @@ pub State is saved_state.Stored {
 
     by_its_people = requests.all_changes(before.requests, (_, old_request, new_request) => {
       was = old_request else return true
-      taken = Request { ..was, status: :taken(Job { plumber_id: tx.user_id }) }
+      job = Job { plumber_id: tx.user_id }
+      taken = Request { ..was, status: :taken(job), revision: was.revision + 1 }
       was.customer_id == tx.user_id or was.plumber_id() == tx.user_id or new_request == taken
     })
 
@@ -136,8 +137,9 @@ pub State is saved_state.Stored {
     )
     proved require kept_households
 
-    is_recorded = requests.all_changes(before.requests, (id, _, _) => {
-      history.count_under(id) > before.history.count_under(id)
+    is_recorded = requests.all_changes(before.requests, (id, _, new_request) => {
+      revision = new_request?.revision else return false
+      history.has((id, revision)) and not before.history.has((id, revision))
     })
 
     kept_recording = tx.keeps_rule("every change to a request is in its history", is_recorded)

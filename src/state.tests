@@ -37,7 +37,7 @@ fn sample_state() -> State {
   db.neighborhoods.insert("wehdat", neighborhood("Wehdat"))
   db.requests.insert("waiting", leak_at("huda"))
   db.requests.insert("taken", leak_at("huda", taken_by("rana")))
-  db.history.insert(("taken", "1"), some_event())
+  db.history.insert(("taken", 0), some_event())
   db
 }
 
@@ -60,8 +60,8 @@ fn is_allowed(user_id: Str, make_edit: fn(edit State)) -> Bool {
 // The same for saving a request, along with an event.
 fn rule_against(user_id: Str, id: Str, request: Request) -> Text {
   broken_rule(user_id, db => {
-    db.requests.put(id, request)
-    db.history.insert((id, "2"), some_event())
+    db.requests.put(id, Request { ..request, revision: 1 })
+    db.history.insert((id, 1), some_event())
   })
 }
 
@@ -113,10 +113,11 @@ test "only its customer and the dispatcher change an address" {
 }
 
 test "every change is in the history, which is never rewritten" {
-  expect not is_allowed("huda", db => db.requests.put("waiting", leak_at("huda", :canceled)))
-  expect not is_allowed("dina", db => db.history.remove(("taken", "1")))
+  id = each("waiting", "taken")
+  expect not is_allowed("huda", db => db.requests.put(id, leak_at("huda", :canceled)))
+  expect not is_allowed("dina", db => db.history.remove(("taken", 0)))
   forged = Event { ..some_event(), user_id: "lina" }
-  expect not is_allowed("dina", db => db.history.put(("taken", "1"), forged))
+  expect not is_allowed("dina", db => db.history.put(("taken", 0), forged))
 }
 
 test "a request's neighborhood exists" {

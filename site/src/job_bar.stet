@@ -95,6 +95,7 @@ view VisitDialog(request: Summary, on.choose: Day, on.close) {
   }
 
   <dialog.Dialog aria-label={translate("The visit")} on.close={on.close()}>
+    // allow(unchecked-edit): the call also takes the version that was seen, and refuses an old one.
     <form on.submit={await choose(form)}>
       <h2>{translate("Plan the visit")}</h2>
       <label>
