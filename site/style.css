@@ -19,6 +19,10 @@ dialog.roomy form { max-width: none }
 .cards { grid-template-columns: repeat(auto-fill, minmax(min(24rem, 100%), 1fr)); padding: 0; list-style: none }
 .field-pairs { grid-template-columns: repeat(auto-fit, minmax(min(15rem, 100%), 1fr)) }
 
+/* A table cell with a second line. */
+.lines { display: inline-grid; justify-items: start; gap: 0.1rem }
+.lines small { color: var(--muted-foreground); font-weight: 400 }
+
 address { display: grid; gap: 0.5rem; font-style: normal; white-space: pre-line; overflow-wrap: anywhere }
 .with-icon { display: flex; gap: 0.6rem }
 .with-icon > svg { flex: none; margin-top: 0.2em; color: var(--muted-foreground) }

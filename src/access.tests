@@ -39,7 +39,7 @@ test "only the dispatcher can tell what a member's email address is" with scenar
 }
 
 const only_for_dispatchers = """
-  /_calls/people/* /_calls/neighborhoods/*
+  /_calls/people/* /_calls/records/* /_calls/neighborhoods/*
   except /_calls/neighborhoods/list /_calls/neighborhoods/one /_calls/neighborhoods/today
   """
 
@@ -58,8 +58,8 @@ fn set_up_users(name: Str) -> Customer {
     people: [user],
     staff: [copy desk, copy fitter],
     staff_only: [
-      "/_calls/people/*", "/_calls/queue/list", "/_calls/jobs/*", "/_calls/neighborhoods/add",
-      "/_calls/neighborhoods/change", "/_calls/neighborhoods/set_day",
+      "/_calls/people/*", "/_calls/queue/list", "/_calls/records/*", "/_calls/jobs/*",
+      "/_calls/neighborhoods/add", "/_calls/neighborhoods/change", "/_calls/neighborhoods/set_day",
       "/_calls/neighborhoods/remove",
     ],
     refused: [(signed_out, "/_calls/account/me"), (fitter, only_for_dispatchers)],

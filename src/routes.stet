@@ -8,6 +8,7 @@ import ./jobs
 import ./neighborhoods
 import ./people
 import ./queue
+import ./records
 import ./requests
 import ./reset
 import ./state { database }
@@ -27,6 +28,7 @@ pub fn add(edit router: backend.Router) {
   neighborhoods.add_routes(edit router)
   people.add_routes(edit router)
   queue.add_routes(edit router)
+  records.add_routes(edit router)
   requests.add_routes(edit router)
   reset.add_routes(edit router)
   backend.add_sign_out(edit router, database)

@@ -19,10 +19,9 @@ pub NeighborhoodIndexes is store.Indexes<Text, Neighborhood> {
   }
 }
 
-// `open` and `closed` are by number.
+// `open` is by number.
 pub data RequestIndexes {
   open: store.Index<Int>,
-  closed: store.Index<Int>,
   customer: store.Index<Text>,
   plumber: store.Index<Text>,
   neighborhood: store.Index<Text>,
@@ -30,7 +29,7 @@ pub data RequestIndexes {
 
 pub RequestIndexes is store.Indexes<Text, Request> {
   fn add_keys(edit self, _id: Text, request: Request) {
-    if request.is_open() { @open.add(request.number) } else { @closed.add(request.number) }
+    if request.is_open() { @open.add(request.number) }
     if request.customer_id is some(id) { @customer.add(id) }
     if request.plumber_id() is some(id) { @plumber.add(id) }
     @neighborhood.add(request.neighborhood_id)

@@ -39,7 +39,7 @@ pub fn summarize(db: State, id: Str, saved: Request, today: Day) -> Summary {
   }
 }
 
-fn stage_of(saved: Request) -> Stage {
+pub fn stage_of(saved: Request) -> Stage {
   match saved.status {
     :waiting => :waiting
     :taken(_) => :taken

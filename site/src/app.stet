@@ -11,6 +11,7 @@ import ./my_requests_screen
 import ./neighborhood_screen
 import ./people_screen
 import ./queue_screen
+import ./records_screen
 import ./report_screen
 import ./request_screen
 import ./reset_screens

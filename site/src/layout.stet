@@ -60,6 +60,7 @@ view Navigation(role: Role) {
       <Icon name={icons.calendar_days}/>{translate("Water days")}
     </NavLink>
     if role is :dispatcher {
+      <NavLink section="records"><Icon name={icons.archive}/>{translate("Records")}</NavLink>
       <NavLink section="people"><Icon name={icons.users}/>{translate("People")}</NavLink>
     }
   </nav>

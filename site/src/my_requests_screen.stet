@@ -5,7 +5,7 @@ import messages { translate }
 import ../../src/requests
 import ../../src/summary { Summary }
 import ./layout { Shell }
-import ./request_card { Progress, RequestCard }
+import ./request_card { Progress, RequestCard, StageBadge }
 import ./words
 
 view MyRequestsScreen() at "/my-home" in Shell {
@@ -52,8 +52,6 @@ view ClosedRow(request: Summary) {
       <a href="/requests/{request.id}">{words.leak(request.leak)}</a>
       <small>{locale.moment_date(request.reported_at, zone: words.jordan)}</small>
     </div>
-    <span class="badge" class.success={request.stage is :repaired}>
-      {words.stage(request.stage)}
-    </span>
+    <StageBadge stage={request.stage}/>
   </li>
 }

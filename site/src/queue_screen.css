@@ -2,8 +2,6 @@
 .request a { font-weight: 600 }
 .place { min-width: 1.4rem; color: var(--muted-foreground); font-size: 1.1rem; text-align: center }
 
-.lines { display: inline-grid; justify-items: start; gap: 0.1rem }
-.lines small { color: var(--muted-foreground); font-weight: 400 }
 .deadline.badge { font-size: 0.85rem; font-weight: 600 }
 
 .strip { display: flex; flex-wrap: wrap; gap: 2px; max-width: 10.5rem; margin-top: 0.2rem }

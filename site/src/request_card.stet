@@ -2,7 +2,7 @@
 import icons { Icon }
 import messages
 import ../../src/queue
-import ../../src/summary { Summary }
+import ../../src/summary { Stage, Summary }
 import ./outlook { Milestones }
 import ./tank_gauge { TankGauge }
 import ./words
@@ -35,6 +35,17 @@ pub view RequestCard(request: Summary, children: view()) {
 pub view DryDaysBadge(count: Int) {
   <span class="badge dry-days" class.danger={count > 0} class.success={count == 0}>
     {words.dry_days(count)}
+  </span>
+}
+
+pub view StageBadge(stage: Stage) {
+  <span
+    class="badge"
+    class.warning={stage is :waiting}
+    class.primary={stage is :taken}
+    class.success={stage is :repaired}
+  >
+    {words.stage(stage)}
   </span>
 }
 

@@ -1,0 +1,38 @@
+import test_tabs { css }
+import server/scenarios { wait }
+import ../share/tank { figures }
+import ./main { play }
+import ./people { plumber }
+import ./requests { Opening, as_seen, opening, report_leak }
+
+with scenarios
+
+test "the dispatcher finds a closed request by its street" with test_tabs {
+  play(() => {
+    Opening { desk, marka, id, .. } = opening()
+    _ = report_leak(desk, marka, figures(900, 200, 100), "4 Fig Lane")
+    desk.send(Server.requests.cancel(as_seen(desk, id)))
+    tab = desk.open_tab("/records")
+    expect tab.texts(css("tbody .badge")) == ["Waiting", "Canceled"]
+
+    tab.type("Search", "olive 0795550101")
+    wait(1s)
+    expect tab.texts(css(".lines > *"))
+      == ["Leaking pipe", "Request 1", "Umm Khaled", "079 555 0101", "12 Olive Street", "Marka"]
+    expect tab.is_visible("Mar 1, 2027") and tab.address() == "/records"
+  })
+}
+
+test "the records come in pages, can be filtered, and are only for the dispatcher" {
+  play(() => {
+    Opening { desk, huda, marka, id } = opening()
+    for _ in 0..11 { _ = report_leak(desk, marka, figures(900, 200, 100)) }
+    huda.send(Server.requests.cancel(as_seen(huda, id)))
+    second_page = Server.records.search(Query { page: 2, page_size: 10 })
+    expect desk.send(second_page).rows.map(it => it.number) == [2, 1]
+    expect desk.send(Server.records.search(Query { filter: "stage:waiting" })).total == 11
+    for person in [huda, plumber("Rana")] {
+      expect person.send(second_page) fails e and e.kind is :forbidden
+    }
+  })
+}
