@@ -1,12 +1,18 @@
+import calls { Edit }
 import server/access_test { Customer }
-import server/scenarios { anonymous }
+import server/request_search
+import server/scenarios { TestClient, anonymous }
 import server/two_worlds
+import ../share/days { march }
+import ../share/supply { weekly }
 import ../share/tank { figures }
 import ./account { dispatcher, joined }
+import ./corrections
+import ./jobs
 import ./main { play }
-import ./neighborhoods { add_weekly }
+import ./neighborhoods { Details, add_weekly }
 import ./people { invited, plumber }
-import ./requests { report_leak }
+import ./requests { Opening, as_seen, contact_at, opening, report_leak }
 
 // This fails if a user can see or change what's another's, or use what's only for staff. It finds
 // each export by itself. What the app is meant to share is listed here.
@@ -38,6 +44,88 @@ test "only the dispatcher can tell what a member's email address is" with scenar
   })
 }
 
+test "nothing that an outsider reads or does depends on a home's address" with scenarios {
+  set_time_limit(5m)
+  two_worlds.run(play, worlds => {
+    Opening { huda, id, .. } = opening()
+    (rana, lina) = (plumber("Rana"), plumber("Lina"))
+    lina.send(Server.jobs.take_job(id))
+    lina.send(Server.jobs.release(as_seen(lina, id)))
+    rana.send(Server.jobs.take_job(id))
+
+    first = contact_at("12 Olive Street")
+    other = Contact { name: "Abu Sami", phone: "06 555", address: "9 Vine Road", note: "Upstairs" }
+    _ = worlds.secretly_either(
+      owner: rana,
+      outsiders: [lina, joined("Omar"), anonymous()],
+      () => huda.post_call(
+        Server.corrections.readdress(id, Edit.of(first, contact_at("4 Fig Lane")))
+      ),
+      () => huda.post_call(Server.corrections.readdress(id, Edit.of(first, other))),
+    )
+
+    // A right guess is refused just as a wrong one is.
+    _ = lina.post_call(Server.corrections.readdress(id, Edit.of(other, first)))
+  })
+}
+
+test "no request breaks a rule" (seed: request_search.Seed) with scenarios {
+  set_time_limit(5m)
+  request_search.run(play, seed, set_up_users)
+}
+
+// What NOTES.md lets each person do to Huda's request, whose plumber is Rana.
+table may_do(stage: Str, name: Str) -> Str {
+  "waiting"                | "huda" or "desk" => "cancel correct readdress"
+  "waiting"                | "rana" or "lina" => "take_job"
+  "taken"                  | "huda"           => "cancel readdress"
+  "taken"                  | "desk"           => "plan release finish cancel correct readdress"
+  "taken"                  | "rana"           => "plan release finish correct"
+  "repaired" or "canceled" | "huda" or "desk" => "reopen"
+  _                        | _                => ""
+}
+
+test "the page offers what the notes allow, and the server refuses the rest" with scenarios {
+  set_time_limit(2m)
+  play(() => {
+    Opening { desk, huda, id, .. } = opening()
+    (rana, lina, omar) = (plumber("Rana"), plumber("Lina"), joined("Omar"))
+    stage = each("waiting", "taken", "repaired", "canceled")
+    if stage != "waiting" { attempt(rana, :take_job, as_seen(desk, id)) }
+    if stage == "repaired" { attempt(desk, :finish, as_seen(desk, id)) }
+    if stage == "canceled" { attempt(desk, :cancel, as_seen(desk, id)) }
+
+    seen = as_seen(desk, id)
+    for (name, person) in [("huda", huda), ("desk", desk), ("rana", rana), ("lina", lina)] {
+      offered = person.send(Server.requests.one(id)).allowed
+      expect offered.map(action => Text(action.name)).join(" ") == may_do(stage, name)
+      for action in Action.all.filter(it => not offered.has(it)) {
+        expect attempt(person, action, seen) fails e and e.kind is :forbidden
+      }
+    }
+
+    for action in Action.all {
+      expect attempt(omar, action, seen) fails e and e.kind is :not_found
+    }
+  })
+}
+
+fn attempt(person: TestClient, action: Action, seen: Seen<Version>) {
+  id = seen.value.id
+  new_figures = Edit.of(figures(1_800, 200, 300), figures(0, 200, 300))
+  new_address = Edit.of(contact_at("12 Olive Street"), contact_at("4 Fig Lane"))
+  match action {
+    :take_job => person.send(Server.jobs.take_job(id))
+    :plan => person.send(Server.jobs.plan(seen, march(2)))
+    :release => person.send(Server.jobs.release(seen))
+    :finish => person.send(Server.jobs.finish(seen))
+    :cancel => person.send(Server.requests.cancel(seen))
+    :reopen => person.send(Server.requests.reopen(seen))
+    :correct => _ = person.send(Server.corrections.correct(id, new_figures))
+    :readdress => _ = person.send(Server.corrections.readdress(id, new_address))
+  }
+}
+
 const only_for_dispatchers = """
   /_calls/people/* /_calls/records/* /_calls/neighborhoods/*
   except /_calls/neighborhoods/list /_calls/neighborhoods/one /_calls/neighborhoods/today
@@ -48,12 +136,18 @@ fn set_up_users(name: Str) -> Customer {
   (user, signed_out, desk) = (joined(name), joined("old-{name}"), dispatcher())
   expect signed_out.post("/_calls/sign_out", "").status() == 204
   (fitter, (leaver, leaver_id)) = (plumber("fitter-{name}"), invited("left-{name}", :dispatcher))
-  _ = report_leak(
-    user,
-    add_weekly(desk, "Area {name[..1]}", :sunday),
-    figures(900, 200, 100),
-    "{name} Street",
-  )
+
+  // Neighborhoods are public, so this one is named for no more than its customer's initial.
+  area = add_weekly(desk, "Area {name[..1]}", :sunday)
+  id = report_leak(user, area, figures(900, 200, 100), "{name} Street")
+  for action in [Action.take_job, :plan, :release, :take_job, :finish] {
+    attempt(fitter, action, as_seen(desk, id))
+  }
+
+  attempt(user, :reopen, as_seen(user, id))
+  moving = Edit.of(contact_at("{name} Street"), contact_at("{name} Road"))
+  _ = user.send(Server.corrections.readdress(id, moving))
+  change_and_remove_neighborhood(desk)
   Customer {
     people: [user],
     staff: [copy desk, copy fitter],
@@ -65,4 +159,14 @@ fn set_up_users(name: Str) -> Customer {
     refused: [(signed_out, "/_calls/account/me"), (fitter, only_for_dispatchers)],
     leavers: [(leaver, desk.new_call(Server.people.set_disabled(leaver_id, true)))],
   }
+}
+
+fn change_and_remove_neighborhood(desk: TestClient) {
+  spare = add_weekly(desk, "Spare", :monday)
+  (was, now) = (
+    Details { name: "Spare", rota: weekly([:monday]) },
+    Details { name: "Spare", rota: weekly([:friday]) },
+  )
+  _ = desk.send(Server.neighborhoods.change(spare, Edit.of(was, now)))
+  desk.send(Server.neighborhoods.remove(Seen.of(desk.send(Server.neighborhoods.one(spare)))))
 }
