@@ -3,15 +3,16 @@
 /* The build works out the page's colors from this one. `stet doc PAGE-PARTS.look` has the other settings, and the classes. */
 @palette { color: #0b6a99; gray: warm }
 
-:root { --water: light-dark(#6ec3ea, #2b86b3); --font-size: 15px; --radius: 0.6rem }
+:root { --water: color-mix(in srgb, #2ba7e0 70%, var(--card)); --font-size: 15px; --radius: 0.6rem }
 
 .card :is(h2, h3, p) { margin-block: 0 }
+.card > header { margin-bottom: 0 }
 
 dialog.roomy { width: 38rem }
 dialog.roomy form { max-width: none }
 
 /* A few labeled figures, side by side. */
-.facts { display: grid; grid-template-columns: repeat(auto-fit, minmax(5.5rem, 1fr)); gap: 0.75rem }
+.facts { display: grid; grid-template-columns: repeat(auto-fit, minmax(4.25rem, 1fr)); gap: 0.5rem }
 .facts dt { color: var(--muted-foreground); font-size: 0.8rem }
 .facts dd { margin: 0; font-weight: 600 }
 

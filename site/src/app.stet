@@ -15,8 +15,8 @@ import ./records_screen
 import ./report_screen
 import ./request_screen
 import ./reset_screens
-import ./sign_in { SignInForm }
 import ./water_days_screen
+import ./welcome { Welcome }
 
 // An address that was typed but not sent mustn't stay on a shared device.
 const config = site.Config { erase_unsent_at_sign_out: true }
@@ -26,7 +26,7 @@ const config = site.Config { erase_unsent_at_sign_out: true }
 view ErrorPage(error: CallError) at else in Layout {
   // If a session has just ended, the layout is already offering a sign-in.
   if error.kind is :signed_out and not Server.session_ended {
-    <SignInForm/>
+    <Welcome/>
   } else {
     <main class="flow narrow">
       <h1>{error.message}</h1>

@@ -90,7 +90,7 @@ pub view FigureFields(edit figures: Draft<Figures>) {
     />
     <Field
       label={translate("Daily loss (liters)")}
-      hint={translate("A drip is about 20, a trickle 200, a steady stream 700.")}
+      hint={translate("A drip is about 20, a trickle 200, a stream 700.")}
       value={edit @figures.daily_loss}
       inputmode="numeric"
       required

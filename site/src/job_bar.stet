@@ -58,17 +58,17 @@ pub view JobBar(detail: Detail) {
       }
       if detail.allowed.has(:finish) {
         <button class="primary" on.click={await finish()}>
-          <Icon name={icons.check}/>{translate("Mark repaired")}
+          {translate("Mark repaired")}
         </button>
       }
       if detail.allowed.has(:plan) {
         <button on.click={@is_planning = true}>{translate("Plan the visit")}</button>
       }
       if detail.allowed.has(:release) {
-        <button class="ghost" on.click={await release()}>{translate("Put back")}</button>
+        <button on.click={await release()}>{translate("Put back")}</button>
       }
       if detail.allowed.has(:cancel) {
-        <button class="ghost" on.click={await cancel()}>{translate("Cancel the request")}</button>
+        <button on.click={await cancel()}>{translate("Cancel the request")}</button>
       }
       if detail.allowed.has(:reopen) {
         <button on.click={await Server.requests.reopen(@decision.seen)}>

@@ -38,3 +38,8 @@ select { width: auto }
 .dry .bar { background: var(--destructive-soft) }
 .piped { color: var(--primary-text) }
 .piped .bar { background: var(--primary); color: var(--primary-foreground) }
+
+@media (width < 40rem) {
+  .bar { height: 5rem }
+  select { width: 100% }
+}

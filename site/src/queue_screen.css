@@ -7,3 +7,11 @@
 .strip { display: flex; flex-wrap: wrap; gap: 2px; max-width: 10.5rem; margin-top: 0.2rem }
 .strip i { width: 0.6rem; height: 0.4rem; border-radius: 2px; background: var(--water) }
 .strip .dry { background: var(--destructive) }
+
+.stats { margin-bottom: 0.75rem }
+
+@media (width < 40rem) {
+  .stats { display: grid; grid-template-columns: repeat(4, minmax(0, 1fr)); gap: 0.5rem; margin: 0 }
+  .stats dt { font-size: 0.72rem; line-height: 1.25; white-space: normal }
+  .stats dd { font-size: 1.3rem }
+}

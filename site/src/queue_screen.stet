@@ -65,8 +65,8 @@ view Totals(ranked: List<Summary>) {
   live homes = ranked.map(it => it.forecast)
 
   <dl class="stats">
-    <Total label={translate("Dry today")} count={@homes.count(it => it.is_dry(it.today))}/>
-    <Total label={translate("Last day to repair")} count={@homes.count(is_last_day)}/>
+    <Total label={translate("Homes dry today")} count={@homes.count(it => it.is_dry(it.today))}/>
+    <Total label={translate("To repair by tonight")} count={@homes.count(is_last_day)}/>
     <Total
       label={translate("Waiting for a plumber")}
       count={ranked.count(it => it.stage is :waiting)}

@@ -30,10 +30,12 @@ view ReportScreen() at "/report" in Shell {
 
   <title>{@heading}</title>
   <main class="flow">
-    <hgroup>
-      <h1>{@heading}</h1>
-      <p>{translate("Rough figures are fine. The plumber will correct them.")}</p>
-    </hgroup>
+    <header>
+      <hgroup>
+        <h1>{@heading}</h1>
+        <p>{translate("Rough figures are fine. The plumber will correct them.")}</p>
+      </hgroup>
+    </header>
     if @places.is_empty() {
       <p class="empty">{translate("The dispatcher hasn't added any neighborhoods yet.")}</p>
     } else {

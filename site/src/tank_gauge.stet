@@ -19,7 +19,7 @@ pub view TankGauge(figures: Figures, ...svg) {
   <svg
     class="tank"
     class.dry={@depth == 0}
-    viewBox="0 0 60 76"
+    viewBox="0 0 60 74"
     role="img"
     aria-label={say(:level(figures.water_left, figures.tank_size))}
     ...
