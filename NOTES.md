@@ -7,7 +7,8 @@
 - **Does "prevent any" dry days mean all of them, or at least one?** The queue shows the last day that
   prevents all of them. A request's own page also shows the last day that saves at least one.
 - **Does a repair save the water of the day it's made?** We say no, since the plumber may come in the
-  evening. So the last day to repair is safe at any hour.
+  evening. So the last day to repair is safe at any hour. Once it has passed, the app says what
+  stopping the leak at once would still save.
 - **Does a plumber keep the address once the job is over?** We say no.
 - **Can a customer jump the queue by exaggerating?** Yes, until a plumber or the dispatcher corrects
   the figures. Each request shows whose figures it has.

@@ -74,6 +74,9 @@ pub fn Forecast.dry_days(self, repair: Day? = none) -> Int {
   @days().count(day => @is_dry(day, repair))
 }
 
+// The best that can still happen, in which even today's loss is saved.
+pub fn Forecast.dry_days_if_stopped_now(self) -> Int { @dry_days(repair: @today - 1) }
+
 // The day that the tank gives out if nothing mends or fills it.
 pub fn Forecast.empties_on(self) -> Day {
   claim @is_dry(result) and not @is_dry(result - 1)
@@ -84,7 +87,7 @@ pub fn Forecast.empties_on(self) -> Day {
 pub type Deadline =
   | not_needed  // The water lasts even with the leak.
   | repair_by(Day)
-  | too_late  // Even a repair today leaves a dry day.
+  | too_late  // A repair that takes until tonight leaves a dry day.
 
 pub fn Forecast.deadline(self) -> Deadline {
   claim match result {

@@ -29,6 +29,12 @@ test "no repair helps a tank that's empty, or one that doesn't leak" {
   expect home.deadline() == :too_late and home.last_useful_repair() is none
 }
 
+test "a burst pipe can't wait for tonight, but stopping it now saves every day" {
+  home = six_days_on(figures(2_000, 200, 5_000))
+  expect home.deadline() == :too_late and home.dry_days(march(1)) == 6
+  expect home.dry_days_if_stopped_now() == 0
+}
+
 test "on a water day, the forecast starts tomorrow with a full tank" {
   reading = Reading { figures: figures(0, 330, 170), day: march(1) }
   home = Forecast(reading, Schedule { rota: weekly([:monday]) }, march(1))

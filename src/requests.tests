@@ -131,8 +131,10 @@ test "the forecast moves on as days pass, and starts again after a water day" wi
     Opening { huda, id, .. } = opening()
     wait(48h)
     var tab = huda.open_tab("/requests/{id}")
-    expect tab.texts(css(".milestones dd")) == ["Too late", "Tomorrow", "Sun, Mar 7"]
-    expect tab.texts(css(".advice")) == ["A repair today would leave 2 dry days."]
+    expect tab.texts(css(".milestones dd")) == ["At once", "Tomorrow", "Sun, Mar 7"]
+    expect tab.texts(css(".advice")) == [
+      "Every hour counts. Stopping the leak now, even by closing a valve, would leave no dry days.",
+    ]
     tab.close()
 
     wait(72h)

@@ -1,6 +1,5 @@
 // Where a request stands, with a button for each thing that the server would let this person do.
 import calls
-import icons { Icon }
 import messages { translate }
 import widgets/dialog
 import ../../share/days { Day }
@@ -57,9 +56,7 @@ pub view JobBar(detail: Detail) {
         </button>
       }
       if detail.allowed.has(:finish) {
-        <button class="primary" on.click={await finish()}>
-          {translate("Mark repaired")}
-        </button>
+        <button class="primary" on.click={await finish()}>{translate("Mark repaired")}</button>
       }
       if detail.allowed.has(:plan) {
         <button on.click={@is_planning = true}>{translate("Plan the visit")}</button>

@@ -7,12 +7,12 @@ import ../../share/forecast { Forecast }
 import ./tank_gauge { TankGauge }
 import ./words
 
-table Say                 | text: Literal? {
-  left_now(liters: Int)   | `About {liters, number} liters in the tank today`
-  repair_by(day: Text)    | `A repair by {day} prevents every dry day.`
-  still_helps(day: Text)  | `Until {day}, one still saves at least a day.`
-  would_leave(count: Int) | `A repair today would leave {count, plural, one {# dry day} other {# dry days}}.`
-  if_repaired(day: Text)  | `If repaired on {day}`
+table Say                | text: Literal? {
+  left_now(liters: Int)  | `About {liters, number} liters in the tank today`
+  repair_by(day: Text)   | `A repair by {day} prevents every dry day.`
+  still_helps(day: Text) | `Until {day}, one still saves at least a day.`
+  stop_now(count: Int)   | `Every hour counts. Stopping the leak now, even by closing a valve, would leave {count, plural, =0 {no dry days} one {# dry day} other {# dry days}}.`
+  if_repaired(day: Text) | `If repaired on {day}`
 }
 
 Say is translated
@@ -56,18 +56,20 @@ fn advice(forecast: Forecast) -> List<Text> {
     sentences.push(translate("Piped water comes today, so we count on a full tank tomorrow."))
   }
 
-  last_useful = forecast.last_useful_repair()
+  at_best = forecast.dry_days_if_stopped_now()
   deadline = forecast.deadline()
   sentences.push(match deadline {
     :not_needed => translate("Even with the leak, the water should last until the next water day.")
     :repair_by(day) => say(:repair_by(words.date(day)))
-    :too_late if last_useful is not none => say(:would_leave(forecast.dry_days(forecast.today)))
+    :too_late if at_best < forecast.dry_days() => say(:stop_now(at_best))
     :too_late => translate(
       "A repair alone can't save any of these days. The home needs a tanker, or to use less."
     )
   })
 
-  if last_useful is some(day) and deadline != :repair_by(day) and day > forecast.today {
+  if forecast.last_useful_repair() is some(day)
+      and deadline != :repair_by(day)
+      and day > forecast.today {
     sentences.push(say(:still_helps(words.date(day))))
   }
 

@@ -136,7 +136,7 @@ view DryDaysCell(home: Forecast) {
 }
 
 table Say           | text: Literal? {
-  saves(count: Int) | `{count, plural, =0 {Needs a tanker} one {Today saves # day} other {Today saves # days}}`
+  saves(count: Int) | `{count, plural, =0 {Needs a tanker} one {Going now saves # day} other {Going now saves # days}}`
 }
 
 Say is translated
@@ -147,7 +147,7 @@ view DeadlineCell(home: Forecast) {
       {words.deadline(home)}
     </span>
     if home.deadline() is :too_late {
-      <small class="saves">{say(:saves(home.dry_days() - home.dry_days(home.today)))}</small>
+      <small class="saves">{say(:saves(home.dry_days() - home.dry_days_if_stopped_now()))}</small>
     }
   </div>
 }
