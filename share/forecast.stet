@@ -77,6 +77,11 @@ pub fn Forecast.dry_days(self, repair: Day? = none) -> Int {
 // The best that can still happen, in which even today's loss is saved.
 pub fn Forecast.dry_days_if_stopped_now(self) -> Int { @dry_days(repair: @today - 1) }
 
+// How many more dry days a repair on `day` leaves than one today.
+pub fn Forecast.cost_of_waiting(self, day: Day) -> Int {
+  @dry_days(repair: max(day, @today)) - @dry_days(repair: @today)
+}
+
 // The day that the tank gives out if nothing mends or fills it.
 pub fn Forecast.empties_on(self) -> Day {
   claim @is_dry(result) and not @is_dry(result - 1)

@@ -6,7 +6,8 @@ import ./account { dispatcher, joined }
 import ./main { play }
 import ./neighborhoods { add_weekly }
 import ./people { plumber }
-import ./requests { Opening, opening, report_leak }
+import ./requests { Opening, as_seen, opening, report_leak }
+import ./jobs
 
 with scenarios
 
@@ -64,6 +65,8 @@ test "an open queue reorders itself at midnight" with test_tabs {
     expect numbers(tab) == "4 1 5 2 6 3"
     wait(70s)
     expect numbers(tab) == "4 2 1 5 3 6"
+    expect tab.texts(css(".stats dd"))[..2] == ["1", "2"]
+      and tab.count(css("small", text: "Filling today")) == 2
   })
 }
 
@@ -79,5 +82,21 @@ test "a customer sees their own place, and not the queue" with test_tabs {
 test "an empty queue says so" with test_tabs {
   play(() => {
     expect dispatcher().open_tab("/").is_visible("No leaks are waiting to be repaired.")
+  })
+}
+
+test "a visit that's planned too late is marked, and doesn't change the order" with test_tabs {
+  play(() => {
+    Opening { desk, huda, id, .. } = busy_monday()
+    (rana, office, home) = (plumber("Rana"), desk.open_tab("/"), huda.open_tab("/"))
+    rana.send(Server.jobs.take_job(id))
+    rana.send(Server.jobs.plan(as_seen(rana, id), march(2)))
+    expect becomes_true(5s, () => office.texts(css(".plumber small")) == ["Tomorrow"])
+    expect numbers(office) == "4 1 5 2 6 3" and office.texts(css(".stats dd"))[2] == "5"
+    expect not home.screen().contains("costs")
+
+    rana.send(Server.jobs.plan(as_seen(rana, id), march(3)))
+    expect becomes_true(5s, () => office.texts(css(".plumber small")) == ["Wed, Mar 3 (late)"])
+    expect becomes_true(5s, () => home.is_visible("Waiting until then costs 2 dry days"))
   })
 }

@@ -3,6 +3,7 @@
 .place { min-width: 1.4rem; color: var(--muted-foreground); font-size: 1.1rem; text-align: center }
 
 .deadline.badge { font-size: 0.85rem; font-weight: 600 }
+.lines .late { color: var(--destructive) }
 
 .strip { display: flex; flex-wrap: wrap; gap: 2px; max-width: 10.5rem; margin-top: 0.2rem }
 .strip i { width: 0.6rem; height: 0.4rem; border-radius: 2px; background: var(--water) }

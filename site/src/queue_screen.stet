@@ -12,9 +12,16 @@ import ../../src/neighborhoods
 import ../../src/queue
 import ../../src/summary { Summary }
 import ./layout { Shell }
-import ./request_card { DryDaysBadge }
+import ./request_card { DryDaysBadge, StageBadge }
 import ./tank_gauge { TankGauge }
 import ./words
+
+table Say           | text: Literal? {
+  saves(count: Int) | `{count, plural, =0 {Needs a tanker} one {Going now saves # day} other {Going now saves # days}}`
+  late(day: Text)   | `{day} (late)`
+}
+
+Say is translated
 
 data Row {
   place: Int,
@@ -107,7 +114,8 @@ view QueueTable(ranked: List<Summary>) {
         "leak" => <RequestCell row={row}/>
         "dry_days" => <DryDaysCell home={home}/>
         "deadline" => <DeadlineCell home={home}/>
-        "next_water" => <span class="next-water">{words.day(home.next_water, home.today)}</span>
+        "next_water" => <NextWaterCell home={home}/>
+        "plumber" => <PlumberCell request={row.request}/>
         else => "{@table.cell_text(row, field)}"
       }
     }
@@ -135,12 +143,6 @@ view DryDaysCell(home: Forecast) {
   </div>
 }
 
-table Say           | text: Literal? {
-  saves(count: Int) | `{count, plural, =0 {Needs a tanker} one {Going now saves # day} other {Going now saves # days}}`
-}
-
-Say is translated
-
 view DeadlineCell(home: Forecast) {
   <div class="lines">
     <span class="deadline" class.badge={is_last_day(home)} class.warning={is_last_day(home)}>
@@ -148,6 +150,33 @@ view DeadlineCell(home: Forecast) {
     </span>
     if home.deadline() is :too_late {
       <small class="saves">{say(:saves(home.dry_days() - home.dry_days_if_stopped_now()))}</small>
+    }
+  </div>
+}
+
+view NextWaterCell(home: Forecast) {
+  <div class="lines">
+    <span class="next-water">{words.day(home.next_water, home.today)}</span>
+    if home.has_water_today { <small>{translate("Filling today")}</small> }
+  </div>
+}
+
+view PlumberCell(request: Summary) {
+  live home = request.forecast
+
+  <div class="lines plumber">
+    if request.plumber is some(name) { <bdi>{name}</bdi> } else { <StageBadge stage={:waiting}/> }
+    if request.visit is some(visit) {
+      is_late = visit < @home.today or @home.cost_of_waiting(visit) > 0
+      <small class.late={is_late}>
+        {
+          if is_late {
+            say(:late(words.day(visit, @home.today)))
+          } else {
+            words.day(visit, @home.today)
+          }
+        }
+      </small>
     }
   </div>
 }

@@ -7,8 +7,9 @@ import ./outlook { Milestones }
 import ./tank_gauge { TankGauge }
 import ./words
 
-table Say            | text: Literal? {
-  place(number: Int) | `Number {number, number} in the queue`
+table Say                 | text: Literal? {
+  place(number: Int)      | `Number {number, number} in the queue`
+  visit_costs(count: Int) | `Waiting until then costs {count, plural, one {# dry day} other {# dry days}}`
 }
 
 Say is translated
@@ -39,12 +40,7 @@ pub view DryDaysBadge(count: Int) {
 }
 
 pub view StageBadge(stage: Stage) {
-  <span
-    class="badge"
-    class.warning={stage is :waiting}
-    class.primary={stage is :taken}
-    class.success={stage is :repaired}
-  >
+  <span class="badge" class.primary={stage is :waiting} class.success={stage is :repaired}>
     {words.stage(stage)}
   </span>
 }
@@ -54,6 +50,12 @@ pub view Progress(request: Summary) {
 
   <div class="stack progress">
     <p class="with-icon"><Icon name={icons.wrench}/>{words.progress(request)}</p>
+    if request.visit is some(visit) and request.forecast.cost_of_waiting(visit) > 0 {
+      <p class="with-icon warning">
+        <Icon name={icons.triangle_alert}/>
+        {say(:visit_costs(request.forecast.cost_of_waiting(visit)))}
+      </p>
+    }
     if @place is some(some(number)) {
       <p class="with-icon"><Icon name={icons.list_ordered}/>{say(:place(number))}</p>
     }

@@ -27,7 +27,7 @@ view WaterDaysScreen() at "/water-days" in Shell {
     id: it.id,
     name: it.name,
     usual: words.rota(it.schedule.rota),
-    next: days.date(it.schedule.next_after(@today)),
+    next: days.date(it.schedule.next_after(@today - 1)),
     schedule: it.schedule,
   })
 
