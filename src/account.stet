@@ -1,5 +1,5 @@
 // Joining, signing in, and a user's own account.
-import calls
+import calls { Edit }
 import server/backend { Password, Session, User }
 import ../share/joining { anyone_may_join }
 import ./account_mail
@@ -7,12 +7,22 @@ import ./request { Name }
 import ./roles { Role }
 import ./state { database, State }
 
-pub data Me { name: Text, role: Role }
+pub data Me { name: Name, role: Role }
 
 pub fn name_of(db: State, user_id: Str) -> Text { db.names.get(user_id) else "" }
 
+fn own_name(db: State, user: User) -> Name {
+  db.names.get(user.id) else panic("every account is made with a name")
+}
+
 export query me(user: User, db: State) -> Me {
-  Me { name: name_of(db, user.id), role: roles.with_rank(user.role) }
+  Me { name: own_name(db, user), role: roles.with_rank(user.role) }
+}
+
+export mutation rename(user: User, edit db: State, typed: Edit<Name>) -> Name {
+  name = typed.over(own_name(db, user))
+  db.names.put(user.id, name)
+  name
 }
 
 // The page calls this twice: the first call mails a code, and the second brings it. Without that, a

@@ -83,3 +83,13 @@ test "nobody joins without the code that was mailed to their address" with scena
     expect anonymous().send(Server.account.sign_in("bo@example.com", "a-password")) fails _
   })
 }
+
+test "the first dispatcher can give her real name" with scenarios, test_tabs {
+  play(() => {
+    desk = dispatcher()
+    tab = desk.open_tab("/account")
+    tab.type("Name", "Dina")
+    tab.click("Change name")
+    expect desk.send(Server.account.me()).name == "Dina"
+  })
+}

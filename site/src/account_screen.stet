@@ -1,6 +1,9 @@
 // A user's own account.
+import editing { Draft }
 import messages { translate }
+import widgets/toasts
 import ../../src/account
+import ../../src/request { Name }
 import ./layout { Field, Shell }
 import ./words { role_name }
 
@@ -13,8 +16,26 @@ view AccountScreen() at "/account" in Shell {
       <hgroup><h1>{@me.name}</h1><p>{role_name(@me.role)}</p></hgroup>
       <button on.click={Server.sign_out("/")}>{translate("Sign out")}</button>
     </header>
+    <NameForm name={@me.name}/>
     <PasswordForm/>
   </main>
+}
+
+view NameForm(name: Name) {
+  var draft = Draft.of(name)
+
+  <form
+    class="card"
+    edits={edit @draft}
+    key={1}
+    on.submit={
+      await Server.account.rename(form)
+      toasts.show(translate("Your name has been changed."), kind: :success)
+    }
+  >
+    <Field label={translate("Name")} value={edit @draft} required autocomplete="name"/>
+    <button>{translate("Change name")}</button>
+  </form>
 }
 
 view PasswordForm() {

@@ -42,7 +42,7 @@ view ReportScreen() at "/report" in Shell {
       <ReportForm
         places={@places}
         today={@today}
-        own_name={if @is_by_phone { none } else { Name.of(@me.name) }}
+        own_name={if @is_by_phone { none } else { @me.name }}
       />
     }
   </main>
