@@ -1,6 +1,6 @@
 // Who may see and do what. Queries and mutations get their requests and addresses from these
 // functions, and don't test the user themselves.
-import calls { Seen }
+import calls { CallError, Seen }
 import server/backend { User }
 import server/private_rows
 import ./history { Version }
@@ -79,7 +79,7 @@ pub fn allowed(user: User, found: Request) -> List<Action> {
 // Returns the request if the user may do `action` to it. Otherwise the page shows why not.
 pub fn request_for(db: State, user: User, id: Str, action: Action) -> Request {
   found = visible_request(db, user, id)
-  if refusal(user, found, action) is some(reason) { fail calls.forbidden(reason) }
+  if refusal(user, found, action) is some(reason) { fail reason }
   found
 }
 
@@ -96,30 +96,35 @@ pub fn standing(user: User, found: Request) -> Role {
 }
 
 // The status comes first, since it's what explains a button on a screen that's out of date.
-fn refusal(user: User, found: Request, action: Action) -> Str? {
+fn refusal(user: User, found: Request, action: Action) -> CallError? {
   if status_refusal(action, found.status) is some(reason) { return reason }
 
   role = role_of(user)
   speaks_for_home = found.customer_id == user.id or role is :dispatcher
   match action {
-    :take_job => if role is :plumber { none } else { "Only a plumber can take a job." }
+    :take_job if role is :plumber => none
+    :take_job => calls.forbidden("Only a plumber can take a job.")
     :plan | :release | :finish if is_in_charge(user, found) => none
-    :plan | :release | :finish => "Only the job's plumber or the dispatcher can do that."
+    :plan | :release | :finish =>
+      calls.forbidden("Only the job's plumber or the dispatcher can do that.")
     :cancel | :reopen | :readdress if speaks_for_home => none
-    :cancel | :reopen | :readdress => "Only the customer or the dispatcher can do that."
+    :cancel | :reopen | :readdress =>
+      calls.forbidden("Only the customer or the dispatcher can do that.")
     :correct if is_in_charge(user, found) => none
-    :correct if not speaks_for_home => "Only the job's plumber can correct its figures."
+    :correct if not speaks_for_home =>
+      calls.forbidden("Only the job's plumber can correct its figures.")
     :correct if found.status is :waiting => none
-    :correct => "A plumber has this job. Give her or the dispatcher your new figures."
+    :correct =>
+      calls.forbidden("A plumber has this job. Give her or the dispatcher your new figures.")
   }
 }
 
-table status_refusal(action: Action, status: Status) -> Str? {
+table status_refusal(action: Action, status: Status) -> CallError? {
   :reopen                      | :repaired or :canceled => none
-  :reopen                      | _                      => "This request is already open."
-  _                            | :repaired              => "This leak has already been repaired."
-  _                            | :canceled              => "This request has been canceled."
-  :take_job                    | :taken(_)              => "This job has already been taken."
-  :plan or :release or :finish | :waiting               => "No plumber has this job now."
+  :reopen                      | _                      => calls.forbidden("This request is already open.")
+  _                            | :repaired              => calls.forbidden("This leak has already been repaired.")
+  _                            | :canceled              => calls.forbidden("This request has been canceled.")
+  :take_job                    | :taken(_)              => calls.forbidden("This job has already been taken.")
+  :plan or :release or :finish | :waiting               => calls.forbidden("No plumber has this job now.")
   _                            | _                      => none
 }

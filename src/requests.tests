@@ -219,3 +219,14 @@ test "a leak is reported once, whatever the network does" with test_tabs {
     expect huda.send(Server.requests.mine()).size == 2 and tab.address().starts_with("/requests/")
   })
 }
+
+test "a request and a refusal can be read in Arabic" with test_tabs {
+  play(() => {
+    Opening { huda, id, .. } = opening()
+    tab = huda.open_tab("/requests/{id}")
+    tab.click("العربية")
+    expect tab.is_visible("3 أيام بلا ماء") and tab.texts(css(".milestones dd"))[0] == "غدًا"
+    tab.visit("/requests/nothing")
+    expect tab.is_visible("لم نجد هذا الطلب.")
+  })
+}

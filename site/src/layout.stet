@@ -1,6 +1,7 @@
 // What the screens share.
 import avatar { Avatar }
 import icons { Icon }
+import locale
 import messages { translate }
 import router
 import widgets/dialog
@@ -36,10 +37,13 @@ pub view Shell(children: view()) in Layout {
         {translate("Before the Tank Runs Dry")}
       </a>
       <Navigation role={@me.role}/>
-      <a class="account-link" href="/account" aria-label={translate("Your account")}>
-        <Avatar name={@me.name}/>
-        <span class="wide-only">{@me.name}</span>
-      </a>
+      <div class="row">
+        <LanguageLink/>
+        <a class="account-link" href="/account" aria-label={translate("Your account")}>
+          <Avatar name={@me.name}/>
+          <span class="wide-only">{@me.name}</span>
+        </a>
+      </div>
     </header>
     children()
   </div>
@@ -72,6 +76,15 @@ view NavLink(section: Str, children: view()) {
   <a href="/{section}" aria-current={if @is_current { "page" }}>
     children()
   </a>
+}
+
+// Each language is named in itself, for someone who can't read the other.
+pub view LanguageLink() {
+  if locale.language().starts_with("ar") {
+    <a class="button ghost small" href="?lang=en" lang="en">"English"</a>
+  } else {
+    <a class="button ghost small" href="?lang=ar" lang="ar">"العربية"</a>
+  }
 }
 
 // An input and its label. If what's typed is refused, Stet puts the reason after the label, inside

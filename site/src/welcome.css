@@ -7,7 +7,7 @@
   max-width: 62rem;
   min-height: 100dvh;
   margin-inline: auto;
-  padding: 1.5rem;
+  padding: 3.5rem 1.5rem;
 }
 
 .roof {
@@ -21,3 +21,4 @@
 h1 { margin: 0; font-size: clamp(1.8rem, 4vw, 2.4rem); line-height: 1.15 }
 p { margin: 0 }
 .lead { color: var(--muted-foreground); font-size: 1.15rem }
+.language { position: absolute; top: 0.75rem; inset-inline-end: 0.75rem }

@@ -2,6 +2,7 @@
 import icons { Icon }
 import messages { translate }
 import ../../share/tank { Figures }
+import ./layout { LanguageLink }
 import ./sign_in { SignInForm }
 import ./tank_gauge { TankGauge }
 
@@ -10,6 +11,7 @@ const draining =
 
 pub view Welcome() {
   <main class="welcome">
+    <div class="language"><LanguageLink/></div>
     <div class="stack">
       <div class="roof" aria-hidden="true">
         for i, figures in draining key i { <TankGauge figures={figures}/> }
