@@ -3,6 +3,7 @@ import fields
 import text_search
 import extra/data_table { Query, ServerPage }
 import server/backend { Staff, User }
+import ../share/phones
 import ./access
 import ./neighborhoods
 import ./request { Contact, Leak, Request }
@@ -47,6 +48,6 @@ fn record_of(db: State, user: User, id: Str, saved: Request) -> Record {
 }
 
 fn Record.mentions(self, word: Str) -> Bool {
-  phone = @contact.phone.replace(" ", "")
+  phone = "{@contact.phone} {phones.dialed(@contact.phone)}"
   text_search.contains("{@number} {@contact.name} {phone} {@contact.address} {@neighborhood}", word)
 }

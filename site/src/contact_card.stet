@@ -3,6 +3,7 @@ import editing { Draft }
 import icons { Icon }
 import messages { translate }
 import widgets/dialog
+import ../../share/phones
 import ../../src/corrections
 import ../../src/request { Contact }
 import ../../src/requests { Detail }
@@ -55,7 +56,7 @@ pub view ContactLines(contact: Contact) {
     <p class="with-icon"><Icon name={icons.map_pin}/><bdi>{contact.address}</bdi></p>
     <p class="with-icon">
       <Icon name={icons.phone}/>
-      <a href="tel:{contact.phone.replace(" ", "")}" dir="ltr">{contact.phone}</a>
+      <a href="tel:{phones.dialed(contact.phone)}" dir="ltr">{contact.phone}</a>
     </p>
     if not contact.note.is_blank() {
       <p class="with-icon"><Icon name={icons.sticky_note}/><bdi>{contact.note}</bdi></p>
