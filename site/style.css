@@ -12,7 +12,8 @@ dialog.roomy { width: 38rem }
 dialog.roomy form { max-width: none }
 
 /* A few labeled figures, side by side. */
-.facts { display: grid; grid-template-columns: repeat(auto-fit, minmax(4.25rem, 1fr)); gap: 0.5rem }
+.facts { display: grid; grid-template-columns: repeat(auto-fit, minmax(4.25rem, 1fr)); gap: 0 0.5rem }
+.facts > div { display: grid; grid-row: span 2; grid-template-rows: subgrid; gap: 0 }
 .facts dt { color: var(--muted-foreground); font-size: 0.8rem }
 .facts dd { margin: 0; font-weight: 600 }
 
@@ -21,7 +22,7 @@ dialog.roomy form { max-width: none }
 .field-pairs { grid-template-columns: repeat(auto-fit, minmax(min(15rem, 100%), 1fr)) }
 
 /* A table cell with a second line. */
-.lines { display: inline-grid; justify-items: start; gap: 0.1rem }
+.lines { display: inline-grid; justify-items: start; gap: 0.1rem; white-space: normal }
 .lines small { color: var(--muted-foreground); font-weight: 400 }
 
 address { display: grid; gap: 0.5rem; font-style: normal; white-space: pre-line; overflow-wrap: anywhere }
@@ -42,6 +43,13 @@ address { display: grid; gap: 0.5rem; font-style: normal; white-space: pre-line;
 }
 
 .account-link { display: flex; align-items: center; gap: 0.5rem; color: inherit; text-decoration: none }
+
+.optional-name { max-width: 13rem; overflow: hidden; text-overflow: ellipsis; white-space: nowrap }
+
+/* On a tablet, the links need all of the bar. */
+@media (40rem <= width < 66rem) {
+  .optional-name { display: none }
+}
 
 .sign-in { width: 100%; max-width: 24rem; margin-inline: auto }
 .signed-out { visibility: hidden }

@@ -32,16 +32,16 @@ pub view Shell(children: view()) in Layout {
 
   <div class="shell">
     <header>
-      <a class="brand" href="/">
+      <a class="brand" href="/" aria-label={translate("Before the Tank Runs Dry")}>
         <Icon name={icons.droplet}/>
-        {translate("Before the Tank Runs Dry")}
+        <span class="optional-name">{translate("Before the Tank Runs Dry")}</span>
       </a>
       <Navigation role={@me.role}/>
       <div class="row">
         <LanguageLink/>
         <a class="account-link" href="/account" aria-label={translate("Your account")}>
           <Avatar name={@me.name}/>
-          <span class="wide-only">{@me.name}</span>
+          <span class="wide-only optional-name">{@me.name}</span>
         </a>
       </div>
     </header>

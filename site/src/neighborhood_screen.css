@@ -1,5 +1,5 @@
 .calendar { display: grid; grid-template-columns: repeat(7, minmax(0, 1fr)); gap: 4px; text-align: center }
-.calendar > small { color: var(--muted-foreground) }
+.calendar > small { color: var(--muted-foreground); font-size: 0.75rem }
 
 .calendar button {
   display: flex;

@@ -24,7 +24,6 @@ view NeighborhoodScreen(id: Text) at "/water-days/{id}" in Shell {
   <main class="flow">
     <header>
       <hgroup><h1>{@place.name}</h1><p>{words.rota(@place.schedule.rota)}</p></hgroup>
-      if @may_change { <RemoveButton place={@place}/> }
     </header>
     <div class="two-panes">
       <div class="card stack">
@@ -64,7 +63,8 @@ view CalendarDay(place: Neighborhood, day: Day, today: Day, ...button) {
     on.click={await Server.neighborhoods.set_day(place.id, day, not @has_water)}
     ...
   >
-    {locale.date(days.date(day), :month_and_day)}
+    <span class="wide-only">{locale.date(days.date(day), :month_and_day)}</span>
+    <span class="narrow-only">{locale.number(days.date(day).day)}</span>
     if @is_changed {
       <small>
         {if @has_water { translate("Extra") } else { translate("Off") }}
@@ -89,7 +89,9 @@ view RotaForm(place: Neighborhood) {
   >
     <h2>{translate("Usual days")}</h2>
     <NeighborhoodFields details={edit @draft}/>
-    <footer><button class="primary">{translate("Save")}</button></footer>
+    <footer>
+      <RemoveButton place={place}/><button class="primary">{translate("Save")}</button>
+    </footer>
   </form>
 }
 
@@ -125,6 +127,7 @@ view RemoveButton(place: Neighborhood) {
   live decision = calls.deciding_on(place)
 
   <button
+    type="button"
     class="ghost"
     on.click={
       question = translate("Remove this neighborhood?")

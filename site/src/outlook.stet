@@ -113,7 +113,9 @@ view TankDay(forecast: Forecast, day: Day, repair: Day?) {
         style.height="{(@liters * 100).ceil_div(forecast.figures.tank_size)}%"
       ></div>
       if @is_dry { <Icon name={icons.sun}/> }
-      if forecast.deadline() == :repair_by(day) { <Icon name={icons.wrench}/> }
+      if forecast.deadline() == :repair_by(day) {
+        <span role="img" aria-label={translate("Repair by")}><Icon name={icons.wrench}/></span>
+      }
     </div>
     <b>
       {if @is_dry { translate("Dry") } else { locale.number(@liters) }}

@@ -9,10 +9,16 @@
 .strip i { width: 0.6rem; height: 0.4rem; border-radius: 2px; background: var(--water) }
 .strip .dry { background: var(--destructive) }
 
-.stats { margin-bottom: 0.75rem }
+.stats {
+  display: grid;
+  grid-template-columns: repeat(4, minmax(0, 1fr));
+  gap: 0 3%;
+  margin-bottom: 1.5rem;
+}
+
+.stats > div { display: grid; align-content: space-between }
 
 @media (width < 40rem) {
-  .stats { display: grid; grid-template-columns: repeat(4, minmax(0, 1fr)); gap: 0.5rem; margin: 0 }
-  .stats dt { font-size: 0.72rem; line-height: 1.25; white-space: normal }
+  .stats dt { font-size: 0.72rem; line-height: 1.25 }
   .stats dd { font-size: 1.3rem }
 }
