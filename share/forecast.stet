@@ -112,3 +112,8 @@ pub fn Forecast.last_useful_repair(self) -> Day? {
   unrepaired = @dry_days()
   @days().last_where(day => @dry_days(day) < unrepaired)
 }
+
+// Whether every dry day can still be prevented, but not after today.
+pub fn Forecast.is_last_chance(self) -> Bool {
+  @dry_days_if_stopped_now() == 0 and @dry_days(repair: @today + 1) > 0
+}

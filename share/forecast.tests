@@ -32,7 +32,7 @@ test "no repair helps a tank that's empty, or one that doesn't leak" {
 test "a burst pipe can't wait for tonight, but stopping it now saves every day" {
   home = six_days_on(figures(2_000, 200, 5_000))
   expect home.deadline() == :too_late and home.dry_days(march(1)) == 6
-  expect home.dry_days_if_stopped_now() == 0
+  expect home.dry_days_if_stopped_now() == 0 and home.is_last_chance()
 }
 
 test "on a water day, the forecast starts tomorrow with a full tank" {

@@ -65,7 +65,7 @@ test "an open queue reorders itself at midnight" with test_tabs {
     expect numbers(tab) == "4 1 5 2 6 3"
     wait(70s)
     expect numbers(tab) == "4 2 1 5 3 6"
-    expect tab.texts(css(".stats dd"))[..2] == ["1", "2"]
+    expect tab.texts(css(".stats dd"))[..2] == ["1", "3"]
       and tab.count(css("small", text: "Filling today")) == 2
   })
 }

@@ -2,6 +2,7 @@
 .request a { font-weight: 600 }
 .place { min-width: 1.4rem; color: var(--muted-foreground); font-size: 1.1rem; text-align: center }
 
+.deadline, .next-water { white-space: nowrap }
 .deadline.badge { font-size: 0.85rem; font-weight: 600 }
 .lines .late { color: var(--destructive) }
 

@@ -73,7 +73,10 @@ view Totals(ranked: List<Summary>) {
 
   <dl class="stats">
     <Total label={translate("Homes dry today")} count={@homes.count(it => it.is_dry(it.today))}/>
-    <Total label={translate("To repair by tonight")} count={@homes.count(is_last_day)}/>
+    <Total
+      label={translate("To repair by tonight")}
+      count={@homes.count(it => it.is_last_chance())}
+    />
     <Total
       label={translate("Waiting for a plumber")}
       count={ranked.count(it => it.stage is :waiting)}
@@ -88,8 +91,6 @@ view Totals(ranked: List<Summary>) {
 view Total(label: Str, count: Int) {
   <div><dt>{label}</dt><dd>{locale.number(count)}</dd></div>
 }
-
-fn is_last_day(home: Forecast) -> Bool { home.deadline() == :repair_by(home.today) }
 
 view QueueTable(ranked: List<Summary>) {
   live rows = List.filled_by(ranked.size, i => Row(i + 1, ranked[i]))
@@ -145,7 +146,11 @@ view DryDaysCell(home: Forecast) {
 
 view DeadlineCell(home: Forecast) {
   <div class="lines">
-    <span class="deadline" class.badge={is_last_day(home)} class.warning={is_last_day(home)}>
+    <span
+      class="deadline"
+      class.badge={home.is_last_chance()}
+      class.warning={home.is_last_chance()}
+    >
       {words.deadline(home)}
     </span>
     if home.deadline() is :too_late {
