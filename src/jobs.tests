@@ -189,11 +189,12 @@ test "a plumber's jobs are driest first, and one that's put back leaves her scre
 
 test "a visit that was missed says so, and the customer can give up" with test_tabs {
   play(() => {
-    Opening { huda, id, .. } = opening()
+    Opening { desk, huda, id, .. } = opening()
     rana = plumber("Rana")
     rana.send(Server.jobs.take_job(id))
     rana.send(Server.jobs.plan(as_seen(rana, id), march(1)))
     wait(24h)
+    expect desk.open_tab("/").texts(css(".plumber small")) == ["Mon, Mar 1 (late)"]
     tab = huda.open_tab("/requests/{id}")
     expect tab.is_visible("Rana was due on Mon, Mar 1")
     tab.click("Cancel the request")

@@ -50,6 +50,16 @@ test "the dispatcher moves one water day, and then changes the usual one" with t
   })
 }
 
+test "a neighborhood whose water comes today says so" with test_tabs {
+  play(() => {
+    _ = add_weekly(dispatcher(), "Marka", :monday)
+    tab = joined("huda").open_tab("/water-days")
+    expect tab.texts(css("tbody tr > *"))[..3] == ["Marka", "Every Monday", "Today"]
+    tab.click("Marka")
+    expect tab.is_disabled("Mon, Mar 1") and not tab.is_visible("Save")
+  })
+}
+
 test "the dispatcher removes a neighborhood" with test_tabs {
   play(() => {
     desk = dispatcher()

@@ -1,4 +1,4 @@
-import test_tabs
+import test_tabs { css }
 import server/scenarios { TestClient, anonymous, checkpoint }
 import ./account { dispatcher, mailed_code, signed_in }
 import ./main { play }
@@ -28,6 +28,7 @@ test "the dispatcher invites a plumber, promotes her, and disables her" with sce
     desk.type("Their name", "Rana")
     desk.type("Their email", "rana@example.com")
     desk.click("Invite")
+    expect desk.texts(css("tbody tr:last-child .badge")) == ["Invited"]
     anonymous().send(Server.reset.set_password(mailed_code("rana", since), "a-password"))
 
     rana = signed_in("rana")
@@ -37,6 +38,7 @@ test "the dispatcher invites a plumber, promotes her, and disables her" with sce
     expect rana.send(Server.people.list()).size == 2
     desk.click("Change rana@example.com")
     desk.click("Disable")
+    expect desk.texts(css("tbody .badge")) == ["Disabled"]
     expect rana.send(Server.people.list()) fails e and e.kind is :signed_out
   })
 }

@@ -119,6 +119,7 @@ test "a request's page shows its forecast, and what a repair would do" with test
     expect tab.attribute(css(".chart li:first-child .level"), "style")?.contains("65%") == true
     expect tab.texts(css("address p"))
       == ["Umm Khaled", "12 Olive Street", "079 555 0101", "The blue gate"]
+    expect tab.attribute(css(".chart li:nth-child(2) span[role=img]"), "aria-label") == "Repair by"
     expect tab.attribute("079 555 0101", "href") == "tel:0795550101"
 
     tab.type("Day of the repair", "If repaired on Tue, Mar 2")
