@@ -9,7 +9,8 @@
 - **Does a repair save the water of the day it's made?** We say no, since the plumber may come in the
   evening. So the last day to repair is safe at any hour. Once it has passed, the app says what
   stopping the leak at once would still save.
-- **Does a plumber keep the address once the job is over?** We say no.
+- **Does a plumber keep the address once the job is over?** We say no. She could still take a job just
+  to see it and put it back, which the request's history would show.
 - **Can a customer jump the queue by exaggerating?** Yes, until a plumber or the dispatcher corrects
   the figures. Each request shows whose figures it has.
 
@@ -38,6 +39,8 @@
 - The dispatcher sees everything, gives out roles and enters requests that come by phone, which
   belong to no account. She may do whatever a customer or a job's plumber may, but doesn't take jobs.
 - A plumber who is disabled or given another role loses her jobs, which go back to waiting.
+- A customer who chose the wrong neighborhood cancels the request and reports it again.
+- A closed request's figures and address can't be changed until it's reopened.
 - A customer can't report or reopen a leak while they have three open.
 
 ### Counting days
@@ -47,7 +50,8 @@
   They're counted from today until the next water day after today.
 - Among homes facing as many dry days, the tank that empties sooner goes first, then the older request.
 - A job that's taken stays in the queue until it's repaired. A planned visit doesn't change its rank.
-- A visit can be planned for today or the 13 days after.
+- A visit can be planned for today or the 13 days after. It's marked late once it's been missed, or if
+  it leaves more dry days before the next water than a repair today would.
 
 ### Water days
 - A neighborhood gets water on chosen weekdays, every one to four weeks.
