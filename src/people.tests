@@ -1,6 +1,6 @@
 import test_tabs { css }
 import server/scenarios { TestClient, anonymous, checkpoint }
-import ./account { dispatcher, mailed_code, signed_in }
+import ./account { dispatcher, joined, mailed_code, signed_in }
 import ./main { play }
 import ./people
 import ./reset
@@ -60,5 +60,36 @@ test "a dispatcher can disable another, even the first, but not herself" with sc
     dina.send(Server.people.set_disabled(id_of(dina, "dispatcher"), true))
     expect first.send(Server.people.list()) fails e and e.kind is :signed_out
     expect dina.send(Server.people.set_disabled(dina_id, true)) fails e and e.kind is :forbidden
+  })
+}
+
+test "withdrawing an invitation ends its link, and frees its address" with scenarios, test_tabs {
+  play(() => {
+    (desk, since) = (dispatcher(), checkpoint())
+    desk.send(Server.people.invite("Rana", "rana@example.com", :dispatcher))
+    desk.send(Server.people.invite("Lina", "lina@example.com", :plumber))
+    (ranas_code, linas_code) = (mailed_code("rana", since), mailed_code("lina", since))
+
+    tab = desk.open_tab("/people")
+    tab.click("Change rana@example.com")
+    tab.click("Withdraw the invitation")
+    expect tab.texts(css("tbody tr > :first-child")) == ["Dispatcher", "Lina"]
+    expect anonymous().send(Server.reset.set_password(ranas_code, "a-password")) fails e
+      and e.kind is :invalid
+    expect joined("Rana").send(Server.account.me()).role is :customer
+
+    anonymous().send(Server.reset.set_password(linas_code, "a-password"))
+    expect signed_in("lina").send(Server.account.me()).name == "Lina"
+  })
+}
+
+test "only the dispatcher withdraws an invitation, and only until it's accepted" with scenarios {
+  play(() => {
+    (desk, (rana, rana_id)) = (dispatcher(), invited("Rana", :plumber))
+    desk.send(Server.people.invite("Lina", "lina@example.com", :plumber))
+    expect rana.send(Server.people.withdraw(id_of(desk, "lina"))) fails e and e.kind is :forbidden
+    expect desk.send(Server.people.withdraw(rana_id)) fails e and e.code == "in_use"
+    expect desk.send(Server.people.list()).map(it => it.name).sorted()
+      == ["Dispatcher", "Lina", "Rana"]
   })
 }
