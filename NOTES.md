@@ -19,7 +19,7 @@
 - Projected water never falls below zero.
 - A repair on the last day shown leaves the home with no dry day, and a repair a day later doesn't.
 - An address is visible only to its customer, the dispatcher and the one plumber who has the job now.
-  The same goes for the name, phone number and note that come with it.
+  The same goes for the name, phone number and note that come with it, and for whose home it is.
 - A job has at most one plumber. She takes it herself, and only while nobody else has it.
 - Only a request's customer, its plumber and the dispatcher can change it, and only its customer and
   the dispatcher can change its address.
@@ -35,7 +35,9 @@
 - A customer may correct their figures while no plumber has the job.
 - A plumber sees every request without its address. She takes jobs, and on her own jobs she plans the
   visit, corrects the figures, marks the repair or hands the job back. She can also report a leak at
-  her own home.
+  her own home, and take that job.
+- At her own home, a plumber or a dispatcher is "the customer" in the history for whatever any
+  customer could have done. For the rest she's named, as she would be at any other home.
 - The dispatcher sees everything, gives out roles and enters requests that come by phone, which
   belong to no account. She may do whatever a customer or a job's plumber may, but doesn't take jobs.
 - A plumber who is disabled or given another role loses her jobs, which go back to waiting.

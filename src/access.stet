@@ -90,8 +90,10 @@ pub fn request_as_seen(db: State, user: User, seen: Seen<Version>, action: Actio
   found
 }
 
-// The part that the user plays in this request. A plumber is a customer at her own home.
+// The part that the user plays in this request. Anyone is a customer at her own home until the job
+// is taken, which is how the history shows her too.
 pub fn standing(user: User, found: Request) -> Role {
+  if found.customer_id == user.id and found.status is :waiting { return :customer }
   if is_in_charge(user, found) { role_of(user) } else { :customer }
 }
 

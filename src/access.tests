@@ -1,11 +1,11 @@
 import calls { Edit }
 import server/access_test { Customer }
 import server/request_search
-import server/scenarios { TestClient, anonymous }
+import server/scenarios { Reply, TestClient, anonymous }
 import server/two_worlds
 import ../share/days { march }
 import ../share/supply { weekly }
-import ../share/tank { figures }
+import ../share/tank { Figures, figures }
 import ./account { dispatcher, joined }
 import ./corrections
 import ./jobs
@@ -67,6 +67,78 @@ test "nothing that an outsider reads or does depends on a home's address" with s
     // A right guess is refused just as a wrong one is.
     _ = lina.post_call(Server.corrections.readdress(id, Edit.of(other, first)))
   })
+}
+
+test "an outsider can't tell that a job is at its own plumber's home" with scenarios {
+  set_time_limit(5m)
+  two_worlds.run(play, worlds => {
+    Opening { huda, marka, .. } = opening()
+    rana = plumber("Rana")
+    _ = worlds.secretly_either(
+      owner: rana,
+      outsiders: [plumber("Lina"), joined("Omar"), anonymous()],
+      () => do_everything(marka, customer: rana, fitter: rana),
+      () => do_everything(marka, customer: huda, fitter: rana),
+    )
+  })
+}
+
+// Puts every kind of event in a new request's history, and leaves the job with `fitter`.
+fn do_everything(neighborhood_id: Str, customer: TestClient, fitter: TestClient) -> Reply {
+  id = report_leak(customer, neighborhood_id, figures(1_800, 200, 300))
+  take_turn(customer, id, [:correct])
+  take_turn(fitter, id, [:take_job, :plan, :correct, :release])
+  take_turn(customer, id, [:correct])
+  take_turn(fitter, id, [:take_job])
+  take_turn(customer, id, [:cancel, :reopen, :correct])
+  take_turn(fitter, id, [:take_job, :finish])
+  take_turn(customer, id, [:reopen, :correct])
+  take_turn(fitter, id, [:take_job])
+  take_turn(customer, id, [:readdress])
+  take_turn(fitter, id, [:correct])
+  fitter.post_call(Server.requests.one(id))
+}
+
+test "an outsider can't tell that a home is a dispatcher's" with scenarios {
+  set_time_limit(5m)
+  two_worlds.run(play, worlds => {
+    Opening { huda, marka, .. } = opening()
+    ((dina, dina_id), rana) = (invited("Dina"), plumber("Rana"))
+    _ = worlds.secretly_either(
+      owner: dina,
+      outsiders: [plumber("Lina")],
+      () => report_and_promote(marka, customer: dina, fitter: rana, promoted: (dina, dina_id)),
+      () => report_and_promote(marka, customer: huda, fitter: rana, promoted: (dina, dina_id)),
+    )
+  })
+}
+
+// Someone is made a dispatcher after the leak is reported, and then works on it.
+fn report_and_promote(
+  neighborhood_id: Str,
+  customer: TestClient,
+  fitter: TestClient,
+  promoted: (TestClient, Text),
+) -> Reply {
+  (desk, desk_id) = promoted
+  id = report_leak(customer, neighborhood_id, figures(1_800, 200, 300))
+  dispatcher().send(Server.people.set_role(desk_id, :dispatcher))
+  take_turn(fitter, id, [:take_job])
+  take_turn(desk, id, [:plan, :correct, :finish])
+  take_turn(customer, id, [:reopen, :correct])
+  desk.post_call(Server.requests.one(id))
+}
+
+fn take_turn(person: TestClient, id: Str, actions: [Action]) {
+  for action in actions {
+    if action is :correct {
+      shown = person.send(Server.requests.one(id)).summary.forecast.figures
+      lower = Figures { ..shown, water_left: shown.water_left - 1 }
+      _ = person.send(Server.corrections.correct(id, Edit.of(shown, lower)))
+    } else {
+      attempt(person, action, as_seen(person, id))
+    }
+  }
 }
 
 test "no request breaks a rule" (seed: request_search.Seed) with scenarios {

@@ -19,9 +19,63 @@ pub fn save(edit db: State, tx: Tx, id: Str, take changed: Request, take what: H
 
 // Newest first.
 pub fn entries(db: State, id: Str, saved: Request) -> List<Entry> {
-  db.history.all().under(id).reversed().values().map(event => Entry {
-    at: event.at,
-    by: if saved.customer_id == event.user_id { none } else { account.name_of(db, event.user_id) },
-    what: event.what,
-  })
+  credited(db, db.history.all().under(id).values(), saved.customer_id).reversed()
+}
+
+// Says who did each thing. A plumber or a dispatcher may be working at her own home, and it would
+// give that away if "the customer" did what no customer can. So for that work she's named, just as
+// she would be at any other home.
+fn credited(db: State, events: [Event], customer_id: Text?) -> List<Entry> {
+  claim result.size == events.size
+  claim every i, event in events {
+    is_discreet(db, result[i], event, customer_id, has_plumber_after(events[..i]))
+  }
+
+  var shown = List<Entry>(), is_taken = false
+  for at, event in events {
+    invariant shown.size == at and is_taken == has_plumber_after(events[..at])
+    invariant every i in 0..at {
+      is_discreet(db, shown[i], events[i], customer_id, has_plumber_after(events[..i]))
+    }
+
+    is_customers = customer_id == event.user_id and any_customer_can(event.what, is_taken)
+    shown.push(Entry {
+      at: event.at,
+      by: if is_customers { none } else { account.name_of(db, event.user_id) },
+      what: event.what,
+    })
+
+    if event.what is :taken { is_taken = true }
+    if event.what is :released | :repaired | :canceled { is_taken = false }
+  }
+
+  shown
+}
+
+table any_customer_can(what: Happening, is_taken: Bool) -> Bool {
+  :reported(_) or :readdressed or :canceled or :reopened | _ => true
+  :corrected(_)                                   | _        => not is_taken
+  :taken or :planned(_) or :released or :repaired | _        => false
+}
+
+spec fn has_plumber_after(events: [Event]) -> Bool {
+  latest = events.last() else return false
+  if latest.what is :released | :repaired | :canceled { return false }
+  latest.what is :taken or has_plumber_after(events[..events.size - 1])
+}
+
+// The cooperative's work is always under its worker's name, and the rest never names the customer.
+spec fn is_discreet(
+  db: State,
+  entry: Entry,
+  event: Event,
+  customer_id: Text?,
+  had_plumber: Bool,
+) -> Bool {
+  is_work = event.what is :taken | :planned(_) | :released | :repaired
+    or (event.what is :corrected(_) and had_plumber)
+  is_named = is_work or customer_id != event.user_id
+  entry.at == event.at
+    and entry.what == event.what
+    and if is_named { entry.by == account.name_of(db, event.user_id) } else { entry.by is none }
 }

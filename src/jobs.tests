@@ -114,6 +114,17 @@ test "a plumber who leaves loses her jobs, and her colleague doesn't" {
   })
 }
 
+test "a plumber at her own home is named for her work, and not for her report" {
+  play(() => {
+    (marka, rana) = (opening().marka, plumber("Rana"))
+    id = report_leak(rana, marka, figures(900, 200, 100))
+    rana.send(Server.jobs.take_job(id))
+    rana.send(Server.requests.cancel(as_seen(rana, id)))
+    expect plumber("Lina").send(Server.requests.one(id)).history.map(it => it.by else "customer")
+      == ["customer", "Rana", "customer"]
+  })
+}
+
 // ## Through the page
 
 test "a customer watches a plumber take, plan and finish the job, and reopens it" with test_tabs {
