@@ -11,9 +11,11 @@ pub data Rota { weekdays: Weekdays, every_weeks: Weeks, counted_from: time.Date 
 // `rota` applies from the day `since`. The water days of an earlier rota are kept in `added`.
 pub data Schedule { rota: Rota, since: Day = 0, added: List<Day> = [], canceled: List<Day> = [] }
 
-// How many days a search looks ahead or back. The rarest rota comes round within this, even if
-// every day on the calendar is canceled.
-pub const horizon = 70
+// How many days a search looks back.
+const horizon = 70
+
+// The most days from one usual water day to the next.
+const longest_gap = 28
 
 // The dispatcher's calendar has last week, this week and the four after it.
 pub const calendar_length = 42
@@ -29,6 +31,15 @@ fn Rota.includes(self, day: Day) -> Bool {
   week.floor_mod(@every_weeks) == 0 and @weekdays.has(days.weekday(day))
 }
 
+proof fn comes_round(rota: Rota, after: time.DayNumber) {
+  claim any day in after + 1..=after + longest_gap { rota.includes(day) }
+
+  start = rota.counted_from.day_number()
+  first = start + (Int(rota.weekdays[0]) - Int(days.weekday(start))).floor_mod(7)
+  next = after + 1 + (first - after - 1).floor_mod(7 * rota.every_weeks)
+  prove rota.includes(next) by { cases rota.every_weeks }
+}
+
 pub fn Schedule.is_usual(self, day: Day) -> Bool { day >= @since and @rota.includes(day) }
 
 pub fn Schedule.has_water(self, day: Day) -> Bool {
@@ -36,15 +47,21 @@ pub fn Schedule.has_water(self, day: Day) -> Bool {
 }
 
 pub fn Schedule.next_after(self, today: Day) -> Day {
-  claim today < result <= today + horizon
-  claim @has_water(result) or result == today + horizon
+  claim today < result and @has_water(result)
   claim every day in today + 1..result { not @has_water(day) }
 
-  for day in today + 1..today + horizon {
+  // Canceling the whole calendar can't put it off by more than 70 days.
+  spec calendar_end = calendar_start(today) + calendar_length
+  claim if @since <= today and @canceled.all(day => day < calendar_end) { result <= today + 70 }
+
+  // After this day, nothing stands in the rota's way.
+  settled: time.DayNumber = max(max(today, @since), @canceled.max() else today)
+  for day in today + 1..settled + longest_gap {
     if @has_water(day) { return day }
   }
 
-  today + horizon
+  proof comes_round(@rota, settled)
+  settled + longest_gap
 }
 
 pub fn Schedule.last_before(self, today: Day) -> Day? {

@@ -45,3 +45,13 @@ test "water is found even if the whole calendar is canceled" (rota: Rota, offset
   for i in 0..calendar_length { schedule.set_day(calendar_start(today) + i, false) }
   expect schedule.has_water(schedule.next_after(today))
 }
+
+// Either can be saved while the server's clock is months ahead.
+test "the next water day has water, however far off it is" {
+  not_begun = Schedule { rota: weekly([:monday]), since: march(1) + 100 }
+  expect not_begun.next_after(march(1)) == march(1) + 105
+
+  var canceled = Schedule { rota: Rota { ..weekly([:monday]), every_weeks: 4 } }
+  for days_on in [28, 56, 84] { canceled.set_day(march(1) + days_on, false) }
+  expect canceled.next_after(march(1)) == march(1) + 112
+}
