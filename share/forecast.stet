@@ -15,7 +15,21 @@ pub data Forecast {
   next_water: time.DayNumber,
 } where today < next_water
 
+// Whether this is today's forecast for a home with that reading and those water days.
+pub spec fn Forecast.is_for(self, reading: Reading, schedule: Schedule, today: Day) -> Bool {
+  @today == today
+    and @figures.water_left == reading.water_on(today, schedule)
+    and @figures.tank_size == reading.figures.tank_size
+    and @figures.daily_use == reading.figures.daily_use
+    and @figures.daily_loss == reading.figures.daily_loss
+    and @has_water_today == schedule.has_water(today)
+    and schedule.has_water(@next_water)
+    and every day in today + 1..@next_water { not schedule.has_water(day) }
+}
+
 pub fn Forecast.new(reading: Reading, schedule: Schedule, today: Day) -> Forecast {
+  claim result.is_for(reading, schedule, today)
+
   Forecast {
     figures: reading.as_of(today, schedule),
     today,

@@ -11,8 +11,8 @@ pub data Rota { weekdays: Weekdays, every_weeks: Weeks, counted_from: time.Date 
 // `rota` applies from the day `since`. The water days of an earlier rota are kept in `added`.
 pub data Schedule { rota: Rota, since: Day = 0, added: List<Day> = [], canceled: List<Day> = [] }
 
-// How many days a search looks back.
-const horizon = 70
+// How many past days are kept whole when the rota changes.
+const days_kept = 70
 
 // The most days from one usual water day to the next.
 const longest_gap = 28
@@ -64,13 +64,14 @@ pub fn Schedule.next_after(self, today: Day) -> Day {
   settled + longest_gap
 }
 
-pub fn Schedule.last_before(self, today: Day) -> Day? {
-  claim if result is some(found) { found < today and @has_water(found) }
-  claim every day in today - horizon..today {
+// The latest water day before today, looking back as far as `first`.
+pub fn Schedule.last_between(self, first: Day, today: Day) -> Day? {
+  claim if result is some(found) { first <= found < today and @has_water(found) }
+  claim every day in first..today {
     if @has_water(day) { result is some(found) and day <= found }
   }
 
-  for day in reverse today - horizon..today {
+  for day in reverse first..today {
     if @has_water(day) { return day }
   }
 
@@ -93,10 +94,23 @@ pub fn Schedule.set_day(edit self, day: Day, has_water: Bool) {
 // The past has to stay as it was, or a tank would be taken to have filled on a day with no water.
 pub fn Schedule.change_rota(edit self, rota: Rota, today: Day) {
   claim @rota == rota
-  claim every day in today - horizon..today { @has_water(day) == (old self).has_water(day) }
+  claim every day in today - days_kept..today { @has_water(day) == (old self).has_water(day) }
+
+  // However old a reading is, the day that last filled its tank stays the same.
+  claim every first in 0..today {
+    @last_between(first, today) == (old self).last_between(first, today)
+  }
+
+  claim every day: time.DayNumber {
+    if day >= today {
+      @has_water(day)
+        == ((old @added).has(day) or (rota.includes(day) and not (old @canceled).has(day)))
+    }
+  }
 
   var added = @added.filter(day => day >= today)
-  for day in today - horizon..today {
+  if @last_between(0, today - days_kept) is some(day) { added.push(day) }
+  for day in today - days_kept..today {
     if @has_water(day) { added.push(day) }
   }
 

@@ -12,7 +12,7 @@ test "the next water day is never today, and nor is the last" {
   schedule = Schedule { rota: weekly([:monday, :thursday]) }
   expect schedule.next_after(march(1)) == march(4)
   expect schedule.next_after(march(4)) == march(8)
-  expect schedule.last_before(march(8)) == march(4)
+  expect schedule.last_between(march(1), march(8)) == march(4)
 }
 
 test "a fortnightly rota keeps a Saturday and its Sunday together" {

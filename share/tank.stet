@@ -1,4 +1,5 @@
 // What a household knows about its tank, and how that changes as days pass.
+import time
 import ./days { Day }
 import ./supply { Schedule }
 
@@ -15,8 +16,22 @@ pub data Figures {
 // The figures as they were on the morning of `day`.
 pub data Reading { figures: Figures, day: Day }
 
+// The water on the morning of `day`, found by living through each day since the reading.
+pub spec fn Reading.water_on(self, day: Day, schedule: Schedule) -> Int {
+  require day <= Int.max_value()
+  decreases day - @day
+
+  if day <= @day { return @figures.water_left }
+  if schedule.has_water(day - 1) { return @figures.tank_size }
+  max(0, @water_on(day - 1, schedule) - @figures.daily_use - @figures.daily_loss)
+}
+
 // Runs the figures down to this morning, from the reading or from the tank's latest filling.
-pub fn Reading.as_of(self, today: Day, schedule: Schedule) -> Figures {
+pub fn Reading.as_of(self, today: time.DayNumber, schedule: Schedule) -> Figures {
+  require time.DayNumber.of(@day) is not none
+
+  claim result.water_left == @water_on(today, schedule)
+  claim result.tank_size == @figures.tank_size
   claim 0 <= result.water_left <= @figures.tank_size
   claim result.daily_use == @figures.daily_use and result.daily_loss == @figures.daily_loss
   claim if today == @day { result == @figures }
@@ -26,6 +41,8 @@ pub fn Reading.as_of(self, today: Day, schedule: Schedule) -> Figures {
     none => (Int(@figures.water_left), @day)
   }
 
+  proof runs_down(self, schedule, since, max(since, today))
+
   // A reading is later than today if the server's clock has been set back.
   drawn = max(0, today - since) * (@figures.daily_use + @figures.daily_loss)
   Figures { ..@figures, water_left: max(0, water - drawn) }
@@ -33,6 +50,23 @@ pub fn Reading.as_of(self, today: Day, schedule: Schedule) -> Figures {
 
 // The latest water day that has filled the tank since the reading.
 pub fn Reading.refilled_on(self, today: Day, schedule: Schedule) -> Day? {
-  water_day = try schedule.last_before(today)
-  if water_day >= @day { water_day } else { none }
+  schedule.last_between(@day, today)
+}
+
+// With no water day between two mornings, the tank loses the same amount each day until it's empty.
+proof fn runs_down(
+  reading: Reading,
+  schedule: Schedule,
+  first: time.DayNumber,
+  last: time.DayNumber,
+) {
+  require reading.day <= first <= last
+  require every day in first..last { not schedule.has_water(day) }
+
+  spec drawn = (last - first) * (reading.figures.daily_use + reading.figures.daily_loss)
+  claim reading.water_on(last, schedule) == max(0, reading.water_on(first, schedule) - drawn)
+
+  decreases last - first
+
+  if first < last { runs_down(reading, schedule, first, last - 1) }
 }

@@ -20,3 +20,15 @@ test "a water day that was canceled fills nothing" {
   schedule.set_day(march(4), false)
   expect reading.as_of(march(5), schedule).water_left == 400
 }
+
+test "a filling counts however long ago it was, even after the usual days change" {
+  cistern = Figures { tank_size: 50_000, water_left: 100, daily_use: 200, daily_loss: 100 }
+  (reading, today) = (Reading { figures: cistern, day: march(1) }, march(5) + 80)
+  var schedule = Schedule { rota: weekly([:thursday]) }
+  for day in march(5)..today { schedule.set_day(day, false) }
+  expect reading.as_of(today, schedule).water_left == 26_000
+
+  schedule.change_rota(weekly([:monday]), today)
+  expect reading.as_of(today, schedule).water_left == 26_000
+  expect reading.refilled_on(today, schedule) == march(4)
+}
