@@ -14,7 +14,7 @@ NOTES.md has the rules and the open questions. In the code, start with share/for
 |-|-|
 | In the queue that the server sends, a home facing more dry days is above one facing fewer. Ranking drops and repeats nothing | That each open request gets there, with its own figures and water days, and how ties are broken |
 | Projected water is never below zero or above the tank's size. From the day of the reading on, each day follows from the one before, however old the reading is | |
-| A repair on the last day shown leaves no dry day, and one a day later leaves at least one | The last day that saves at least one, and what stopping the leak at once saves |
+| A repair on or before the last day shown leaves no dry day, and one a day later leaves at least one. A repair saves at least one dry day exactly if it comes by the last day that's given for that | What stopping the leak at once saves |
 | The next water day is the calendar's first after today, and has water however far off it is. Changing one day changes no other, and new usual days leave the past 70 alone | Which dates the usual days fall on, and what day it is in Jordan |
 | Only one function can read a saved address. It answers exactly the request's customer, the dispatcher and the plumber who has the job | That each export asks it for the real caller and keeps no copy. A test compares all that outsiders are sent under two different addresses |
 | No mutation can break the other rules that NOTES.md says must always hold: who takes a job, who changes what, and the history | The finer permissions, such as who may cancel, and that allowed changes go through |

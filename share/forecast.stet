@@ -53,7 +53,7 @@ pub fn Forecast.days(self) -> List<Day> { List.filled_by(@next_water - @today, i
 // What would be left at the end of `day`. It's negative if the tank can't cover that much.
 fn Forecast.balance(self, day: Day, repair: Day?) -> Int {
   days_of_use = max(0, day + 1 - @first_day())
-  days_of_loss = max(0, min(day, repair else day) + 1 - @first_day())
+  days_of_loss = max(@first_day(), min(day, repair else day) + 1) - @first_day()
   @first_water() - days_of_use * @figures.daily_use - days_of_loss * @figures.daily_loss
 }
 
@@ -68,7 +68,7 @@ pub fn Forecast.is_dry(self, day: Day, repair: Day? = none) -> Bool { @balance(d
 
 // The sums above agree with living through the days one at a time.
 pub proof fn follows_from_the_day_before(home: Forecast, day: time.DayNumber, repair: Day?) {
-  require day >= home.today and (repair is none or repair is some(made) and made >= home.today)
+  require day >= home.today
 
   spec morning = if day == home.today {
     home.figures.water_left
@@ -85,7 +85,17 @@ pub proof fn follows_from_the_day_before(home: Forecast, day: time.DayNumber, re
 }
 
 pub fn Forecast.dry_days(self, repair: Day? = none) -> Int {
+  claim result == range_list(@today, @next_water).count(day => @is_dry(day, repair))
+
   @days().count(day => @is_dry(day, repair))
+}
+
+// Putting a repair off never saves a day, and a late repair is never worse than none.
+pub proof fn sooner_is_no_worse(home: Forecast, sooner: time.DayNumber, later: time.DayNumber) {
+  require sooner <= later
+
+  claim home.dry_days(sooner) <= home.dry_days(later) <= home.dry_days()
+  claim if sooner >= home.next_water { home.dry_days(sooner) == home.dry_days() }
 }
 
 // The best that can still happen, in which even today's loss is saved.
@@ -115,6 +125,11 @@ pub fn Forecast.deadline(self) -> Deadline {
     :too_late => @dry_days(@today) > 0
   }
 
+  // Nobody who comes before the deadline is too late either.
+  claim if result is :repair_by(last) {
+    every day in @today..=last { @dry_days(day) == 0 }
+  }
+
   last_day = @next_water - 1
   if not @is_dry(last_day) { return :not_needed }
   if @is_dry(last_day, repair: @today) { return :too_late }
@@ -123,8 +138,25 @@ pub fn Forecast.deadline(self) -> Deadline {
 
 // The last day on which a repair still saves at least one dry day.
 pub fn Forecast.last_useful_repair(self) -> Day? {
+  claim if result is some(last) { @today <= last < @next_water }
+  claim every day: time.DayNumber {
+    if day >= @today {
+      (@dry_days(day) < @dry_days()) == (result is some(last) and day <= last)
+    }
+  }
+
   unrepaired = @dry_days()
-  @days().last_where(day => @dry_days(day) < unrepaired)
+  found = @days().last_where(day => @dry_days(day) < unrepaired)
+  prove every day: time.DayNumber {
+    if day >= @today {
+      (@dry_days(day) < unrepaired) == (found is some(last) and day <= last)
+    }
+  } by {
+    sooner_is_no_worse(self, day, max(day, found else day))
+    prove if day < @next_water { @days()[day - @today] == day }
+  }
+
+  found
 }
 
 // Whether every dry day can still be prevented, but not after today.
