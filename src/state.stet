@@ -19,7 +19,9 @@ pub NeighborhoodIndexes is store.Indexes<Text, Neighborhood> {
   }
 }
 
-// `open` is by number.
+// Every open request has this one key in `open`, since a walk of one key is known to repeat no row.
+pub const open_key = 0
+
 pub data RequestIndexes {
   open: store.Index<Int>,
   customer: store.Index<Text>,
@@ -29,7 +31,7 @@ pub data RequestIndexes {
 
 pub RequestIndexes is store.Indexes<Text, Request> {
   fn add_keys(edit self, _id: Text, request: Request) {
-    if request.is_open() { @open.add(request.number) }
+    if request.is_open() { @open.add(open_key) }
     if request.customer_id is some(id) { @customer.add(id) }
     if request.plumber_id() is some(id) { @plumber.add(id) }
     @neighborhood.add(request.neighborhood_id)

@@ -22,7 +22,19 @@ pub data Summary {
   forecast: Forecast,
 }
 
+// Whether it has its saved request's number, and today's forecast from that request's own figures
+// and its own neighborhood's water days.
+pub spec fn Summary.is_true_to(self, db: State, today: Day) -> Bool {
+  db.requests.row(@id) is some(saved)
+    and db.neighborhoods.row(saved.neighborhood_id) is some(place)
+    and @number == saved.number
+    and @forecast.is_for(saved.reading, place.schedule, today)
+}
+
 pub fn summarize(db: State, id: Str, saved: Request, today: Day) -> Summary {
+  claim result.id == id
+  claim if db.requests.row(id) == saved { result.is_true_to(db, today) }
+
   place = db.neighborhoods.get(saved.neighborhood_id) else panic("an invariant keeps it there")
   Summary {
     id,
