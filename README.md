@@ -13,6 +13,7 @@ NOTES.md has the rules and the open questions. In the code, start with share/for
 | Proved | Only tested |
 |-|-|
 | Plumbers and the dispatcher, and nobody else, get the queue. It has each open request once, with a forecast from its own saved figures and water days. A home facing more dry days is above one facing fewer, and a tie goes to the tank that empties sooner, and then to the lower number. A request's place is its position in that queue | That a report or a correction saves the figures that were typed, and that requests are numbered by age |
+| My jobs has just the plumber's own jobs, in the same order. A customer's list has just their own requests. Those, and a request's page, have the same forecasts as the queue | That a customer's list is newest first |
 | Projected water is never below zero or above the tank's size. From the day of the reading on, each day follows from the one before, however old the reading is | |
 | A repair on or before the last day shown leaves no dry day, and one a day later leaves at least one. A repair saves at least one dry day exactly if it comes by the last day that's given for that | What stopping the leak at once saves |
 | The next water day is the calendar's first after today, and has water however far off it is. Changing one day changes no other, and new usual days leave the past 70 alone | Which dates the usual days fall on, and what day it is in Jordan |

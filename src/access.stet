@@ -27,14 +27,13 @@ pub fn visible_request(db: State, user: User, id: Str) -> Request {
   fail calls.not_found("We can't find that request.")
 }
 
-// The ids of the requests for the user's own home, newest first.
-pub fn own_requests(db: State, user: User) -> List<Text> {
-  db.requests.all_with_key(it => it.customer, user.id).reversed().keys()
+// The requests for the user's own home, with their ids, newest first.
+pub fn own_requests(db: State, user: User) -> List<(Text, Request)> {
+  db.requests.all_with_key(it => it.customer, user.id).reversed().to_list()
 }
 
-pub fn own_jobs(db: State, user: User) -> List<Text> {
-  check_works_here(user)
-  db.requests.all_with_key(it => it.plumber, user.id).keys()
+pub fn own_jobs(db: State, user: User) -> List<(Text, Request)> {
+  db.requests.all_with_key(it => it.plumber, user.id).to_list()
 }
 
 // Whose a new request is. The dispatcher enters those that come by phone, which have no account.

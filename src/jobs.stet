@@ -8,6 +8,7 @@ import ./history { Version }
 import ./jordan
 import ./queue
 import ./request { Contact, Job }
+import ./roles { Role }
 import ./state { State }
 import ./summary { Summary, summarize }
 
@@ -15,10 +16,27 @@ pub data OwnJob { summary: Summary, contact: Contact? }
 
 // A plumber's own jobs, in the queue's order.
 export query mine(user: User, now: Now, db: State) -> List<OwnJob> {
-  today = jordan.today(now)
-  held = access.own_jobs(db, user)
-    .map(id => summarize(db, id, access.visible_request(db, user, id), today))
-  queue.ranked(held).map(it => OwnJob { summary: it, contact: access.contact(db, user, it.id) })
+  claim succeeds == (user.role >= Role.plumber.rank())
+  claim if succeeds {
+    result.map(job => job.summary) == held_by(db, user, jordan.today(now))
+  }
+
+  access.check_works_here(user)
+  held_by(db, user, jordan.today(now))
+    .map(it => OwnJob { summary: it, contact: access.contact(db, user, it.id) })
+}
+
+fn held_by(db: State, user: User, today: Day) -> List<Summary> {
+  claim every id: Text {
+    queue.lists(result, id)
+      == (db.requests.row(id)?.status is some(:taken(job)) and job.plumber_id == user.id)
+  }
+
+  claim queue.has_no_repeats(result)
+  claim every it in result { it.is_true_to(db, today) }
+  claim queue.has_driest_first(result) and queue.has_fair_ties(result)
+
+  queue.ranked(access.own_jobs(db, user).map(((id, saved)) => summarize(db, id, saved, today)))
 }
 
 export mutation take_job(user: User, edit db: State, edit tx: Tx, id: Text) {

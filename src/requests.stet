@@ -8,6 +8,7 @@ import ./access { Action }
 import ./history { Entry, Version }
 import ./jordan
 import ./neighborhoods
+import ./queue
 import ./request { Contact, Household, Leak, Request }
 import ./state { State }
 import ./summary { Summary, summarize }
@@ -26,12 +27,21 @@ pub data Detail {
 }
 
 export query mine(user: User, now: Now, db: State) -> List<Summary> {
+  claim succeeds and every id: Text {
+    queue.lists(result, id) == (db.requests.row(id)?.customer_id == user.id)
+  }
+
+  claim succeeds and every it in result { it.is_true_to(db, jordan.today(now)) }
+
   today = jordan.today(now)
-  access.own_requests(db, user)
-    .map(id => summarize(db, id, access.visible_request(db, user, id), today))
+  access.own_requests(db, user).map(((id, saved)) => summarize(db, id, saved, today))
 }
 
 export query one(user: User, now: Now, db: State, id: Text) -> Detail {
+  claim if succeeds {
+    result.summary.id == id and result.summary.is_true_to(db, jordan.today(now))
+  }
+
   saved = access.visible_request(db, user, id)
   today = jordan.today(now)
   schedule = neighborhoods.find(db, saved.neighborhood_id).schedule
