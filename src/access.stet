@@ -41,15 +41,20 @@ pub fn customer_for_report(user: User) -> Text? {
   if role_of(user) is :dispatcher { none } else { user.id }
 }
 
-// The only way to read a saved address. Returns none if the user may not see it.
-pub fn contact(db: State, user: User, id: Str) -> Contact? {
-  spec is_entitled = db.requests.row(id) is some(row)
+// The brief's rule, for claims. It shares no code with `contact`, which it checks.
+pub spec fn may_see_address(db: State, user: User, id: Str) -> Bool {
+  db.requests.row(id) is some(row)
     and (row.customer_id == user.id
       or user.role >= Role.dispatcher.rank()
       or (user.role >= Role.plumber.rank()
         and row.status is :taken(job)
         and job.plumber_id == user.id))
-  claim (result is not none) == (is_entitled and db.households.row(id)?.owner == id)
+}
+
+// The only way to read a saved address. Returns none if the user may not see it.
+pub fn contact(db: State, user: User, id: Str) -> Contact? {
+  claim (result is not none)
+    == (may_see_address(db, user, id) and db.households.row(id)?.owner == id)
 
   found = try db.requests.get(id)
   if not (found.customer_id == user.id or is_in_charge(user, found)) { return none }

@@ -18,6 +18,10 @@ pub data OwnJob { summary: Summary, contact: Contact? }
 export query mine(user: User, now: Now, db: State) -> List<OwnJob> {
   claim succeeds == (user.role >= Role.plumber.rank())
   claim if succeeds {
+    result.all(job => job.contact == access.contact(db, user, job.summary.id))
+  }
+
+  claim if succeeds {
     result.map(job => job.summary) == held_by(db, user, jordan.today(now))
   }
 

@@ -13,12 +13,25 @@ import server/http
 import server/private_rows
 import server/saved_state
 import ./access
+import ./corrections
+import ./jobs
 import ./people
+import ./privacy
+import ./records
+import ./requests
 import ./routes
 import ./state { database }
 
 // Only access.contact can look inside a saved address.
 claim never uses private_rows.read_as except [access.contact]
+
+// Only these exports ask it. Each that isn't just for the dispatcher has a proof in privacy.stet.
+claim never uses access.contact except [
+  requests.one,
+  jobs.mine,
+  corrections.readdress,
+  records.search,
+]
 
 fn main() {
   system.private_file_modes()  // so that this machine's other users can't read what it saves

@@ -38,6 +38,7 @@ export query mine(user: User, now: Now, db: State) -> List<Summary> {
 }
 
 export query one(user: User, now: Now, db: State, id: Text) -> Detail {
+  claim if succeeds { result.contact == access.contact(db, user, id) }
   claim if succeeds {
     result.summary.id == id and result.summary.is_true_to(db, jordan.today(now))
   }
