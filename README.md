@@ -17,7 +17,8 @@ NOTES.md has the rules and the open questions. In the code, start with share/for
 | Projected water is never below zero or above the tank's size. From the day of the reading on, each day follows from the one before, however old the reading is | |
 | A repair on or before the last day shown leaves no dry day, and one a day later leaves at least one. A repair saves at least one dry day exactly if it comes by the last day that's given for that | What stopping the leak at once saves |
 | The next water day is the calendar's first after today, and has water however far off it is. Changing one day changes no other, and new usual days leave the past 70 alone | Which dates the usual days fall on, and what day it is in Jordan |
-| Only one function can read a saved address. It answers exactly the request's customer, the dispatcher and the plumber who has the job | That each export asks it for the real caller and keeps no copy. A test compares all that outsiders are sent under two different addresses |
+| A request's customer, the dispatcher and the plumber who has the job get its saved address. For anyone else, no reply, refusal or saved change depends on that address. Reporting or changing an address copies it nowhere else | That sign-in finds the right person, and that the dispatcher's exports refuse everyone else. The proof goes by the lists of exports in src/privacy.stet, though the compiler stops any other from reading an address |
+| A request's summary doesn't depend on whose home it is. Its history names whoever did a plumber's or a dispatcher's work, and otherwise never names the customer | That nothing else gives away whose home it is, even a plumber's or a dispatcher's |
 | No mutation can break the other rules that NOTES.md says must always hold: who takes a job, who changes what, and the history | The finer permissions, such as who may cancel, and that allowed changes go through |
 
 Nothing about the screens is proved. Tests open them as several people at once, and try stale screens, races, lost replies and restarts.

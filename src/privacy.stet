@@ -1,15 +1,23 @@
-// Proves that an address makes no difference to anyone who may not see it. Each proof calls the
+// Proves that an address makes no difference to anyone who may not see it. The proofs call the
 // real exports twice, with two different addresses. Nothing runs this code.
+import calls { CallError, Edit, Seen }
+import error
+import time
 import server/backend { Now, Tx, User }
 import server/private_rows { Private }
+import ../share/days { Day }
+import ../share/tank { Figures }
 import ./access
 import ./account
+import ./corrections
+import ./history { Version }
 import ./jobs
 import ./neighborhoods
 import ./queue
-import ./request { Contact, Household }
-import ./requests
+import ./request { Contact, Household, Name, Request }
+import ./requests { Report }
 import ./state { State }
+import ./summary { summarize }
 
 // A refusal could give an address away too, so it's compared like any other reply.
 type Outcome<T, E> = replied(T) | refused(E)
@@ -24,6 +32,8 @@ fn moved(db: State, id: Str, take contact: Contact) -> State {
   other.households.put(id, Private(id, Household { contact }))
   other
 }
+
+// ## Reading
 
 // Every query that reads the data and isn't just for the dispatcher. Add a case for each new one.
 pub type Query =
@@ -64,4 +74,137 @@ pub fn no_query_tells(
 fn agree<T, E>(db: State, other: State, ask: fn(State) -> T fails E) -> ProofOnly<Bool> {
   (first, second) = (outcome(() => ask(db)), outcome(() => ask(other)))
   proof_only(identical(first, second))
+}
+
+// ## Writing
+
+// Every mutation that takes the data and isn't just for the dispatcher. Add a case for a new one.
+pub type Mutation =
+  | rename(Edit<Name>)
+  | report(Report)
+  | cancel(Seen<Version>)
+  | reopen(Seen<Version>)
+  | take_job(id: Text)
+  | plan(seen: Seen<Version>, day: Day)
+  | release(Seen<Version>)
+  | finish(Seen<Version>)
+  | correct(id: Text, typed: Edit<Figures>)
+  | readdress(id: Text, typed: Edit<Contact>)
+
+pub fn no_mutation_tells(
+  db: State,
+  tx: Tx,
+  user: User,
+  mutation: Mutation,
+  home_id: Text,
+  elsewhere: Contact,
+) -> ProofOnly<Bool> fails nothing {
+  claim result
+
+  (reply, after) = dry_run(db, tx, user, mutation)
+  (other_reply, other_after) = dry_run(moved(db, home_id, elsewhere), tx, user, mutation)
+  spec is_same = identical(reply, other_reply) and differ_only_in_addresses(after, other_after)
+  prove is_same or access.may_see_address(db, user, home_id) by { cases mutation }
+  proof_only(is_same or access.may_see_address(db, user, home_id))
+}
+
+pub fn report_keeps_no_copy(
+  db: State,
+  tx: Tx,
+  user: User,
+  given: Report,
+  elsewhere: Contact,
+) -> ProofOnly<Bool> fails nothing {
+  claim result
+
+  (_, after) = dry_run(db, tx, user, :report(given))
+  (_, other_after) = dry_run(db, tx, user, :report(Report { ..given, contact: elsewhere }))
+  proof_only(differ_only_in_addresses(after, other_after))
+}
+
+// The history shows that an address changed, but not what it was or what it became.
+pub fn readdress_keeps_no_copy(
+  db: State,
+  tx: Tx,
+  user: User,
+  id: Text,
+  typed: Edit<Contact>,
+  other_typed: Edit<Contact>,
+  elsewhere: Contact,
+) -> ProofOnly<Bool> fails nothing {
+  claim result
+
+  (_, after) = dry_run(db, tx, user, :readdress(id, typed))
+  (_, other_after) = dry_run(moved(db, id, elsewhere), tx, user, :readdress(id, other_typed))
+  spec are_both_recorded =
+    not differ_only_in_addresses(after, db) and not differ_only_in_addresses(other_after, db)
+  proof_only(if are_both_recorded { differ_only_in_addresses(after, other_after) })
+}
+
+type Reply =
+  | done
+  | text(Text)
+  | figures(Figures)
+  | contact(Contact)
+  | refused(CallError)
+  | failed(error.Error)
+
+// The reply to a mutation, and the data that it would leave.
+fn dry_run(db: State, tx: Tx, user: User, mutation: Mutation) -> (Reply, State) {
+  var after = copy db, trial = copy tx
+
+  // allow(lost-edit): nothing is meant to be saved.
+  reply = send(edit after, edit trial, user, mutation) catch failure {
+    match failure {
+      CallError(refusal) => :refused(refusal)
+      error.Error(cause) => :failed(cause)
+    }
+  }
+
+  (reply, after)
+}
+
+fn send(edit db: State, edit tx: Tx, user: User, mutation: Mutation) -> Reply {
+  match mutation {
+    :rename(typed) => return :text(account.rename(user, edit db, typed))
+    :report(given) => return :text(requests.report(user, edit db, edit tx, given))
+    :cancel(seen) => requests.cancel(user, edit db, edit tx, seen)
+    :reopen(seen) => requests.reopen(user, edit db, edit tx, seen)
+    :take_job(id) => jobs.take_job(user, edit db, edit tx, id)
+    :plan(seen, day) => jobs.plan(user, edit db, edit tx, seen, day)
+    :release(seen) => jobs.release(user, edit db, edit tx, seen)
+    :finish(seen) => jobs.finish(user, edit db, edit tx, seen)
+    :correct(id, typed) => return :figures(corrections.correct(user, edit db, edit tx, id, typed))
+    :readdress(id, typed) =>
+      return :contact(corrections.readdress(user, edit db, edit tx, id, typed))
+  }
+
+  :done
+}
+
+spec fn differ_only_in_addresses(db: State, other: State) -> Bool {
+  State { names, neighborhoods: places, requests: leaks, households: _, history: events } = db
+  identical(names, other.names)
+    and identical(places, other.neighborhoods)
+    and identical(leaks, other.requests)
+    and identical(events, other.history)
+}
+
+// ## Whose home it is
+
+// Neither a request's summary nor an outsider's buttons say. `history.credited` covers the history.
+pub proof fn customer_is_not_shown(
+  db: State,
+  user: User,
+  id: Text,
+  saved: Request,
+  other: Request,
+  today: time.DayNumber,
+) {
+  require db.neighborhoods.has(saved.neighborhood_id)
+  require other == Request { ..saved, customer_id: other.customer_id }
+  require saved.customer_id != user.id and other.customer_id != user.id
+
+  claim summarize(db, id, saved, today) == summarize(db, id, other, today)
+  claim access.allowed(user, saved) == access.allowed(user, other)
 }
