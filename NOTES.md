@@ -25,7 +25,8 @@
   the dispatcher can change its address.
 - Nobody reports a leak in another person's name. A request is never deleted, and never moves to
   another customer or neighborhood.
-- Every change to a request goes in its history, and the history is never rewritten.
+- Every change to a request goes in its history, under whoever made it. The history shows each time
+  that a job is taken or ends, and is never rewritten.
 - Only the dispatcher changes neighborhoods and their water days.
 
 ## Other rules that a user would notice

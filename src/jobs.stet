@@ -75,7 +75,7 @@ export mutation finish(user: User, edit db: State, edit tx: Tx, seen: Seen<Versi
 // For someone who has stopped being a plumber, so that no home goes on waiting for her.
 pub fn release_all(edit db: State, tx: Tx, plumber_id: Str) {
   for id in db.requests.all_with_key(it => it.plumber, plumber_id).keys() {
-    // No event has gone, and each request that has changed so far has a new one.
+    // No event has gone, and each request that has changed so far has a new one that says so.
     invariant every key: (Text, Int) {
       if (old db).history.has(key) { db.history.has(key) }
     }
@@ -83,7 +83,8 @@ pub fn release_all(edit db: State, tx: Tx, plumber_id: Str) {
     invariant every other: Text {
       identical(db.requests.row(other), (old db).requests.row(other))
         or (db.requests.row(other) is some(row)
-          and db.history.has((other, row.revision))
+          and row.status is :waiting
+          and db.history.row((other, row.revision))?.what is some(:released)
           and not (old db).history.has((other, row.revision)))
     }
 

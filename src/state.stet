@@ -146,6 +146,26 @@ pub State is saved_state.Stored {
     kept_recording = tx.keeps_rule("every change to a request is in its history", is_recorded)
     proved require kept_recording
 
+    is_signed = history.all_new_values(before.history, it => it.user_id, id => id == tx.user_id)
+    kept_signing = tx.keeps_rule("an event is in the name of whoever caused it", is_signed)
+    proved require kept_signing
+
+    // `history.credited` goes by these events to decide whom it may name.
+    follows_the_job = requests.all_changes(before.requests, (id, old_request, new_request) => {
+      request = new_request else return true
+      event = history.get((id, request.revision)) else return true
+      is_taken = request.status is :taken(_)
+      match event.what {
+        :taken => is_taken
+        :released | :repaired | :canceled => not is_taken
+        else => is_taken == (old_request?.status is some(:taken(_)))
+      }
+    })
+
+    kept_jobs =
+      tx.keeps_rule("the history says when a job is taken and when it ends", follows_the_job)
+    proved require kept_jobs
+
     is_fixed = history.all_old_rows(before.history, _ => false)
     kept_history = tx.keeps_rule("the history is never rewritten", is_fixed)
     proved require kept_history

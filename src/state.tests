@@ -2,7 +2,7 @@
 // would notice if a rule were weakened or removed.
 import ../share/supply { weekly }
 import ../share/tank { Reading, figures }
-import ./request { Contact, Status }
+import ./request { Contact, Happening, Status }
 
 // Dina is the dispatcher, Rana and Lina are plumbers, and everyone else is a customer.
 table role_of(user_id: Str) -> Role {
@@ -57,11 +57,16 @@ fn is_allowed(user_id: Str, make_edit: fn(edit State)) -> Bool {
   broken_rule(user_id, make_edit).is_empty()
 }
 
-// The same for saving a request, along with an event.
+// The same for saving a request, along with an event that fits.
 fn rule_against(user_id: Str, id: Str, request: Request) -> Text {
+  what: Happening = if request.status is :taken(_) { :taken } else { :released }
+  rule_against_event(user_id, id, request, Event { at: Moment.epoch(), user_id, what })
+}
+
+fn rule_against_event(user_id: Str, id: Str, request: Request, event: Event) -> Text {
   broken_rule(user_id, db => {
     db.requests.put(id, Request { ..request, revision: 1 })
-    db.history.insert((id, 1), some_event())
+    db.history.insert((id, 1), event)
   })
 }
 
@@ -118,6 +123,24 @@ test "every change is in the history, which is never rewritten" {
   expect not is_allowed("dina", db => db.history.remove(("taken", 0)))
   forged = Event { ..some_event(), user_id: "lina" }
   expect not is_allowed("dina", db => db.history.put(("taken", 0), forged))
+}
+
+test "an event is in the name of whoever caused it" {
+  ranas = leak_at("huda", taken_by("rana"))
+  expect rule_against_event("rana", "taken", ranas, some_event()) == ""
+  expect rule_against_event(each("huda", "dina"), "taken", ranas, some_event())
+    .contains("caused it")
+}
+
+test "the history says when a job is taken and when it ends" {
+  (waiting, ranas) = (leak_at("huda"), leak_at("huda", taken_by("rana")))
+  planned = Event { ..some_event(), what: :planned(0) }
+  repaired = Event { ..some_event(), what: :repaired }
+  expect rule_against_event("rana", "taken", ranas, planned) == ""
+  expect rule_against_event("rana", "waiting", ranas, each(planned, repaired))
+    .contains("when a job")
+  expect rule_against_event("rana", "taken", waiting, each(planned, some_event()))
+    .contains("when a job")
 }
 
 test "a request's neighborhood exists" {
