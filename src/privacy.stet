@@ -46,6 +46,7 @@ pub type Query =
   | my_requests
   | request(id: Text)
 
+// An outsider's reply is the same wherever the home is.
 pub fn no_query_tells(
   db: State,
   user: User,
@@ -91,6 +92,7 @@ pub type Mutation =
   | correct(id: Text, typed: Edit<Figures>)
   | readdress(id: Text, typed: Edit<Contact>)
 
+// An outsider's reply, and what she saves, are the same wherever the home is.
 pub fn no_mutation_tells(
   db: State,
   tx: Tx,
@@ -103,11 +105,14 @@ pub fn no_mutation_tells(
 
   (reply, after) = dry_run(db, tx, user, mutation)
   (other_reply, other_after) = dry_run(moved(db, home_id, elsewhere), tx, user, mutation)
-  spec is_same = identical(reply, other_reply) and differ_only_in_addresses(after, other_after)
+  spec is_same = identical(reply, other_reply)
+    and differ_only_in_addresses(after, other_after)
+    and after.households.differs_only_at(other_after.households, home_id)
   prove is_same or access.may_see_address(db, user, home_id) by { cases mutation }
   proof_only(is_same or access.may_see_address(db, user, home_id))
 }
 
+// Nothing of a new address goes in the tables that any query can read.
 pub fn report_keeps_no_copy(
   db: State,
   tx: Tx,
