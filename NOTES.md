@@ -5,7 +5,8 @@
   one. We also ask for the tank's size, and take it to be full the morning after. That overrides a
   figure given on the water day itself, so a home that didn't fill needs correcting the next day.
 - **Does "prevent any" dry days mean all of them, or at least one?** The queue shows the last day that
-  prevents all of them. A request's own page also shows the last day that saves at least one.
+  prevents all of them. A request's own page also shows the last day that saves at least one, if
+  that's after today.
 - **Does a repair save the water of the day it's made?** We say no, since the plumber may come in the
   evening. So the last day to repair is safe at any hour. Once it has passed, the app says what
   stopping the leak at once would still save.
@@ -13,6 +14,8 @@
   to see it and put it back, which the request's history would show.
 - **Can a customer jump the queue by exaggerating?** Yes, until a plumber or the dispatcher corrects
   the figures. Each request shows whose figures it has.
+- **May a plumber take the job at her own home?** We say yes. Her corrections then count as a
+  plumber's, and the other plumbers can't tell that the home is hers.
 
 ## Rules that must always hold
 - A home facing more dry days always ranks above one facing fewer.
