@@ -108,11 +108,32 @@ pub fn Schedule.change_rota(edit self, rota: Rota, today: Day) {
     }
   }
 
-  var added = @added.filter(day => day >= today)
-  if @last_between(0, today - days_kept) is some(day) { added.push(day) }
-  for day in today - days_kept..today {
-    if @has_water(day) { added.push(day) }
+  added = @added.filter(day => day >= today) + @days_to_keep(today)
+  self = Schedule { rota, since: today, added, canceled: @canceled.filter(day => day >= today) }
+
+  // No past day has gained water, and one that has lost it comes before another that hasn't.
+  spec older = (old self).last_between(0, today - days_kept)
+  prove every day in 0..today {
+    if @has_water(day) { (old self).has_water(day) }
   }
 
-  self = Schedule { rota, since: today, added, canceled: @canceled.filter(day => day >= today) }
+  prove every day in (older else 0)..today { @has_water(day) == (old self).has_water(day) }
+}
+
+// The recent water days, and the last one before them.
+fn Schedule.days_to_keep(self, today: Day) -> List<Day> {
+  claim every day in result { day < today and @has_water(day) }
+  claim every day in today - days_kept..today {
+    if @has_water(day) { result.has(day) }
+  }
+
+  claim if @last_between(0, today - days_kept) is some(day) { result.has(day) }
+
+  var kept = List<Day>()
+  if @last_between(0, today - days_kept) is some(day) { kept.push(day) }
+  for day in today - days_kept..today {
+    if @has_water(day) { kept.push(day) }
+  }
+
+  kept
 }

@@ -105,9 +105,27 @@ pub fn no_mutation_tells(
 
   (reply, after) = dry_run(db, tx, user, mutation)
   (other_reply, other_after) = dry_run(moved(db, home_id, elsewhere), tx, user, mutation)
-  spec is_same = identical(reply, other_reply)
-    and differ_only_in_addresses(after, other_after)
-    and after.households.differs_only_at(other_after.households, home_id)
+  spec is_same = identical(reply, other_reply) and differ_only_in_addresses(after, other_after)
+  prove is_same or access.may_see_address(db, user, home_id) by { cases mutation }
+  proof_only(is_same or access.may_see_address(db, user, home_id))
+}
+
+// Nor can she get the address into another request, where she might be allowed to read it.
+pub fn no_mutation_copies(
+  db: State,
+  tx: Tx,
+  user: User,
+  mutation: Mutation,
+  home_id: Text,
+  elsewhere: Contact,
+  other_id: Text,
+) -> ProofOnly<Bool> fails nothing {
+  claim result
+
+  if other_id == home_id { return proof_only(true) }
+  (_, after) = dry_run(db, tx, user, mutation)
+  (_, other_after) = dry_run(moved(db, home_id, elsewhere), tx, user, mutation)
+  spec is_same = identical(after.households.row(other_id), other_after.households.row(other_id))
   prove is_same or access.may_see_address(db, user, home_id) by { cases mutation }
   proof_only(is_same or access.may_see_address(db, user, home_id))
 }
