@@ -2,7 +2,7 @@ import test_tabs { css }
 import server/scenarios { wait }
 import ../share/tank { figures }
 import ./main { play }
-import ./people { plumber }
+import ./people { invited, plumber }
 import ./requests { Opening, as_seen, opening, report_leak }
 
 with scenarios
@@ -34,5 +34,17 @@ test "the records come in pages, can be filtered, and are only for the dispatche
     for person in [huda, plumber("Rana")] {
       expect person.send(second_page) fails e and e.kind is :forbidden
     }
+  })
+}
+
+test "a dispatcher who is demoted loses the records that she had open" with test_tabs {
+  play(() => {
+    (desk, (dina, dina_id)) = (opening().desk, invited("Dina", :dispatcher))
+    tab = dina.open_tab("/records")
+    expect tab.is_visible("12 Olive Street")
+    desk.send(Server.people.set_role(dina_id, :plumber))
+    wait(5s)
+    expect not tab.is_visible("12 Olive Street")
+    expect tab.texts(css("h1")) == ["You don't have permission to do that."]
   })
 }
