@@ -1,7 +1,8 @@
 import calls { Edit }
+import test_tabs { css }
 import server/access_test { Customer }
 import server/request_search
-import server/scenarios { Reply, TestClient, anonymous }
+import server/scenarios { Reply, TestClient, anonymous, wait }
 import server/two_worlds
 import ../share/days { march }
 import ../share/supply { weekly }
@@ -66,6 +67,52 @@ test "nothing that an outsider reads or does depends on a home's address" with s
 
     // A right guess is refused just as a wrong one is.
     _ = lina.post_call(Server.corrections.readdress(id, Edit.of(other, first)))
+  })
+}
+
+// The ways in which a worker stops being allowed to see an address.
+type Loss = given_role(Role) | disabled | job_ended(Action)
+
+test "an address leaves every open screen of someone who may no longer see it"
+    with scenarios, test_tabs {
+  set_time_limit(5m)
+  play(() => {
+    (role, loss) = each(
+      (Role.dispatcher, Loss.given_role(:plumber)),
+      (Role.dispatcher, Loss.given_role(:customer)),
+      (Role.dispatcher, Loss.disabled),
+      (Role.plumber, Loss.given_role(:customer)),
+      (Role.plumber, Loss.disabled),
+      (Role.plumber, Loss.job_ended(:release)),
+      (Role.plumber, Loss.job_ended(:finish)),
+      (Role.plumber, Loss.job_ended(:cancel)),
+    )
+    Opening { desk, id, .. } = opening()
+    (worker, worker_id) = invited("Maha", role)
+    if role is :plumber { worker.send(Server.jobs.take_job(id)) }
+
+    // She has the request open, and each screen that her navigation bar leads to.
+    var tabs = List<test_tabs.BrowserTab>()
+    tabs.push(worker.open_tab("/requests/{id}"))
+    for label in tabs[0].texts(css("header nav a")) {
+      tab = worker.open_tab("/account")
+      tab.click(label)
+      tabs.push(tab)
+    }
+
+    expect tabs.count(tab => tab.screen().contains("Olive")) >= 2
+    match loss {
+      :given_role(other) => desk.send(Server.people.set_role(worker_id, other))
+      :disabled => desk.send(Server.people.set_disabled(worker_id, true))
+      :job_ended(action) => attempt(desk, action, as_seen(desk, id))
+    }
+
+    wait(5s)
+    for tab in tabs {
+      for secret in ["Olive", "Khaled", "555 0101", "gate"] {
+        expect not tab.screen().contains(secret)
+      }
+    }
   })
 }
 
