@@ -1,9 +1,8 @@
 // The page. Each screen is a view with an address. To add one, write it in a file of its own and
 // import that file here.
 import calls { CallError }
-import messages { translate }
 import site
-import ./layout { Layout }
+import ./layout { Layout, Refusal }
 import ./account_screen
 import ./home_screen
 import ./my_jobs_screen
@@ -28,9 +27,6 @@ view ErrorPage(error: CallError) at else in Layout {
   if error.kind is :signed_out and not Server.session_ended {
     <Welcome/>
   } else {
-    <main class="flow narrow">
-      <h1>{error.message}</h1>
-      <a href="/">{translate("Go to the first page")}</a>
-    </main>
+    <Refusal error={error}/>
   }
 }

@@ -1,5 +1,6 @@
 // What the screens share.
 import avatar { Avatar }
+import calls { CallError }
 import icons { Icon }
 import locale
 import messages { translate }
@@ -85,6 +86,14 @@ pub view LanguageLink() {
   } else {
     <a class="button ghost small" href="?lang=ar" lang="ar">"العربية"</a>
   }
+}
+
+// Takes the place of a screen that can't be shown.
+pub view Refusal(error: CallError) {
+  <main class="flow narrow">
+    <h1>{error.message}</h1>
+    <a href="/">{translate("Go to the first page")}</a>
+  </main>
 }
 
 // An input and its label. If what's typed is refused, Stet puts the reason after the label, inside

@@ -5,7 +5,7 @@ import messages { translate }
 import extra/data_table { FilterOption, Query }
 import ../../src/records
 import ../../src/summary { Stage }
-import ./layout { Shell }
+import ./layout { Refusal, Shell }
 import ./request_card { StageBadge }
 import ./words
 
@@ -32,6 +32,12 @@ view RecordsScreen() at "/records" in Shell {
     is_loading: @found.is_stale,
     on.query: @query = value,
   )
+
+  // `found` keeps its addresses even once the server has stopped sending them.
+  if @latest.failure is some(error) and error.kind is :forbidden {
+    <Refusal error={error}/>
+    return
+  }
 
   <title>{translate("Records")}</title>
   <main class="flow">
