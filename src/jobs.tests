@@ -114,6 +114,22 @@ test "a plumber who leaves loses her jobs, and her colleague doesn't" {
   })
 }
 
+test "a plumber who is made a dispatcher just as she takes a job doesn't keep it" {
+  play(() => {
+    Opening { desk, id, .. } = opening()
+    (rana, rana_id) = invited("Rana", :plumber)
+    simulate(only: [], () => {
+      replies = tasks.map_index(2, i => match i {
+        0 => desk.post_call(Server.people.set_role(rana_id, :dispatcher))
+        else => rana.post_call(Server.jobs.take_job(id))
+      })
+
+      expect replies[0].status() == 200
+      expect desk.send(Server.requests.one(id)).summary.stage is :waiting
+    })
+  })
+}
+
 test "a plumber at her own home is named for her work, and not for her report" {
   play(() => {
     (marka, rana) = (opening().marka, plumber("Rana"))
