@@ -115,6 +115,22 @@ pub State is saved_state.Stored {
     kept_taking = tx.keeps_rule("a plumber takes a job herself, while it's waiting", taken_fairly)
     proved require kept_taking
 
+    // `tx.role` is from when the call arrived, so this goes by the accounts as they are now.
+    goes_to_plumber = requests.all_new_values(
+      before.requests,
+      it => it.plumber_id(),
+      holder => {
+        id = holder else return true
+        roles.with_rank(tx.members.get(id)?.role else tx.role) is :plumber
+      },
+    )
+
+    leaves_no_job = tx.members.new_roles().all(given => {
+      roles.with_rank(given.role) is :plumber or requests.count_by(it => it.plumber, given.id) == 0
+    })
+
+    tx.guard_rule("only a plumber has a job", goes_to_plumber and leaves_no_job)
+
     by_its_people = requests.all_changes(before.requests, (_, old_request, new_request) => {
       was = old_request else return true
       job = Job { plumber_id: tx.user_id }

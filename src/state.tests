@@ -104,6 +104,16 @@ test "a plumber takes a job herself, while it's waiting" {
   expect rule_against("omar", "waiting", leak_at("huda", taken_by("omar"))).contains("takes a job")
 }
 
+test "nobody keeps a job when she's given another role" {
+  role = each(Role.all)
+  var db = sample_state(), tx = saved_state.fake_tx("dina", Moment.epoch(), Role.dispatcher.rank())
+  maha = members.add_account(edit tx, "maha@example.com", members.no_password(), database)
+  db.requests.put("taken", leak_at("huda", taken_by(maha.id)))
+  members.set_role(edit tx, maha.id, role.rank(), members.allowed_by_app(), database)
+  saved_state.run_rules(db, db, edit tx)
+  expect (tx.broken_rule is none) == (role is :plumber)
+}
+
 test "only its customer, its plumber and the dispatcher change a request" {
   repaired = leak_at("huda", :repaired)
   expect rule_against(each("huda", "rana", "dina"), "taken", repaired) == ""
