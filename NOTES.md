@@ -23,7 +23,8 @@
 - A repair on the last day shown leaves the home with no dry day, and a repair a day later doesn't.
 - An address is visible only to its customer, the dispatcher and the one plumber who has the job now.
   The same goes for the name, phone number and note that come with it, and for whose home it is.
-- A job has at most one plumber. She takes it herself, and only while nobody else has it.
+- A job has at most one plumber. She takes it herself, and only while nobody else has it. She
+  keeps it only while she's a plumber.
 - Only a request's customer, its plumber and the dispatcher can change it, and only its customer and
   the dispatcher can change its address.
 - Nobody reports a leak in another person's name. A request is never deleted, and never moves to

@@ -23,7 +23,7 @@ NOTES.md has the rules and the open questions. In the code, start with share/for
 
 The proofs cover calls that return, and trust Stet's store. The address's proof is in src/privacy.stet, and covers the exports that are listed there, but not how long they take. A new export that reads an address won't compile until src/main.stet allows it.
 
-Three rules are checked at each change, and not proved: only the dispatcher sets someone else's name, a request's neighborhood exists, and a neighborhood with requests isn't removed.
+Four rules are checked at each change, and not proved: only the dispatcher sets someone else's name, a job's plumber has no other role, a request's neighborhood exists, and a neighborhood with requests isn't removed.
 
 Nothing about the screens is proved. Tests open them as several people at once, and try stale screens, races, lost replies and restarts.
 

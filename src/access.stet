@@ -1,7 +1,7 @@
 // Who may see and do what. Queries and mutations get their requests and addresses from these
 // functions, and don't test the user themselves.
 import calls { CallError, Seen }
-import server/backend { User }
+import server/backend { Tx, User }
 import server/private_rows
 import ./history { Version }
 import ./request { Contact, Request, Status }
@@ -92,6 +92,14 @@ pub fn request_as_seen(db: State, user: User, seen: Seen<Version>, action: Actio
   found = request_for(db, user, seen.value.id, action)
   seen.check_unchanged(Version { id: seen.value.id, revision: found.revision })
   found
+}
+
+// A call that's under way is stopped if its user is demoted, but not if she's promoted.
+pub fn check_still_plumber(tx: Tx) {
+  member = tx.members.get(tx.user_id) else panic("whoever is signed in has an account")
+  if roles.with_rank(member.role) is not :plumber {
+    fail calls.forbidden("Only a plumber can take a job.")
+  }
 }
 
 // The part that the user plays in this request. Anyone is a customer at her own home until the job

@@ -45,6 +45,7 @@ fn held_by(db: State, user: User, today: Day) -> List<Summary> {
 
 export mutation take_job(user: User, edit db: State, edit tx: Tx, id: Text) {
   var changed = access.request_for(db, user, id, :take_job)
+  access.check_still_plumber(tx)
   changed.status = :taken(Job { plumber_id: tx.user_id })
   history.save(edit db, tx, id, changed, :taken)
 }
