@@ -80,6 +80,20 @@ test "a customer can have three requests open, and the dispatcher can enter any 
   })
 }
 
+test "a customer can't fill the records by reporting and canceling all day" {
+  set_time_limit(2m)
+  play(() => {
+    (marka, omar) = (opening().marka, joined("Omar"))
+    for _ in 0..25 {
+      id = report_leak(omar, marka, figures(900, 200, 100))
+      omar.send(Server.requests.cancel(as_seen(omar, id)))
+    }
+
+    expect report_leak(omar, marka, figures(900, 200, 100)) fails e
+      and e.message.contains("too many changes")
+  })
+}
+
 test "a request needs a neighborhood, which then can't be removed" {
   play(() => {
     Opening { desk, huda, marka, .. } = opening()
