@@ -1,5 +1,6 @@
 // What the server saves, and the rules that it follows. Rows are held in memory, and each change is
 // synced to a log on disk before the reply is sent.
+import time
 import unicode
 import server/members
 import server/private_rows { Private }
@@ -38,6 +39,18 @@ pub RequestIndexes is store.Indexes<Text, Request> {
   }
 }
 
+// Anyone can join, and no request or event is ever deleted, so what a customer adds is limited.
+pub const max_daily_changes = 50
+
+// The day is UTC's, so that a row's key doesn't depend on the tz database.
+pub data EventIndexes { user_and_day: store.Index<(Text, time.Date)> }
+
+pub EventIndexes is store.Indexes<(Text, Int), Event> {
+  fn add_keys(edit self, _key: (Text, Int), event: Event) {
+    @user_and_day.add((event.user_id, time.date(event.at)))
+  }
+}
+
 pub type State {
   // By user id. Show these to others, and not email addresses.
   pub names: store.Table<Text, Name> = store.Table(),
@@ -49,7 +62,7 @@ pub type State {
   pub households: store.Table<Text, Private<Household>> = store.Table(),
 
   // By the request's id, and the revision that the event made.
-  pub history: store.Table<(Text, Int), Event> = store.Table(),
+  pub history: store.Table<(Text, Int), Event, store.InMemory, EventIndexes> = store.Table(),
 }
 
 pub State is store.Tables
@@ -181,6 +194,17 @@ pub State is saved_state.Stored {
     kept_jobs =
       tx.keeps_rule("the history says when a job is taken and when it ends", follows_the_job)
     proved require kept_jobs
+
+    is_within_limit = history.all_new_values(
+      before.history,
+      event => (event.user_id, time.date(event.at)),
+      key => history.count_by(it => it.user_and_day, key) <= max_daily_changes,
+    )
+    kept_limit = tx.keeps_rule(
+      "a customer makes only so many changes in a day",
+      role is not :customer or is_within_limit,
+    )
+    proved require kept_limit
 
     is_fixed = history.all_old_rows(before.history, _ => false)
     kept_history = tx.keeps_rule("the history is never rewritten", is_fixed)

@@ -153,6 +153,17 @@ test "the history says when a job is taken and when it ends" {
     .contains("when a job")
 }
 
+test "a customer makes only 50 changes in a day" {
+  (user_id, count) = (each("huda", "lina", "dina"), each(50, 51))
+  is_saved = is_allowed(user_id, db => {
+    for i in 1..=count {
+      db.history.insert(("taken", i), Event { ..some_event(), user_id })
+    }
+  })
+
+  expect is_saved == (count == 50 or user_id != "huda")
+}
+
 test "a request's neighborhood exists" {
   expect rule_against("huda", "new", Request { ..leak_at("huda"), neighborhood_id: "?" }) != ""
   expect is_allowed("dina", db => db.neighborhoods.remove("wehdat"))
