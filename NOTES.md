@@ -31,6 +31,7 @@
   another customer or neighborhood.
 - Every change to a request goes in its history, under whoever made it. The history shows each time
   that a job is taken or ends, and is never rewritten.
+- A customer makes at most 50 changes to requests in a day.
 - Only the dispatcher changes neighborhoods and their water days.
 
 ## Other rules that a user would notice
@@ -49,6 +50,8 @@
 - A customer who chose the wrong neighborhood cancels the request and reports it again.
 - A closed request's figures and address can't be changed until it's reopened.
 - A customer can't report or reopen a leak while they have three open.
+- A customer's 50 changes a day count each report, correction, change of address, cancellation and
+  reopening. The count starts again at 3 a.m., and until then the dispatcher can act for them.
 
 ### Counting days
 - Days are Jordan's, whatever the device's clock says. Amounts are whole liters, up to 100,000.

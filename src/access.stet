@@ -1,6 +1,7 @@
 // Who may see and do what. Queries and mutations get their requests and addresses from these
 // functions, and don't test the user themselves.
 import calls { CallError, Seen }
+import time
 import server/backend { Tx, User }
 import server/private_rows
 import ./history { Version }
@@ -99,6 +100,14 @@ pub fn check_still_plumber(tx: Tx) {
   member = tx.members.get(tx.user_id) else panic("whoever is signed in has an account")
   if roles.with_rank(member.role) is not :plumber {
     fail calls.forbidden("Only a plumber can take a job.")
+  }
+}
+
+pub fn check_daily_limit(db: State, tx: Tx) {
+  if roles.with_rank(tx.role) is not :customer { return }
+  made_today = db.history.count_by(it => it.user_and_day, (tx.user_id, time.date(tx.now)))
+  if made_today >= state.max_daily_changes {
+    fail calls.invalid("You've made too many changes today. Call us, or try again tomorrow.")
   }
 }
 

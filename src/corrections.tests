@@ -1,6 +1,7 @@
 import test_tabs { css }
-import server/scenarios { wait }
+import server/scenarios { kill, start, wait }
 import ../share/tank { figures }
+import ./account { joined }
 import ./main { play }
 import ./people { plumber }
 import ./requests { Opening, opening, report_leak }
@@ -69,6 +70,25 @@ test "a plumber's figures for her own home count as a customer's" {
     id = report_leak(rana, opening().marka, given)
     _ = rana.send(Server.corrections.correct(id, Edit.of(given, figures(10, 200, 100))))
     expect rana.send(Server.requests.one(id)).summary.estimated_by is :customer
+  })
+}
+
+test "a customer's daily limit stops nobody else, outlasts a restart, and ends at 3 a.m." {
+  set_time_limit(2m)
+  play(() => {
+    Opening { desk, huda, marka, .. } = opening()
+    empty = figures(0, 200, 100)
+    correcting = Server.corrections.correct(report_leak(huda, marka, empty), Edit.of(empty, empty))
+    for _ in 0..48 { _ = huda.send(correcting) }  // Her two reports make 50.
+    for _ in 0..51 { _ = desk.send(correcting) }
+    _ = report_leak(joined("Omar"), marka, empty)
+
+    kill()
+    start([])
+    wait(14h + 50m)
+    expect huda.send(correcting) fails e and e.message.contains("too many changes")
+    wait(10m)
+    expect huda.send(correcting) == empty
   })
 }
 

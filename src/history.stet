@@ -1,5 +1,6 @@
 // Each request's record of who did what.
 import server/backend { Tx }
+import ./access
 import ./account
 import ./request { Event, Happening, Request }
 import ./state { State }
@@ -12,6 +13,7 @@ pub data Version { id: Text, revision: Int }
 
 // Saves a request, along with what has just happened to it.
 pub fn save(edit db: State, tx: Tx, id: Str, take changed: Request, take what: Happening) {
+  access.check_daily_limit(db, tx)
   changed.revision += 1
   db.history.insert((id, changed.revision), Event { at: tx.now, user_id: tx.user_id, what })
   db.requests.put(id, changed)

@@ -348,6 +348,7 @@
   "text: Those details don't match an account.": "هذه البيانات لا تطابق أي حساب.",
   "text: We can't find that request.": "لم نجد هذا الطلب.",
   "text: You already have three open requests. Cancel one first, or call us.": "لديكم ثلاثة طلبات مفتوحة. ألغوا أحدها أولًا أو اتصلوا بنا.",
+  "text: You've made too many changes today. Call us, or try again tomorrow.": "أجريتم تعديلات كثيرة اليوم. اتصلوا بنا أو حاولوا غدًا.",
   "text: You don't have enough storage left for that.": "لا تكفي مساحة التخزين المتبقية لذلك.",
   "text: You need an invitation to join.": "التسجيل يحتاج إلى دعوة.",
   "text: You sign in with your organization's account, so you can't add another way to sign in.": "دخولك يتم بحساب مؤسستك، فلا يمكن إضافة طريقة أخرى.",
