@@ -100,3 +100,20 @@ test "a visit that's planned too late is marked, and doesn't change the order" w
     expect becomes_true(5s, () => home.is_visible("Waiting until then costs 2 dry days"))
   })
 }
+
+test "a visit that's put off is late if the repair is needed at once" with test_tabs {
+  play(() => {
+    (Opening { desk, huda, marka, .. }, rana) = (opening(), plumber("Rana"))
+    burst = report_leak(huda, marka, figures(2_000, 200, 2_000))
+    rana.send(Server.jobs.take_job(burst))
+    rana.send(Server.jobs.plan(as_seen(rana, burst), march(1)))
+    (office, home) = (desk.open_tab("/"), huda.open_tab("/"))
+    expect office.texts(css(".deadline"))[0] == "At once"
+    expect office.texts(css(".plumber small")) == ["Today"] and not home.screen().contains("costs")
+
+    rana.send(Server.jobs.plan(as_seen(rana, burst), march(14)))
+    wait(5s)
+    expect office.texts(css(".plumber small")) == ["Sun, Mar 14 (late)"]
+    expect home.is_visible("Waiting until then costs 6 dry days")
+  })
+}
