@@ -103,6 +103,14 @@ pub fn Forecast.dry_days_if_stopped_now(self) -> Int { @dry_days(repair: @today 
 
 // How many more dry days a repair on `day` leaves than one today.
 pub fn Forecast.cost_of_waiting(self, day: Day) -> Int {
+  // A later visit is only said to cost nothing if going now wouldn't spare the home a single day.
+  claim if day > @today and result <= 0 {
+    every other in @today..@next_water { @is_dry(other, day) == @is_dry(other, @today - 1) }
+  }
+
+  // Nor is it blamed for more dry days than it leaves.
+  claim 0 <= result <= @dry_days(max(day, @today))
+
   @dry_days(repair: max(day, @today)) - @dry_days(repair: @today)
 }
 
