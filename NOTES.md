@@ -61,7 +61,7 @@
 - Among homes facing as many dry days, the tank that empties sooner goes first, then the older request.
 - A job that's taken stays in the queue until it's repaired. A planned visit doesn't change its rank.
 - A visit can be planned for today or the 13 days after. It's marked late once it's been missed, or if
-  it leaves more dry days before the next water than a repair today would.
+  it's after today and leaves more dry days before the next water than going now would.
 
 ### Water days
 - A neighborhood gets water on chosen weekdays, every one to four weeks.

@@ -101,7 +101,7 @@ pub proof fn sooner_is_no_worse(home: Forecast, sooner: time.DayNumber, later: t
 // The best that can still happen, in which even today's loss is saved.
 pub fn Forecast.dry_days_if_stopped_now(self) -> Int { @dry_days(repair: @today - 1) }
 
-// How many more dry days a repair on `day` leaves than one today.
+// How many more dry days a visit after today leaves than going now would.
 pub fn Forecast.cost_of_waiting(self, day: Day) -> Int {
   // A later visit is only said to cost nothing if going now wouldn't spare the home a single day.
   claim if day > @today and result <= 0 {
@@ -111,7 +111,25 @@ pub fn Forecast.cost_of_waiting(self, day: Day) -> Int {
   // Nor is it blamed for more dry days than it leaves.
   claim 0 <= result <= @dry_days(max(day, @today))
 
-  @dry_days(repair: max(day, @today)) - @dry_days(repair: @today)
+  if day <= @today { return 0 }
+  proof same_count_means_same_days(self, @today - 1, day, @next_water)
+  @dry_days(repair: day) - @dry_days_if_stopped_now()
+}
+
+// A later repair saves no day, so if it leaves as many dry before `end`, they're the same ones.
+proof fn same_count_means_same_days(home: Forecast, sooner: Day, later: Day, end: Day) {
+  require sooner <= later and home.today <= end <= home.next_water
+
+  spec fewer = range_list(home.today, end).count(day => home.is_dry(day, sooner))
+  spec more = range_list(home.today, end).count(day => home.is_dry(day, later))
+  claim fewer <= more
+  claim if fewer == more {
+    every day in home.today..end { home.is_dry(day, sooner) == home.is_dry(day, later) }
+  }
+
+  decreases end - home.today
+
+  if end > home.today { same_count_means_same_days(home, sooner, later, end - 1) }
 }
 
 // The day that the tank gives out if nothing mends or fills it.
