@@ -16,3 +16,4 @@ pub fn dialed(typed: Str) -> Text {
 
 expect dialed("+962 (79) 555-0101") == "00962795550101"
 expect dialed("٠٧٩ ٥٥٥ ٠١٠١") == "0795550101"
+expect dialed("0795550101 / 0785550199") == "0795550101"

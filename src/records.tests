@@ -23,6 +23,15 @@ test "the dispatcher finds a closed request by its street" with test_tabs {
   })
 }
 
+test "the dispatcher finds a caller by the number that her phone shows" {
+  play(() => {
+    desk = opening().desk
+    for typed in ["+962795550101", "079-555-0101"] {
+      expect desk.send(Server.records.search(Query { search: typed })).total == 1
+    }
+  })
+}
+
 test "the records come in pages, can be filtered, and are only for the dispatcher" {
   play(() => {
     Opening { desk, huda, marka, id } = opening()
