@@ -1,5 +1,6 @@
 import test_tabs { css }
 import server/scenarios { wait }
+import ../share/phones { Line, Spelling }
 import ../share/tank { figures }
 import ./main { play }
 import ./people { invited, plumber }
@@ -30,6 +31,27 @@ test "the dispatcher finds a caller by the number that her phone shows" {
       expect desk.send(Server.records.search(Query { search: typed })).total == 1
     }
   })
+}
+
+test "a search finds just the same number, however each of them is written" (
+  line: Line,
+  saved: Spelling,
+  typed: Spelling,
+) {
+  record = Record {
+    id: "",
+    number: 1,
+    contact: Contact { name: "Huda", phone: line.written(saved), address: "Olive Street" },
+    neighborhood: "Marka",
+    leak: :pipe,
+    reported_at: Moment.epoch(),
+    stage: :waiting,
+  }
+
+  expect Query { search: line.written(typed) }.search_words().all(word => record.mentions(word))
+
+  next_door = Line { ..line, rest: (line.rest + 1) % 10_000_000 }
+  expect not record.mentions(next_door.written(Spelling { ..typed, prefix: :zeros, gap: :dash }))
 }
 
 test "the records come in pages, can be filtered, and are only for the dispatcher" {
