@@ -48,6 +48,6 @@ fn record_of(db: State, user: User, id: Str, saved: Request) -> Record {
 }
 
 fn Record.mentions(self, word: Str) -> Bool {
-  phone = "{@contact.phone} {phones.dialed(@contact.phone)}"
-  text_search.contains("{@number} {@contact.name} {phone} {@contact.address} {@neighborhood}", word)
+  text = "{@number} {@contact.name} {@contact.phone} {@contact.address} {@neighborhood}"
+  text_search.contains(text, word) or phones.mentions(@contact.phone, word)
 }
