@@ -54,6 +54,15 @@ test "a search finds just the same number, however each of them is written" (
   expect not record.mentions(next_door.written(Spelling { ..typed, prefix: :zeros, gap: :dash }))
 }
 
+test "request 7 comes before those that only have a 7 in their phone numbers" {
+  play(() => {
+    Opening { desk, marka, .. } = opening()
+    for _ in 2..=9 { _ = report_leak(desk, marka, figures(900, 200, 100)) }
+    found = desk.send(Server.records.search(Query { search: "7" }))
+    expect found.rows.map(it => it.number) == [7, 9, 8, 6, 5, 4, 3, 2, 1]
+  })
+}
+
 test "the records come in pages, can be filtered, and are only for the dispatcher" {
   play(() => {
     Opening { desk, huda, marka, id } = opening()
