@@ -63,6 +63,21 @@ test "request 7 comes before those that only have a 7 in their phone numbers" {
   })
 }
 
+test "every request is first in a search for its number, wherever else that number appears" {
+  play(() => {
+    Opening { desk, marka, .. } = opening()
+    every_number = List.filled_by(13, i => Text("{i + 1}")).join(" ")
+    for _ in 2..=13 {
+      _ = report_leak(desk, marka, figures(900, 200, 100), every_number)
+    }
+
+    for number in 1..=13 {
+      found = desk.send(Server.records.search(Query { search: " {number} ", page_size: 10 }))
+      expect found.rows[0].number == number
+    }
+  })
+}
+
 test "the records come in pages, can be filtered, and are only for the dispatcher" {
   play(() => {
     Opening { desk, huda, marka, id } = opening()
