@@ -63,6 +63,11 @@
 - A visit can be planned for today or the 13 days after. It's marked late once it's been missed, or if
   it's after today and leaves more dry days before the next water than going now would.
 
+### Finding a caller
+- Records are newest first, but a request whose number is searched for comes before the rest.
+- A Jordanian phone number is found with or without +962. If a customer gives two, either is found,
+  and the link dials the first.
+
 ### Water days
 - A neighborhood gets water on chosen weekdays, every one to four weeks.
 - The dispatcher can add or cancel a single day, from last week to four weeks after this one.

@@ -22,7 +22,7 @@ pub data Record {
 
 pub Record is fields.Fields
 
-// Newest first.
+// Newest first, but a request whose number was searched for comes before the rest.
 export query search(staff: Staff, db: State, query: Query) -> ServerPage<Record> {
   (words, stages) = (query.search_words(), query.filter_values("stage"))
   var found = List<Record>()
@@ -32,6 +32,7 @@ export query search(staff: Staff, db: State, query: Query) -> ServerPage<Record>
     if is_wanted and words.all(word => record.mentions(word)) { found.push(record) }
   }
 
+  found.sort_by(record => not words.has("{record.number}"))
   query.page_of(found)
 }
 
