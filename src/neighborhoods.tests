@@ -50,6 +50,19 @@ test "the dispatcher moves one water day, and then changes the usual one" with t
   })
 }
 
+test "a date that was cleared doesn't stop weekly days from being saved" with test_tabs {
+  play(() => {
+    desk = dispatcher()
+    tab = desk.open_tab("/water-days/{add_weekly(desk, "Marka", :thursday)}")
+    tab.click("Friday")
+    tab.type("How often", "Every 2 weeks")
+    tab.type("Counting from", "")
+    tab.type("How often", "Every week")
+    tab.click("Save")
+    expect tab.is_visible("Every Thursday and Friday")
+  })
+}
+
 test "a neighborhood whose water comes today says so" with test_tabs {
   play(() => {
     _ = add_weekly(dispatcher(), "Marka", :monday)
