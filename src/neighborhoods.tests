@@ -63,6 +63,25 @@ test "a date that was cleared doesn't stop weekly days from being saved" with te
   })
 }
 
+test "a neighborhood is saved unless a field that's shown is missing" with test_tabs {
+  set_time_limit(2m)
+  play(() => {
+    (weeks, date) = (each(1..=4), each("", "2027-03-09"))
+    desk = dispatcher()
+    tab = desk.open_tab("/water-days")
+    tab.click("Add a neighborhood")
+    tab.type("Name", "Sahab")
+    tab.click("Tuesday")
+    tab.type("How often", "Every 2 weeks")
+    tab.type("Counting from", date)
+    tab.type("How often", if weeks == 1 { "Every week" } else { "Every {weeks} weeks" })
+    is_missing = date == "" and tab.is_visible("Counting from")
+    expect is_missing == (date == "" and weeks > 1)
+    tab.click("Add")
+    expect desk.send(Server.neighborhoods.list()).is_empty() == is_missing
+  })
+}
+
 test "a neighborhood whose water comes today says so" with test_tabs {
   play(() => {
     _ = add_weekly(dispatcher(), "Marka", :monday)
