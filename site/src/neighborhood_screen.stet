@@ -45,7 +45,7 @@ view NeighborhoodScreen(id: Text) at "/water-days/{id}" in Shell {
           }
         </div>
       </div>
-      if @may_change { <RotaForm place={@place}/> }
+      if @may_change { <RotaForm place={@place} today={@today}/> }
     </div>
   </main>
 }
@@ -75,7 +75,7 @@ view CalendarDay(place: Neighborhood, day: Day, today: Day, ...button) {
   </button>
 }
 
-view RotaForm(place: Neighborhood) {
+view RotaForm(place: Neighborhood, today: Day) {
   var draft = Draft.of(Details { name: place.name, rota: place.schedule.rota })
 
   <form
@@ -88,14 +88,21 @@ view RotaForm(place: Neighborhood) {
     }
   >
     <h2>{translate("Usual days")}</h2>
-    <NeighborhoodFields details={edit @draft}/>
+    <NeighborhoodFields details={edit @draft} today={today}/>
     <footer>
       <RemoveButton place={place}/><button class="primary">{translate("Save")}</button>
     </footer>
   </form>
 }
 
-pub view NeighborhoodFields(edit details: Draft<Details>) {
+pub view NeighborhoodFields(edit details: Draft<Details>, today: Day) {
+  // A weekly rota's date is hidden, since any will do, but it has to have one.
+  fn fill_hidden_date() {
+    if @details.rota.every_weeks.value() == 1 and @details.rota.counted_from.value() is none {
+      @details.rota.counted_from.set(days.date(today))
+    }
+  }
+
   <Field label={translate("Name")} value={edit @details.name} required/>
   <fieldset class="weekdays">
     <legend>{translate("Water comes on")}</legend>
@@ -108,7 +115,7 @@ pub view NeighborhoodFields(edit details: Draft<Details>) {
   </fieldset>
   <label>
     {translate("How often")}
-    <select value={edit @details.rota.every_weeks}>
+    <select value={edit @details.rota.every_weeks} on.change={fill_hidden_date()}>
       for weeks in 1..=4 { <option value={weeks}>{words.how_often(weeks)}</option> }
     </select>
   </label>

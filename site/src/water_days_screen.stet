@@ -101,7 +101,7 @@ view NewNeighborhood(today: Day, on.close) {
       }
     >
       <h2>{translate("New neighborhood")}</h2>
-      <NeighborhoodFields details={edit @draft}/>
+      <NeighborhoodFields details={edit @draft} today={today}/>
       <footer>
         <button type="button" on.click={on.close()}>{translate("Cancel")}</button>
         <button class="primary">{translate("Add")}</button>
