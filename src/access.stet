@@ -56,6 +56,9 @@ pub spec fn may_see_address(db: State, user: User, id: Str) -> Bool {
 pub fn contact(db: State, user: User, id: Str) -> Contact? {
   claim (result is not none)
     == (may_see_address(db, user, id) and db.households.row(id)?.owner == id)
+  claim if result is not none {
+    db.households.row(id) is some(row) and result == row.read(private_rows.read_as(id))?.contact
+  }
 
   found = try db.requests.get(id)
   if not (found.customer_id == user.id or is_in_charge(user, found)) { return none }

@@ -10,6 +10,7 @@ import ./jordan
 import ./neighborhoods
 import ./queue
 import ./request { Contact, Household, Leak, Request }
+import ./roles { Role }
 import ./state { State }
 import ./summary { Summary, summarize }
 
@@ -38,6 +39,11 @@ export query mine(user: User, now: Now, db: State) -> List<Summary> {
 }
 
 export query one(user: User, now: Now, db: State, id: Text) -> Detail {
+  // It's only refused to a stranger, since an invariant keeps each request's neighborhood.
+  claim succeeds
+    == (db.requests.row(id) is some(row)
+      and db.neighborhoods.has(row.neighborhood_id)
+      and (row.customer_id == user.id or user.role >= Role.plumber.rank()))
   claim if succeeds { result.contact == access.contact(db, user, id) }
   claim if succeeds {
     result.summary.id == id and result.summary.is_true_to(db, jordan.today(now))
