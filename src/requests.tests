@@ -245,3 +245,15 @@ test "a request and a refusal can be read in Arabic" with test_tabs {
     expect tab.is_visible("لم نجد هذا الطلب.")
   })
 }
+
+test "each screen that a customer may not open refuses her in Arabic" with test_tabs {
+  play(() => {
+    tab = joined("Huda").open_tab("/")
+    tab.click("العربية")
+    for page in ["/queue", "/my-jobs", "/records", "/people"] {
+      tab.visit(page)
+      expect tab.is_visible("إلى الصفحة الأولى")
+      expect not tab.texts(css("h1"))[0].bytes.any(byte => byte is 'a'..='z')
+    }
+  })
+}
