@@ -3,19 +3,31 @@
 ## Open questions for the owner
 - **What is in a tank after a day of piped water?** The brief doesn't say, and a request can outlast
   one. We also ask for the tank's size, and take it to be full the morning after. That overrides a
-  figure given on the water day itself, so a home that didn't fill needs correcting the next day.
+  figure given on the water day itself, even a plumber's, so a home that didn't fill is ranked as if
+  it had until it's corrected the next day. We could ask whether today's water has been and gone.
 - **Does "prevent any" dry days mean all of them, or at least one?** The queue shows the last day that
   prevents all of them. A request's own page also shows the last day that saves at least one, if
   that's after today.
 - **Does a repair save the water of the day it's made?** We say no, since the plumber may come in the
   evening. So the last day to repair is safe at any hour. Once it has passed, the app says what
   stopping the leak at once would still save.
-- **Does a plumber keep the address once the job is over?** We say no. She could still take a job just
-  to see it and put it back, which the request's history would show.
-- **Can a customer jump the queue by exaggerating?** Yes, until a plumber or the dispatcher corrects
-  the figures. Each request shows whose figures it has.
+- **Should the ranking look past the next water day?** We say no, as the brief does. So a burst pipe
+  shows "No deadline" and ranks last on the first of two water days in a row, though its tank will be
+  dry soon after the second. A visit that's planned for after that isn't marked late. We could count
+  two such days as one, or add the next spell's dry days.
+- **Does a plumber keep the address once the job is over?** We say no. She could still take any number
+  of jobs just to see their addresses and put them back, which only each request's history would show.
+  We could limit how many she takes in a day.
+- **May a worker change her own name?** We say yes, to any name. The history shows the name that she
+  has now, so she could make her past work look like a colleague's. We could leave workers' names to
+  the dispatcher.
+- **Can a customer jump the queue by exaggerating?** Yes, even after a correction, since they can
+  replace the figures whenever no plumber has the job, and canceling and reopening takes it from her.
+  Each request shows whose figures it has. We could lock figures that a worker has corrected.
 - **May a plumber take the job at her own home?** We say yes. Her corrections then count as a
-  plumber's, and the other plumbers can't tell that the home is hers.
+  plumber's, and the other plumbers can't tell that the home is hers. We could leave it to a colleague.
+- **Is 50 changes a day enough for a customer?** The brief has no limit, but without one a stranger
+  could fill the server. Someone with many email addresses gets that many times as much.
 
 ## Rules that must always hold
 - A home facing more dry days always ranks above one facing fewer.
@@ -72,4 +84,5 @@
 - A neighborhood gets water on chosen weekdays, every one to four weeks.
 - The dispatcher can add or cancel a single day, from last week to four weeks after this one.
 - Changing the usual days leaves past days, and single days that were added or canceled, as they were.
+  It does apply to today, so if today's water has already come, the dispatcher adds that day again.
 - Two neighborhoods can't share a name, and one that has ever had a request can't be removed.
