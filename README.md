@@ -15,7 +15,7 @@ NOTES.md has the rules and the open questions. In the code, start with share/for
 | Plumbers and the dispatcher, and nobody else, get the queue. It has each open request once, with a forecast from its own saved figures and water days. A home facing more dry days is above one facing fewer, and a tie goes to the tank that empties sooner, and then to the lower number. A request's place is its position in that queue | That a report or a correction saves the figures that were typed, and that requests are numbered by age |
 | My jobs has just the plumber's own jobs, in the same order. A customer's list has just their own requests. Those, and a request's page, have the same forecasts as the queue | That a customer's list is newest first |
 | Projected water is never below zero or above the tank's size. Each day's water follows from the day before, all the way from the reading, however old that is | What day it is in Jordan |
-| A repair on or before the last day shown leaves no dry day before the next water, and one a day later leaves at least one. Likewise, a repair by the last useful day saves at least one dry day, and a later one saves none. A visit after today is only reckoned to cost nothing if going now would save none of those days | How many days going now saves and waiting costs, and when a visit is marked late |
+| A repair on or before the last day shown leaves no dry day before the next water, and one a day later leaves at least one. Likewise, a repair by the last useful day saves at least one dry day, and a later one saves none. A visit after today is only reckoned to cost nothing if it leaves just the dry days that going now would | How many days going now saves and waiting costs, and when a visit is marked late |
 | The next water day has water, however far off it is, and no day between today and it does. Changing one day changes no other. New usual days leave the past 70 days alone, and the day that last filled each tank | Which dates the usual days fall on, and that the dispatcher's changes are saved |
 | A request's saved address is sent to its customer, the dispatcher and the plumber who has the job. For anyone else, no reply, refusal or saved change depends on it. Reporting or changing an address copies it into no other table | That sign-in finds the right person, that the dispatcher's exports refuse everyone else, and that joining and the other password calls give nothing away |
 | A request's summary doesn't depend on whose home it is. Given its events, its history names whoever did a plumber's or a dispatcher's work, and otherwise never names the customer | That no whole reply gives away whose home it is, even a plumber's or a dispatcher's |

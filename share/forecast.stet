@@ -103,7 +103,7 @@ pub fn Forecast.dry_days_if_stopped_now(self) -> Int { @dry_days(repair: @today 
 
 // How many more dry days a visit after today leaves than going now would.
 pub fn Forecast.cost_of_waiting(self, day: Day) -> Int {
-  // A later visit is only said to cost nothing if going now wouldn't spare the home a single day.
+  // A later visit is only said to cost nothing if it leaves just the dry days that going now would.
   claim if day > @today and result <= 0 {
     every other in @today..@next_water { @is_dry(other, day) == @is_dry(other, @today - 1) }
   }
