@@ -5,29 +5,13 @@
   one. We also ask for the tank's size, and take it to be full the morning after. That overrides a
   figure given on the water day itself, even a plumber's, so a home that didn't fill is ranked as if
   it had until it's corrected the next day. We could ask whether today's water has been and gone.
-- **Does "prevent any" dry days mean all of them, or at least one?** The queue shows the last day that
-  prevents all of them. A request's own page also shows the last day that saves at least one, if
-  that's after today.
-- **Does a repair save the water of the day it's made?** We say no, since the plumber may come in the
-  evening. So the last day to repair is safe at any hour. Once it has passed, the app says what
-  stopping the leak at once would still save.
 - **Should the ranking look past the next water day?** We say no, as the brief does. So a burst pipe
   shows "No deadline" and ranks last on the first of two water days in a row, though its tank will be
   dry soon after the second. A visit that's planned for after that isn't marked late. We could count
   two such days as one, or add the next spell's dry days.
-- **Does a plumber keep the address once the job is over?** We say no. She could still take any number
-  of jobs just to see their addresses and put them back, which only each request's history would show.
-  We could limit how many she takes in a day.
 - **May a worker change her own name?** We say yes, to any name. The history shows the name that she
   has now, so she could make her past work look like a colleague's. We could leave workers' names to
   the dispatcher.
-- **Can a customer jump the queue by exaggerating?** Yes, even after a correction, since they can
-  replace the figures whenever no plumber has the job, and canceling and reopening takes it from her.
-  Each request shows whose figures it has. We could lock figures that a worker has corrected.
-- **May a plumber take the job at her own home?** We say yes. Her corrections then count as a
-  plumber's, and the other plumbers can't tell that the home is hers. We could leave it to a colleague.
-- **Is 50 changes a day enough for a customer?** The brief has no limit, but without one a stranger
-  could fill the server. Someone with many email addresses gets that many times as much.
 
 ## Rules that must always hold
 - A home facing more dry days always ranks above one facing fewer.
@@ -50,10 +34,13 @@
 ### Who may do what
 - Anyone can join, as a customer. A customer reports leaks, and sees their own requests, their place
   in the queue and everyone's water days. They may cancel a request, and reopen one that's closed.
-- A customer may correct their figures while no plumber has the job.
+- A customer may correct their figures while no plumber has the job, even those that a worker has
+  corrected, since leaks do get worse.
 - A plumber sees every request without its address. She takes jobs, and on her own jobs she plans the
-  visit, corrects the figures, marks the repair or hands the job back. She can also report a leak at
-  her own home, and take that job.
+  visit, corrects the figures, marks the repair or hands the job back. She may take any number of
+  jobs, and loses each address when its job ends.
+- A plumber can also report a leak at her own home, and take that job. Her figures then count as a
+  plumber's.
 - At her own home, a plumber or a dispatcher is "the customer" in the history for whatever any
   customer could have done. For the rest she's named, as she would be at any other home.
 - The dispatcher sees everything, gives out roles and enters requests that come by phone, which
@@ -71,6 +58,10 @@
 - A dry day is one with no piped water on which the tank can't cover the whole day's use and loss.
   They're counted from today until the next water day after today.
 - Among homes facing as many dry days, the tank that empties sooner goes first, then the older request.
+- A repair doesn't save the water of its own day, since the plumber may come in the evening.
+- The queue shows the last day on which a repair prevents every dry day. Once that has passed, it says
+  what stopping the leak at once would still save. A request's own page also shows the last day that
+  saves at least one, if that's after today.
 - A job that's taken stays in the queue until it's repaired. A planned visit doesn't change its rank.
 - A visit can be planned for today or the 13 days after. It's marked late once it's been missed, or if
   it's after today and leaves more dry days before the next water than going now would.

@@ -2,6 +2,8 @@
 
 A request desk for a women's plumbing cooperative in Jordan, in Arabic and English. Customers report a leak with rough figures for their roof tank. The app works out how many dry days each home faces before its next piped water, ranks the queue by that, and shows the last day on which a repair prevents them. Plumbers take jobs, plan visits and correct the figures. The dispatcher keeps each neighborhood's water days, and enters the requests that come by phone.
 
+The ranking trusts the figures it's given. A customer can replace them whenever no plumber has the job, even after a correction, so each request shows whose figures it has.
+
     ADMIN_EMAIL=you@example.com ADMIN_PASSWORD=… stet run --watch    # then open http://127.0.0.1:8081
     stet test
 

@@ -64,12 +64,26 @@ test "a customer who is still typing when the job is taken is told whom to tell"
   })
 }
 
-test "a plumber's figures for her own home count as a customer's" {
+test "a plumber's figures for her own home count as a customer's until she takes the job" {
   play(() => {
-    (rana, given) = (plumber("Rana"), figures(900, 200, 100))
+    (rana, given, lower) = (plumber("Rana"), figures(900, 200, 100), figures(10, 200, 100))
     id = report_leak(rana, opening().marka, given)
-    _ = rana.send(Server.corrections.correct(id, Edit.of(given, figures(10, 200, 100))))
+    _ = rana.send(Server.corrections.correct(id, Edit.of(given, lower)))
     expect rana.send(Server.requests.one(id)).summary.estimated_by is :customer
+    rana.send(Server.jobs.take_job(id))
+    _ = rana.send(Server.corrections.correct(id, Edit.of(lower, given)))
+    expect rana.send(Server.requests.one(id)).summary.estimated_by is :plumber
+  })
+}
+
+test "a customer can replace corrected figures while no plumber has the job" {
+  play(() => {
+    Opening { desk, huda, id, .. } = opening()
+    (corrected, worse) = (figures(1_800, 200, 100), figures(1_800, 200, 900))
+    _ = desk.send(Server.corrections.correct(id, Edit.of(figures(1_800, 200, 300), corrected)))
+    _ = huda.send(Server.corrections.correct(id, Edit.of(corrected, worse)))
+    shown = desk.send(Server.requests.one(id)).summary
+    expect shown.forecast.figures == worse and shown.estimated_by is :customer
   })
 }
 
