@@ -13,6 +13,11 @@ pub fn add_weekly(desk: TestClient, name: Name, weekday: Weekday) -> Text {
   desk.send(Server.neighborhoods.add(Details { name, rota: weekly([weekday]) }))
 }
 
+// Zarqa has water on the Monday when scenes start, and on the day after.
+pub fn add_zarqa(desk: TestClient) -> Text {
+  desk.send(Server.neighborhoods.add(Details { name: "Zarqa", rota: weekly([:monday, :tuesday]) }))
+}
+
 test "the dispatcher adds a neighborhood that gets water every other week" with test_tabs {
   play(() => {
     tab = dispatcher().open_tab("/water-days")

@@ -4,7 +4,7 @@ import ../share/days { march }
 import ../share/tank { figures }
 import ./account { dispatcher, joined }
 import ./main { play }
-import ./neighborhoods { add_weekly }
+import ./neighborhoods { add_weekly, add_zarqa }
 import ./people { plumber }
 import ./requests { Opening, as_seen, opening, report_leak }
 import ./jobs
@@ -115,5 +115,28 @@ test "a visit that's put off is late if the repair is needed at once" with test_
     wait(5s)
     expect office.texts(css(".plumber small")) == ["Sun, Mar 14 (late)"]
     expect home.is_visible("Waiting until then costs 6 dry days")
+  })
+}
+
+test "two water days in a row don't hide a burst pipe" with test_tabs {
+  play(() => {
+    (desk, rana) = (opening().desk, plumber("Rana"))
+    burst = report_leak(desk, add_zarqa(desk), figures(0, 300, 2_000))
+    rana.send(Server.jobs.take_job(burst))
+    rana.send(Server.jobs.plan(as_seen(rana, burst), march(2)))
+    var office = desk.open_tab("/")
+    expect office.texts(css(".dry-days")) == ["5 dry days", "3 dry days"]
+    expect numbers(office) == "2 1" and office.texts(css(".deadline"))[0] == "Tomorrow"
+    expect office.texts(css(".next-water"))[0] == "Mon, Mar 8"
+    expect office.texts(css(".plumber small")) == ["Tomorrow"]
+
+    rana.send(Server.jobs.plan(as_seen(rana, burst), march(3)))
+    expect becomes_true(5s, () => office.texts(css(".plumber small")) == ["Wed, Mar 3 (late)"])
+    office.close()
+
+    wait(144h)
+    office = desk.open_tab("/")
+    expect numbers(office) == "1 2" and office.texts(css(".dry-days"))[1] == "1 dry day"
+    expect office.texts(css(".next-water"))[1] == "Tomorrow"
   })
 }
