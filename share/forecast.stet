@@ -84,6 +84,30 @@ pub proof fn follows_from_the_day_before(home: Forecast, day: time.DayNumber, re
     == if is_filled { home.figures.tank_size } else { max(0, morning - needed) }
 }
 
+// If the piped water stops within a week, the forecast covers every day until it's back. Each of
+// those is dry just if the tank, followed all the way from the reading, can't cover it.
+pub proof fn hides_no_dry_day(
+  home: Forecast,
+  reading: Reading,
+  schedule: Schedule,
+  stops: time.DayNumber,
+  day: time.DayNumber,
+) {
+  require reading.day <= home.today and home.is_for(reading, schedule, home.today)
+  require home.today <= stops <= min(day, home.today + 7)
+  require every other in home.today..=day { schedule.has_water(other) == (other < stops) }
+
+  spec left =
+    reading.water_on(day, schedule) - reading.figures.daily_use - reading.figures.daily_loss
+  claim day < home.next_water
+  claim home.is_dry(day) == (left < 0) and home.water_after(day) == max(0, left)
+
+  decreases day - stops
+
+  if day > stops { hides_no_dry_day(home, reading, schedule, stops, day - 1) }
+  follows_from_the_day_before(home, day, none)
+}
+
 pub fn Forecast.dry_days(self, repair: Day? = none) -> Int {
   claim result == range_list(@today, @next_water).count(day => @is_dry(day, repair))
 
