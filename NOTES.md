@@ -5,10 +5,6 @@
   one. We also ask for the tank's size, and take it to be full the morning after. That overrides a
   figure given on the water day itself, even a plumber's, so a home that didn't fill is ranked as if
   it had until it's corrected the next day. We could ask whether today's water has been and gone.
-- **Should the ranking look past the next water day?** We say no, as the brief does. So a burst pipe
-  shows "No deadline" and ranks last on the first of two water days in a row, though its tank will be
-  dry soon after the second. A visit that's planned for after that isn't marked late. We could count
-  two such days as one, or add the next spell's dry days.
 - **May a worker change her own name?** We say yes, to any name. The history shows the name that she
   has now, so she could make her past work look like a colleague's. We could leave workers' names to
   the dispatcher.
@@ -56,7 +52,11 @@
 - Days are Jordan's, whatever the device's clock says. Amounts are whole liters, up to 100,000.
 - Figures count from the morning of the day they're given, and run down by themselves from then on.
 - A dry day is one with no piped water on which the tank can't cover the whole day's use and loss.
-  They're counted from today until the next water day after today.
+  They're counted from today until the next turn begins, which is shown as "Next water".
+- Water days in a row, usual or added, are one turn, and the tank is full the morning after each.
+  During a turn, a request's page says when it ends.
+- If today and the seven days after it all have water, a home faces no dry days, its next water is
+  tomorrow, and its page says only that the turn goes on for at least seven more days.
 - Among homes facing as many dry days, the tank that empties sooner goes first, then the older request.
 - A repair doesn't save the water of its own day, since the plumber may come in the evening.
 - The queue shows the last day on which a repair prevents every dry day. Once that has passed, it says

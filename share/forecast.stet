@@ -1,4 +1,5 @@
-// How a home fares until its next water day. The server ranks by this, and the page draws it.
+// How a home fares until its next turn of water, which is one water day or several in a row. The
+// server ranks by this, and the page draws it.
 //
 // A `repair` is the day that the leak is mended, or none if it isn't. The leak is counted through
 // the whole of that day, since the plumber may come in the evening.
@@ -7,53 +8,59 @@ import ./days { Day }
 import ./supply { Schedule }
 import ./tank { Figures, Reading }
 
-// `figures` are this morning's.
+// `figures` are this morning's. The home has piped water until the day `tank_from`, and then only
+// its tank until `next_water`. If the water won't stop within a week, both of those are tomorrow.
 pub data Forecast {
   figures: Figures,
   today: time.DayNumber,
-  has_water_today: Bool,
+  tank_from: time.DayNumber,
   next_water: time.DayNumber,
-} where today < next_water
+} where today < next_water and today <= tank_from <= next_water
 
 // Whether this is today's forecast for a home with that reading and those water days.
 pub spec fn Forecast.is_for(self, reading: Reading, schedule: Schedule, today: Day) -> Bool {
+  is_unbroken = every day in today..=today + 7 { schedule.has_water(day) }
   @today == today
     and @figures.water_left == reading.water_on(today, schedule)
     and @figures.tank_size == reading.figures.tank_size
     and @figures.daily_use == reading.figures.daily_use
     and @figures.daily_loss == reading.figures.daily_loss
-    and @has_water_today == schedule.has_water(today)
+    and (every day in @today..@tank_from { schedule.has_water(day) })
+    and (every day in @tank_from..@next_water { not schedule.has_water(day) })
     and schedule.has_water(@next_water)
-    and every day in today + 1..@next_water { not schedule.has_water(day) }
+    and if is_unbroken { @next_water == today + 1 } else { @tank_from < @next_water }
 }
 
 pub fn Forecast.new(reading: Reading, schedule: Schedule, today: Day) -> Forecast {
   claim result.is_for(reading, schedule, today)
 
-  Forecast {
-    figures: reading.as_of(today, schedule),
-    today,
-    has_water_today: schedule.has_water(today),
-    next_water: schedule.next_after(today),
+  (tank_from, next_water) = match schedule.first_without(today) {
+    some(day) => (day, schedule.next_after(day))
+    none => (today + 1, today + 1)
   }
+
+  Forecast { figures: reading.as_of(today, schedule), today, tank_from, next_water }
 }
 
-// The first day on which the home has only its tank, and what the tank holds then.
-fn Forecast.first_day(self) -> Day {
-  if @has_water_today { @today + 1 } else { @today }
+pub fn Forecast.has_water_today(self) -> Bool { @today < @tank_from }
+
+// The last day of the turn that's under way, if there is one and it ends within a week.
+pub fn Forecast.turn_ends(self) -> Day? {
+  if @today < @tank_from < @next_water { @tank_from - 1 } else { none }
 }
 
+// What the tank holds on the morning of `tank_from`.
 fn Forecast.first_water(self) -> Int {
-  if @has_water_today { @figures.tank_size } else { @figures.water_left }
+  if @has_water_today() { @figures.tank_size } else { @figures.water_left }
 }
 
-// Today, and each day after it that comes before the next water day.
+// Today, and each day after it that comes before the next water.
 pub fn Forecast.days(self) -> List<Day> { List.filled_by(@next_water - @today, i => @today + i) }
 
 // What would be left at the end of `day`. It's negative if the tank can't cover that much.
 fn Forecast.balance(self, day: Day, repair: Day?) -> Int {
-  days_of_use = max(0, day + 1 - @first_day())
-  days_of_loss = max(@first_day(), min(day, repair else day) + 1) - @first_day()
+  days_of_use = max(0, day + 1 - @tank_from)
+  days_of_loss = max(@tank_from, min(day, repair else day) + 1) - @tank_from
   @first_water() - days_of_use * @figures.daily_use - days_of_loss * @figures.daily_loss
 }
 
@@ -78,7 +85,7 @@ pub proof fn follows_from_the_day_before(home: Forecast, day: time.DayNumber, re
 
   spec is_mended = repair is some(made) and made < day
   spec needed = home.figures.daily_use + if is_mended { 0 } else { home.figures.daily_loss }
-  spec is_filled = day == home.today and home.has_water_today
+  spec is_filled = day < home.tank_from
   claim home.is_dry(day, repair) == (not is_filled and morning < needed)
   claim home.water_after(day, repair)
     == if is_filled { home.figures.tank_size } else { max(0, morning - needed) }
@@ -160,7 +167,7 @@ proof fn same_count_means_same_days(home: Forecast, sooner: Day, later: Day, end
 pub fn Forecast.empties_on(self) -> Day {
   claim @is_dry(result) and not @is_dry(result - 1)
 
-  @first_day() + @first_water() / (@figures.daily_use + @figures.daily_loss)
+  @tank_from + @first_water() / (@figures.daily_use + @figures.daily_loss)
 }
 
 pub type Deadline =
@@ -183,7 +190,10 @@ pub fn Forecast.deadline(self) -> Deadline {
   last_day = @next_water - 1
   if not @is_dry(last_day) { return :not_needed }
   if @is_dry(last_day, repair: @today) { return :too_late }
-  :repair_by(@today + @balance(last_day, repair: @today) / @figures.daily_loss)
+
+  // The leak costs nothing while the piped water lasts.
+  safe = max(@today, @tank_from - 1)
+  :repair_by(safe + @balance(last_day, repair: safe) / @figures.daily_loss)
 }
 
 // The last day on which a repair still saves at least one dry day.

@@ -42,6 +42,35 @@ test "on a water day, the forecast starts tomorrow with a full tank" {
   expect home.deadline() == :repair_by(march(1))
 }
 
+fn burst_pipe() -> Reading { Reading { figures: figures(0, 300, 2_000), day: march(1) } }
+
+fn zarqa() -> Schedule { Schedule { rota: weekly([:monday, :tuesday]) } }
+
+test "water days in a row are one turn, and a burst pipe has to be mended before it ends" {
+  home = Forecast(burst_pipe(), zarqa(), march(1))
+  expect home.dry_days() == 5 and home.empties_on() == march(3) and home.next_water == march(8)
+  expect home.deadline() == :repair_by(march(2)) and home.last_useful_repair() == march(2)
+  expect home.turn_ends() == march(2) and not home.is_last_chance()
+}
+
+test "a day that's added makes a turn longer, and one that's canceled makes it shorter" {
+  (day, has_water, dry_days, last_day) = each((3, true, 4, 3), (2, false, 6, 1))
+  var schedule = zarqa()
+  schedule.set_day(march(day), has_water)
+  home = Forecast(burst_pipe(), schedule, march(1))
+  expect home.dry_days() == dry_days and home.deadline() == :repair_by(march(last_day))
+}
+
+test "a break in daily water counts once it's a week off" {
+  var schedule = Schedule { rota: weekly(days.Weekday.all) }
+  schedule.set_day(march(9), false)
+  before = Forecast(burst_pipe(), schedule, march(1))
+  expect before.dry_days() == 0 and before.next_water == march(2) and before.turn_ends() is none
+  after = Forecast(burst_pipe(), schedule, march(2))
+  expect after.dry_days() == 1 and after.next_water == march(10)
+  expect after.deadline() == :repair_by(march(8))
+}
+
 // A plain model, which lives through each day. It gives each evening's water, and the dry days.
 fn live_through(home: Forecast, repair: Day?) -> (List<Int>, Int) {
   var water = Int(home.figures.water_left), is_leaking = true
@@ -49,7 +78,7 @@ fn live_through(home: Forecast, repair: Day?) -> (List<Int>, Int) {
   for day in home.today..home.next_water {
     water -= home.figures.daily_use
     if is_leaking { water -= home.figures.daily_loss }
-    if day == home.today and home.has_water_today { water = home.figures.tank_size }
+    if day < home.tank_from { water = home.figures.tank_size }
     if water < 0 { (water, dry_days) = (0, dry_days + 1) }
     if repair == day { is_leaking = false }
     evenings.push(water)
@@ -59,16 +88,23 @@ fn live_through(home: Forecast, repair: Day?) -> (List<Int>, Int) {
 }
 
 type Gap = Int where 1 <= it <= 20
+type Turn = Int where 0 <= it <= 7
 
 test "the forecast agrees with living through each day" (
   left: u8,
   used: u8,
   lost: u8,
   gap: Gap,
-  has_water_today: Bool,
+  water_days: Turn,
 ) {
   given = figures(Int(left) * 7, Int(used) + 1, Int(lost))
-  home = Forecast { figures: given, today: march(1), has_water_today, next_water: march(1) + gap }
+  home = Forecast {
+    figures: given,
+    today: march(1),
+    tank_from: march(1) + min(water_days, gap),
+    next_water: march(1) + gap,
+  }
+
   expect live_through(home, none)
     == (home.days().map(day => home.water_after(day)), home.dry_days())
   for repair in home.days() {

@@ -64,6 +64,18 @@ pub fn Schedule.next_after(self, today: Day) -> Day {
   settled + longest_gap
 }
 
+// The first day with no water, among today and the seven days after it.
+pub fn Schedule.first_without(self, today: time.DayNumber) -> Day? {
+  claim if result is some(found) { today <= found <= today + 7 and not @has_water(found) }
+  claim every day in today..(result else (today + 8)) { @has_water(day) }
+
+  for day in today..=today + 7 {
+    if not @has_water(day) { return day }
+  }
+
+  none
+}
+
 // The latest water day before today, looking back as far as `first`.
 pub fn Schedule.last_between(self, first: Day, today: Day) -> Day? {
   claim if result is some(found) { first <= found < today and @has_water(found) }

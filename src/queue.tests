@@ -140,3 +140,15 @@ test "two water days in a row don't hide a burst pipe" with test_tabs {
     expect office.texts(css(".next-water"))[1] == "Tomorrow"
   })
 }
+
+test "a tie goes to the tank that empties sooner after its own turn" {
+  play(() => {
+    desk = dispatcher()
+    for place in [add_zarqa(desk), add_weekly(desk, "Sahab", :monday)] {
+      _ = report_leak(desk, place, figures(500, 200, 50))
+    }
+
+    expect desk.send(Server.queue.list()).map(it => (it.number, it.forecast.dry_days()))
+      == [(2, 0), (1, 0)]
+  })
+}

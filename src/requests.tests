@@ -4,7 +4,7 @@ import ../share/days { march }
 import ../share/tank { figures }
 import ./account { dispatcher, joined }
 import ./main { play }
-import ./neighborhoods { add_weekly }
+import ./neighborhoods { add_weekly, add_zarqa }
 import ./people { plumber }
 
 with scenarios
@@ -170,6 +170,34 @@ test "the forecast moves on as days pass, and starts again after a water day" wi
     expect tab.texts(css(".source")) == [
       "Estimated by the customer on Mon, Mar 1. We count on the tank having filled on Sun, Mar 7.",
     ]
+  })
+}
+
+test "a request's page shows the whole turn of water, and says when it ends" with test_tabs {
+  play(() => {
+    desk = dispatcher()
+    zarqa = add_zarqa(desk)
+    page = "/requests/{report_leak(desk, zarqa, figures(100, 200, 300))}"
+    milestones: List<Text> = ["Fri, Mar 5", "Sun, Mar 7", "Mon, Mar 8"]
+    var tab = desk.open_tab(page)
+    expect tab.is_visible("1 dry day") and tab.texts(css(".milestones dd")) == milestones
+    expect tab.texts(css(".chart b"))
+      == ["Water", "Water", "1,500", "1,000", "500", "0", "Dry", "Water"]
+    expect tab.has_text(css(".advice"), "This turn of water ends on Tue, Mar 2,")
+    tab.close()
+
+    wait(24h)
+    tab = desk.open_tab(page)
+    expect tab.is_visible("1 dry day") and tab.texts(css(".milestones dd")) == milestones
+    expect tab.has_text(css(".advice"), "This turn of water ends today.")
+
+    for day in 3..=7 {
+      desk.send(Server.neighborhoods.set_day(zarqa, march(day), true))
+    }
+
+    wait(5s)
+    expect tab.texts(css(".milestones dd")) == ["No deadline", "–", "Tomorrow"]
+    expect tab.has_text(css(".advice"), "This turn of water goes on for at least seven more days.")
   })
 }
 

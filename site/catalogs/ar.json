@@ -38,6 +38,7 @@
   "site/src/history_list.Say.figures: {left, number} of {size, number} liters left, using {used, number} and losing {lost, number} a day": "المتبقي {left, number} من {size, number} لتر، والاستهلاك {used, number} والفاقد {lost, number} يوميًا",
   "site/src/job_bar.Say.choice: {day}: {count, plural, =0 {no dry days} one {# dry day} other {# dry days}}": "{day}: {count, plural, =0 {الماء يكفي} one {يوم واحد بلا ماء} two {يومان بلا ماء} few {# أيام بلا ماء} many {# يومًا بلا ماء} other {# يوم بلا ماء}}",
   "site/src/outlook.Say.left_now: About {liters, number} liters in the tank today": "نحو {liters, number} لتر في الخزان اليوم",
+  "site/src/outlook.Say.turn_ends: This turn of water ends on {day}, so we count on a full tank the morning after.": "ينتهي دور المياه الحالي يوم {day}، لذا نفترض أن الخزان ممتلئ صباح اليوم التالي.",
   "site/src/outlook.Say.repair_by: A repair by {day} prevents every dry day.": "الإصلاح في موعد أقصاه {day} يمنع انقطاع الماء تمامًا.",
   "site/src/outlook.Say.still_helps: Until {day}, one still saves at least a day.": "وحتى {day} يظل الإصلاح يوفّر ماء يوم على الأقل.",
   "site/src/outlook.Say.stop_now: Every hour counts. Stopping the leak now, even by closing a valve, would leave {count, plural, =0 {no dry days} one {# dry day} other {# dry days}}.": "كل ساعة مهمة. النتيجة إن أُوقف التسريب الآن، ولو بإغلاق المحبس: {count, plural, =0 {الماء يكفي} one {يوم واحد بلا ماء} two {يومان بلا ماء} few {# أيام بلا ماء} many {# يومًا بلا ماء} other {# يوم بلا ماء}}.",
@@ -223,6 +224,8 @@
   "text: Day of the repair": "يوم الإصلاح",
   "text: With no repair": "دون إصلاح",
   "text: Piped water comes today, so we count on a full tank tomorrow.": "تصل المياه اليوم، لذا نفترض أن الخزان ممتلئ غدًا.",
+  "text: This turn of water ends today.": "ينتهي دور المياه الحالي اليوم.",
+  "text: This turn of water goes on for at least seven more days.": "يستمر دور المياه الحالي سبعة أيام أخرى على الأقل.",
   "text: Even with the leak, the water should last until the next water day.": "يُتوقع أن يكفي الماء حتى يوم الضخ القادم رغم التسريب.",
   "text: A repair alone can't save any of these days. The home needs a tanker, or to use less.": "الإصلاح وحده لن يعوّض أيًا من هذه الأيام. يحتاج البيت إلى صهريج ماء أو إلى تقليل الاستهلاك.",
   "text: Repair by": "آخر موعد للإصلاح",

@@ -9,6 +9,7 @@ import ./words
 
 table Say                | text: Literal? {
   left_now(liters: Int)  | `About {liters, number} liters in the tank today`
+  turn_ends(day: Text) | `This turn of water ends on {day}, so we count on a full tank the morning after.`
   repair_by(day: Text)   | `A repair by {day} prevents every dry day.`
   still_helps(day: Text) | `Until {day}, one still saves at least a day.`
   stop_now(count: Int)   | `Every hour counts. Stopping the leak now, even by closing a valve, would leave {count, plural, =0 {no dry days} one {# dry day} other {# dry days}}.`
@@ -51,11 +52,7 @@ pub view Milestones(forecast: Forecast) {
 }
 
 fn advice(forecast: Forecast) -> List<Text> {
-  var sentences = List<Text>()
-  if forecast.has_water_today {
-    sentences.push(translate("Piped water comes today, so we count on a full tank tomorrow."))
-  }
-
+  var sentences = about_the_turn(forecast)
   at_best = forecast.dry_days_if_stopped_now()
   deadline = forecast.deadline()
   sentences.push(match deadline {
@@ -76,6 +73,21 @@ fn advice(forecast: Forecast) -> List<Text> {
   sentences
 }
 
+fn about_the_turn(forecast: Forecast) -> List<Text> {
+  if not forecast.has_water_today() { return [] }
+  if forecast.turn_ends() is some(day) and day > forecast.today {
+    return [say(:turn_ends(words.date(day)))]
+  }
+
+  ending = if forecast.turn_ends() is none {
+    translate("This turn of water goes on for at least seven more days.")
+  } else {
+    translate("This turn of water ends today.")
+  }
+
+  [translate("Piped water comes today, so we count on a full tank tomorrow."), ending]
+}
+
 // A bar for each evening's water. Choosing a day shows what a repair on it would do.
 pub view WaterChart(forecast: Forecast) {
   var repair: Day? = none
@@ -91,7 +103,7 @@ pub view WaterChart(forecast: Forecast) {
   </div>
   <ol class="chart">
     for day in forecast.days() {
-      if day == forecast.today and forecast.has_water_today {
+      if day < forecast.tank_from {
         <WaterDay day={day}/>
       } else {
         <TankDay forecast={forecast} day={day} repair={@repair}/>
