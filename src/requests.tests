@@ -233,6 +233,47 @@ test "a customer sees the forecast while typing, and then follows the request" w
   })
 }
 
+pub const been_and_gone = "Today's water has been and gone"
+
+test "a tank that didn't fill on its water day isn't taken to be full" with test_tabs {
+  play(() => {
+    Opening { desk, huda, .. } = opening()
+    _ = add_weekly(desk, "Sahab", :monday)
+    var tab = huda.open_tab("/report")
+    fill_in_report(tab)
+    tab.type("Neighborhood", "Sahab")
+    tab.type("Water left (liters)", "500")
+    tab.type("Daily use (liters)", "200")
+    tab.type("Daily loss (liters)", "50")
+    expect tab.is_visible("No dry days") and not tab.is_checked(been_and_gone)
+    tab.click(been_and_gone)
+    expect tab.is_visible("4 dry days")
+
+    tab.click("Send the request")
+    expect tab.is_visible("4 dry days") and tab.is_visible("Number 1 in the queue")
+    expect tab.texts(css(".chart b")) == ["Water", "250", "0", "Dry", "Dry", "Dry", "Dry", "Water"]
+    expect not tab.has_text(css(".advice"), "full")
+    expect tab.has_text(css(".source"), been_and_gone)
+    expect tab.has_text(css(".history"), been_and_gone)
+    page = tab.address()
+    tab.close()
+
+    wait(24h)
+    tab = huda.open_tab(page)
+    expect tab.is_visible("About 500 liters in the tank today")
+    expect not tab.has_text(css(".source"), "having filled")
+    tab.click("Correct the figures")
+    expect tab.count(css("input[type=checkbox]")) == 0
+    tab.close()
+
+    wait(144h)
+    tab = huda.open_tab(page)
+    expect tab.is_visible("No dry days")
+    tab.click("Correct the figures")
+    expect not tab.is_checked(been_and_gone)
+  })
+}
+
 test "figures that can't be right are explained, and what was typed stays" with test_tabs {
   play(() => {
     tab = opening().huda.open_tab("/report")
