@@ -11,9 +11,11 @@ pub data Figures {
   water_left: Liters,
   daily_use: SomeLiters,
   daily_loss: Liters,
+  is_after_water: Bool = false,  // The day's piped water has been and gone.
 } where water_left <= tank_size, "The water left can't be more than the tank holds."
 
-// The figures as they were on the morning of `day`.
+// The figures as they were on the morning of `day`, or on its evening if they're from after its
+// water.
 pub data Reading { figures: Figures, day: Day }
 
 // The water on the morning of `day`, found by living through each day since the reading.
@@ -22,7 +24,11 @@ pub spec fn Reading.water_on(self, day: Day, schedule: Schedule) -> Int {
   decreases day - @day
 
   if day <= @day { return @figures.water_left }
-  if schedule.has_water(day - 1) { return @figures.tank_size }
+  if schedule.has_water(day - 1) {
+    had_come = day - 1 == @day and @figures.is_after_water
+    return if had_come { @figures.water_left } else { @figures.tank_size }
+  }
+
   max(0, @water_on(day - 1, schedule) - @figures.daily_use - @figures.daily_loss)
 }
 
@@ -35,6 +41,11 @@ pub fn Reading.as_of(self, today: time.DayNumber, schedule: Schedule) -> Figures
   claim 0 <= result.water_left <= @figures.tank_size
   claim result.daily_use == @figures.daily_use and result.daily_loss == @figures.daily_loss
   claim if today == @day { result == @figures }
+
+  // A home whose water had been and gone is never taken to have more until more has come.
+  claim if @figures.is_after_water and result.water_left > @figures.water_left {
+    any day in @day + 1..today { schedule.has_water(day) }
+  }
 
   (water, since) = match @refilled_on(today, schedule) {
     some(water_day) => (Int(@figures.tank_size), water_day + 1)
