@@ -1,10 +1,6 @@
 # Notes
 
 ## Open questions for the owner
-- **What is in a tank after a day of piped water?** The brief doesn't say, and a request can outlast
-  one. We also ask for the tank's size, and take it to be full the morning after. That overrides a
-  figure given on the water day itself, even a plumber's, so a home that didn't fill is ranked as if
-  it had until it's corrected the next day. We could ask whether today's water has been and gone.
 - **May a worker change her own name?** We say yes, to any name. The history shows the name that she
   has now, so she could make her past work look like a colleague's. We could leave workers' names to
   the dispatcher.
@@ -51,10 +47,16 @@
 ### Counting days
 - Days are Jordan's, whatever the device's clock says. Amounts are whole liters, up to 100,000.
 - Figures count from the morning of the day they're given, and run down by themselves from then on.
+- On a water day, each form for figures offers "Today's water has been and gone". If that's checked,
+  the liters given are what the tank holds tonight and tomorrow morning. Today still isn't dry, and any
+  later water day fills the tank. If that day is canceled, the figures count from its morning.
+- The box starts unchecked, unless the figures being corrected were given today with it checked. It's
+  cleared at midnight in an open form, and isn't saved if the neighborhood has no water that day.
+- A request's page and its history say that the box was checked, even if the day is then canceled.
 - A dry day is one with no piped water on which the tank can't cover the whole day's use and loss.
   They're counted from today until the next turn begins, which is shown as "Next water".
-- Water days in a row, usual or added, are one turn, and the tank is full the morning after each.
-  During a turn, a request's page says when it ends.
+- Water days in a row, usual or added, are one turn. The tank is full the morning after each, except
+  as that box says. During a turn, a request's page says when it ends.
 - If today and the seven days after it all have water, a home faces no dry days, its next water is
   tomorrow, and its page says only that the turn goes on for at least seven more days.
 - Among homes facing as many dry days, the tank that empties sooner goes first, then the older request.

@@ -8,8 +8,9 @@ import ./days { Day }
 import ./supply { Schedule }
 import ./tank { Figures, Reading }
 
-// `figures` are this morning's. The home has piped water until the day `tank_from`, and then only
-// its tank until `next_water`. If the water won't stop within a week, both of those are tomorrow.
+// `figures` are this morning's, or tonight's if they're from after today's water. The home has
+// piped water until the day `tank_from`, and then only its tank until `next_water`. If the water
+// won't stop within a week, both of those are tomorrow.
 pub data Forecast {
   figures: Figures,
   today: time.DayNumber,
@@ -25,6 +26,7 @@ pub spec fn Forecast.is_for(self, reading: Reading, schedule: Schedule, today: D
     and @figures.tank_size == reading.figures.tank_size
     and @figures.daily_use == reading.figures.daily_use
     and @figures.daily_loss == reading.figures.daily_loss
+    and @figures.is_after_water == (reading.figures.is_after_water and reading.day == today)
     and (every day in @today..@tank_from { schedule.has_water(day) })
     and (every day in @tank_from..@next_water { not schedule.has_water(day) })
     and schedule.has_water(@next_water)
@@ -44,6 +46,9 @@ pub fn Forecast.new(reading: Reading, schedule: Schedule, today: Day) -> Forecas
 
 pub fn Forecast.has_water_today(self) -> Bool { @today < @tank_from }
 
+// Whether today's water is still expected to fill the tank.
+pub fn Forecast.fills_today(self) -> Bool { @has_water_today() and not @figures.is_after_water }
+
 // The last day of the turn that's under way, if there is one and it ends within a week.
 pub fn Forecast.turn_ends(self) -> Day? {
   if @today < @tank_from < @next_water { @tank_from - 1 } else { none }
@@ -51,7 +56,7 @@ pub fn Forecast.turn_ends(self) -> Day? {
 
 // What the tank holds on the morning of `tank_from`.
 fn Forecast.first_water(self) -> Int {
-  if @has_water_today() { @figures.tank_size } else { @figures.water_left }
+  if @fills_today() or @tank_from > @today + 1 { @figures.tank_size } else { @figures.water_left }
 }
 
 // Today, and each day after it that comes before the next water.
@@ -68,6 +73,7 @@ fn Forecast.balance(self, day: Day, repair: Day?) -> Int {
 pub fn Forecast.water_after(self, day: Day, repair: Day? = none) -> Int {
   claim 0 <= result <= @figures.tank_size
 
+  if day == @today and @has_water_today() and @figures.is_after_water { return @figures.water_left }
   max(0, @balance(day, repair))
 }
 
@@ -85,10 +91,12 @@ pub proof fn follows_from_the_day_before(home: Forecast, day: time.DayNumber, re
 
   spec is_mended = repair is some(made) and made < day
   spec needed = home.figures.daily_use + if is_mended { 0 } else { home.figures.daily_loss }
-  spec is_filled = day < home.tank_from
-  claim home.is_dry(day, repair) == (not is_filled and morning < needed)
+  spec is_piped = day < home.tank_from
+  spec had_come = day == home.today and home.figures.is_after_water
+  spec after_water = if had_come { morning } else { home.figures.tank_size }
+  claim home.is_dry(day, repair) == (not is_piped and morning < needed)
   claim home.water_after(day, repair)
-    == if is_filled { home.figures.tank_size } else { max(0, morning - needed) }
+    == if is_piped { after_water } else { max(0, morning - needed) }
 }
 
 // If the piped water stops within a week, the forecast covers every day until it's back. Each of

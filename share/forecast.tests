@@ -1,6 +1,6 @@
 import ./days { march }
 import ./supply { weekly }
-import ./tank { figures }
+import ./tank { after_water, figures }
 
 // Today is Monday the 1st, and the water comes on Sunday the 7th.
 pub fn six_days_on(given: Figures) -> Forecast {
@@ -71,6 +71,13 @@ test "a break in daily water counts once it's a week off" {
   expect after.deadline() == :repair_by(march(8))
 }
 
+test "tomorrow's water fills a tank that today's didn't" {
+  reading = Reading { figures: after_water(100, 200, 300), day: march(1) }
+  home = Forecast(reading, zarqa(), march(each(1, 2)))
+  expect home.figures.water_left == 100 and home.water_after(march(2)) == 2_000
+  expect home.dry_days() == 1 and home.deadline() == :repair_by(march(5))
+}
+
 // A plain model, which lives through each day. It gives each evening's water, and the dry days.
 fn live_through(home: Forecast, repair: Day?) -> (List<Int>, Int) {
   var water = Int(home.figures.water_left), is_leaking = true
@@ -79,6 +86,10 @@ fn live_through(home: Forecast, repair: Day?) -> (List<Int>, Int) {
     water -= home.figures.daily_use
     if is_leaking { water -= home.figures.daily_loss }
     if day < home.tank_from { water = home.figures.tank_size }
+    if day == home.today and day < home.tank_from and home.figures.is_after_water {
+      water = home.figures.water_left
+    }
+
     if water < 0 { (water, dry_days) = (0, dry_days + 1) }
     if repair == day { is_leaking = false }
     evenings.push(water)
@@ -96,8 +107,9 @@ test "the forecast agrees with living through each day" (
   lost: u8,
   gap: Gap,
   water_days: Turn,
+  is_after_water: Bool,
 ) {
-  given = figures(Int(left) * 7, Int(used) + 1, Int(lost))
+  given = Figures { ..figures(Int(left) * 7, Int(used) + 1, Int(lost)), is_after_water }
   home = Forecast {
     figures: given,
     today: march(1),

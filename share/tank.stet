@@ -18,6 +18,12 @@ pub data Figures {
 // water.
 pub data Reading { figures: Figures, day: Day }
 
+// A form that's out of date may say that the water has come on a day that has none.
+pub fn Reading.new(given: Figures, today: Day, schedule: Schedule) -> Reading {
+  is_after_water = given.is_after_water and schedule.has_water(today)
+  Reading { figures: Figures { ..given, is_after_water }, day: today }
+}
+
 // The water on the morning of `day`, found by living through each day since the reading.
 pub spec fn Reading.water_on(self, day: Day, schedule: Schedule) -> Int {
   require day <= Int.max_value()
@@ -40,7 +46,7 @@ pub fn Reading.as_of(self, today: time.DayNumber, schedule: Schedule) -> Figures
   claim result.tank_size == @figures.tank_size
   claim 0 <= result.water_left <= @figures.tank_size
   claim result.daily_use == @figures.daily_use and result.daily_loss == @figures.daily_loss
-  claim if today == @day { result == @figures }
+  claim if today == @day { result == @figures } else { not result.is_after_water }
 
   // A home whose water had been and gone is never taken to have more until more has come.
   claim if @figures.is_after_water and result.water_left > @figures.water_left {
@@ -49,6 +55,8 @@ pub fn Reading.as_of(self, today: time.DayNumber, schedule: Schedule) -> Figures
 
   (water, since) = match @refilled_on(today, schedule) {
     some(water_day) => (Int(@figures.tank_size), water_day + 1)
+    none if @figures.is_after_water and @day < today and schedule.has_water(@day) =>
+      (Int(@figures.water_left), @day + 1)
     none => (Int(@figures.water_left), @day)
   }
 
@@ -56,12 +64,13 @@ pub fn Reading.as_of(self, today: time.DayNumber, schedule: Schedule) -> Figures
 
   // A reading is later than today if the server's clock has been set back.
   drawn = max(0, today - since) * (@figures.daily_use + @figures.daily_loss)
-  Figures { ..@figures, water_left: max(0, water - drawn) }
+  is_after_water = @figures.is_after_water and today == @day
+  Figures { ..@figures, water_left: max(0, water - drawn), is_after_water }
 }
 
 // The latest water day that has filled the tank since the reading.
 pub fn Reading.refilled_on(self, today: Day, schedule: Schedule) -> Day? {
-  schedule.last_between(@day, today)
+  schedule.last_between(if @figures.is_after_water { @day + 1 } else { @day }, today)
 }
 
 // With no water day between two mornings, the tank loses the same amount each day until it's empty.

@@ -6,6 +6,11 @@ pub fn figures(water_left: Liters, daily_use: SomeLiters, daily_loss: Liters) ->
   Figures { tank_size: 2_000, water_left, daily_use, daily_loss }
 }
 
+// The same, with "Today's water has been and gone" checked.
+pub fn after_water(water_left: Liters, daily_use: SomeLiters, daily_loss: Liters) -> Figures {
+  Figures { ..figures(water_left, daily_use, daily_loss), is_after_water: true }
+}
+
 test "a reading runs down to nothing, and the tank is full after a water day" {
   thursdays = Schedule { rota: weekly([:thursday]) }
   reading = Reading { figures: figures(700, 200, 100), day: march(1) }

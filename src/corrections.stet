@@ -21,11 +21,11 @@ export mutation correct(
   var changed = access.request_for(db, user, id, :correct)
   today = jordan.today(tx.now)
   schedule = neighborhoods.find(db, changed.neighborhood_id).schedule
-  figures = typed.over(changed.reading.as_of(today, schedule))
-  changed.reading = Reading { figures, day: today }
+  reading = Reading(typed.over(changed.reading.as_of(today, schedule)), today, schedule)
+  changed.reading = reading
   changed.estimated_by = access.standing(user, changed)
-  history.save(edit db, tx, id, changed, :corrected(figures))
-  figures
+  history.save(edit db, tx, id, changed, :corrected(reading.figures))
+  reading.figures
 }
 
 export mutation readdress(

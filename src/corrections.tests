@@ -1,10 +1,12 @@
 import test_tabs { css }
 import server/scenarios { kill, start, wait }
-import ../share/tank { figures }
+import ../share/days { march }
+import ../share/tank { after_water, figures }
 import ./account { joined }
 import ./main { play }
+import ./neighborhoods { add_weekly, add_zarqa }
 import ./people { plumber }
-import ./requests { Opening, opening, report_leak }
+import ./requests { Opening, been_and_gone, opening, report_leak }
 import ./jobs
 import ./queue
 
@@ -32,6 +34,58 @@ test "a plumber's correction counts from its own day, and moves the home up" wit
       "650 of 2,000 liters left, using 200 and losing 500 a day",
       "1,800 of 2,000 liters left, using 200 and losing 300 a day",
     ]
+  })
+}
+
+test "a correction on the same day keeps the box checked, and a canceled day outweighs it"
+    with test_tabs {
+  play(() => {
+    (Opening { desk, huda, .. }, rana) = (opening(), plumber("Rana"))
+    sahab = add_weekly(desk, "Sahab", :monday)
+    id = report_leak(huda, sahab, after_water(500, 200, 50))
+    expect not desk.open_tab("/queue").screen().contains("Filling today")
+    rana.send(Server.jobs.take_job(id))
+    tab = rana.open_tab("/requests/{id}")
+    tab.click("Correct the figures")
+    expect tab.is_checked(been_and_gone)
+    tab.type("Daily loss (liters)", "300")
+    tab.click("Save")
+    expect tab.is_visible("5 dry days") and tab.texts(css(".milestones dd"))[1] == "Wed, Mar 3"
+    expect tab.texts(css(".history p")).count(line => line.contains(been_and_gone)) == 2
+
+    desk.send(Server.neighborhoods.set_day(sahab, march(1), false))
+    wait(5s)
+    expect tab.is_visible("6 dry days") and tab.texts(css(".milestones dd"))[1] == "Tomorrow"
+    tab.close()
+    wait(24h)
+    expect huda.send(Server.requests.one(id)).summary.forecast.figures == figures(0, 200, 300)
+  })
+}
+
+test "the box isn't saved as checked on a day without water" {
+  play(() => {
+    Opening { desk, huda, marka, .. } = opening()
+    (checked, unchecked) = (after_water(500, 200, 50), figures(500, 200, 50))
+    id = report_leak(huda, marka, checked)
+    expect huda.send(Server.corrections.correct(id, Edit.of(unchecked, checked))) == unchecked
+    desk.send(Server.neighborhoods.set_day(marka, march(1), true))
+    detail = huda.send(Server.requests.one(id))
+    expect detail.summary.forecast.dry_days() == 0 and not detail.was_after_water
+    expect detail.history.map(it => it.what) == [:corrected(unchecked), :reported(unchecked)]
+  })
+}
+
+test "a box that was checked before midnight isn't taken to be about the next day" with test_tabs {
+  play(() => {
+    Opening { desk, huda, .. } = opening()
+    id = report_leak(huda, add_zarqa(desk), figures(100, 200, 300))
+    wait(11h + 59m)
+    (reporting, correcting) = (huda.open_tab("/report"), desk.open_tab("/requests/{id}"))
+    reporting.type("Neighborhood", "Zarqa")
+    correcting.click("Correct the figures")
+    for tab in [reporting, correcting] { tab.click(been_and_gone) }
+    wait(70s)
+    for tab in [reporting, correcting] { expect not tab.is_checked(been_and_gone) }
   })
 }
 

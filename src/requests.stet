@@ -21,6 +21,7 @@ pub data Detail {
   summary: Summary,
   contact: Contact?,
   estimated_on: Day,
+  was_after_water: Bool,
   refilled_on: Day?,
   history: List<Entry>,
   version: Version,
@@ -56,6 +57,7 @@ export query one(user: User, now: Now, db: State, id: Text) -> Detail {
     summary: summarize(db, id, saved, today),
     contact: access.contact(db, user, id),
     estimated_on: saved.reading.day,
+    was_after_water: saved.reading.figures.is_after_water,
     refilled_on: saved.reading.refilled_on(today, schedule),
     history: history.entries(db, id, saved),
     version: Version { id, revision: saved.revision },
@@ -64,7 +66,7 @@ export query one(user: User, now: Now, db: State, id: Text) -> Detail {
 }
 
 export mutation report(user: User, edit db: State, edit tx: Tx, given: Report) -> Text {
-  _ = neighborhoods.find(db, given.neighborhood_id)
+  schedule = neighborhoods.find(db, given.neighborhood_id).schedule
   check_has_room(db, user)
   reported = Request {
     number: db.requests.size() + 1,
@@ -72,14 +74,14 @@ export mutation report(user: User, edit db: State, edit tx: Tx, given: Report) -
     neighborhood_id: given.neighborhood_id,
     leak: given.leak,
     reported_at: tx.now,
-    reading: Reading { figures: given.figures, day: jordan.today(tx.now) },
+    reading: Reading(given.figures, jordan.today(tx.now), schedule),
     estimated_by: :customer,
   }
 
   id = tx.new_id()
   if db.requests.has(id) { panic("a new id isn't in use") }
   db.households.insert(id, Private(id, Household { contact: given.contact }))
-  history.save(edit db, tx, id, reported, :reported(given.figures))
+  history.save(edit db, tx, id, reported, :reported(reported.reading.figures))
   id
 }
 

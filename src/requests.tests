@@ -241,6 +241,7 @@ test "a tank that didn't fill on its water day isn't taken to be full" with test
     _ = add_weekly(desk, "Sahab", :monday)
     var tab = huda.open_tab("/report")
     fill_in_report(tab)
+    expect tab.count(css("input[type=checkbox]")) == 0  // Marka has no water today.
     tab.type("Neighborhood", "Sahab")
     tab.type("Water left (liters)", "500")
     tab.type("Daily use (liters)", "200")

@@ -156,6 +156,9 @@
   "text: About 80 for each person in the home.": "نحو 80 لكل فرد في البيت.",
   "text: Daily loss (liters)": "الفاقد اليومي (لتر)",
   "text: A drip is about 20, a trickle 200, a stream 700.": "التنقيط نحو 20، والخيط الرفيع 200، والجريان 700.",
+  "text: Today's water has been and gone": "وصلت مياه اليوم وانقطعت",
+  "text: If so, give the water that's in the tank now.": "في هذه الحالة يُرجى إدخال كمية الماء الموجودة في الخزان الآن.",
+  "text: “Today's water has been and gone” was checked.": "حُدّد خيار «وصلت مياه اليوم وانقطعت».",
   "text: The figures": "الأرقام",
   "text: Correct the figures": "تصحيح الأرقام",
   "text: Water left": "الماء المتبقي",
@@ -224,6 +227,7 @@
   "text: Day of the repair": "يوم الإصلاح",
   "text: With no repair": "دون إصلاح",
   "text: Piped water comes today, so we count on a full tank tomorrow.": "تصل المياه اليوم، لذا نفترض أن الخزان ممتلئ غدًا.",
+  "text: Today's water has been and gone, so tomorrow starts with what's in the tank now.": "وصلت مياه اليوم وانقطعت، لذا يبدأ الغد بما في الخزان الآن.",
   "text: This turn of water ends today.": "ينتهي دور المياه الحالي اليوم.",
   "text: This turn of water goes on for at least seven more days.": "يستمر دور المياه الحالي سبعة أيام أخرى على الأقل.",
   "text: Even with the leak, the water should last until the next water day.": "يُتوقع أن يكفي الماء حتى يوم الضخ القادم رغم التسريب.",

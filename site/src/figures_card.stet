@@ -3,6 +3,8 @@ import editing { Draft }
 import messages { translate }
 import widgets/dialog
 import ../../src/corrections
+import ../../share/days { Day }
+import ../../share/forecast { Forecast }
 import ../../share/tank { Figures }
 import ../../src/requests { Detail }
 import ../../src/roles { Role }
@@ -38,16 +40,21 @@ pub view FiguresCard(detail: Detail) {
     </dl>
     <p class="muted source">
       {say(:source(detail.summary.estimated_by, words.date(detail.estimated_on)))}
+      if detail.was_after_water { " {words.box_was_checked()}" }
       if detail.refilled_on is some(day) { " {say(:refilled(words.date(day)))}" }
     </p>
     if @is_editing {
-      <FiguresEditor id={detail.summary.id} figures={@figures} on.close={@is_editing = false}/>
+      <FiguresEditor
+        id={detail.summary.id}
+        home={detail.summary.forecast}
+        on.close={@is_editing = false}
+      />
     }
   </div>
 }
 
-view FiguresEditor(id: Text, figures: Figures, on.close) {
-  var draft = Draft.of(figures)
+view FiguresEditor(id: Text, home: Forecast, on.close) {
+  var draft = Draft.of(home.figures)
 
   <dialog.Dialog class="roomy" aria-label={translate("Today's figures")} on.close={on.close()}>
     <form
@@ -59,13 +66,26 @@ view FiguresEditor(id: Text, figures: Figures, on.close) {
       }
     >
       <h2>{translate("Today's figures")}</h2>
-      <FigureFields figures={edit @draft}/>
+      <FigureFields
+        figures={edit @draft}
+        today={home.today}
+        has_water_today={home.has_water_today()}
+      />
       <SaveOrCancel on.cancel={on.close()}/>
     </form>
   </dialog.Dialog>
 }
 
-pub view FigureFields(edit figures: Draft<Figures>) {
+pub view FigureFields(edit figures: Draft<Figures>, today: Day, has_water_today: Bool) {
+  var opened_on = today
+
+  // A box that was checked before midnight was about yesterday's water.
+  task uncheck_at_midnight {
+    restart on today
+
+    if today != @opened_on { @figures.is_after_water.set(false) }
+  }
+
   <div class="field-pairs">
     <Field
       label={translate("Tank size (liters)")}
@@ -96,4 +116,13 @@ pub view FigureFields(edit figures: Draft<Figures>) {
       required
     />
   </div>
+  if has_water_today {
+    <div>
+      <label>
+        <input type="checkbox" checked={edit @figures.is_after_water}/>
+        {translate("Today's water has been and gone")}
+      </label>
+      <small class="muted">{translate("If so, give the water that's in the tank now.")}</small>
+    </div>
+  }
 }

@@ -21,7 +21,10 @@ pub view HistoryList(entries: List<Entry>) {
         <li>
           <div>
             <b>{title(entry.what)}</b>
-            if entry.what is :reported(figures) | :corrected(figures) { <p>{describe(figures)}</p> }
+            if entry.what is :reported(figures) | :corrected(figures) {
+              <p>{describe(figures)}</p>
+              if figures.is_after_water { <p>{words.box_was_checked()}</p> }
+            }
             <small>
               <bdi>{entry.by else translate("The customer")}</bdi>
               " · {locale.date_time(entry.at, zone: words.jordan)}"

@@ -9,7 +9,7 @@ import ./words
 
 table Say                | text: Literal? {
   left_now(liters: Int)  | `About {liters, number} liters in the tank today`
-  turn_ends(day: Text) | `This turn of water ends on {day}, so we count on a full tank the morning after.`
+  turn_ends(day: Text)   | `This turn of water ends on {day}, so we count on a full tank the morning after.`
   repair_by(day: Text)   | `A repair by {day} prevents every dry day.`
   still_helps(day: Text) | `Until {day}, one still saves at least a day.`
   stop_now(count: Int)   | `Every hour counts. Stopping the leak now, even by closing a valve, would leave {count, plural, =0 {no dry days} one {# dry day} other {# dry days}}.`
@@ -79,13 +79,19 @@ fn about_the_turn(forecast: Forecast) -> List<Text> {
     return [say(:turn_ends(words.date(day)))]
   }
 
+  tank = if forecast.fills_today() {
+    translate("Piped water comes today, so we count on a full tank tomorrow.")
+  } else {
+    translate("Today's water has been and gone, so tomorrow starts with what's in the tank now.")
+  }
+
   ending = if forecast.turn_ends() is none {
     translate("This turn of water goes on for at least seven more days.")
   } else {
     translate("This turn of water ends today.")
   }
 
-  [translate("Piped water comes today, so we count on a full tank tomorrow."), ending]
+  [tank, ending]
 }
 
 // A bar for each evening's water. Choosing a day shows what a repair on it would do.

@@ -162,7 +162,7 @@ view DeadlineCell(home: Forecast) {
 view NextWaterCell(home: Forecast) {
   <div class="lines">
     <span class="next-water">{words.day(home.next_water, home.today)}</span>
-    if home.has_water_today() { <small>{translate("Filling today")}</small> }
+    if home.fills_today() { <small>{translate("Filling today")}</small> }
   </div>
 }
 

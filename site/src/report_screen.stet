@@ -88,7 +88,11 @@ view ReportForm(places: List<Neighborhood>, today: Day, own_name: Name?) {
             </label>
           </div>
         </div>
-        <FigureFields figures={edit @draft.figures}/>
+        <FigureFields
+          figures={edit @draft.figures}
+          today={today}
+          has_water_today={@place?.schedule.has_water(today) == true}
+        />
       </div>
       <div class="card stack">
         <h2>{translate("The home")}</h2>
@@ -105,7 +109,7 @@ view ReportForm(places: List<Neighborhood>, today: Day, own_name: Name?) {
 
 view Preview(place: Neighborhood?, figures: Figures?, today: Day) {
   if place is some(chosen) and figures is some(typed) {
-    <Outlook forecast={Forecast(Reading { figures: typed, day: today }, chosen.schedule, today)}/>
+    <Outlook forecast={Forecast(Reading(typed, today, chosen.schedule), chosen.schedule, today)}/>
   } else {
     <h2>{translate("Will the water last?")}</h2>
     <p class="muted">{translate("Choose the neighborhood and fill in the figures to find out.")}</p>

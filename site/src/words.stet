@@ -71,6 +71,8 @@ pub fn leak(kind: Leak) -> Text {
   }
 }
 
+pub fn box_was_checked() -> Text { translate("“Today's water has been and gone” was checked.") }
+
 pub fn dry_days(count: Int) -> Text { say(:dry_days(count)) }
 
 pub fn deadline(home: Forecast) -> Text {
