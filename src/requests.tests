@@ -201,6 +201,15 @@ test "a request's page shows the whole turn of water, and says when it ends" wit
   })
 }
 
+test "the chart marks the last day to repair even if it has water" with test_tabs {
+  play(() => {
+    desk = dispatcher()
+    tab = desk.open_tab("/requests/{report_leak(desk, add_zarqa(desk), figures(0, 300, 2_000))}")
+    expect tab.count(css(".chart span[role=img]")) == 1
+    expect tab.attribute(css(".chart li:nth-child(2) span[role=img]"), "aria-label") == "Repair by"
+  })
+}
+
 fn fill_in_report(tab: BrowserTab) {
   tab.type("Neighborhood", "Marka")
   tab.type("What's wrong", "Running toilet")

@@ -110,12 +110,12 @@ pub view WaterChart(forecast: Forecast) {
   <ol class="chart">
     for day in forecast.days() {
       if day < forecast.tank_from {
-        <WaterDay day={day}/>
+        <WaterDay forecast={forecast} day={day}/>
       } else {
         <TankDay forecast={forecast} day={day} repair={@repair}/>
       }
     }
-    <WaterDay day={forecast.next_water}/>
+    <WaterDay forecast={forecast} day={forecast.next_water}/>
   </ol>
 }
 
@@ -131,9 +131,7 @@ view TankDay(forecast: Forecast, day: Day, repair: Day?) {
         style.height="{(@liters * 100).ceil_div(forecast.figures.tank_size)}%"
       ></div>
       if @is_dry { <Icon name={icons.sun}/> }
-      if forecast.deadline() == :repair_by(day) {
-        <span role="img" aria-label={translate("Repair by")}><Icon name={icons.wrench}/></span>
-      }
+      <DeadlineMark forecast={forecast} day={day}/>
     </div>
     <b>
       {if @is_dry { translate("Dry") } else { locale.number(@liters) }}
@@ -141,12 +139,21 @@ view TankDay(forecast: Forecast, day: Day, repair: Day?) {
   </li>
 }
 
-view WaterDay(day: Day) {
+view WaterDay(forecast: Forecast, day: Day) {
   <li class="piped">
     <DayLabel day={day}/>
-    <div class="bar"><Icon name={icons.droplet}/></div>
+    <div class="bar">
+      <Icon name={icons.droplet}/>
+      <DeadlineMark forecast={forecast} day={day}/>
+    </div>
     <b>{translate("Water")}</b>
   </li>
+}
+
+view DeadlineMark(forecast: Forecast, day: Day) {
+  if forecast.deadline() == :repair_by(day) {
+    <span role="img" aria-label={translate("Repair by")}><Icon name={icons.wrench}/></span>
+  }
 }
 
 view DayLabel(day: Day) {
