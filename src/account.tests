@@ -5,6 +5,8 @@ import server/scenarios {
 }
 import ./main { play }
 import ./people { invited }
+import ./requests { Opening, as_seen, opening }
+import ./jobs
 
 // `Server.FILE.NAME(…)` makes the call that the page would. A client's `send` sends it and returns
 // the result, or fails as it would on the page. `post_call` returns the whole reply.
@@ -91,5 +93,19 @@ test "the first dispatcher can give her real name" with scenarios, test_tabs {
     tab.type("Name", "Dina")
     tab.click("Change name")
     expect desk.send(Server.account.me()).name == "Dina"
+  })
+}
+
+test "a plumber can't pass her work off as a colleague's, even as a customer" with scenarios {
+  play(() => {
+    (Opening { desk, id, .. }, (rana, rana_id)) = (opening(), invited("Rana", :plumber))
+    rana.send(Server.jobs.take_job(id))
+    rana.send(Server.jobs.release(as_seen(rana, id)))
+    renaming = Server.account.rename(Edit.of("Rana", "Lina"))
+    expect rana.send(renaming) fails e and e.kind is :forbidden
+    desk.send(Server.people.set_role(rana_id, :customer))
+    expect rana.send(renaming) fails e and e.kind is :forbidden
+    expect desk.send(Server.requests.one(id)).history.map(it => it.by else "customer")
+      == ["Rana", "Rana", "customer"]
   })
 }
