@@ -24,6 +24,61 @@ pub fn entries(db: State, id: Str, saved: Request) -> List<Entry> {
   credited(db, db.history.all().under(id).values(), saved.customer_id).reversed()
 }
 
+// Whether any request's history shows this person's name.
+pub fn is_named(db: State, user_id: Str) -> Bool {
+  claim if result {
+    any id: Text { shows_name(db, id, user_id) }
+  }
+
+  claim every id: Text {
+    if db.history.all().under(id).values() returns _ { result or not shows_name(db, id, user_id) }
+  }
+
+  own_events = db.history.all_by(it => it.user_and_day).under(user_id).keys()
+  prove every key: (Text, Int) {
+    if db.history.row(key)?.user_id == user_id { own_events.has(key) }
+  }
+
+  Set.of(own_events.map(key => key.0)).any(id => is_named_in(db, id, user_id))
+}
+
+fn is_named_in(db: State, id: Str, user_id: Str) -> Bool {
+  claim result == shows_name(db, id, user_id)
+
+  saved = db.requests.get(id) else return false
+  events = db.history.all().under(id).values()
+  for i, entry in credited(db, events, saved.customer_id) {
+    if events[i].user_id == user_id and entry.by is not none { return true }
+  }
+
+  false
+}
+
+spec fn shows_name(db: State, id: Str, user_id: Str) -> Bool {
+  claim if result {
+    any key: (Text, Int) { key.0 == id and db.history.row(key)?.user_id == user_id }
+  }
+
+  saved = db.requests.row(id) else return false
+  events = db.history.all().under(id).values()
+  any i, event in events {
+    event.user_id == user_id and has_name(event, saved.customer_id, has_plumber_after(events[..i]))
+  }
+}
+
+// Every history reads the same, whatever those whom none names may call themselves.
+pub proof fn other_names_are_not_shown(db: State, renamed: State, id: Text, saved: Request) {
+  require db.requests.row(id) == saved and identical(renamed.history, db.history)
+  require every user_id: Text {
+    if shows_name(db, id, user_id) { renamed.names.row(user_id) == db.names.row(user_id) }
+  }
+
+  claim entries(renamed, id, saved) == entries(db, id, saved)
+
+  events = db.history.all().under(id).values()
+  prove credited(renamed, events, saved.customer_id) == credited(db, events, saved.customer_id)
+}
+
 // Says who did each thing. A plumber or a dispatcher may be working at her own home, and it would
 // give that away if "the customer" did what no customer can. So for that work she's named, just as
 // she would be at any other home.
@@ -67,6 +122,12 @@ spec fn has_plumber_after(events: [Event]) -> Bool {
 }
 
 // The cooperative's work is always under its worker's name, and the rest never names the customer.
+spec fn has_name(event: Event, customer_id: Text?, had_plumber: Bool) -> Bool {
+  is_work = event.what is :taken | :planned(_) | :released | :repaired
+    or (event.what is :corrected(_) and had_plumber)
+  is_work or customer_id != event.user_id
+}
+
 spec fn is_discreet(
   db: State,
   entry: Entry,
@@ -74,10 +135,11 @@ spec fn is_discreet(
   customer_id: Text?,
   had_plumber: Bool,
 ) -> Bool {
-  is_work = event.what is :taken | :planned(_) | :released | :repaired
-    or (event.what is :corrected(_) and had_plumber)
-  is_named = is_work or customer_id != event.user_id
   entry.at == event.at
     and entry.what == event.what
-    and if is_named { entry.by == account.name_of(db, event.user_id) } else { entry.by is none }
+    and if has_name(event, customer_id, had_plumber) {
+      entry.by == account.name_of(db, event.user_id)
+    } else {
+      entry.by is none
+    }
 }

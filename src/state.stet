@@ -7,6 +7,7 @@ import server/private_rows { Private }
 import server/saved_state
 import server/store
 import ../share/supply { Schedule }
+import ./history { is_named }
 import ./request { Event, Household, Job, Name, Request }
 import ./roles { Role }
 
@@ -93,6 +94,16 @@ pub State is saved_state.Stored {
 
     only_own_name = names.all_changes(before.names, (member_id, _, _) => member_id == tx.user_id)
     tx.guard_rule("only the dispatcher can set someone else's name", only_own_name or is_dispatcher)
+
+    is_unnamed = names.all_changes(before.names, (member_id, old_name, _) => {
+      old_name is none or not is_named(before, member_id)
+    })
+
+    kept_names = tx.keeps_rule(
+      "only the dispatcher changes a name that a history shows",
+      is_dispatcher or is_unnamed,
+    )
+    proved require kept_names
 
     kept_neighborhoods = tx.keeps_rule(
       "only the dispatcher changes neighborhoods",

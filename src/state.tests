@@ -33,6 +33,7 @@ fn taken_by(plumber_id: Str) -> Status { :taken(Job { plumber_id }) }
 // Huda has one request that's waiting, and one that Rana has taken.
 fn sample_state() -> State {
   var db = State {}
+  db.names.insert("rana", "Rana")
   db.neighborhoods.insert("marka", neighborhood("Marka"))
   db.neighborhoods.insert("wehdat", neighborhood("Wehdat"))
   db.requests.insert("waiting", leak_at("huda"))
@@ -73,6 +74,12 @@ fn rule_against_event(user_id: Str, id: Str, request: Request, event: Event) -> 
 test "only the dispatcher can set someone else's name" {
   expect is_allowed(each("huda", "dina"), db => db.names.put("huda", "Huda"))
   expect not is_allowed(each("omar", "rana"), db => db.names.put("huda", "Huda"))
+}
+
+test "only the dispatcher changes a name that a history shows" {
+  expect is_allowed("dina", db => db.names.put("rana", "Lina"))
+  expect broken_rule("rana", db => db.names.put("rana", "Lina")).contains("a history shows")
+  expect broken_rule("rana", db => db.names.remove("rana")).contains("a history shows")
 }
 
 test "only the dispatcher changes neighborhoods" {
