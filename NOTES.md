@@ -1,9 +1,7 @@
 # Notes
 
 ## Open questions for the owner
-- **May a worker change her own name?** We say yes, to any name. The history shows the name that she
-  has now, so she could make her past work look like a colleague's. We could leave workers' names to
-  the dispatcher.
+None.
 
 ## Rules that must always hold
 - A home facing more dry days always ranks above one facing fewer.
@@ -19,6 +17,7 @@
   another customer or neighborhood.
 - Every change to a request goes in its history, under whoever made it. The history shows each time
   that a job is taken or ends, and is never rewritten.
+- Only a dispatcher can change the name that a history shows.
 - A customer makes at most 50 changes to requests in a day.
 - Only the dispatcher changes neighborhoods and their water days.
 
@@ -37,6 +36,8 @@
   customer could have done. For the rest she's named, as she would be at any other home.
 - The dispatcher sees everything, gives out roles and enters requests that come by phone, which
   belong to no account. She may do whatever a customer or a job's plumber may, but doesn't take jobs.
+- A plumber can't change her own name. Nor can a customer whom any request's history names, from her
+  time as a worker. Her account's page tells her to ask the dispatcher. Everyone else changes their own.
 - A plumber who is disabled or given another role loses her jobs, which go back to waiting.
 - A customer who chose the wrong neighborhood cancels the request and reports it again.
 - A closed request's figures and address can't be changed until it's reopened.

@@ -114,6 +114,15 @@ pub fn check_daily_limit(db: State, tx: Tx) {
   }
 }
 
+// The history is the only record of who has seen an address, so its names have to stay true.
+pub fn may_rename_self(db: State, user: User) -> Bool {
+  match role_of(user) {
+    :dispatcher => true
+    :plumber => false
+    :customer => not history.is_named(db.requests, db.history, user.id)
+  }
+}
+
 // The part that the user plays in this request. Anyone is a customer at her own home until the job
 // is taken, which is how the history shows her too.
 pub fn standing(user: User, found: Request) -> Role {

@@ -2,6 +2,7 @@
 import calls { Edit }
 import server/backend { Password, Session, User }
 import ../share/joining { anyone_may_join }
+import ./access
 import ./account_mail
 import ./request { Name }
 import ./roles { Role }
@@ -19,7 +20,14 @@ export query me(user: User, db: State) -> Me {
   Me { name: own_name(db, user), role: roles.with_rank(user.role) }
 }
 
+// This reads the user's history, so it isn't part of `me`, which every screen asks for.
+export query may_rename(user: User, db: State) -> Bool { access.may_rename_self(db, user) }
+
 export mutation rename(user: User, edit db: State, typed: Edit<Name>) -> Name {
+  if not access.may_rename_self(db, user) {
+    fail calls.forbidden("To change your name, ask the dispatcher.")
+  }
+
   name = typed.over(own_name(db, user))
   db.names.put(user.id, name)
   name

@@ -1,11 +1,14 @@
 // Scenes get their users from `joined`, `signed_in` and `join_by_form`, and from people.tests.
+import tasks
 import test_tabs { BrowserTab, open_tab }
 import server/scenarios {
   Checkpoint, Reply, TestClient, anonymous, as_user, becomes_true, checkpoint, last_as_reply,
 }
+import ../share/tank { figures }
 import ./main { play }
-import ./people { invited }
-import ./requests { Opening, as_seen, opening }
+import ./people { invited, plumber }
+import ./requests { Opening, as_seen, opening, report_leak }
+import ./corrections
 import ./jobs
 
 // `Server.FILE.NAME(…)` makes the call that the page would. A client's `send` sends it and returns
@@ -107,5 +110,69 @@ test "a plumber can't pass her work off as a colleague's, even as a customer" wi
     expect rana.send(renaming) fails e and e.kind is :forbidden
     expect desk.send(Server.requests.one(id)).history.map(it => it.by else "customer")
       == ["Rana", "Rana", "customer"]
+  })
+}
+
+test "a plumber is told to ask the dispatcher, and a customer renames herself"
+    with scenarios, test_tabs {
+  play(() => {
+    (huda, rana) = (opening().huda, plumber("Rana"))
+    (home, van) = (huda.open_tab("/account"), rana.open_tab("/account"))
+    home.type("Name", "Huda Saleh")
+    home.click("Change name")
+    expect huda.send(Server.account.me()).name == "Huda Saleh"
+
+    expect rana.send(Server.account.rename(Edit.of("Rana", "Lina"))) fails e
+      and e.kind is :forbidden
+    expect van.is_visible("To change your name, ask the dispatcher.")
+    expect not van.is_visible("Change name")
+    van.click("العربية")
+    expect van.is_visible("لتغيير اسمكِ، اطلبي ذلك من المنسّقة.")
+  })
+}
+
+// What a dispatcher did after she had reported a leak of her own.
+type Deed = nothing | took_a_call | corrected_own_waiting | corrected_own_taken
+
+test "a former worker can rename herself unless a history names her" with scenarios {
+  play(() => {
+    deed = each(Deed.all)
+    (Opening { desk, marka, .. }, (dina, dina_id)) = (opening(), invited("Dina"))
+    given = figures(900, 200, 100)
+    own = report_leak(dina, marka, given)
+    desk.send(Server.people.set_role(dina_id, :dispatcher))
+    if deed is :took_a_call { _ = report_leak(dina, marka, given) }
+    if deed is :corrected_own_taken { plumber("Rana").send(Server.jobs.take_job(own)) }
+    if deed is :corrected_own_waiting | :corrected_own_taken {
+      _ = dina.send(Server.corrections.correct(own, Edit.of(given, given)))
+    }
+
+    desk.send(Server.people.set_role(dina_id, :customer))
+    is_free = deed is :nothing | :corrected_own_waiting
+    expect dina.send(Server.account.may_rename()) == is_free
+    reply = dina.post_call(Server.account.rename(Edit.of("Dina", "Lina")))
+    expect reply.status() == if is_free { 200 } else { 403 }
+  })
+}
+
+test "a renaming that's under way as she becomes a plumber can't change her first job's history"
+    with scenarios {
+  play(() => {
+    (Opening { desk, id, .. }, (maha, maha_id)) = (opening(), invited("Maha"))
+    simulate(only: [], () => {
+      shown = tasks.map_index(2, i => {
+        if i == 0 {
+          desk.send(Server.people.set_role(maha_id, :plumber))
+          maha.send(Server.jobs.take_job(id))
+        } else {
+          expect maha.post_call(Server.account.rename(Edit.of("Maha", "Lina"))).status() is 200
+            | 403
+        }
+
+        copy desk.send(Server.requests.one(id)).history[0].by
+      })
+
+      expect desk.send(Server.requests.one(id)).history[0].by == shown[0]
+    })
   })
 }

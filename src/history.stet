@@ -3,7 +3,7 @@ import server/backend { Tx }
 import ./access
 import ./account
 import ./request { Event, Happening, Request }
-import ./state { State }
+import ./state { History, Requests, State }
 
 // `by` is none for the customer, whose name is as private as their address.
 pub data Entry { at: Moment, by: Text?, what: Happening }
@@ -24,43 +24,46 @@ pub fn entries(db: State, id: Str, saved: Request) -> List<Entry> {
   credited(db, db.history.all().under(id).values(), saved.customer_id).reversed()
 }
 
-// Whether any request's history shows this person's name.
-pub fn is_named(db: State, user_id: Str) -> Bool {
+// Whether any request's history shows this person's name. It's given just these two tables, so its
+// answer can't depend on an address.
+pub fn is_named(requests: Requests, history: History, user_id: Str) -> Bool {
   claim if result {
-    any id: Text { shows_name(db, id, user_id) }
+    any id: Text { shows_name(requests, history, id, user_id) }
   }
 
   claim every id: Text {
-    if db.history.all().under(id).values() returns _ { result or not shows_name(db, id, user_id) }
+    if history.all().under(id).values() returns _ {
+      result or not shows_name(requests, history, id, user_id)
+    }
   }
 
-  own_events = db.history.all_by(it => it.user_and_day).under(user_id).keys()
+  own_events = history.all_by(it => it.user_and_day).under(user_id).keys()
   prove every key: (Text, Int) {
-    if db.history.row(key)?.user_id == user_id { own_events.has(key) }
+    if history.row(key)?.user_id == user_id { own_events.has(key) }
   }
 
-  Set.of(own_events.map(key => key.0)).any(id => is_named_in(db, id, user_id))
+  Set.of(own_events.map(key => key.0)).any(id => is_named_in(requests, history, id, user_id))
 }
 
-fn is_named_in(db: State, id: Str, user_id: Str) -> Bool {
-  claim result == shows_name(db, id, user_id)
+fn is_named_in(requests: Requests, history: History, id: Str, user_id: Str) -> Bool {
+  claim result == shows_name(requests, history, id, user_id)
 
-  saved = db.requests.get(id) else return false
-  events = db.history.all().under(id).values()
-  for i, entry in credited(db, events, saved.customer_id) {
-    if events[i].user_id == user_id and entry.by is not none { return true }
+  saved = requests.get(id) else return false
+  events = history.all().under(id).values()
+  for i, is_shown in which_are_named(events, saved.customer_id) {
+    if is_shown and events[i].user_id == user_id { return true }
   }
 
   false
 }
 
-spec fn shows_name(db: State, id: Str, user_id: Str) -> Bool {
+spec fn shows_name(requests: Requests, history: History, id: Str, user_id: Str) -> Bool {
   claim if result {
-    any key: (Text, Int) { key.0 == id and db.history.row(key)?.user_id == user_id }
+    any key: (Text, Int) { key.0 == id and history.row(key)?.user_id == user_id }
   }
 
-  saved = db.requests.row(id) else return false
-  events = db.history.all().under(id).values()
+  saved = requests.row(id) else return false
+  events = history.all().under(id).values()
   any i, event in events {
     event.user_id == user_id and has_name(event, saved.customer_id, has_plumber_after(events[..i]))
   }
@@ -70,7 +73,9 @@ spec fn shows_name(db: State, id: Str, user_id: Str) -> Bool {
 pub proof fn other_names_are_not_shown(db: State, renamed: State, id: Text, saved: Request) {
   require db.requests.row(id) == saved and identical(renamed.history, db.history)
   require every user_id: Text {
-    if shows_name(db, id, user_id) { renamed.names.row(user_id) == db.names.row(user_id) }
+    if shows_name(db.requests, db.history, id, user_id) {
+      renamed.names.row(user_id) == db.names.row(user_id)
+    }
   }
 
   claim entries(renamed, id, saved) == entries(db, id, saved)
@@ -79,34 +84,43 @@ pub proof fn other_names_are_not_shown(db: State, renamed: State, id: Text, save
   prove credited(renamed, events, saved.customer_id) == credited(db, events, saved.customer_id)
 }
 
-// Says who did each thing. A plumber or a dispatcher may be working at her own home, and it would
-// give that away if "the customer" did what no customer can. So for that work she's named, just as
-// she would be at any other home.
+// Says who did each thing.
 fn credited(db: State, events: [Event], customer_id: Text?) -> List<Entry> {
   claim result.size == events.size
   claim every i, event in events {
     is_discreet(db, result[i], event, customer_id, has_plumber_after(events[..i]))
   }
 
-  var shown = List<Entry>(), is_taken = false
+  named = which_are_named(events, customer_id)
+  List.filled_by(events.size, i => Entry {
+    at: events[i].at,
+    by: if named[i] { account.name_of(db, events[i].user_id) } else { none },
+    what: events[i].what,
+  })
+}
+
+// A plumber or a dispatcher may be working at her own home, and it would give that away if "the
+// customer" did what no customer can. So for that work she's named, just as she would be at any
+// other home.
+fn which_are_named(events: [Event], customer_id: Text?) -> List<Bool> {
+  claim result.size == events.size
+  claim every i, event in events {
+    result[i] == has_name(event, customer_id, has_plumber_after(events[..i]))
+  }
+
+  var named = List<Bool>(), is_taken = false
   for at, event in events {
-    invariant shown.size == at and is_taken == has_plumber_after(events[..at])
+    invariant named.size == at and is_taken == has_plumber_after(events[..at])
     invariant every i in 0..at {
-      is_discreet(db, shown[i], events[i], customer_id, has_plumber_after(events[..i]))
+      named[i] == has_name(events[i], customer_id, has_plumber_after(events[..i]))
     }
 
-    is_customers = customer_id == event.user_id and any_customer_can(event.what, is_taken)
-    shown.push(Entry {
-      at: event.at,
-      by: if is_customers { none } else { account.name_of(db, event.user_id) },
-      what: event.what,
-    })
-
+    named.push(customer_id != event.user_id or not any_customer_can(event.what, is_taken))
     if event.what is :taken { is_taken = true }
     if event.what is :released | :repaired | :canceled { is_taken = false }
   }
 
-  shown
+  named
 }
 
 table any_customer_can(what: Happening, is_taken: Bool) -> Bool {

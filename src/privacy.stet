@@ -38,6 +38,7 @@ fn moved(db: State, id: Str, take contact: Contact) -> State {
 // Every query that reads the data and isn't just for the dispatcher. Add a case for each new one.
 pub type Query =
   | me
+  | may_rename
   | all_neighborhoods
   | neighborhood(id: Text)
   | queue
@@ -60,6 +61,7 @@ pub fn no_query_tells(
   other = moved(db, home_id, elsewhere)
   is_same = match query {
     :me => agree(db, other, it => account.me(user, it))
+    :may_rename => agree(db, other, it => account.may_rename(user, it))
     :all_neighborhoods => agree(db, other, it => neighborhoods.list(user, it))
     :neighborhood(id) => agree(db, other, it => neighborhoods.one(user, it, id))
     :queue => agree(db, other, it => queue.list(user, now, it))
@@ -106,6 +108,11 @@ pub fn no_mutation_tells(
   (reply, after) = dry_run(db, tx, user, mutation)
   (other_reply, other_after) = dry_run(moved(db, home_id, elsewhere), tx, user, mutation)
   spec is_same = identical(reply, other_reply) and differ_only_in_addresses(after, other_after)
+
+  // These go first, since one search for all the cases takes too long.
+  prove if mutation is :rename(_) { is_same }
+  prove if mutation is :report(_) { is_same }
+  prove if mutation is :correct(_, _) { is_same }
   prove is_same or access.may_see_address(db, user, home_id) by { cases mutation }
   proof_only(is_same or access.may_see_address(db, user, home_id))
 }

@@ -52,18 +52,21 @@ pub EventIndexes is store.Indexes<(Text, Int), Event> {
   }
 }
 
+pub type Requests = store.Table<Text, Request, store.InMemory, RequestIndexes>
+pub type History = store.Table<(Text, Int), Event, store.InMemory, EventIndexes>
+
 pub type State {
   // By user id. Show these to others, and not email addresses.
   pub names: store.Table<Text, Name> = store.Table(),
   pub neighborhoods: store.Table<Text, Neighborhood, store.InMemory, NeighborhoodIndexes> =
     store.Table(),
-  pub requests: store.Table<Text, Request, store.InMemory, RequestIndexes> = store.Table(),
+  pub requests: Requests = store.Table(),
 
   // By the request's id, which is also the row's owner. Only `access.contact` can look inside.
   pub households: store.Table<Text, Private<Household>> = store.Table(),
 
   // By the request's id, and the revision that the event made.
-  pub history: store.Table<(Text, Int), Event, store.InMemory, EventIndexes> = store.Table(),
+  pub history: History = store.Table(),
 }
 
 pub State is store.Tables
@@ -96,7 +99,7 @@ pub State is saved_state.Stored {
     tx.guard_rule("only the dispatcher can set someone else's name", only_own_name or is_dispatcher)
 
     is_unnamed = names.all_changes(before.names, (member_id, old_name, _) => {
-      old_name is none or not is_named(before, member_id)
+      old_name is none or not is_named(before.requests, before.history, member_id)
     })
 
     kept_names = tx.keeps_rule(

@@ -132,6 +132,7 @@
   "text: Your name has been changed.": "تم تغيير اسمك.",
   "text: Name": "الاسم",
   "text: Change name": "تغيير الاسم",
+  "text: To change your name, ask the dispatcher.": "لتغيير اسمكِ، اطلبي ذلك من المنسّقة.",
   "text: Your account": "حسابك",
   "text: Sign out": "تسجيل الخروج",
   "text: Current password": "كلمة المرور الحالية",

@@ -9,6 +9,7 @@ import ./words { role_name }
 
 view AccountScreen() at "/account" in Shell {
   live me = await Server.account.me()
+  live may_rename = await Server.account.may_rename()
 
   <title>{translate("Your account")}</title>
   <main class="flow narrow">
@@ -16,7 +17,11 @@ view AccountScreen() at "/account" in Shell {
       <hgroup><h1>{@me.name}</h1><p>{role_name(@me.role)}</p></hgroup>
       <button on.click={Server.sign_out("/")}>{translate("Sign out")}</button>
     </header>
-    <NameForm name={@me.name}/>
+    if @may_rename {
+      <NameForm name={@me.name}/>
+    } else {
+      <p class="card">{translate("To change your name, ask the dispatcher.")}</p>
+    }
     <PasswordForm/>
   </main>
 }
