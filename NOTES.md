@@ -38,6 +38,7 @@ None.
   belong to no account. She may do whatever a customer or a job's plumber may, but doesn't take jobs.
 - A plumber can't change her own name. Nor can a customer whom any request's history names, from her
   time as a worker. Her account's page tells her to ask the dispatcher. Everyone else changes their own.
+- The dispatcher can change anyone's name under People, and every history then shows the new one.
 - A plumber who is disabled or given another role loses her jobs, which go back to waiting.
 - A customer who chose the wrong neighborhood cancels the request and reports it again.
 - A closed request's figures and address can't be changed until it's reopened.

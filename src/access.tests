@@ -267,6 +267,7 @@ fn set_up_users(name: Str) -> Customer {
   moving = Edit.of(contact_at("{name} Street"), contact_at("{name} Road"))
   _ = user.send(Server.corrections.readdress(id, moving))
   change_and_remove_neighborhood(desk)
+  _ = desk.send(Server.people.rename(leaver_id, Edit.of("left-{name}", "gone-{name}")))
   Customer {
     people: [user],
     staff: [copy desk, copy fitter],

@@ -1,8 +1,9 @@
 // What a dispatcher does to other people's accounts. Dispatchers can also demote or disable each
-// other. Nobody can change their own account, so one is always left.
+// other. Nobody can do that to herself, so one is always left.
 //
 // Nothing here sets a password or an address, since whoever can do that can sign in as anyone, and
 // read what's private to them. People choose their own passwords, by a link that's mailed to them.
+import calls { Edit }
 import server/backend { After, Staff, Tx }
 import server/members
 import server/password_reset
@@ -69,6 +70,14 @@ Invitation is backend.Change {
 export mutation withdraw(staff: Staff, edit db: State, edit tx: Tx, id: Text) {
   members.withdraw_invitation(edit tx, id, members.as_staff(staff), database)
   db.names.remove(id)
+}
+
+// Every history that names them shows the new name from then on.
+export mutation rename(_: Staff, edit db: State, id: Text, typed: Edit<Name>) -> Name {
+  current = db.names.get(id) else fail calls.not_found("We can't find that person.")
+  name = typed.over(current)
+  db.names.put(id, name)
+  name
 }
 
 export mutation set_role(staff: Staff, edit db: State, edit tx: Tx, id: Text, role: Role) {

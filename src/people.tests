@@ -1,8 +1,10 @@
 import test_tabs { css }
 import server/scenarios { TestClient, anonymous, checkpoint }
 import ./account { dispatcher, joined, mailed_code, signed_in }
+import ./jobs
 import ./main { play }
 import ./people
+import ./requests { Opening, as_seen, opening }
 import ./reset
 import ./roles { Role }
 
@@ -91,5 +93,42 @@ test "only the dispatcher withdraws an invitation, and only until it's accepted"
     expect desk.send(Server.people.withdraw(rana_id)) fails e and e.code == "in_use"
     expect desk.send(Server.people.list()).map(it => it.name).sorted()
       == ["Dispatcher", "Lina", "Rana"]
+  })
+}
+
+test "the dispatcher renames a former plumber, and her history shows it" with scenarios, test_tabs {
+  play(() => {
+    (Opening { desk, id, .. }, (rana, rana_id)) = (opening(), invited("Rana", :plumber))
+    rana.send(Server.jobs.take_job(id))
+    rana.send(Server.jobs.release(as_seen(rana, id)))
+    desk.send(Server.people.set_role(rana_id, :customer))
+    tab = desk.open_tab("/people")
+    for (account_name, name) in [("rana", "Rana Haddad"), ("dispatcher", "Dina")] {
+      tab.click("Change {account_name}@example.com")
+      expect tab.is_visible("Disable") == (account_name == "rana")
+      tab.click("Change name")
+      tab.type("Their name", name)
+      tab.click("Save")
+    }
+
+    expect tab.texts(css("tbody tr > :first-child")) == ["Dina", "Huda", "Rana Haddad"]
+    tab.visit("/requests/{id}")
+    expect tab.texts(css(".history bdi")) == ["Rana Haddad", "Rana Haddad", "The customer"]
+  })
+}
+
+test "only the dispatcher renames someone else, and only from the name that she saw"
+    with scenarios {
+  play(() => {
+    (desk, (rana, rana_id)) = (dispatcher(), invited("Rana", :plumber))
+    renaming = Server.people.rename(rana_id, Edit.of("Rana", "Lina"))
+    for other in [rana, plumber("Lina"), joined("Huda")] {
+      expect other.send(renaming) fails e and e.kind is :forbidden
+    }
+
+    _ = desk.send(Server.people.rename(rana_id, Edit.of("Rana", "Rana Haddad")))
+    expect desk.send(renaming) fails e and e.code == "changed_elsewhere"
+    expect desk.send(Server.people.rename("nobody", Edit.of("Rana", "Lina"))) fails e
+      and e.kind is :not_found
   })
 }

@@ -355,6 +355,7 @@
   "text: This site has no room to save that. Please try again later.": "لا مساحة في الموقع لحفظ ذلك. يُرجى المحاولة لاحقًا.",
   "text: Those details don't match an account.": "هذه البيانات لا تطابق أي حساب.",
   "text: We can't find that request.": "لم نجد هذا الطلب.",
+  "text: We can't find that person.": "لم نجد هذا الشخص.",
   "text: You already have three open requests. Cancel one first, or call us.": "لديكم ثلاثة طلبات مفتوحة. ألغوا أحدها أولًا أو اتصلوا بنا.",
   "text: You've made too many changes today. Call us, or try again tomorrow.": "أجريتم تعديلات كثيرة اليوم. اتصلوا بنا أو حاولوا غدًا.",
   "text: You don't have enough storage left for that.": "لا تكفي مساحة التخزين المتبقية لذلك.",

@@ -1,4 +1,5 @@
 // The dispatcher's list of accounts. For anyone else the query is refused.
+import editing { Draft }
 import fields
 import icons { Icon }
 import messages { translate }
@@ -6,8 +7,9 @@ import extra/data_table { DataTable }
 import widgets/dialog
 import widgets/menus
 import ../../src/people { Person }
+import ../../src/request { Name }
 import ../../src/roles { Role }
-import ./layout { Field, Shell }
+import ./layout { Field, SaveOrCancel, Shell }
 import ./words { role_name }
 
 table Say             | text: Literal? {
@@ -38,6 +40,7 @@ view PeopleScreen() at "/people" in Shell {
   ]
   live table = data_table.table(@rows, row => row.person.id, @columns, default_sort: "name")
   var is_inviting = false
+  var renaming_id: Text? = none
 
   <title>{translate("People")}</title>
   <main class="flow">
@@ -52,12 +55,16 @@ view PeopleScreen() at "/people" in Shell {
       view cell(row, field) {
         match field {
           "role" => <RoleCell person={row.person}/>
-          "actions" => if row.person.may_change { <PersonMenu person={row.person}/> }
+          "actions" => <PersonMenu person={row.person} on.rename={@renaming_id = row.person.id}/>
           else => "{@table.cell_text(row, field)}"
         }
       }
     </DataTable>
     if @is_inviting { <InviteDialog on.close={@is_inviting = false}/> }
+    if @everyone.first_where(it => it.id == @renaming_id) is some(person)
+        and Name.of(person.name) is some(name) {
+      <RenameDialog id={person.id} email={person.email} name={name} on.close={@renaming_id = none}/>
+    }
   </main>
 }
 
@@ -69,23 +76,47 @@ view RoleCell(person: Person) {
   </span>
 }
 
-view PersonMenu(person: Person) {
+view PersonMenu(person: Person, on.rename) {
   <menus.Menu class="ghost icon" aria-label={say(:change(person.email))}>
     view label() { <Icon name={icons.ellipsis}/> }
-    for role in Role.all.filter(it => it != person.role) key role {
-      <menus.MenuItem on.click={await Server.people.set_role(person.id, role)}>
-        {say(:make(role))}
+    <menus.MenuItem on.click={on.rename()}>{translate("Change name")}</menus.MenuItem>
+    if person.may_change {
+      for role in Role.all.filter(it => it != person.role) key role {
+        <menus.MenuItem on.click={await Server.people.set_role(person.id, role)}>
+          {say(:make(role))}
+        </menus.MenuItem>
+      }
+      <menus.MenuItem
+        on.click={await Server.people.set_disabled(person.id, not person.is_disabled)}
+      >
+        if person.is_disabled { {translate("Enable")} } else { {translate("Disable")} }
       </menus.MenuItem>
     }
-    <menus.MenuItem on.click={await Server.people.set_disabled(person.id, not person.is_disabled)}>
-      if person.is_disabled { {translate("Enable")} } else { {translate("Disable")} }
-    </menus.MenuItem>
     if person.is_invited {
       <menus.MenuItem on.click={await Server.people.withdraw(person.id)}>
         {translate("Withdraw the invitation")}
       </menus.MenuItem>
     }
   </menus.Menu>
+}
+
+view RenameDialog(id: Text, email: Text, name: Name, on.close) {
+  var draft = Draft.of(name)
+
+  <dialog.Dialog aria-label={translate("Change name")} on.close={on.close()}>
+    <form
+      edits={edit @draft}
+      key={id}
+      on.submit={
+        await Server.people.rename(id, form)
+        on.close()
+      }
+    >
+      <hgroup><h2>{translate("Change name")}</h2><p><bdi>{email}</bdi></p></hgroup>
+      <Field label={translate("Their name")} value={edit @draft} required autocomplete="off"/>
+      <SaveOrCancel on.cancel={on.close()}/>
+    </form>
+  </dialog.Dialog>
 }
 
 view InviteDialog(on.close) {
