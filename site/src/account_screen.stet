@@ -20,7 +20,7 @@ view AccountScreen() at "/account" in Shell {
     if @may_rename {
       <NameForm name={@me.name}/>
     } else {
-      <p class="card">{translate("To change your name, ask the dispatcher.")}</p>
+      <p>{translate("To change your name, ask the dispatcher.")}</p>
     }
     <PasswordForm/>
   </main>
