@@ -1,13 +1,13 @@
 # Before the Tank Runs Dry
 
-A request desk for a women's plumbing cooperative in Jordan, in Arabic and English. Customers report a leak with rough figures for their roof tank. The app works out how many dry days each home faces before its next piped water, ranks the queue by that, and shows the last day on which a repair prevents them. Plumbers take jobs, plan visits and correct the figures. The dispatcher keeps each neighborhood's water days, and enters the requests that come by phone.
+A request desk for a women's plumbing cooperative in Jordan, in Arabic and English. Customers report a leak with rough figures for their roof tank. The app works out how many dry days each home faces before its next turn of piped water, ranks the queue by that, and shows the last day on which a repair prevents them. Plumbers take jobs, plan visits and correct the figures. The dispatcher keeps each neighborhood's water days, and enters the requests that come by phone.
 
 The ranking trusts the figures it's given. A customer can replace them whenever no plumber has the job, even after a correction, so each request shows whose figures it has.
 
     ADMIN_EMAIL=you@example.com ADMIN_PASSWORD=… stet run --watch    # then open http://127.0.0.1:8081
     stet test
 
-That account is the dispatcher. Add a neighborhood under Water days, and invite plumbers under People. Anyone can join as a customer, with a code that's mailed to them, and `stet run` prints the mail. Dispatchers can demote or disable each other. Both commands need Node 22.15 or later.
+That account is the dispatcher. Add a neighborhood under Water days, and invite plumbers under People. Anyone can join as a customer, with a code that's mailed to them, and `stet run` prints the mail. Dispatchers can rename anyone, and demote or disable each other. Both commands need Node 22.15 or later.
 
 NOTES.md has the rules and the open questions. In the code, start with share/forecast.stet for the sums, src/state.stet for the saved data and its rules, and src/access.stet for who may see and do what. The screens are in site/src/.
 
@@ -16,11 +16,12 @@ NOTES.md has the rules and the open questions. In the code, start with share/for
 |-|-|
 | Plumbers and the dispatcher, and nobody else, get the queue. It has each open request once, with a forecast from its own saved figures and water days. A home facing more dry days is above one facing fewer, and a tie goes to the tank that empties sooner, and then to the lower number. A request's place is its position in that queue | That a report or a correction saves the figures that were typed, and that requests are numbered by age |
 | My jobs has just the plumber's own jobs, in the same order. A customer's list has just their own requests. Those, and a request's page, have the same forecasts as the queue | That a customer's list is newest first |
-| Projected water is never below zero or above the tank's size. Each day's water follows from the day before, all the way from the reading, however old that is | What day it is in Jordan |
+| Projected water is never below zero or above the tank's size. Each day's water follows from the day before, all the way from the reading, however old that is. Water that has been and gone doesn't fill the tank again, and any later water day does | What day it is in Jordan, and when the box for today's water is offered and saved |
 | A repair on or before the last day shown leaves no dry day before the next water, and one a day later leaves at least one. Likewise, a repair by the last useful day saves at least one dry day, and a later one saves none. A visit after today is only reckoned to cost nothing if it leaves just the dry days that going now would | How many days going now saves and waiting costs, and when a visit is marked late |
-| The next water day has water, however far off it is, and no day between today and it does. Changing one day changes no other. New usual days leave the past 70 days alone, and the day that last filled each tank | Which dates the usual days fall on, and that the dispatcher's changes are saved |
+| The next water is the first day of the next turn, however far off that is, or tomorrow if today and the seven days after it all have water. No water day is dry, and each other day before the next water is dry just if the tank can't cover it. Changing one day changes no other. New usual days leave the past 70 days alone, and the day that last filled each tank | Which dates the usual days fall on, and that the dispatcher's changes are saved |
 | A request's saved address is sent to its customer, the dispatcher and the plumber who has the job. For anyone else, no reply, refusal or saved change depends on it. Reporting or changing an address copies it into no other table | That sign-in finds the right person, that the dispatcher's exports refuse everyone else, and that joining and the other password calls give nothing away |
 | A request's summary doesn't depend on whose home it is. Given its events, its history names whoever did a plumber's or a dispatcher's work, and otherwise never names the customer | That no whole reply gives away whose home it is, even a plumber's or a dispatcher's |
+| No mutation lets anyone but a dispatcher change a name that a history shows, and no other name makes a difference to a history | That a plumber whom no history names yet is refused too, and that dispatchers and other customers can rename themselves |
 | No mutation can break the other rules that NOTES.md says must always hold: who takes a job, who changes what, a customer's daily limit, and that each change adds a lasting event under its maker's account | The finer permissions, such as who may cancel, an event's time and details, that allowed changes go through, and all that's done to accounts and invitations |
 
 The proofs cover calls that return, and trust Stet's store. The address's proof is in src/privacy.stet, and covers the exports that are listed there, but not how long they take. A new export that reads an address won't compile until src/main.stet allows it.
