@@ -1,11 +1,15 @@
 # Notes
 
 ## Open questions for the owner
-None.
+- "Repair by" still reads "Too late" where stopping the leak now would save some dry days but not
+  all, since the ticket only renames the case that saves none. Should that one have other words too?
 
 ## Rules that must always hold
 - A home facing more dry days always ranks above one facing fewer.
-- Projected water never falls below zero.
+- Projected water is never below zero or above the tank's size.
+- The load shown fits in the tank on its day. Delivered then, it leaves no dry day through the day it
+  says, and a liter less would leave one.
+- Every open or followed home facing dry days is on the Tankers page, above those facing fewer.
 - A repair on the last day shown leaves the home with no dry day, and a repair a day later doesn't.
 - An address is visible only to its customer, the dispatcher and the one plumber who has the job now.
   The same goes for the name, phone number and note that come with it, and for whose home it is.
@@ -20,6 +24,9 @@ None.
 - Only a dispatcher can change the name that a history shows.
 - A customer makes at most 50 changes to requests in a day.
 - Only the dispatcher changes neighborhoods and their water days.
+- Only the dispatcher books, changes or cancels a load. Otherwise a booking only ends with a delivery,
+  or when its request is canceled.
+- Only a home's customer and the dispatcher record a delivery, and it's never counted twice.
 
 ## Other rules that a user would notice
 ### Who may do what
@@ -41,10 +48,12 @@ None.
 - The dispatcher can change anyone's name under People, and every history then shows the new one.
 - A plumber who is disabled or given another role loses her jobs, which go back to waiting.
 - A customer who chose the wrong neighborhood cancels the request and reports it again.
-- A closed request's figures and address can't be changed until it's reopened.
+- A closed request's figures and address can't be changed until it's reopened, except that a delivery
+  adds to a followed home's water.
 - A customer can't report or reopen a leak while they have three open.
-- A customer's 50 changes a day count each report, correction, change of address, cancellation and
-  reopening. The count starts again at 3 a.m., and until then the dispatcher can act for them.
+- A customer's 50 changes a day count each report, correction, change of address, delivery,
+  cancellation and reopening. The count starts again at 3 a.m., and until then the dispatcher can act
+  for them.
 
 ### Counting days
 - Days are Jordan's, whatever the device's clock says. Amounts are whole liters, up to 100,000.
@@ -66,9 +75,45 @@ None.
 - The queue shows the last day on which a repair prevents every dry day. Once that has passed, it says
   what stopping the leak at once would still save. A request's own page also shows the last day that
   saves at least one, if that's after today.
+- If a home faces dry days and stopping the leak now would save none, "Repair by" reads "Saves no day".
 - A job that's taken stays in the queue until it's repaired. A planned visit doesn't change its rank.
 - A visit can be planned for today or the 13 days after. It's marked late once it's been missed, or if
   it's after today and leaves more dry days before the next water than going now would.
+
+### Repaired homes
+- Marking a repair takes that day's loss from the tank at once, unless it's a water day. Nothing leaks
+  after that, and the page shows a daily loss of 0.
+- The home leaves the queue, but is *followed* until its next water, reckoned from the repair's day by
+  the water days as they now stand. It's also followed while it has a booking. Its page and My home
+  keep its forecast meanwhile. Repairs from before the app had tankers aren't followed.
+- Reopened, it leaks again from the morning of its latest figures, which are those of its last report,
+  correction or delivery. A repair isn't new figures.
+
+### Tankers
+- An open or followed home facing dry days shows its load. The day is its first dry day, from today on.
+  The liters are the fewest that, added that morning, cover as many whole days before the next water
+  as the tank's size allows. An open request's leak counts throughout, whatever visit is planned. If a
+  full tank can't cover one day, the page says that instead.
+- Such a home, dry days or not, has one booking at most: from 1 liter to the tank's size, on a day from
+  today to the eve of its next water. That's checked as it's saved, so it stays as it is if the tank's
+  size or the water days then change.
+- The form for a new booking starts from the load shown. The form for a change starts from the booking,
+  and shows the load beside it.
+- A booking changes no forecast or rank. It's marked "not needed" if the home faces no dry days, and
+  otherwise late if it was missed or comes after the first dry day. It outlasts a repair and a
+  reopening. Whoever may see the request sees it on its page, and on its card in My home or My jobs.
+- A delivery is 1 to 100,000 liters that came today, at an open or followed home, booked or not, even
+  while a plumber has the job. They're added to today's water, up to the tank's size, and saved as
+  today's figures. The other figures, whose they are, and today's "been and gone" box stay. The page
+  still says when those were estimated, and adds the day of the delivery.
+- A delivery or a booking is refused if the request has changed since its page was opened. The person
+  is told, and can send it again.
+- The history shows each booking, change, cancellation and delivery, with the liters given, even if
+  the tank couldn't take them all. A booking that ends with a delivery or its request has no line of
+  its own.
+- Only the dispatcher has the Tankers page. It lists every open or followed home that faces dry days
+  or has a booking, ranked as the queue is. The liters booked for each day are above, including a past
+  day whose booking was missed. Drivers have no accounts.
 
 ### Finding a caller
 - Records are newest first, but a request whose number is searched for comes before the rest.
