@@ -18,6 +18,12 @@ pub fn add_zarqa(desk: TestClient) -> Text {
   desk.send(Server.neighborhoods.add(Details { name: "Zarqa", rota: weekly([:monday, :tuesday]) }))
 }
 
+// Ajloun's next water is on Friday the 26th.
+pub fn add_ajloun(desk: TestClient) -> Text {
+  rota = Rota { weekdays: [:friday], every_weeks: 4, counted_from: days.date(march(26)) }
+  desk.send(Server.neighborhoods.add(Details { name: "Ajloun", rota }))
+}
+
 test "the dispatcher adds a neighborhood that gets water every other week" with test_tabs {
   play(() => {
     tab = dispatcher().open_tab("/water-days")

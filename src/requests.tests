@@ -4,7 +4,7 @@ import ../share/days { march }
 import ../share/tank { figures }
 import ./account { dispatcher, joined }
 import ./main { play }
-import ./neighborhoods { add_weekly, add_zarqa }
+import ./neighborhoods { add_ajloun, add_weekly, add_zarqa }
 import ./people { plumber }
 
 with scenarios
@@ -207,6 +207,15 @@ test "the chart marks the last day to repair even if it has water" with test_tab
     tab = desk.open_tab("/requests/{report_leak(desk, add_zarqa(desk), figures(0, 300, 2_000))}")
     expect tab.count(css(".chart span[role=img]")) == 1
     expect tab.attribute(css(".chart li:nth-child(2) span[role=img]"), "aria-label") == "Repair by"
+  })
+}
+
+test "a repair that would save no day isn't called too late" with test_tabs {
+  play(() => {
+    desk = dispatcher()
+    tab = desk.open_tab("/requests/{report_leak(desk, add_ajloun(desk), figures(2_000, 300, 20))}")
+    expect tab.is_visible("19 dry days")
+    expect tab.texts(css(".milestones dd")) == ["Saves no day", "Sun, Mar 7", "Fri, Mar 26"]
   })
 }
 

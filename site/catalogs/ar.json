@@ -318,6 +318,7 @@
   "text: Hidden or other leak": "تسريب خفي أو آخر",
   "text: No deadline": "غير عاجل",
   "text: At once": "فورًا",
+  "text: Saves no day": "لا يوفّر أي يوم",
   "text: Too late": "فات الموعد",
   "text: Today": "اليوم",
   "text: Tomorrow": "غدًا",
