@@ -2,6 +2,7 @@
 import calls { Seen }
 import server/backend { Now, Tx, User }
 import ../share/days { Day }
+import ../share/repair { Repair }
 import ../share/visits
 import ./access
 import ./history { Version }
@@ -70,6 +71,7 @@ export mutation release(user: User, edit db: State, edit tx: Tx, seen: Seen<Vers
 export mutation finish(user: User, edit db: State, edit tx: Tx, seen: Seen<Version>) {
   var changed = access.request_as_seen(db, user, seen, :finish)
   changed.status = :repaired
+  changed.repair = Repair { day: jordan.today(tx.now) }
   history.save(edit db, tx, seen.value.id, changed, :repaired)
 }
 

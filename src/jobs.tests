@@ -5,6 +5,7 @@ import ../share/days { march }
 import ../share/tank { figures }
 import ./account { joined }
 import ./main { play }
+import ./neighborhoods
 import ./people { invited, plumber }
 import ./requests { Opening, as_seen, opening, report_leak }
 
@@ -13,6 +14,11 @@ with scenarios
 fn sees_address(person: TestClient, id: Str) -> Bool {
   person.post_call(Server.requests.one(id)).contains("Olive")
     or person.post_call(Server.jobs.mine()).contains("Olive")
+}
+
+pub fn take_and_repair(fitter: TestClient, id: Str) {
+  fitter.send(Server.jobs.take_job(id))
+  fitter.send(Server.jobs.finish(as_seen(fitter, id)))
 }
 
 test "a plumber has the address only while she has the job" {
@@ -161,7 +167,7 @@ test "a customer watches a plumber take, plan and finish the job, and reopens it
     van.click("Mark repaired")
     van.click("Yes, it's repaired")
     expect not van.is_visible("12 Olive Street")
-    expect becomes_true(5s, () => home.texts(css(".list .badge")) == ["Repaired"])
+    expect becomes_true(5s, () => home.texts(css(".cards .progress p")) == ["Repaired"])
 
     home.visit("/requests/{id}")
     home.click("It's still leaking")
@@ -227,5 +233,51 @@ test "a visit that was missed says so, and the customer can give up" with test_t
     tab.click("Cancel the request")
     tab.click("Cancel it")
     expect tab.texts(css(".job-bar p")) == ["Canceled"] and tab.count(css(".chart")) == 0
+  })
+}
+
+test "a repaired home keeps its forecast until its next water, as the water days now stand"
+    with test_tabs {
+  play(() => {
+    Opening { desk, marka, .. } = opening()
+    omar = joined("Omar")
+    id = report_leak(omar, marka, figures(1_000, 400, 100))
+    take_and_repair(plumber("Rana"), id)
+    expect omar.send(Server.queue.place(id)) is none
+
+    var tab = omar.open_tab("/requests/{id}")
+    expect tab.is_visible("4 dry days") and tab.count(css("select")) == 0
+    expect tab.texts(css(".milestones dd")) == ["Repaired", "Wed, Mar 3", "Sun, Mar 7"]
+    expect tab.texts(css(".advice"))
+      == ["The leak is repaired, but the home needs a tanker, or to use less."]
+    expect tab.texts(css(".figures dd")) == ["900 L", "400 L", "0 L", "2,000 L"]
+    expect tab.texts(css(".chart b")) == ["500", "100", "Dry", "Dry", "Dry", "Dry", "Water"]
+    tab.close()
+
+    wait(120h)
+    tab = omar.open_tab("/")
+    expect tab.is_visible("1 dry day") and tab.count(css(".list .badge")) == 0
+    tab.close()
+
+    wait(24h)
+    tab = omar.open_tab("/")
+    expect tab.texts(css(".list .badge")) == ["Repaired"] and tab.count(css(".cards")) == 0
+    expect omar.open_tab("/requests/{id}").count(css(".chart")) == 0
+    desk.send(Server.neighborhoods.set_day(marka, march(7), false))
+    expect becomes_true(5s, () => tab.is_visible("7 dry days"))
+  })
+}
+
+test "a home that's reopened has leaked all along, until it's repaired again" {
+  play(() => {
+    (Opening { huda, id, .. }, rana) = (opening(), plumber("Rana"))
+    reading = Server.requests.one(id)
+    take_and_repair(rana, id)
+    wait(48h)
+    expect huda.send(reading).summary.forecast.figures == figures(1_100, 200, 0)
+    huda.send(Server.requests.reopen(as_seen(huda, id)))
+    expect huda.send(reading).summary.forecast.figures == figures(800, 200, 300)
+    take_and_repair(rana, id)
+    expect huda.send(reading).summary.forecast.figures == figures(500, 200, 0)
   })
 }

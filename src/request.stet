@@ -1,5 +1,7 @@
 // What's saved about one leak.
 import ../share/days { Day }
+import ../share/repair { Repair }
+import ../share/supply { Schedule }
 import ../share/tank { Figures, Reading }
 import ./roles { Role }
 
@@ -20,10 +22,27 @@ pub data Request {
   reading: Reading,
   estimated_by: Role,
   status: Status = :waiting,
-  revision: Int = 0,  // The number of its latest event.
+  revision: Int = 0,       // The number of its latest event.
+  repair: Repair? = none,  // Older repairs weren't saved here, so those homes aren't followed.
 }
 
 pub fn Request.is_open(self) -> Bool { @status is :waiting | :taken(_) }
+
+// Whether the home has been repaired, and its tank is still being watched.
+pub fn Request.is_followed(self, today: Day, schedule: Schedule) -> Bool {
+  @status is :repaired and @repair is some(made) and made.awaits_water(today, schedule)
+}
+
+// What its forecast starts from.
+pub fn Request.reading_in_force(self, schedule: Schedule) -> Reading {
+  claim if @is_open() { result == @reading }
+  claim if @status is :repaired and @repair is some(made) {
+    result == made.applied_to(@reading, schedule)
+  }
+
+  if @status is :repaired and @repair is some(made) { return made.applied_to(@reading, schedule) }
+  @reading
+}
 
 pub fn Request.plumber_id(self) -> Text? {
   if @status is :taken(job) { job.plumber_id } else { none }

@@ -95,6 +95,7 @@ export mutation reopen(user: User, edit db: State, edit tx: Tx, seen: Seen<Versi
   var changed = access.request_as_seen(db, user, seen, :reopen)
   check_has_room(db, user)
   changed.status = :waiting
+  changed.repair = none
   history.save(edit db, tx, seen.value.id, changed, :reopened)
 }
 

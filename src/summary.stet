@@ -19,16 +19,18 @@ pub data Summary {
   stage: Stage,
   plumber: Text?,
   visit: Day?,
+  is_followed: Bool,
   forecast: Forecast,
 }
 
-// Whether it has its saved request's number, and today's forecast from that request's own figures
-// and its own neighborhood's water days.
+// Whether it has its saved request's number, and today's forecast from that request's own figures,
+// its repair and its own neighborhood's water days.
 pub spec fn Summary.is_true_to(self, db: State, today: Day) -> Bool {
   db.requests.row(@id) is some(saved)
     and db.neighborhoods.row(saved.neighborhood_id) is some(place)
     and @number == saved.number
-    and @forecast.is_for(saved.reading, place.schedule, today)
+    and @is_followed == saved.is_followed(today, place.schedule)
+    and @forecast.is_for(saved.reading_in_force(place.schedule), place.schedule, today)
 }
 
 pub fn summarize(db: State, id: Str, saved: Request, today: Day) -> Summary {
@@ -47,7 +49,8 @@ pub fn summarize(db: State, id: Str, saved: Request, today: Day) -> Summary {
     stage: stage_of(saved),
     plumber: saved.plumber_id().map(plumber_id => account.name_of(db, plumber_id)),
     visit: if saved.status is :taken(job) { job.visit } else { none },
-    forecast: Forecast(saved.reading, place.schedule, today),
+    is_followed: saved.is_followed(today, place.schedule),
+    forecast: Forecast(saved.reading_in_force(place.schedule), place.schedule, today),
   }
 }
 

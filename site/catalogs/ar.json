@@ -233,6 +233,8 @@
   "text: This turn of water goes on for at least seven more days.": "يستمر دور المياه الحالي سبعة أيام أخرى على الأقل.",
   "text: Even with the leak, the water should last until the next water day.": "يُتوقع أن يكفي الماء حتى يوم الضخ القادم رغم التسريب.",
   "text: A repair alone can't save any of these days. The home needs a tanker, or to use less.": "الإصلاح وحده لن يعوّض أيًا من هذه الأيام. يحتاج البيت إلى صهريج ماء أو إلى تقليل الاستهلاك.",
+  "text: The leak is repaired, and the water should last until the next water day.": "أُصلح التسريب، ويُتوقع أن يكفي الماء حتى يوم الضخ القادم.",
+  "text: The leak is repaired, but the home needs a tanker, or to use less.": "أُصلح التسريب، لكن البيت يحتاج إلى صهريج ماء أو إلى تقليل الاستهلاك.",
   "text: Repair by": "آخر موعد للإصلاح",
   "text: Dry from": "ينفد الماء",
   "text: Next water": "الضخ القادم",

@@ -10,8 +10,8 @@ import ./words
 
 view MyRequestsScreen() at "/my-home" in Shell {
   live own = await Server.requests.mine()
-  live open = @own.filter(it => it.stage is :waiting | :taken)
-  live closed = @own.filter(it => it.stage is :repaired | :canceled)
+  live current = @own.filter(it => it.stage is :waiting | :taken or it.is_followed)
+  live closed = @own.filter(it => it.stage is :repaired | :canceled and not it.is_followed)
 
   <title>{translate("My home")}</title>
   <main class="flow">
@@ -24,13 +24,13 @@ view MyRequestsScreen() at "/my-home" in Shell {
         <Icon name={icons.plus}/>{translate("Report a leak")}
       </a>
     </header>
-    if @open.is_empty() {
+    if @current.is_empty() {
       <p class="empty">
         {translate("You have no open requests. If you're losing water, tell us.")}
       </p>
     } else {
       <ul class="cards">
-        for request in @open {
+        for request in @current {
           <RequestCard request={request}>
             <Progress request={request}/>
           </RequestCard>

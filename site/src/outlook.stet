@@ -18,7 +18,7 @@ table Say                | text: Literal? {
 
 Say is translated
 
-pub view Outlook(forecast: Forecast) {
+pub view Outlook(forecast: Forecast, is_repaired: Bool = false) {
   live dry_days = forecast.dry_days()
 
   <div class="verdict">
@@ -30,15 +30,15 @@ pub view Outlook(forecast: Forecast) {
       <p class="muted">{say(:left_now(forecast.figures.water_left))}</p>
     </div>
   </div>
-  <Milestones forecast={forecast}/>
-  <p class="advice">{advice(forecast).join(" ")}</p>
+  <Milestones forecast={forecast} is_repaired={is_repaired}/>
+  <p class="advice">{advice(forecast, is_repaired).join(" ")}</p>
 }
 
-pub view Milestones(forecast: Forecast) {
+pub view Milestones(forecast: Forecast, is_repaired: Bool) {
   <dl class="facts milestones">
     <div>
       <dt>{translate("Repair by")}</dt>
-      <dd>{words.deadline(forecast)}</dd>
+      <dd>{words.deadline(forecast, is_repaired)}</dd>
     </div>
     <div>
       <dt>{translate("Dry from")}</dt>
@@ -51,8 +51,20 @@ pub view Milestones(forecast: Forecast) {
   </dl>
 }
 
-fn advice(forecast: Forecast) -> List<Text> {
+fn advice(forecast: Forecast, is_repaired: Bool) -> List<Text> {
   var sentences = about_the_turn(forecast)
+  if is_repaired {
+    sentences.push(
+      if forecast.dry_days() == 0 {
+        translate("The leak is repaired, and the water should last until the next water day.")
+      } else {
+        translate("The leak is repaired, but the home needs a tanker, or to use less.")
+      }
+    )
+
+    return sentences
+  }
+
   at_best = forecast.dry_days_if_stopped_now()
   deadline = forecast.deadline()
   sentences.push(match deadline {
@@ -95,17 +107,19 @@ fn about_the_turn(forecast: Forecast) -> List<Text> {
 }
 
 // A bar for each evening's water. Choosing a day shows what a repair on it would do.
-pub view WaterChart(forecast: Forecast) {
+pub view WaterChart(forecast: Forecast, is_repaired: Bool) {
   var repair: Day? = none
 
   <div class="row">
     <h3>{translate("Liters left each evening")}</h3>
-    <select class="end" aria-label={translate("Day of the repair")} value={edit @repair}>
-      <option value="">{translate("With no repair")}</option>
-      for day in forecast.days() {
-        <option value={day}>{say(:if_repaired(words.date(day)))}</option>
-      }
-    </select>
+    if not is_repaired {
+      <select class="end" aria-label={translate("Day of the repair")} value={edit @repair}>
+        <option value="">{translate("With no repair")}</option>
+        for day in forecast.days() {
+          <option value={day}>{say(:if_repaired(words.date(day)))}</option>
+        }
+      </select>
+    }
   </div>
   <ol class="chart">
     for day in forecast.days() {

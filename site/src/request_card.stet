@@ -28,7 +28,7 @@ pub view RequestCard(request: Summary, children: view()) {
         <DryDaysBadge count={@home.dry_days()}/>
       </div>
     </div>
-    <Milestones forecast={@home}/>
+    <Milestones forecast={@home} is_repaired={request.is_followed}/>
     children()
   </li>
 }

@@ -11,7 +11,7 @@ import ./words
 view RequestScreen(id: Text) at "/requests/{id}" in Shell {
   live detail = await Server.requests.one(id)
   live request = @detail.summary
-  live is_open = @request.stage is :waiting | :taken
+  live has_forecast = @request.stage is :waiting | :taken or @request.is_followed
 
   <title>{words.request_number(@request.number)}</title>
   <main class="flow">
@@ -27,11 +27,12 @@ view RequestScreen(id: Text) at "/requests/{id}" in Shell {
     <JobBar detail={@detail}/>
     <div class="two-panes">
       <div class="stack">
-        if @is_open {
+        if @has_forecast {
           <div class="card stack">
-            <Outlook forecast={@request.forecast}/>
+            <Outlook forecast={@request.forecast} is_repaired={@request.is_followed}/>
             <WaterChart
               forecast={@request.forecast}
+              is_repaired={@request.is_followed}
               key={(@request.forecast.today, @request.forecast.next_water)}
             />
           </div>
@@ -42,7 +43,7 @@ view RequestScreen(id: Text) at "/requests/{id}" in Shell {
       </div>
       <div class="stack">
         <ContactCard detail={@detail}/>
-        if @is_open { <HistoryList entries={@detail.history}/> }
+        if @has_forecast { <HistoryList entries={@detail.history}/> }
       </div>
     </div>
   </main>
