@@ -68,6 +68,27 @@ pub fn Reading.as_of(self, today: time.DayNumber, schedule: Schedule) -> Figures
   Figures { ..@figures, water_left: max(0, water - drawn), is_after_water }
 }
 
+// Today's reading, with a tanker's water added. What doesn't fit is lost.
+pub fn Reading.topped_up(
+  self,
+  liters: Liters,
+  today: time.DayNumber,
+  schedule: Schedule,
+) -> Reading {
+  require time.DayNumber.of(@day) is not none
+
+  claim result.day == today
+  claim result.figures.water_left == min(@water_on(today, schedule) + liters, @figures.tank_size)
+  claim result.figures.tank_size == @figures.tank_size
+    and result.figures.daily_use == @figures.daily_use
+    and result.figures.daily_loss == @figures.daily_loss
+    and result.figures.is_after_water == (@figures.is_after_water and @day == today)
+
+  morning = @as_of(today, schedule)
+  water_left = min(Int(morning.water_left) + liters, morning.tank_size)
+  Reading { figures: Figures { ..morning, water_left }, day: today }
+}
+
 // The latest water day that has filled the tank since the reading.
 pub fn Reading.refilled_on(self, today: Day, schedule: Schedule) -> Day? {
   schedule.last_between(if @figures.is_after_water { @day + 1 } else { @day }, today)

@@ -250,6 +250,7 @@ test "a repaired home keeps its forecast until its next water, as the water days
     expect tab.texts(css(".milestones dd")) == ["Repaired", "Wed, Mar 3", "Sun, Mar 7"]
     expect tab.texts(css(".advice"))
       == ["The leak is repaired, but the home needs a tanker, or to use less."]
+    expect tab.is_visible("1,500 liters by Wed, Mar 3, lasting through Sat, Mar 6")
     expect tab.texts(css(".figures dd")) == ["900 L", "400 L", "0 L", "2,000 L"]
     expect tab.texts(css(".chart b")) == ["500", "100", "Dry", "Dry", "Dry", "Dry", "Water"]
     tab.close()
@@ -265,6 +266,8 @@ test "a repaired home keeps its forecast until its next water, as the water days
     expect omar.open_tab("/requests/{id}").count(css(".chart")) == 0
     desk.send(Server.neighborhoods.set_day(marka, march(7), false))
     expect becomes_true(5s, () => tab.is_visible("7 dry days"))
+    tab.click("Leaking pipe")
+    expect tab.is_visible("2,000 liters by today, lasting through Thu, Mar 11")
   })
 }
 

@@ -3,6 +3,7 @@ import server/scenarios { TestClient, anonymous, kill, start, wait }
 import ../share/days { march }
 import ../share/tank { figures }
 import ./account { dispatcher, joined }
+import ./jobs
 import ./main { play }
 import ./neighborhoods { add_ajloun, add_weekly, add_zarqa }
 import ./people { plumber }
@@ -207,6 +208,27 @@ test "the chart marks the last day to repair even if it has water" with test_tab
     tab = desk.open_tab("/requests/{report_leak(desk, add_zarqa(desk), figures(0, 300, 2_000))}")
     expect tab.count(css(".chart span[role=img]")) == 1
     expect tab.attribute(css(".chart li:nth-child(2) span[role=img]"), "aria-label") == "Repair by"
+  })
+}
+
+test "a request's page shows its load, whatever visit is planned" with test_tabs {
+  play(() => {
+    (Opening { desk, marka, id, .. }, rana) = (opening(), plumber("Rana"))
+    rana.send(Server.jobs.take_job(id))
+    rana.send(Server.jobs.plan(as_seen(rana, id), march(1)))
+    expect rana.open_tab("/requests/{id}").texts(css(".load"))
+      == ["1,200 liters by Thu, Mar 4, lasting through Sat, Mar 6"]
+
+    others = [
+      (figures(0, 300, 0), "1,800 liters by today, lasting through Sat, Mar 6"),
+      (figures(500, 300, 2_000), "A full tank won't last a day."),
+      (figures(2_000, 200, 20), "No load is needed."),
+    ]
+
+    for (given, load) in others {
+      tab = desk.open_tab("/requests/{report_leak(desk, marka, given)}")
+      expect tab.texts(css(".load")) == [load]
+    }
   })
 }
 

@@ -58,6 +58,7 @@
   "site/src/words.Say.has_job: {plumber} has the job": "تولّت {plumber} المهمة",
   "site/src/words.Say.is_coming: {plumber} plans to come on {day}": "تنوي {plumber} الحضور يوم {day}",
   "site/src/words.Say.was_due: {plumber} was due on {day}": "كان موعد {plumber} يوم {day}",
+  "site/src/words.Say.load: {liters, plural, one {# liter} other {# liters}} by {day}, lasting through {last_day}": "{liters, plural, one {لتر واحد} two {لتران} few {# لترات} many {# لترًا} other {# لتر}} في موعد أقصاه {day}، بما يكفي حتى نهاية {last_day}",
   "document: Before the Tank Runs Dry": "قبل أن يفرغ الخزان",
   "text: Keep mine": "إبقاء تعديلي",
   "text: Use theirs": "اعتماد تعديلهم",
@@ -324,6 +325,10 @@
   "text: Too late": "فات الموعد",
   "text: Today": "اليوم",
   "text: Tomorrow": "غدًا",
+  "text: today": "اليوم",
+  "text: No load is needed.": "لا حاجة إلى حمولة.",
+  "text: A full tank won't last a day.": "الخزان الممتلئ لن يكفي يومًا واحدًا.",
+  "text: Tanker": "صهريج الماء",
   "text: OK": "حسنًا",
   "text: Notifications": "الإشعارات",
   "text: This browser is too old for this page, so parts of it may not work.": "هذا المتصفح قديم، فقد لا تعمل أجزاء من الصفحة.",

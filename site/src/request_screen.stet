@@ -6,6 +6,7 @@ import ./history_list { HistoryList }
 import ./job_bar { JobBar }
 import ./layout { Shell }
 import ./outlook { Outlook, WaterChart }
+import ./tanker_card { TankerCard }
 import ./words
 
 view RequestScreen(id: Text) at "/requests/{id}" in Shell {
@@ -36,6 +37,7 @@ view RequestScreen(id: Text) at "/requests/{id}" in Shell {
               key={(@request.forecast.today, @request.forecast.next_water)}
             />
           </div>
+          <TankerCard detail={@detail}/>
           <FiguresCard detail={@detail}/>
         } else {
           <HistoryList entries={@detail.history}/>

@@ -4,19 +4,21 @@ import messages { translate }
 import ../../share/days { Day, Weekday }
 import ../../share/forecast { Forecast }
 import ../../share/supply { Rota }
+import ../../share/tanker
 import ../../src/request { Leak }
 import ../../src/roles { Role }
 import ../../src/summary { Stage, Summary }
 
-table Say                             | text: Literal? {
-  date(weekday: Text, date: Text)     | `{weekday}, {date}`
-  how_often(weeks: Int)               | `{weeks, plural, one {Every week} other {Every # weeks}}`
-  rota(days: Text, weeks: Int)        | `{weeks, plural, one {Every {days}} other {{days}, every # weeks}}`
-  dry_days(count: Int)                | `{count, plural, =0 {No dry days} one {# dry day} other {# dry days}}`
-  request_number(number: Text)        | `Request {number}`
-  has_job(plumber: Text)              | `{plumber} has the job`
-  is_coming(plumber: Text, day: Text) | `{plumber} plans to come on {day}`
-  was_due(plumber: Text, day: Text)   | `{plumber} was due on {day}`
+table Say                                      | text: Literal? {
+  date(weekday: Text, date: Text)              | `{weekday}, {date}`
+  how_often(weeks: Int)                        | `{weeks, plural, one {Every week} other {Every # weeks}}`
+  rota(days: Text, weeks: Int)                 | `{weeks, plural, one {Every {days}} other {{days}, every # weeks}}`
+  dry_days(count: Int)                         | `{count, plural, =0 {No dry days} one {# dry day} other {# dry days}}`
+  request_number(number: Text)                 | `Request {number}`
+  has_job(plumber: Text)                       | `{plumber} has the job`
+  is_coming(plumber: Text, day: Text)          | `{plumber} plans to come on {day}`
+  was_due(plumber: Text, day: Text)            | `{plumber} was due on {day}`
+  load(liters: Int, day: Text, last_day: Text) | `{liters, plural, one {# liter} other {# liters}} by {day}, lasting through {last_day}`
 }
 
 Say is translated
@@ -88,6 +90,18 @@ pub fn deadline(home: Forecast, is_repaired: Bool = false) -> Text {
 
 pub fn dry_from(home: Forecast) -> Text {
   if home.dry_days() == 0 { "–" } else { day(home.empties_on(), home.today) }
+}
+
+pub fn need(home: Forecast) -> Text {
+  match tanker.need_of(home) {
+    :no_load => translate("No load is needed.")
+    :tank_too_small => translate("A full tank won't last a day.")
+    :load(load) => say(:load(load.liters, by_day(load.day, home.today), date(load.lasts_through)))
+  }
+}
+
+fn by_day(of: Day, today: Day) -> Text {
+  if of == today { translate("today") } else { date(of) }
 }
 
 pub fn stage(reached: Stage) -> Text {

@@ -1,0 +1,63 @@
+// The water that a home needs from a tanker.
+import time
+import ./days { Day }
+import ./forecast { Forecast }
+import ./supply { Schedule }
+import ./tank { Reading, SomeLiters }
+
+pub data Load { liters: SomeLiters, day: Day, lasts_through: Day }
+
+pub type Need =
+  | no_load
+  | load(Load)
+  | tank_too_small  // Even a full tank wouldn't last a day.
+
+pub fn need_of(home: Forecast) -> Need {
+  spec each_day = home.figures.daily_use + home.figures.daily_loss
+  claim (result is :no_load) == (home.dry_days() == 0)
+  claim (result is :tank_too_small) == (home.dry_days() > 0 and each_day > home.figures.tank_size)
+
+  // It's wanted on the first dry day.
+  claim if result is :load(load) {
+    home.today <= load.day <= load.lasts_through < home.next_water
+      and home.is_dry(load.day)
+      and every day in home.today..load.day { not home.is_dry(day) }
+  }
+
+  // It lasts until the next water, unless one more day's water wouldn't fit.
+  claim if result is :load(load) {
+    load.lasts_through == home.next_water - 1
+      or (load.lasts_through + 2 - load.day) * each_day > home.figures.tank_size
+  }
+
+  day = home.empties_on()
+  if day >= home.next_water { return :no_load }
+  daily = Int(home.figures.daily_use) + home.figures.daily_loss
+  if daily > home.figures.tank_size { return :tank_too_small }
+
+  left = if day == home.today { Int(home.figures.water_left) } else { home.water_after(day - 1) }
+  days_covered = min(home.figures.tank_size / daily, home.next_water - day)
+  :load(Load { liters: days_covered * daily - left, day, lasts_through: day + days_covered - 1 })
+}
+
+// The load fits in the tank on its day. Delivered then, it covers each `day` that it's said to,
+// and a liter less wouldn't cover the last. This follows the tank itself, and not the forecast.
+pub proof fn is_just_enough(
+  home: Forecast,
+  reading: Reading,
+  schedule: Schedule,
+  load: Load,
+  day: time.DayNumber,
+) {
+  require time.DayNumber.of(reading.day) is not none and reading.day <= home.today
+  require home.is_for(reading, schedule, home.today) and need_of(home) == :load(load)
+  require load.day <= day <= load.lasts_through
+
+  spec each_day = reading.figures.daily_use + reading.figures.daily_loss
+  claim reading.water_on(load.day, schedule) + load.liters <= reading.figures.tank_size
+  claim reading.topped_up(load.liters, load.day, schedule).water_on(day, schedule) >= each_day
+  claim not schedule.has_water(load.lasts_through)
+    and reading.topped_up(load.liters - 1, load.day, schedule)
+        .water_on(load.lasts_through, schedule)
+      < each_day
+}
