@@ -3,7 +3,7 @@ import ./forecast { six_days_on }
 import ./supply { Rota, weekly }
 import ./tank { Figures, after_water, figures }
 
-fn load(liters: SomeLiters, day: Int, lasts_through: Int) -> Need {
+pub fn load(liters: SomeLiters, day: Int, lasts_through: Int) -> Need {
   :load(Load { liters, day: march(day), lasts_through: march(lasts_through) })
 }
 

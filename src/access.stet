@@ -4,7 +4,9 @@ import calls { CallError, Seen }
 import time
 import server/backend { Tx, User }
 import server/private_rows
+import ../share/days { Day }
 import ./history { Version }
+import ./neighborhoods
 import ./request { Contact, Request, Status }
 import ./roles { Role }
 import ./state { State }
@@ -77,11 +79,20 @@ fn is_in_charge(user: User, found: Request) -> Bool {
 
 // ## Doing
 
-pub type Action = take_job | plan | release | finish | cancel | reopen | correct | readdress
+pub type Action =
+  | take_job
+  | plan
+  | release
+  | finish
+  | cancel
+  | reopen
+  | correct
+  | readdress
+  | deliver
 
 // The page offers just these.
-pub fn allowed(user: User, found: Request) -> List<Action> {
-  Action.all.filter(action => refusal(user, found, action) is none)
+pub fn allowed(user: User, found: Request, is_followed: Bool) -> List<Action> {
+  Action.all.filter(action => refusal(user, found, action, is_followed) is none)
 }
 
 // Returns the request if the user may do `action` to it. Otherwise the page shows why not.
@@ -94,6 +105,21 @@ pub fn request_for(db: State, user: User, id: Str, action: Action) -> Request {
 // The same, but it's also refused if the request has changed since the user saw it.
 pub fn request_as_seen(db: State, user: User, seen: Seen<Version>, action: Action) -> Request {
   found = request_for(db, user, seen.value.id, action)
+  seen.check_unchanged(Version { id: seen.value.id, revision: found.revision })
+  found
+}
+
+// The same again, for what can also be done at a repaired home while it's followed.
+pub fn request_for_tanker(
+  db: State,
+  user: User,
+  seen: Seen<Version>,
+  action: Action,
+  today: Day,
+) -> Request {
+  found = visible_request(db, user, seen.value.id)
+  is_followed = found.is_followed(today, neighborhoods.find(db, found.neighborhood_id).schedule)
+  if refusal(user, found, action, is_followed) is some(reason) { fail reason }
   seen.check_unchanged(Version { id: seen.value.id, revision: found.revision })
   found
 }
@@ -131,8 +157,9 @@ pub fn standing(user: User, found: Request) -> Role {
 }
 
 // The status comes first, since it's what explains a button on a screen that's out of date.
-fn refusal(user: User, found: Request, action: Action) -> CallError? {
-  if status_refusal(action, found.status) is some(reason) { return reason }
+fn refusal(user: User, found: Request, action: Action, is_followed: Bool = false) -> CallError? {
+  outlasts_repair = is_followed and action is :deliver
+  if not outlasts_repair and status_refusal(action, found.status) is some(reason) { return reason }
 
   role = role_of(user)
   speaks_for_home = found.customer_id == user.id or role is :dispatcher
@@ -142,8 +169,8 @@ fn refusal(user: User, found: Request, action: Action) -> CallError? {
     :plan | :release | :finish if is_in_charge(user, found) => none
     :plan | :release | :finish =>
       calls.forbidden("Only the job's plumber or the dispatcher can do that.")
-    :cancel | :reopen | :readdress if speaks_for_home => none
-    :cancel | :reopen | :readdress =>
+    :cancel | :reopen | :readdress | :deliver if speaks_for_home => none
+    :cancel | :reopen | :readdress | :deliver =>
       calls.forbidden("Only the customer or the dispatcher can do that.")
     :correct if is_in_charge(user, found) => none
     :correct if not speaks_for_home =>

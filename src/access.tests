@@ -14,6 +14,7 @@ import ./main { play }
 import ./neighborhoods { Details, add_weekly }
 import ./people { invited, plumber }
 import ./requests { Opening, as_seen, contact_at, opening, report_leak }
+import ./tankers
 
 // This fails if a user can see or change what's another's, or use what's only for staff. It finds
 // each export by itself. What the app is meant to share is listed here.
@@ -141,7 +142,7 @@ fn do_everything(neighborhood_id: Str, customer: TestClient, fitter: TestClient)
   take_turn(fitter, id, [:take_job, :finish])
   take_turn(customer, id, [:reopen, :correct])
   take_turn(fitter, id, [:take_job])
-  take_turn(customer, id, [:readdress])
+  take_turn(customer, id, [:readdress, :deliver])
   take_turn(fitter, id, [:correct])
   fitter.post_call(Server.requests.one(id))
 }
@@ -172,7 +173,7 @@ fn report_and_promote(
   dispatcher().send(Server.people.set_role(desk_id, :dispatcher))
   take_turn(fitter, id, [:take_job])
   take_turn(desk, id, [:plan, :correct, :finish])
-  take_turn(customer, id, [:reopen, :correct])
+  take_turn(customer, id, [:deliver, :reopen, :correct])
   desk.post_call(Server.requests.one(id))
 }
 
@@ -195,13 +196,14 @@ test "no request breaks a rule" (seed: request_search.Seed) with scenarios {
 
 // What NOTES.md lets each person do to Huda's request, whose plumber is Rana.
 table may_do(stage: Str, name: Str) -> Str {
-  "waiting"                | "huda" or "desk" => "cancel correct readdress"
-  "waiting"                | "rana" or "lina" => "take_job"
-  "taken"                  | "huda"           => "cancel readdress"
-  "taken"                  | "desk"           => "plan release finish cancel correct readdress"
-  "taken"                  | "rana"           => "plan release finish correct"
-  "repaired" or "canceled" | "huda" or "desk" => "reopen"
-  _                        | _                => ""
+  "waiting"  | "huda" or "desk" => "cancel correct readdress deliver"
+  "waiting"  | "rana" or "lina" => "take_job"
+  "taken"    | "huda"           => "cancel readdress deliver"
+  "taken"    | "desk"           => "plan release finish cancel correct readdress deliver"
+  "taken"    | "rana"           => "plan release finish correct"
+  "repaired" | "huda" or "desk" => "reopen deliver"
+  "canceled" | "huda" or "desk" => "reopen"
+  _          | _                => ""
 }
 
 test "the page offers what the notes allow, and the server refuses the rest" with scenarios {
@@ -242,6 +244,7 @@ fn attempt(person: TestClient, action: Action, seen: Seen<Version>) {
     :reopen => person.send(Server.requests.reopen(seen))
     :correct => _ = person.send(Server.corrections.correct(id, new_figures))
     :readdress => _ = person.send(Server.corrections.readdress(id, new_address))
+    :deliver => person.send(Server.tankers.deliver(seen, 100))
   }
 }
 
@@ -263,7 +266,7 @@ fn set_up_users(name: Str) -> Customer {
     attempt(fitter, action, as_seen(desk, id))
   }
 
-  attempt(user, :reopen, as_seen(user, id))
+  for action in [Action.deliver, :reopen] { attempt(user, action, as_seen(user, id)) }
   moving = Edit.of(contact_at("{name} Street"), contact_at("{name} Road"))
   _ = user.send(Server.corrections.readdress(id, moving))
   change_and_remove_neighborhood(desk)

@@ -124,9 +124,9 @@ fn which_are_named(events: [Event], customer_id: Text?) -> List<Bool> {
 }
 
 table any_customer_can(what: Happening, is_taken: Bool) -> Bool {
-  :reported(_) or :readdressed or :canceled or :reopened | _ => true
-  :corrected(_)                                   | _        => not is_taken
-  :taken or :planned(_) or :released or :repaired | _        => false
+  :reported(_) or :readdressed or :canceled or :reopened or :delivered(_) | _ => true
+  :corrected(_)                                   | _                         => not is_taken
+  :taken or :planned(_) or :released or :repaired | _                         => false
 }
 
 spec fn has_plumber_after(events: [Event]) -> Bool {

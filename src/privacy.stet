@@ -6,7 +6,7 @@ import time
 import server/backend { Now, Tx, User }
 import server/private_rows { Private }
 import ../share/days { Day }
-import ../share/tank { Figures }
+import ../share/tank { Figures, SomeLiters }
 import ./access
 import ./account
 import ./corrections
@@ -18,6 +18,7 @@ import ./request { Contact, Household, Name, Request }
 import ./requests { Report }
 import ./state { State }
 import ./summary { summarize }
+import ./tankers
 
 // A refusal could give an address away too, so it's compared like any other reply.
 type Outcome<T, E> = replied(T) | refused(E)
@@ -93,6 +94,7 @@ pub type Mutation =
   | finish(Seen<Version>)
   | correct(id: Text, typed: Edit<Figures>)
   | readdress(id: Text, typed: Edit<Contact>)
+  | deliver(seen: Seen<Version>, liters: SomeLiters)
 
 // An outsider's reply, and what she saves, are the same wherever the home is.
 pub fn no_mutation_tells(
@@ -207,6 +209,7 @@ fn send(edit db: State, edit tx: Tx, user: User, mutation: Mutation) -> Reply {
     :correct(id, typed) => return :figures(corrections.correct(user, edit db, edit tx, id, typed))
     :readdress(id, typed) =>
       return :contact(corrections.readdress(user, edit db, edit tx, id, typed))
+    :deliver(seen, liters) => tankers.deliver(user, edit db, edit tx, seen, liters)
   }
 
   :done
@@ -230,11 +233,12 @@ pub proof fn customer_is_not_shown(
   saved: Request,
   other: Request,
   today: time.DayNumber,
+  is_followed: Bool,
 ) {
   require db.neighborhoods.has(saved.neighborhood_id)
   require other == Request { ..saved, customer_id: other.customer_id }
   require saved.customer_id != user.id and other.customer_id != user.id
 
   claim summarize(db, id, saved, today) == summarize(db, id, other, today)
-  claim access.allowed(user, saved) == access.allowed(user, other)
+  claim access.allowed(user, saved, is_followed) == access.allowed(user, other, is_followed)
 }

@@ -2,7 +2,7 @@
 import ../share/days { Day }
 import ../share/repair { Repair }
 import ../share/supply { Schedule }
-import ../share/tank { Figures, Reading }
+import ../share/tank { Figures, Reading, SomeLiters }
 import ./roles { Role }
 
 pub type Leak = tank | float_valve | pipe | toilet | tap | heater | unknown
@@ -76,5 +76,6 @@ pub type Happening =
   | repaired
   | canceled
   | reopened
+  | delivered(SomeLiters)
 
 pub data Event { at: Moment, user_id: Text, what: Happening }

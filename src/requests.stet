@@ -21,6 +21,7 @@ pub data Detail {
   summary: Summary,
   contact: Contact?,
   estimated_on: Day,
+  delivered_on: Day?,  // The latest delivery since then.
   was_after_water: Bool,
   refilled_on: Day?,
   history: List<Entry>,
@@ -53,15 +54,20 @@ export query one(user: User, now: Now, db: State, id: Text) -> Detail {
   saved = access.visible_request(db, user, id)
   today = jordan.today(now)
   schedule = neighborhoods.find(db, saved.neighborhood_id).schedule
+  entries = history.entries(db, id, saved)
+  estimate = entries.find_where(it => it.what is :reported(_) | :corrected(_))
+    else panic("a history begins with the report")
+  has_delivery = entries[..estimate].any(it => it.what is :delivered(_))
   Detail {
     summary: summarize(db, id, saved, today),
     contact: access.contact(db, user, id),
-    estimated_on: saved.reading.day,
+    estimated_on: jordan.today(entries[estimate].at),
+    delivered_on: if has_delivery { saved.reading.day } else { none },
     was_after_water: saved.reading.figures.is_after_water,
     refilled_on: saved.reading.refilled_on(today, schedule),
-    history: history.entries(db, id, saved),
+    history: entries,
     version: Version { id, revision: saved.revision },
-    allowed: access.allowed(user, saved),
+    allowed: access.allowed(user, saved, saved.is_followed(today, schedule)),
   }
 }
 

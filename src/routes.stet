@@ -12,6 +12,7 @@ import ./records
 import ./requests
 import ./reset
 import ./state { database }
+import ./tankers
 
 // To keep one user from filling the server, add `calls_per_tenant` (`stet doc OVERLOAD`).
 pub fn config() -> http.Config {
@@ -31,6 +32,7 @@ pub fn add(edit router: backend.Router) {
   records.add_routes(edit router)
   requests.add_routes(edit router)
   reset.add_routes(edit router)
+  tankers.add_routes(edit router)
   backend.add_sign_out(edit router, database)
   router.background(() => account_mail.send_codes(database))
   router.background(() => account_mail.send_links(database))

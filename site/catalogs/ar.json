@@ -33,8 +33,10 @@
   "deps/extra/data_table/pagination.Say.pagination_next: Next page": "الصفحة التالية",
   "site/src/figures_card.Say.liters: {count, number} L": "{count, number} لتر",
   "site/src/figures_card.Say.source: {role, select, customer {Estimated by the customer} plumber {Corrected by a plumber} other {Corrected by the dispatcher}} on {day}.": "{role, select, customer {قدّرها الزبون} plumber {صحّحتها سبّاكة} other {صحّحتها المنسّقة}} يوم {day}.",
+  "site/src/figures_card.Say.delivered: A tanker's water was added on {day}.": "أُضيف ماء من صهريج يوم {day}.",
   "site/src/figures_card.Say.refilled: We count on the tank having filled on {day}.": "نفترض أن الخزان امتلأ يوم {day}.",
   "site/src/history_list.Say.planned: Visit planned for {day}": "حُدّدت الزيارة يوم {day}",
+  "site/src/history_list.Say.delivered: {liters, plural, one {# liter} other {# liters}} delivered": "وصل من الصهريج {liters, plural, one {لتر واحد} two {لتران} few {# لترات} many {# لترًا} other {# لتر}}",
   "site/src/history_list.Say.figures: {left, number} of {size, number} liters left, using {used, number} and losing {lost, number} a day": "المتبقي {left, number} من {size, number} لتر، والاستهلاك {used, number} والفاقد {lost, number} يوميًا",
   "site/src/job_bar.Say.choice: {day}: {count, plural, =0 {no dry days} one {# dry day} other {# dry days}}": "{day}: {count, plural, =0 {الماء يكفي} one {يوم واحد بلا ماء} two {يومان بلا ماء} few {# أيام بلا ماء} many {# يومًا بلا ماء} other {# يوم بلا ماء}}",
   "site/src/outlook.Say.left_now: About {liters, number} liters in the tank today": "نحو {liters, number} لتر في الخزان اليوم",
@@ -329,6 +331,10 @@
   "text: No load is needed.": "لا حاجة إلى حمولة.",
   "text: A full tank won't last a day.": "الخزان الممتلئ لن يكفي يومًا واحدًا.",
   "text: Tanker": "صهريج الماء",
+  "text: Record a delivery": "تسجيل وصول الماء",
+  "text: The delivery": "وصول الماء",
+  "text: Liters that came today": "اللترات التي وصلت اليوم",
+  "text: They're added to the water in the tank, up to its size.": "تُضاف إلى ماء الخزان في حدود سعته.",
   "text: OK": "حسنًا",
   "text: Notifications": "الإشعارات",
   "text: This browser is too old for this page, so parts of it may not work.": "هذا المتصفح قديم، فقد لا تعمل أجزاء من الصفحة.",

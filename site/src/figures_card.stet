@@ -14,6 +14,7 @@ import ./words
 table Say                       | text: Literal? {
   liters(count: Int)            | `{count, number} L`
   source(role: Role, day: Text) | `{role, select, customer {Estimated by the customer} plumber {Corrected by a plumber} other {Corrected by the dispatcher}} on {day}.`
+  delivered(day: Text)          | `A tanker's water was added on {day}.`
   refilled(day: Text)           | `We count on the tank having filled on {day}.`
 }
 
@@ -40,6 +41,7 @@ pub view FiguresCard(detail: Detail) {
     </dl>
     <p class="muted source">
       {say(:source(detail.summary.estimated_by, words.date(detail.estimated_on)))}
+      if detail.delivered_on is some(day) { " {say(:delivered(words.date(day)))}" }
       if detail.was_after_water { " {words.box_was_checked()}" }
       if detail.refilled_on is some(day) { " {say(:refilled(words.date(day)))}" }
     </p>

@@ -6,8 +6,9 @@ import ../../src/history { Entry }
 import ../../src/request { Happening }
 import ./words
 
-table Say            | text: Literal? {
-  planned(day: Text) | `Visit planned for {day}`
+table Say                | text: Literal? {
+  planned(day: Text)     | `Visit planned for {day}`
+  delivered(liters: Int) | `{liters, plural, one {# liter} other {# liters}} delivered`
   figures(left: Int, size: Int, used: Int, lost: Int) | `{left, number} of {size, number} liters left, using {used, number} and losing {lost, number} a day`
 }
 
@@ -47,6 +48,7 @@ fn title(what: Happening) -> Text {
     :repaired => translate("Repaired")
     :canceled => translate("Canceled")
     :reopened => translate("Reopened")
+    :delivered(liters) => say(:delivered(liters))
   }
 }
 

@@ -1,0 +1,189 @@
+import calls { Edit }
+import tasks
+import test_tabs { BrowserTab, css }
+import server/scenarios { TestClient, wait }
+import ../share/days { march }
+import ../share/tank { after_water, figures }
+import ../share/tanker { Need, load }
+import ./account { dispatcher, joined }
+import ./corrections
+import ./jobs { take_and_repair }
+import ./main { play }
+import ./neighborhoods { add_ajloun, add_weekly }
+import ./people { plumber }
+import ./requests { Opening, as_seen, been_and_gone, opening, report_leak }
+
+with scenarios
+
+fn record(person: TestClient, id: Str, liters: SomeLiters) {
+  person.send(Server.tankers.deliver(as_seen(person, id), liters))
+}
+
+// The water in the tank, the dry days that the home faces, and its load.
+fn outlook(person: TestClient, id: Str) -> (Int, Int, Need) {
+  home = person.send(Server.requests.one(id)).summary.forecast
+  (home.figures.water_left, home.dry_days(), tanker.need_of(home))
+}
+
+fn type_delivery(tab: BrowserTab, liters: Str) {
+  tab.click("Record a delivery")
+  tab.type("Liters that came today", liters)
+}
+
+// ## Deliveries
+
+test "the load on its day leaves no dry day, and a liter less leaves one" {
+  play(() => {
+    Opening { huda, id, .. } = opening()
+    expect outlook(huda, id) == (1_800, 3, load(1_200, 4, 6))
+    wait(72h)
+    if each(true, false) {
+      record(huda, id, 1_200)
+      expect outlook(huda, id) == (1_500, 0, Need.no_load)
+    } else {
+      record(huda, id, 1_199)
+      expect outlook(huda, id) == (1_499, 1, load(1, 6, 6))
+    }
+  })
+}
+
+test "a delivery that doesn't fit fills the tank, and the history has all of it" with test_tabs {
+  play(() => {
+    Opening { huda, id, .. } = opening()
+    tab = huda.open_tab("/requests/{id}")
+    type_delivery(tab, "0")
+    tab.click("Save")
+    expect tab.has_text(css("dialog"), "Enter from 1 to 100,000 liters.")
+    tab.type("Liters that came today", "1200")
+    tab.click("Save")
+    expect tab.is_visible("About 2,000 liters in the tank today") and tab.is_visible("2 dry days")
+    expect tab.is_visible("1,000 liters by Fri, Mar 5, lasting through Sat, Mar 6")
+    expect tab.texts(css(".history b")) == ["1,200 liters delivered", "Leak reported"]
+    expect tab.texts(css(".history bdi")) == ["The customer", "The customer"]
+  })
+}
+
+test "a home that's far from its next water needs one load after another" {
+  play(() => {
+    desk = dispatcher()
+    id = report_leak(desk, add_ajloun(desk), figures(2_000, 300, 20))
+    expect outlook(desk, id) == (2_000, 19, load(1_840, 7, 12))
+    wait(144h)
+    record(desk, id, 1_840)
+    expect outlook(desk, id) == (1_920, 13, load(1_920, 13, 18))
+  })
+}
+
+test "water that comes after a repair stays in the tank, unless the request is reopened" {
+  play(() => {
+    Opening { huda, marka, .. } = opening()
+    id = report_leak(huda, marka, figures(500, 300, 2_000))
+    expect outlook(huda, id).2 == :tank_too_small
+    take_and_repair(plumber("Rana"), id)
+    expect outlook(huda, id) == (0, 6, load(1_800, 1, 6))
+    record(huda, id, 1_800)
+    expect outlook(huda, id) == (1_800, 0, Need.no_load)
+    wait(24h)
+    expect outlook(huda, id) == (1_500, 0, Need.no_load)
+    huda.send(Server.requests.reopen(as_seen(huda, id)))
+    expect outlook(huda, id) == (0, 5, Need.tank_too_small)
+  })
+}
+
+test "water that comes before a repair loses that day's leak, and a second repair takes it again" {
+  play(() => {
+    (Opening { huda, id, .. }, rana) = (opening(), plumber("Rana"))
+    record(huda, id, 100)
+    take_and_repair(rana, id)
+    expect outlook(huda, id).0 == 1_600
+    wait(48h)
+    record(huda, id, 50)
+    expect outlook(huda, id).0 == 1_250
+    huda.send(Server.requests.reopen(as_seen(huda, id)))
+    take_and_repair(rana, id)
+    expect outlook(huda, id).0 == 950
+  })
+}
+
+test "a delivery on a water day keeps the box checked" with test_tabs {
+  play(() => {
+    Opening { desk, huda, .. } = opening()
+    id = report_leak(huda, add_weekly(desk, "Sahab", :monday), after_water(500, 200, 50))
+    expect outlook(huda, id) == (500, 4, load(1_000, 4, 7))
+    take_and_repair(plumber("Rana"), id)
+    expect outlook(huda, id) == (500, 4, load(700, 4, 7))
+    wait(9h)
+    record(huda, id, 300)
+    wait(12h)
+    expect outlook(huda, id) == (800, 2, load(400, 6, 7))
+    expect huda.open_tab("/requests/{id}").has_text(css(".source"), been_and_gone)
+  })
+}
+
+test "a delivery leaves the other figures, and says whose they are" with test_tabs {
+  play(() => {
+    (Opening { huda, id, .. }, rana) = (opening(), plumber("Rana"))
+    rana.send(Server.jobs.take_job(id))
+    typed = Edit.of(figures(1_800, 200, 300), figures(900, 150, 250))
+    _ = rana.send(Server.corrections.correct(id, typed))
+    wait(24h)
+    record(huda, id, 1_000)
+    tab = huda.open_tab("/requests/{id}")
+    expect tab.texts(css(".figures dd")) == ["1,500 L", "150 L", "250 L", "2,000 L"]
+    expect tab.texts(css(".source"))
+      == ["Corrected by a plumber on Mon, Mar 1. A tanker's water was added on Tue, Mar 2."]
+
+    // A correction that was begun before it can't silently undo it.
+    stale = Edit.of(figures(500, 150, 250), figures(500, 150, 200))
+    expect rana.send(Server.corrections.correct(id, stale)) fails e
+      and e.code == "changed_elsewhere"
+  })
+}
+
+test "a delivery is refused once a repaired home's next water has come" {
+  play(() => {
+    Opening { desk, huda, marka, id } = opening()
+    take_and_repair(plumber("Rana"), id)
+    wait(144h)
+    expect huda.send(Server.requests.one(id)).allowed == [:reopen]
+    expect record(each(huda, desk), id, 100) fails e and e.kind is :forbidden
+    desk.send(Server.neighborhoods.set_day(marka, march(7), false))
+    record(huda, id, 100)
+    expect outlook(huda, id).0 == 400
+  })
+}
+
+test "two people record one delivery at once, and it's counted once" {
+  play(() => {
+    Opening { desk, huda, id, .. } = opening()
+    (both, recording) = ([desk, copy huda], Server.tankers.deliver(as_seen(huda, id), 50))
+    simulate(only: [], () => {
+      replies = tasks.map_index(4, i => both[i % 2].post_call(recording))
+      expect replies.count(reply => reply.status() == 200) == 1
+      expect outlook(huda, id).0 == 1_850
+    })
+  })
+}
+
+test "a delivery is counted once, whatever the network or a second click does" with test_tabs {
+  play(() => {
+    Opening { huda, id, .. } = opening()
+    tab = huda.open_tab("/requests/{id}")
+    type_delivery(tab, "50")
+    tab.set_network(each(:ok, :lost_request(1), :lost_reply(1), :repeat(5s)))
+    tab.double_click("Save")
+    wait(45s)
+    expect outlook(huda, id).0 == 1_850 and tab.count(css("dialog form")) == 0
+  })
+}
+
+test "deliveries count among a customer's 50 changes" {
+  set_time_limit(2m)
+  play(() => {
+    Opening { desk, huda, id, .. } = opening()
+    for _ in 0..49 { record(huda, id, 1) }
+    expect record(huda, id, 1) fails e and e.message.contains("too many changes")
+    record(desk, id, 1)
+    expect outlook(huda, id).0 == 1_850
+  })
+}
