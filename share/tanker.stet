@@ -61,3 +61,18 @@ pub proof fn is_just_enough(
         .water_on(load.lasts_through, schedule)
       < each_day
 }
+
+// ## Bookings
+
+pub data Booking { liters: SomeLiters, day: Day }
+
+pub type Timing = in_time | late | not_needed
+
+pub fn Booking.timing(self, home: Forecast) -> Timing {
+  spec follows_a_dry_day = any day in home.today..@day { home.is_dry(day) }
+  claim (result is :not_needed) == (home.dry_days() == 0)
+  claim (result is :late) == (home.dry_days() > 0 and (@day < home.today or follows_a_dry_day))
+
+  if home.dry_days() == 0 { return :not_needed }
+  if home.today <= @day <= home.empties_on() { :in_time } else { :late }
+}

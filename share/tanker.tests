@@ -85,3 +85,10 @@ test "the load agrees with trying every amount" (
 
   expect need_of(home) == best
 }
+
+test "a booking is late if it was missed or follows the first dry day, unless it isn't needed" {
+  bookings = List.filled_by(7, day => Booking { liters: 1_200, day: march(day) })
+  expect bookings.map(it => it.timing(six_days_on(figures(1_800, 200, 300))))
+    == [:late, :in_time, :in_time, :in_time, :in_time, :late, :late]
+  expect bookings.all(it => it.timing(six_days_on(figures(1_800, 200, 100))) is :not_needed)
+}

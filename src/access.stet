@@ -88,6 +88,8 @@ pub type Action =
   | reopen
   | correct
   | readdress
+  | book
+  | unbook
   | deliver
 
 // The page offers just these.
@@ -158,7 +160,7 @@ pub fn standing(user: User, found: Request) -> Role {
 
 // The status comes first, since it's what explains a button on a screen that's out of date.
 fn refusal(user: User, found: Request, action: Action, is_followed: Bool = false) -> CallError? {
-  outlasts_repair = is_followed and action is :deliver
+  outlasts_repair = is_followed and action is :book | :unbook | :deliver
   if not outlasts_repair and status_refusal(action, found.status) is some(reason) { return reason }
 
   role = role_of(user)
@@ -172,6 +174,10 @@ fn refusal(user: User, found: Request, action: Action, is_followed: Bool = false
     :cancel | :reopen | :readdress | :deliver if speaks_for_home => none
     :cancel | :reopen | :readdress | :deliver =>
       calls.forbidden("Only the customer or the dispatcher can do that.")
+    :book | :unbook if role is not :dispatcher =>
+      calls.forbidden("Only the dispatcher can book or cancel a load.")
+    :unbook if found.booking is none => calls.forbidden("No load is booked for this home now.")
+    :book | :unbook => none
     :correct if is_in_charge(user, found) => none
     :correct if not speaks_for_home =>
       calls.forbidden("Only the job's plumber can correct its figures.")

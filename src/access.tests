@@ -7,6 +7,7 @@ import server/two_worlds
 import ../share/days { march }
 import ../share/supply { weekly }
 import ../share/tank { Figures, figures }
+import ../share/tanker { Booking }
 import ./account { dispatcher, joined }
 import ./corrections
 import ./jobs
@@ -142,6 +143,7 @@ fn do_everything(neighborhood_id: Str, customer: TestClient, fitter: TestClient)
   take_turn(fitter, id, [:take_job, :finish])
   take_turn(customer, id, [:reopen, :correct])
   take_turn(fitter, id, [:take_job])
+  take_turn(dispatcher(), id, [:book, :unbook, :book, :book])
   take_turn(customer, id, [:readdress, :deliver])
   take_turn(fitter, id, [:correct])
   fitter.post_call(Server.requests.one(id))
@@ -172,7 +174,7 @@ fn report_and_promote(
   id = report_leak(customer, neighborhood_id, figures(1_800, 200, 300))
   dispatcher().send(Server.people.set_role(desk_id, :dispatcher))
   take_turn(fitter, id, [:take_job])
-  take_turn(desk, id, [:plan, :correct, :finish])
+  take_turn(desk, id, [:plan, :correct, :book, :book, :unbook, :finish])
   take_turn(customer, id, [:deliver, :reopen, :correct])
   desk.post_call(Server.requests.one(id))
 }
@@ -194,14 +196,16 @@ test "no request breaks a rule" (seed: request_search.Seed) with scenarios {
   request_search.run(play, seed, set_up_users)
 }
 
-// What NOTES.md lets each person do to Huda's request, whose plumber is Rana.
+// What NOTES.md lets each person do to Huda's request, whose plumber is Rana. A load was booked.
 table may_do(stage: Str, name: Str) -> Str {
-  "waiting"  | "huda" or "desk" => "cancel correct readdress deliver"
+  "waiting"  | "huda"           => "cancel correct readdress deliver"
+  "waiting"  | "desk"           => "cancel correct readdress book unbook deliver"
   "waiting"  | "rana" or "lina" => "take_job"
   "taken"    | "huda"           => "cancel readdress deliver"
-  "taken"    | "desk"           => "plan release finish cancel correct readdress deliver"
+  "taken"    | "desk"           => "plan release finish cancel correct readdress book unbook deliver"
   "taken"    | "rana"           => "plan release finish correct"
-  "repaired" | "huda" or "desk" => "reopen deliver"
+  "repaired" | "huda"           => "reopen deliver"
+  "repaired" | "desk"           => "reopen book unbook deliver"
   "canceled" | "huda" or "desk" => "reopen"
   _          | _                => ""
 }
@@ -211,6 +215,7 @@ test "the page offers what the notes allow, and the server refuses the rest" wit
   play(() => {
     Opening { desk, huda, id, .. } = opening()
     (rana, lina, omar) = (plumber("Rana"), plumber("Lina"), joined("Omar"))
+    attempt(desk, :book, as_seen(desk, id))
     stage = each("waiting", "taken", "repaired", "canceled")
     if stage != "waiting" { attempt(rana, :take_job, as_seen(desk, id)) }
     if stage == "repaired" { attempt(desk, :finish, as_seen(desk, id)) }
@@ -244,12 +249,14 @@ fn attempt(person: TestClient, action: Action, seen: Seen<Version>) {
     :reopen => person.send(Server.requests.reopen(seen))
     :correct => _ = person.send(Server.corrections.correct(id, new_figures))
     :readdress => _ = person.send(Server.corrections.readdress(id, new_address))
+    :book => person.send(Server.tankers.book(seen, Booking { liters: 100, day: march(2) }))
+    :unbook => person.send(Server.tankers.unbook(seen))
     :deliver => person.send(Server.tankers.deliver(seen, 100))
   }
 }
 
 const only_for_dispatchers = """
-  /_calls/people/* /_calls/records/* /_calls/neighborhoods/*
+  /_calls/people/* /_calls/records/* /_calls/neighborhoods/* /_calls/tankers/*
   except /_calls/neighborhoods/list /_calls/neighborhoods/one /_calls/neighborhoods/today
   """
 
@@ -266,6 +273,7 @@ fn set_up_users(name: Str) -> Customer {
     attempt(fitter, action, as_seen(desk, id))
   }
 
+  for action in [Action.book, :unbook, :book] { attempt(desk, action, as_seen(desk, id)) }
   for action in [Action.deliver, :reopen] { attempt(user, action, as_seen(user, id)) }
   moving = Edit.of(contact_at("{name} Street"), contact_at("{name} Road"))
   _ = user.send(Server.corrections.readdress(id, moving))
@@ -277,7 +285,7 @@ fn set_up_users(name: Str) -> Customer {
     staff_only: [
       "/_calls/people/*", "/_calls/queue/list", "/_calls/records/*", "/_calls/jobs/*",
       "/_calls/neighborhoods/add", "/_calls/neighborhoods/change", "/_calls/neighborhoods/set_day",
-      "/_calls/neighborhoods/remove",
+      "/_calls/neighborhoods/remove", "/_calls/tankers/book", "/_calls/tankers/unbook",
     ],
     refused: [(signed_out, "/_calls/account/me"), (fitter, only_for_dispatchers)],
     leavers: [(leaver, desk.new_call(Server.people.set_disabled(leaver_id, true)))],

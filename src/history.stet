@@ -126,6 +126,7 @@ fn which_are_named(events: [Event], customer_id: Text?) -> List<Bool> {
 table any_customer_can(what: Happening, is_taken: Bool) -> Bool {
   :reported(_) or :readdressed or :canceled or :reopened or :delivered(_) | _ => true
   :corrected(_)                                   | _                         => not is_taken
+  :booked(_) or :rebooked(_) or :unbooked(_)      | _                         => false
   :taken or :planned(_) or :released or :repaired | _                         => false
 }
 
@@ -138,6 +139,7 @@ spec fn has_plumber_after(events: [Event]) -> Bool {
 // The cooperative's work is always under its worker's name, and the rest never names the customer.
 spec fn has_name(event: Event, customer_id: Text?, had_plumber: Bool) -> Bool {
   is_work = event.what is :taken | :planned(_) | :released | :repaired
+    or event.what is :booked(_) | :rebooked(_) | :unbooked(_)
     or (event.what is :corrected(_) and had_plumber)
   is_work or customer_id != event.user_id
 }

@@ -87,6 +87,7 @@ pub fn release_all(edit db: State, tx: Tx, plumber_id: Str) {
       identical(db.requests.row(other), (old db).requests.row(other))
         or (db.requests.row(other) is some(row)
           and row.status is :waiting
+          and row.booking == (old db).requests.row(other)?.booking
           and db.history.row((other, row.revision))?.what is some(:released)
           and not (old db).history.has((other, row.revision)))
     }

@@ -7,6 +7,7 @@ import server/backend { Now, Tx, User }
 import server/private_rows { Private }
 import ../share/days { Day }
 import ../share/tank { Figures, SomeLiters }
+import ../share/tanker { Booking }
 import ./access
 import ./account
 import ./corrections
@@ -94,6 +95,8 @@ pub type Mutation =
   | finish(Seen<Version>)
   | correct(id: Text, typed: Edit<Figures>)
   | readdress(id: Text, typed: Edit<Contact>)
+  | book(seen: Seen<Version>, booking: Booking)
+  | unbook(Seen<Version>)
   | deliver(seen: Seen<Version>, liters: SomeLiters)
 
 // An outsider's reply, and what she saves, are the same wherever the home is.
@@ -209,6 +212,8 @@ fn send(edit db: State, edit tx: Tx, user: User, mutation: Mutation) -> Reply {
     :correct(id, typed) => return :figures(corrections.correct(user, edit db, edit tx, id, typed))
     :readdress(id, typed) =>
       return :contact(corrections.readdress(user, edit db, edit tx, id, typed))
+    :book(seen, booking) => tankers.book(user, edit db, edit tx, seen, booking)
+    :unbook(seen) => tankers.unbook(user, edit db, edit tx, seen)
     :deliver(seen, liters) => tankers.deliver(user, edit db, edit tx, seen, liters)
   }
 

@@ -3,6 +3,7 @@ import ../share/days { Day }
 import ../share/repair { Repair }
 import ../share/supply { Schedule }
 import ../share/tank { Figures, Reading, SomeLiters }
+import ../share/tanker { Booking }
 import ./roles { Role }
 
 pub type Leak = tank | float_valve | pipe | toilet | tap | heater | unknown
@@ -24,13 +25,16 @@ pub data Request {
   status: Status = :waiting,
   revision: Int = 0,       // The number of its latest event.
   repair: Repair? = none,  // Older repairs weren't saved here, so those homes aren't followed.
+  booking: Booking? = none,
 }
 
 pub fn Request.is_open(self) -> Bool { @status is :waiting | :taken(_) }
 
 // Whether the home has been repaired, and its tank is still being watched.
 pub fn Request.is_followed(self, today: Day, schedule: Schedule) -> Bool {
-  @status is :repaired and @repair is some(made) and made.awaits_water(today, schedule)
+  @status is :repaired
+    and @repair is some(made)
+    and (@booking is not none or made.awaits_water(today, schedule))
 }
 
 // What its forecast starts from.
@@ -76,6 +80,9 @@ pub type Happening =
   | repaired
   | canceled
   | reopened
+  | booked(Booking)
+  | rebooked(Booking)
+  | unbooked(Booking)
   | delivered(SomeLiters)
 
 pub data Event { at: Moment, user_id: Text, what: Happening }

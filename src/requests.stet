@@ -94,6 +94,7 @@ export mutation report(user: User, edit db: State, edit tx: Tx, given: Report) -
 export mutation cancel(user: User, edit db: State, edit tx: Tx, seen: Seen<Version>) {
   var changed = access.request_as_seen(db, user, seen, :cancel)
   changed.status = :canceled
+  changed.booking = none
   history.save(edit db, tx, seen.value.id, changed, :canceled)
 }
 

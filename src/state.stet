@@ -209,6 +209,25 @@ pub State is saved_state.Stored {
       tx.keeps_rule("the history says when a job is taken and when it ends", follows_the_job)
     proved require kept_jobs
 
+    follows_the_booking = requests.all_changes(before.requests, (id, old_request, new_request) => {
+      request = new_request else return true
+      event = history.get((id, request.revision)) else return true
+      match event.what {
+        :booked(booking) | :rebooked(booking) => is_dispatcher and request.booking == booking
+        :unbooked(_) => is_dispatcher and request.booking is none
+        :delivered(_) =>
+          (is_dispatcher or request.customer_id == tx.user_id) and request.booking is none
+        :canceled => request.booking is none
+        else => request.booking == old_request?.booking
+      }
+    })
+
+    kept_bookings = tx.keeps_rule(
+      "the dispatcher keeps a booking, until she or its customer records a delivery or cancels",
+      follows_the_booking,
+    )
+    proved require kept_bookings
+
     is_within_limit = history.all_new_values(
       before.history,
       event => (event.user_id, time.date(event.at)),

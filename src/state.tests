@@ -2,6 +2,7 @@
 // would notice if a rule were weakened or removed.
 import ../share/supply { weekly }
 import ../share/tank { Reading, figures }
+import ../share/tanker { Booking }
 import ./request { Contact, Happening, Status }
 
 // Dina is the dispatcher, Rana and Lina are plumbers, and everyone else is a customer.
@@ -158,6 +159,39 @@ test "the history says when a job is taken and when it ends" {
     .contains("when a job")
   expect rule_against_event("rana", "taken", waiting, each(planned, some_event()))
     .contains("when a job")
+}
+
+test "only the dispatcher books a load, and the history says so" {
+  booking = Booking { liters: 900, day: 1 }
+  booked = Request { ..leak_at("huda", taken_by("rana")), booking }
+  user_id = each("dina", "huda", "rana")
+  event = Event {
+    ..some_event(),
+    user_id,
+    what: each(Happening.booked(booking), :rebooked(booking)),
+  }
+
+  expect rule_against_event(user_id, "taken", booked, event).contains("booking")
+    == (user_id != "dina")
+  expect rule_against(user_id, "taken", Request { ..booked, status: :waiting }).contains("booking")
+}
+
+test "a booking ends if the dispatcher cancels it, or she or its customer records a delivery" {
+  booking = Booking { liters: 900, day: 1 }
+  (what, may_end_it) = each(
+    (Happening.unbooked(booking), "dina"),
+    (Happening.delivered(900), "dina huda"),
+    (Happening.planned(1), ""),
+  )
+  user_id = each("dina", "huda", "rana")
+  var before = sample_state()
+  _ = before.requests.update("taken", request => { request.booking = booking })
+  var after = sample_state()
+  _ = after.requests.update("taken", request => { request.revision = 1 })
+  after.history.insert(("taken", 1), Event { ..some_event(), user_id, what })
+  var tx = saved_state.fake_tx(user_id, Moment.epoch(), role_of(user_id).rank())
+  saved_state.run_rules(before, after, edit tx)
+  expect (tx.broken_rule is none) == may_end_it.contains(user_id)
 }
 
 test "a customer makes only 50 changes in a day" {

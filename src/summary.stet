@@ -1,6 +1,7 @@
 // A request as the page shows it in a list. It has nothing about whose home it is.
 import ../share/days { Day }
 import ../share/forecast { Forecast }
+import ../share/tanker { Booking }
 import ./account
 import ./request { Leak, Request }
 import ./roles { Role }
@@ -20,15 +21,17 @@ pub data Summary {
   plumber: Text?,
   visit: Day?,
   is_followed: Bool,
+  booking: Booking?,
   forecast: Forecast,
 }
 
-// Whether it has its saved request's number, and today's forecast from that request's own figures,
-// its repair and its own neighborhood's water days.
+// Whether it has its saved request's number and booking, and today's forecast from that request's
+// own figures, its repair and its own neighborhood's water days.
 pub spec fn Summary.is_true_to(self, db: State, today: Day) -> Bool {
   db.requests.row(@id) is some(saved)
     and db.neighborhoods.row(saved.neighborhood_id) is some(place)
     and @number == saved.number
+    and @booking == saved.booking
     and @is_followed == saved.is_followed(today, place.schedule)
     and @forecast.is_for(saved.reading_in_force(place.schedule), place.schedule, today)
 }
@@ -50,6 +53,7 @@ pub fn summarize(db: State, id: Str, saved: Request, today: Day) -> Summary {
     plumber: saved.plumber_id().map(plumber_id => account.name_of(db, plumber_id)),
     visit: if saved.status is :taken(job) { job.visit } else { none },
     is_followed: saved.is_followed(today, place.schedule),
+    booking: saved.booking,
     forecast: Forecast(saved.reading_in_force(place.schedule), place.schedule, today),
   }
 }

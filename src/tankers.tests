@@ -1,7 +1,7 @@
 import calls { Edit }
 import tasks
 import test_tabs { BrowserTab, css }
-import server/scenarios { TestClient, wait }
+import server/scenarios { TestClient, kill, start, wait }
 import ../share/days { march }
 import ../share/tank { after_water, figures }
 import ../share/tanker { Need, load }
@@ -17,6 +17,10 @@ with scenarios
 
 fn record(person: TestClient, id: Str, liters: SomeLiters) {
   person.send(Server.tankers.deliver(as_seen(person, id), liters))
+}
+
+fn book_for(person: TestClient, id: Str, liters: SomeLiters, day: Int) {
+  person.send(Server.tankers.book(as_seen(person, id), Booking { liters, day: march(day) }))
 }
 
 // The water in the tank, the dry days that the home faces, and its load.
@@ -185,5 +189,78 @@ test "deliveries count among a customer's 50 changes" {
     expect record(huda, id, 1) fails e and e.message.contains("too many changes")
     record(desk, id, 1)
     expect outlook(huda, id).0 == 1_850
+  })
+}
+
+// ## Bookings
+
+test "a booking has to fit the tank and come before the next water, and changes no forecast" {
+  play(() => {
+    Opening { desk, huda, id, .. } = opening()
+    for (liters, day) in [(1_200, 0), (1_200, 7), (2_001, 4)] {
+      expect book_for(desk, id, liters, day) fails e and e.kind is :invalid
+    }
+
+    for person in [copy huda, plumber("Rana")] {
+      expect book_for(person, id, 1_200, 4) fails e and e.kind is :forbidden
+    }
+
+    expect desk.send(Server.tankers.unbook(as_seen(desk, id))) fails e and e.kind is :forbidden
+    for (liters, day) in [(1, 1), (2_000, 6)] { book_for(desk, id, liters, day) }
+    expect huda.send(Server.requests.one(id)).summary.booking
+      == Booking { liters: 2_000, day: march(6) }
+    expect outlook(huda, id) == (1_800, 3, load(1_200, 4, 6))
+  })
+}
+
+test "a booking outlasts a repair, a reopening and a restart, and ends with its request" {
+  play(() => {
+    Opening { desk, huda, id, .. } = opening()
+    book_for(desk, id, 1_200, 4)
+    take_and_repair(plumber("Rana"), id)
+    huda.send(Server.requests.reopen(as_seen(huda, id)))
+    kill()
+    start([])
+    expect huda.send(Server.requests.mine())[0].booking == Booking { liters: 1_200, day: march(4) }
+    huda.send(Server.requests.cancel(as_seen(huda, id)))
+    huda.send(Server.requests.reopen(as_seen(huda, id)))
+    expect huda.send(Server.requests.mine())[0].booking is none
+  })
+}
+
+test "a booking that's sent from an old screen can't bring back a load that has come" {
+  play(() => {
+    Opening { desk, huda, id, .. } = opening()
+    book_for(desk, id, 1_200, 4)
+    moving = Server.tankers.book(as_seen(desk, id), Booking { liters: 1_200, day: march(3) })
+    record(huda, id, 1_200)
+    expect desk.send(moving) fails e and e.code == "changed_elsewhere"
+  })
+}
+
+test "two people with the page open each record the load, and the slower is told" with test_tabs {
+  play(() => {
+    (Opening { desk, huda, id, .. }, rana) = (opening(), plumber("Rana"))
+    rana.send(Server.jobs.take_job(id))
+    book_for(desk, id, 1_200, 4)
+    wait(72h)
+    for person in [copy rana, joined("Omar")] { expect record(person, id, 1_200) fails _ }
+    (home, office) = (huda.open_tab("/requests/{id}"), desk.open_tab("/requests/{id}"))
+
+    // Her page may or may not have caught up, and her form may or may not be open.
+    (is_typing, delay) = (each(true, false), each(0s, 5s, 20m))
+    if is_typing { type_delivery(office, "1200") }
+    type_delivery(home, "1200")
+    home.click("Save")
+    wait(delay)
+    if not is_typing { type_delivery(office, "1200") }
+    office.click("Save")
+    told = if delay == 0s { "has changed since you saw it" } else { "has changed since you opened" }
+    expect office.has_text(css("dialog"), told)
+
+    detail = huda.send(Server.requests.one(id))
+    expect detail.summary.forecast.figures.water_left == 1_500 and detail.summary.booking is none
+    expect detail.summary.plumber == "Rana"
+    expect detail.history.count(it => it.what is :delivered(_)) == 1
   })
 }

@@ -36,6 +36,9 @@
   "site/src/figures_card.Say.delivered: A tanker's water was added on {day}.": "أُضيف ماء من صهريج يوم {day}.",
   "site/src/figures_card.Say.refilled: We count on the tank having filled on {day}.": "نفترض أن الخزان امتلأ يوم {day}.",
   "site/src/history_list.Say.planned: Visit planned for {day}": "حُدّدت الزيارة يوم {day}",
+  "site/src/history_list.Say.booked: {liters, plural, one {# liter} other {# liters}} booked for {day}": "حُجز صهريج يوم {day}: {liters, plural, one {لتر واحد} two {لتران} few {# لترات} many {# لترًا} other {# لتر}}",
+  "site/src/history_list.Say.rebooked: Booking changed to {liters, plural, one {# liter} other {# liters}} on {day}": "عُدّل الحجز إلى يوم {day}: {liters, plural, one {لتر واحد} two {لتران} few {# لترات} many {# لترًا} other {# لتر}}",
+  "site/src/history_list.Say.unbooked: Booking canceled: {liters, plural, one {# liter} other {# liters}} on {day}": "أُلغي حجز يوم {day}: {liters, plural, one {لتر واحد} two {لتران} few {# لترات} many {# لترًا} other {# لتر}}",
   "site/src/history_list.Say.delivered: {liters, plural, one {# liter} other {# liters}} delivered": "وصل من الصهريج {liters, plural, one {لتر واحد} two {لتران} few {# لترات} many {# لترًا} other {# لتر}}",
   "site/src/history_list.Say.figures: {left, number} of {size, number} liters left, using {used, number} and losing {lost, number} a day": "المتبقي {left, number} من {size, number} لتر، والاستهلاك {used, number} والفاقد {lost, number} يوميًا",
   "site/src/job_bar.Say.choice: {day}: {count, plural, =0 {no dry days} one {# dry day} other {# dry days}}": "{day}: {count, plural, =0 {الماء يكفي} one {يوم واحد بلا ماء} two {يومان بلا ماء} few {# أيام بلا ماء} many {# يومًا بلا ماء} other {# يوم بلا ماء}}",
@@ -341,6 +344,10 @@
   "text: A password has to be 1 to 4,096 bytes.": "يجب أن تكون كلمة المرور من 1 إلى 4096 بايت.",
   "text: A service that this site needs isn't available. Please try again.": "إحدى الخدمات التي يحتاجها الموقع غير متاحة. يُرجى المحاولة مجددًا.",
   "text: Choose a day in the next two weeks.": "اختاري يومًا خلال الأسبوعين القادمين.",
+  "text: Choose a day from today to the day before the next water.": "اختاري يومًا من اليوم حتى اليوم السابق للضخ القادم.",
+  "text: A load can't be more than the tank holds.": "لا يمكن أن تزيد الحمولة على سعة الخزان.",
+  "text: Only the dispatcher can book or cancel a load.": "لا تحجز الحمولة أو تلغيها إلا المنسّقة.",
+  "text: No load is booked for this home now.": "لا حمولة محجوزة لهذا البيت الآن.",
   "text: Only the cooperative's plumbers and dispatcher can see this.": "لا يرى هذا إلا سبّاكات التعاونية ومنسّقتها.",
   "text: Sign in again first.": "يُرجى تسجيل الدخول مجددًا أولًا.",
   "text: That account has been disabled.": "هذا الحساب معطّل.",

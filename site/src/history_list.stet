@@ -6,9 +6,12 @@ import ../../src/history { Entry }
 import ../../src/request { Happening }
 import ./words
 
-table Say                | text: Literal? {
-  planned(day: Text)     | `Visit planned for {day}`
-  delivered(liters: Int) | `{liters, plural, one {# liter} other {# liters}} delivered`
+table Say                          | text: Literal? {
+  planned(day: Text)               | `Visit planned for {day}`
+  booked(liters: Int, day: Text)   | `{liters, plural, one {# liter} other {# liters}} booked for {day}`
+  rebooked(liters: Int, day: Text) | `Booking changed to {liters, plural, one {# liter} other {# liters}} on {day}`
+  unbooked(liters: Int, day: Text) | `Booking canceled: {liters, plural, one {# liter} other {# liters}} on {day}`
+  delivered(liters: Int)           | `{liters, plural, one {# liter} other {# liters}} delivered`
   figures(left: Int, size: Int, used: Int, lost: Int) | `{left, number} of {size, number} liters left, using {used, number} and losing {lost, number} a day`
 }
 
@@ -48,6 +51,9 @@ fn title(what: Happening) -> Text {
     :repaired => translate("Repaired")
     :canceled => translate("Canceled")
     :reopened => translate("Reopened")
+    :booked(booking) => say(:booked(booking.liters, words.date(booking.day)))
+    :rebooked(booking) => say(:rebooked(booking.liters, words.date(booking.day)))
+    :unbooked(booking) => say(:unbooked(booking.liters, words.date(booking.day)))
     :delivered(liters) => say(:delivered(liters))
   }
 }
