@@ -1,7 +1,7 @@
 import calls { Edit }
 import tasks
 import test_tabs { BrowserTab, css }
-import server/scenarios { TestClient, kill, start, wait }
+import server/scenarios { TestClient, becomes_true, kill, start, wait }
 import ../share/days { march }
 import ../share/tank { after_water, figures }
 import ../share/tanker { Need, load }
@@ -235,6 +235,69 @@ test "a booking that's sent from an old screen can't bring back a load that has 
     moving = Server.tankers.book(as_seen(desk, id), Booking { liters: 1_200, day: march(3) })
     record(huda, id, 1_200)
     expect desk.send(moving) fails e and e.code == "changed_elsewhere"
+  })
+}
+
+test "the dispatcher books a load, moves it and cancels it, and the customer sees each step"
+    with test_tabs {
+  play(() => {
+    Opening { desk, huda, id, .. } = opening()
+    (home, office) = (huda.open_tab("/"), desk.open_tab("/requests/{id}"))
+    office.click("Book a load")
+    expect office.value("Liters") == "1200" and office.value("Day of delivery") == "{march(4)}"
+    expect office.texts(css("dialog option"))
+      == ["Today", "Tomorrow", "Wed, Mar 3", "Thu, Mar 4", "Fri, Mar 5", "Sat, Mar 6"]
+    office.type("Liters", "2001")
+    office.click("Save")
+    expect office.has_text(css("dialog"), "A load can't be more than the tank holds.")
+    office.type("Liters", "1200")
+    office.type("Day of delivery", "Fri, Mar 5")
+    office.click("Save")
+    expect becomes_true(5s, () => bookings(home) == ["1,200 liters booked for Fri, Mar 5 late"])
+
+    office.click("Change the booking")
+    expect office.value("Day of delivery") == "{march(5)}"
+    office.type("Day of delivery", "Thu, Mar 4")
+    office.click("Save")
+    expect bookings(office) == ["1,200 liters booked for Thu, Mar 4"]
+    expect office.is_visible("3 dry days")
+
+    office.click("Cancel the booking")
+    office.click("Cancel it")
+    expect becomes_true(5s, () => bookings(home).is_empty())
+    expect office.texts(css(".history b"))[..3] == [
+      "Booking canceled: 1,200 liters on Thu, Mar 4",
+      "Booking changed to 1,200 liters on Thu, Mar 4",
+      "1,200 liters booked for Fri, Mar 5",
+    ]
+  })
+}
+
+fn bookings(tab: BrowserTab) -> List<Text> { tab.texts(css(".booking")) }
+
+test "a booking that was missed is late, and changing it starts from a day that's left"
+    with test_tabs {
+  play(() => {
+    Opening { desk, id, .. } = opening()
+    book_for(desk, id, 900, 1)
+    wait(24h)
+    tab = desk.open_tab("/requests/{id}")
+    expect bookings(tab) == ["900 liters booked for Mon, Mar 1 late"]
+    tab.click("Change the booking")
+    tab.click("Save")
+    expect bookings(tab) == ["900 liters booked for Thu, Mar 4"]
+  })
+}
+
+test "a home with no load can still be booked one" with test_tabs {
+  play(() => {
+    Opening { desk, marka, .. } = opening()
+    tab = desk.open_tab("/requests/{report_leak(desk, marka, figures(2_000, 200, 20))}")
+    tab.click("Book a load")
+    expect tab.value("Liters") == ""
+    tab.type("Liters", "1")
+    tab.click("Save")
+    expect bookings(tab) == ["1 liter booked for Mon, Mar 1 not needed"]
   })
 }
 

@@ -36,7 +36,6 @@
   "site/src/figures_card.Say.delivered: A tanker's water was added on {day}.": "أُضيف ماء من صهريج يوم {day}.",
   "site/src/figures_card.Say.refilled: We count on the tank having filled on {day}.": "نفترض أن الخزان امتلأ يوم {day}.",
   "site/src/history_list.Say.planned: Visit planned for {day}": "حُدّدت الزيارة يوم {day}",
-  "site/src/history_list.Say.booked: {liters, plural, one {# liter} other {# liters}} booked for {day}": "حُجز صهريج يوم {day}: {liters, plural, one {لتر واحد} two {لتران} few {# لترات} many {# لترًا} other {# لتر}}",
   "site/src/history_list.Say.rebooked: Booking changed to {liters, plural, one {# liter} other {# liters}} on {day}": "عُدّل الحجز إلى يوم {day}: {liters, plural, one {لتر واحد} two {لتران} few {# لترات} many {# لترًا} other {# لتر}}",
   "site/src/history_list.Say.unbooked: Booking canceled: {liters, plural, one {# liter} other {# liters}} on {day}": "أُلغي حجز يوم {day}: {liters, plural, one {لتر واحد} two {لتران} few {# لترات} many {# لترًا} other {# لتر}}",
   "site/src/history_list.Say.delivered: {liters, plural, one {# liter} other {# liters}} delivered": "وصل من الصهريج {liters, plural, one {لتر واحد} two {لتران} few {# لترات} many {# لترًا} other {# لتر}}",
@@ -64,6 +63,7 @@
   "site/src/words.Say.is_coming: {plumber} plans to come on {day}": "تنوي {plumber} الحضور يوم {day}",
   "site/src/words.Say.was_due: {plumber} was due on {day}": "كان موعد {plumber} يوم {day}",
   "site/src/words.Say.load: {liters, plural, one {# liter} other {# liters}} by {day}, lasting through {last_day}": "{liters, plural, one {لتر واحد} two {لتران} few {# لترات} many {# لترًا} other {# لتر}} في موعد أقصاه {day}، بما يكفي حتى نهاية {last_day}",
+  "site/src/words.Say.booked: {liters, plural, one {# liter} other {# liters}} booked for {day}": "حُجز صهريج يوم {day}: {liters, plural, one {لتر واحد} two {لتران} few {# لترات} many {# لترًا} other {# لتر}}",
   "document: Before the Tank Runs Dry": "قبل أن يفرغ الخزان",
   "text: Keep mine": "إبقاء تعديلي",
   "text: Use theirs": "اعتماد تعديلهم",
@@ -334,6 +334,16 @@
   "text: No load is needed.": "لا حاجة إلى حمولة.",
   "text: A full tank won't last a day.": "الخزان الممتلئ لن يكفي يومًا واحدًا.",
   "text: Tanker": "صهريج الماء",
+  "text: Book a load": "حجز حمولة",
+  "text: Change the booking": "تعديل الحجز",
+  "text: Cancel the booking": "إلغاء الحجز",
+  "text: Cancel this booking?": "هل نلغي هذا الحجز؟",
+  "text: Keep the booking": "إبقاء الحجز",
+  "text: Booking": "الحجز",
+  "text: Liters": "اللترات",
+  "text: Day of delivery": "يوم التوصيل",
+  "text: late": "متأخر",
+  "text: not needed": "لا حاجة إليه",
   "text: Record a delivery": "تسجيل وصول الماء",
   "text: The delivery": "وصول الماء",
   "text: Liters that came today": "اللترات التي وصلت اليوم",

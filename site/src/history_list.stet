@@ -8,7 +8,6 @@ import ./words
 
 table Say                          | text: Literal? {
   planned(day: Text)               | `Visit planned for {day}`
-  booked(liters: Int, day: Text)   | `{liters, plural, one {# liter} other {# liters}} booked for {day}`
   rebooked(liters: Int, day: Text) | `Booking changed to {liters, plural, one {# liter} other {# liters}} on {day}`
   unbooked(liters: Int, day: Text) | `Booking canceled: {liters, plural, one {# liter} other {# liters}} on {day}`
   delivered(liters: Int)           | `{liters, plural, one {# liter} other {# liters}} delivered`
@@ -51,7 +50,7 @@ fn title(what: Happening) -> Text {
     :repaired => translate("Repaired")
     :canceled => translate("Canceled")
     :reopened => translate("Reopened")
-    :booked(booking) => say(:booked(booking.liters, words.date(booking.day)))
+    :booked(booking) => words.booking(booking)
     :rebooked(booking) => say(:rebooked(booking.liters, words.date(booking.day)))
     :unbooked(booking) => say(:unbooked(booking.liters, words.date(booking.day)))
     :delivered(liters) => say(:delivered(liters))

@@ -1,6 +1,7 @@
 // A request in a short list, such as a customer's own.
 import icons { Icon }
-import messages
+import messages { translate }
+import ../../share/tanker { Timing }
 import ../../src/queue
 import ../../src/summary { Stage, Summary }
 import ./outlook { Milestones }
@@ -29,8 +30,25 @@ pub view RequestCard(request: Summary, children: view()) {
       </div>
     </div>
     <Milestones forecast={@home} is_repaired={request.is_followed}/>
+    <BookingLine request={request}/>
     children()
   </li>
+}
+
+pub view BookingLine(request: Summary) {
+  if request.booking is some(booking) {
+    <p class="with-icon booking">
+      <Icon name={icons.truck}/>
+      <span>
+        "{words.booking(booking)} "<TimingBadge timing={booking.timing(request.forecast)}/>
+      </span>
+    </p>
+  }
+}
+
+pub view TimingBadge(timing: Timing) {
+  if timing is :late { <span class="badge danger">{translate("late")}</span> }
+  if timing is :not_needed { <span class="badge">{translate("not needed")}</span> }
 }
 
 pub view DryDaysBadge(count: Int) {

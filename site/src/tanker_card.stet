@@ -1,25 +1,52 @@
-// The water that a home needs from a tanker, and what has come.
+// The water that a home needs from a tanker, what has been booked, and what has come.
 import calls
 import messages { translate }
 import widgets/dialog
+import ../../share/forecast { Forecast }
 import ../../share/tank { SomeLiters }
+import ../../share/tanker { Booking }
 import ../../src/requests { Detail }
 import ../../src/tankers
 import ./layout { Field, SaveOrCancel }
+import ./request_card { BookingLine }
 import ./words
 
 pub view TankerCard(detail: Detail) {
   live home = detail.summary.forecast
   live decision = calls.deciding_on(detail.version)
+  var is_booking = false
   var is_recording = false
+
+  fn unbook() {
+    (accept, decline) = (translate("Cancel it"), translate("Keep the booking"))
+    question = translate("Cancel this booking?")
+    if await dialog.confirm(question, accept: accept, decline: decline, is_destructive: true) {
+      await Server.tankers.unbook(@decision.seen)
+    }
+  }
 
   <div class="card stack tanker">
     <h2>{translate("Tanker")}</h2>
     <p class="load" class.muted={@home.dry_days() == 0}>{words.need(@home)}</p>
+    <BookingLine request={detail.summary}/>
     if detail.allowed.has(:deliver) {
       <div class="row">
+        if detail.allowed.has(:book) {
+          <button on.click={@is_booking = true}>{booking_title(detail.summary.booking)}</button>
+        }
+        if detail.allowed.has(:unbook) {
+          <button on.click={await unbook()}>{translate("Cancel the booking")}</button>
+        }
         <button on.click={@is_recording = true}>{translate("Record a delivery")}</button>
       </div>
+    }
+    if @is_booking {
+      <BookingDialog
+        home={@home}
+        booked={detail.summary.booking}
+        on.choose={await Server.tankers.book(@decision.seen, value)}
+        on.close={@is_booking = false}
+      />
     }
     if @is_recording {
       <DeliveryDialog
@@ -28,6 +55,50 @@ pub view TankerCard(detail: Detail) {
       />
     }
   </div>
+}
+
+fn booking_title(booked: Booking?) -> Text {
+  if booked is none { translate("Book a load") } else { translate("Change the booking") }
+}
+
+view BookingDialog(home: Forecast, booked: Booking?, on.choose: Booking, on.close) {
+  live load = if tanker.need_of(home) is :load(needed) { some(needed) } else { none }
+  live first_liters = booked?.liters else @load?.liters
+  live first_day = match booked {
+    some(booking) if home.days().has(booking.day) => booking.day
+    else => @load?.day else home.today
+  }
+
+  fn choose(booking: Booking) {
+    await on.choose(booking)
+    await on.close()
+  }
+
+  <dialog.Dialog aria-label={translate("Booking")} on.close={on.close()}>
+    // allow(unchecked-edit): the call also takes the version that was seen, and refuses an old one.
+    <form on.submit={await choose(form)}>
+      <h2>{booking_title(booked)}</h2>
+      <p class="muted">{words.need(home)}</p>
+      <Field
+        label={translate("Liters")}
+        name="liters"
+        value={@first_liters}
+        inputmode="numeric"
+        required
+      />
+      <div>
+        <label>
+          {translate("Day of delivery")}
+          <select name="day" value={@first_day}>
+            for day in home.days() {
+              <option value={day}>{words.day(day, home.today)}</option>
+            }
+          </select>
+        </label>
+      </div>
+      <SaveOrCancel on.cancel={on.close()}/>
+    </form>
+  </dialog.Dialog>
 }
 
 view DeliveryDialog(on.record: SomeLiters, on.close) {

@@ -4,7 +4,7 @@ import messages { translate }
 import ../../share/days { Day, Weekday }
 import ../../share/forecast { Forecast }
 import ../../share/supply { Rota }
-import ../../share/tanker
+import ../../share/tanker { Booking }
 import ../../src/request { Leak }
 import ../../src/roles { Role }
 import ../../src/summary { Stage, Summary }
@@ -19,6 +19,7 @@ table Say                                      | text: Literal? {
   is_coming(plumber: Text, day: Text)          | `{plumber} plans to come on {day}`
   was_due(plumber: Text, day: Text)            | `{plumber} was due on {day}`
   load(liters: Int, day: Text, last_day: Text) | `{liters, plural, one {# liter} other {# liters}} by {day}, lasting through {last_day}`
+  booked(liters: Int, day: Text)               | `{liters, plural, one {# liter} other {# liters}} booked for {day}`
 }
 
 Say is translated
@@ -103,6 +104,8 @@ pub fn need(home: Forecast) -> Text {
 fn by_day(of: Day, today: Day) -> Text {
   if of == today { translate("today") } else { date(of) }
 }
+
+pub fn booking(booked: Booking) -> Text { say(:booked(booked.liters, date(booked.day))) }
 
 pub fn stage(reached: Stage) -> Text {
   match reached {
