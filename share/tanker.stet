@@ -76,3 +76,12 @@ pub fn Booking.timing(self, home: Forecast) -> Timing {
   if home.dry_days() == 0 { return :not_needed }
   if home.today <= @day <= home.empties_on() { :in_time } else { :late }
 }
+
+pub data DayTotal { key day: Day, liters: Int }
+
+// The days that have bookings, in order.
+pub fn liters_by_day(bookings: [Booking]) -> List<DayTotal> {
+  var totals = Map<Day, Int>()
+  for booking in bookings { totals.get_or_insert(booking.day, 0) += booking.liters }
+  totals.map((day, liters) => DayTotal { day, liters }).sorted_by(it => it.day)
+}

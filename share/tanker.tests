@@ -92,3 +92,10 @@ test "a booking is late if it was missed or follows the first dry day, unless it
     == [:late, :in_time, :in_time, :in_time, :in_time, :late, :late]
   expect bookings.all(it => it.timing(six_days_on(figures(1_800, 200, 100))) is :not_needed)
 }
+
+test "each day's bookings are added up, with the days in order" {
+  booked = [(500, 4), (1_200, 3), (500, 4), (1_500, 3), (7, 0)]
+  totals = liters_by_day(booked.map(((liters, day)) => Booking { liters, day: march(day) }))
+  expect totals.map(it => (it.day, it.liters))
+    == [(march(0), 7), (march(3), 2_700), (march(4), 1_000)]
+}

@@ -285,7 +285,8 @@ fn set_up_users(name: Str) -> Customer {
     staff_only: [
       "/_calls/people/*", "/_calls/queue/list", "/_calls/records/*", "/_calls/jobs/*",
       "/_calls/neighborhoods/add", "/_calls/neighborhoods/change", "/_calls/neighborhoods/set_day",
-      "/_calls/neighborhoods/remove", "/_calls/tankers/book", "/_calls/tankers/unbook",
+      "/_calls/neighborhoods/remove", "/_calls/tankers/list", "/_calls/tankers/book",
+      "/_calls/tankers/unbook",
     ],
     refused: [(signed_out, "/_calls/account/me"), (fitter, only_for_dispatchers)],
     leavers: [(leaver, desk.new_call(Server.people.set_disabled(leaver_id, true)))],

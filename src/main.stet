@@ -21,6 +21,7 @@ import ./records
 import ./requests
 import ./routes
 import ./state { database }
+import ./tankers
 
 // Only access.contact can look inside a saved address.
 claim never uses private_rows.read_as except [access.contact]
@@ -31,6 +32,7 @@ claim never uses access.contact except [
   jobs.mine,
   corrections.readdress,
   records.search,
+  tankers.list,
 ]
 
 fn main() {

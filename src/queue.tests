@@ -23,7 +23,7 @@ fn busy_monday() -> Opening {
   scene
 }
 
-fn numbers(tab: BrowserTab) -> Text {
+pub fn numbers(tab: BrowserTab) -> Text {
   tab.texts(css(".request-number")).map(text => text.replace("Request ", "")).join(" ")
 }
 

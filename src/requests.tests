@@ -360,7 +360,7 @@ test "each screen that a customer may not open refuses her in Arabic" with test_
   play(() => {
     tab = joined("Huda").open_tab("/")
     tab.click("العربية")
-    for page in ["/queue", "/my-jobs", "/records", "/people"] {
+    for page in ["/queue", "/my-jobs", "/records", "/people", "/tankers"] {
       tab.visit(page)
       expect tab.is_visible("إلى الصفحة الأولى")
       expect not tab.texts(css("h1"))[0].bytes.any(byte => byte is 'a'..='z')

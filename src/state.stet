@@ -22,10 +22,12 @@ pub NeighborhoodIndexes is store.Indexes<Text, Neighborhood> {
 }
 
 // Every open request has this one key in `open`, since a walk of one key is known to repeat no row.
+// `open_or_repaired` has old repairs too, since whether one is followed depends on the water days.
 pub const open_key = 0
 
 pub data RequestIndexes {
   open: store.Index<Int>,
+  open_or_repaired: store.Index<Int>,
   customer: store.Index<Text>,
   plumber: store.Index<Text>,
   neighborhood: store.Index<Text>,
@@ -34,6 +36,7 @@ pub data RequestIndexes {
 pub RequestIndexes is store.Indexes<Text, Request> {
   fn add_keys(edit self, _id: Text, request: Request) {
     if request.is_open() { @open.add(open_key) }
+    if request.is_open() or request.repair is not none { @open_or_repaired.add(open_key) }
     if request.customer_id is some(id) { @customer.add(id) }
     if request.plumber_id() is some(id) { @plumber.add(id) }
     @neighborhood.add(request.neighborhood_id)

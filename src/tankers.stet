@@ -1,6 +1,7 @@
 // Getting tanker water to the homes that a repair can't save.
 import calls { Seen }
-import server/backend { Tx, User }
+import server/backend { Now, Staff, Tx, User }
+import ../share/days { Day }
 import ../share/repair { Repair }
 import ../share/tank { Figures, Reading, SomeLiters }
 import ../share/tanker { Booking }
@@ -8,9 +9,50 @@ import ./access
 import ./history { Version }
 import ./jordan
 import ./neighborhoods
-import ./request { Happening }
+import ./queue
+import ./request { Contact, Happening, Request }
 import ./state { State }
-import ./summary { summarize }
+import ./summary { Summary, summarize }
+
+pub data Home { summary: Summary, contact: Contact }
+
+// The homes that face dry days or have a booking, in the queue's order.
+export query list(staff: Staff, now: Now, db: State) -> List<Home> {
+  claim succeeds and result.map(home => home.summary) == in_need(db, jordan.today(now))
+  claim succeeds and every home in result {
+    home.contact == access.contact(db, User.of_staff(staff), home.summary.id)
+  }
+
+  in_need(db, jordan.today(now)).map(it => Home {
+    summary: it,
+    contact: access.contact(db, User.of_staff(staff), it.id)
+      else panic("the dispatcher sees every address"),
+  })
+}
+
+fn in_need(db: State, today: Day) -> List<Summary> {
+  claim every id: Text { queue.lists(result, id) == is_in_need(db, id, today) }
+  claim queue.has_no_repeats(result)
+  claim every it in result { it.is_true_to(db, today) }
+  claim queue.has_driest_first(result) and queue.has_fair_ties(result)
+
+  rows = db.requests.all_with_key(it => it.open_or_repaired, state.open_key).to_list()
+  queue.ranked(rows.filter_map(((id, saved)) => summary_if_in_need(db, id, saved, today)))
+}
+
+fn summary_if_in_need(db: State, id: Str, saved: Request, today: Day) -> Summary? {
+  place = db.neighborhoods.get(saved.neighborhood_id) else panic("an invariant keeps it there")
+  if not (saved.is_open() or saved.is_followed(today, place.schedule)) { return none }
+  home = summarize(db, id, saved, today)
+  if home.booking is not none or home.forecast.dry_days() > 0 { home } else { none }
+}
+
+spec fn is_in_need(db: State, id: Str, today: Day) -> Bool {
+  saved = db.requests.row(id) else return false
+  home = summarize(db, id, saved, today)
+  (saved.status is :waiting | :taken(_) or home.is_followed)
+    and (home.forecast.dry_days() > 0 or saved.booking is not none)
+}
 
 // This replaces any booking that the home has.
 export mutation book(

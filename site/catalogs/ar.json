@@ -340,6 +340,12 @@
   "text: Cancel this booking?": "هل نلغي هذا الحجز؟",
   "text: Keep the booking": "إبقاء الحجز",
   "text: Booking": "الحجز",
+  "text: Tankers": "الصهاريج",
+  "text: Liters booked": "اللترات المحجوزة",
+  "text: No loads are booked.": "لا حمولات محجوزة.",
+  "text: Load": "الحمولة",
+  "text: No home needs a tanker now.": "لا بيت يحتاج إلى صهريج الآن.",
+  "text: Not booked": "بلا حجز",
   "text: Liters": "اللترات",
   "text: Day of delivery": "يوم التوصيل",
   "text: late": "متأخر",

@@ -14,6 +14,7 @@ import ./records_screen
 import ./report_screen
 import ./request_screen
 import ./reset_screens
+import ./tankers_screen
 import ./water_days_screen
 import ./welcome { Welcome }
 

@@ -55,6 +55,9 @@ view Navigation(role: Role) {
     if role is not :customer {
       <NavLink section="queue"><Icon name={icons.list_ordered}/>{translate("Queue")}</NavLink>
     }
+    if role is :dispatcher {
+      <NavLink section="tankers"><Icon name={icons.truck}/>{translate("Tankers")}</NavLink>
+    }
     if role is :plumber {
       <NavLink section="my-jobs"><Icon name={icons.wrench}/>{translate("My jobs")}</NavLink>
     }
