@@ -4,7 +4,7 @@ import ../share/days { march }
 import ../share/tank { figures }
 import ./account { dispatcher, joined }
 import ./main { play }
-import ./neighborhoods { add_weekly, add_zarqa }
+import ./neighborhoods { add_ajloun, add_weekly, add_zarqa }
 import ./people { plumber }
 import ./requests { Opening, as_seen, opening, report_leak }
 import ./jobs
@@ -150,5 +150,22 @@ test "a tie goes to the tank that empties sooner after its own turn" {
 
     expect desk.send(Server.queue.list()).map(it => (it.number, it.forecast.dry_days()))
       == [(2, 0), (1, 0)]
+  })
+}
+
+test "on a phone, an entry is about 100 pixels tall, and still says all that it did"
+    with test_tabs {
+  play(() => {
+    (Opening { desk, id, .. }, rana) = (busy_monday(), plumber("Rana"))
+    _ = report_leak(desk, add_ajloun(desk), figures(2_000, 300, 20))
+    rana.send(Server.jobs.take_job(id))
+    rana.send(Server.jobs.plan(as_seen(rana, id), march(3)))
+    tab = rana.open_tab("/queue?lang={each("en", "ar")}")
+    tab.resize(390, 844)
+    expect tab.bounding_boxes(css("tbody tr")).all(row => row.height <= 120.0)
+    expect not tab.overflows_horizontally(css("html, tbody tr"))
+    for part in [".place", ".area", ".dry-days", ".deadline", ".next-water", ".plumber"] {
+      expect tab.bounding_boxes(css("tbody {part}")).size == 7
+    }
   })
 }

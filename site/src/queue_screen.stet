@@ -51,7 +51,7 @@ view QueueScreen() at "/queue" in Shell {
   live ranked = await Server.queue.list()
 
   <title>{translate("Queue")}</title>
-  <main class="flow">
+  <main class="flow queue">
     <header>
       <hgroup>
         <h1>{translate("Driest homes first")}</h1>
@@ -96,8 +96,14 @@ view QueueTable(ranked: List<Summary>) {
   live rows = List.filled_by(ranked.size, i => Row(i + 1, ranked[i]))
   live columns = [
     data_table.column("leak", translate("Request"), sortable: false, also_shows: ["number"]),
-    data_table.column("neighborhood", translate("Neighborhood"), sortable: false, filter: true),
-    data_table.column("dry_days", translate("Facing"), has_data: false),
+    data_table.column(
+      "neighborhood",
+      translate("Neighborhood"),
+      sortable: false,
+      filter: true,
+      cell_class: "area-cell",
+    ),
+    data_table.column("dry_days", translate("Facing"), cell_class: "facing-cell", has_data: false),
     data_table.column("deadline", translate("Repair by"), has_data: false),
     data_table.column("next_water", translate("Next water"), has_data: false),
     data_table.column("plumber", translate("Plumber"), sortable: false, filter: true),
@@ -129,7 +135,10 @@ view RequestCell(row: Row) {
     <TankGauge figures={row.request.forecast.figures}/>
     <div class="lines">
       <a class="row-link" href="/requests/{row.request.id}">{row.leak}</a>
-      <small class="request-number">{row.number}</small>
+      <small>
+        <span class="request-number">{row.number}</span>
+        <span class="area">" · "<bdi>{row.neighborhood}</bdi></span>
+      </small>
     </div>
   </div>
 }
