@@ -244,6 +244,7 @@ test "the dispatcher books a load, moves it and cancels it, and the customer see
   play(() => {
     Opening { desk, huda, id, .. } = opening()
     (home, office) = (huda.open_tab("/"), desk.open_tab("/requests/{id}"))
+    expect office.is_visible("No tanker has been booked yet.")
     office.click("Book a load")
     expect office.value("Liters") == "1200" and office.value("Day of delivery") == "{march(4)}"
     expect office.texts(css("dialog option"))

@@ -346,6 +346,7 @@
   "text: Load": "الحمولة",
   "text: No home needs a tanker now.": "لا بيت يحتاج إلى صهريج الآن.",
   "text: Not booked": "بلا حجز",
+  "text: No tanker has been booked yet.": "لم يُحجز صهريج بعد.",
   "text: Liters": "اللترات",
   "text: Day of delivery": "يوم التوصيل",
   "text: late": "متأخر",

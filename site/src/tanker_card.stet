@@ -29,6 +29,9 @@ pub view TankerCard(detail: Detail) {
     <h2>{translate("Tanker")}</h2>
     <p class="load" class.muted={@home.dry_days() == 0}>{words.need(@home)}</p>
     <BookingLine request={detail.summary}/>
+    if detail.summary.booking is none and @home.dry_days() > 0 {
+      <p class="muted">{translate("No tanker has been booked yet.")}</p>
+    }
     if detail.allowed.has(:deliver) {
       <div class="row">
         if detail.allowed.has(:book) {
