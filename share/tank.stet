@@ -95,7 +95,7 @@ pub fn Reading.refilled_on(self, today: Day, schedule: Schedule) -> Day? {
 }
 
 // With no water day between two mornings, the tank loses the same amount each day until it's empty.
-proof fn runs_down(
+pub proof fn runs_down(
   reading: Reading,
   schedule: Schedule,
   first: time.DayNumber,

@@ -30,14 +30,24 @@ pub fn need_of(home: Forecast) -> Need {
       or (load.lasts_through + 2 - load.day) * each_day > home.figures.tank_size
   }
 
+  // With what's left that morning, it's just those days' water, and fits in the tank.
+  claim if result is :load(load) {
+    water_before(home, load.day) + load.liters == (load.lasts_through + 1 - load.day) * each_day
+      and water_before(home, load.day) + load.liters <= home.figures.tank_size
+  }
+
   day = home.empties_on()
   if day >= home.next_water { return :no_load }
   daily = Int(home.figures.daily_use) + home.figures.daily_loss
   if daily > home.figures.tank_size { return :tank_too_small }
 
-  left = if day == home.today { Int(home.figures.water_left) } else { home.water_after(day - 1) }
   days_covered = min(home.figures.tank_size / daily, home.next_water - day)
-  :load(Load { liters: days_covered * daily - left, day, lasts_through: day + days_covered - 1 })
+  liters = days_covered * daily - water_before(home, day)
+  :load(Load { liters, day, lasts_through: day + days_covered - 1 })
+}
+
+fn water_before(home: Forecast, day: Day) -> Int {
+  if day == home.today { home.figures.water_left } else { home.water_after(day - 1) }
 }
 
 // The load fits in the tank on its day. Delivered then, it covers each `day` that it's said to,
@@ -60,6 +70,29 @@ pub proof fn is_just_enough(
     and reading.topped_up(load.liters - 1, load.day, schedule)
         .water_on(load.lasts_through, schedule)
       < each_day
+
+  prove home.tank_from <= load.day
+  is_the_mornings_water(home, reading, schedule, load.day)
+  spec whole = reading.topped_up(load.liters, load.day, schedule)
+  spec short = reading.topped_up(load.liters - 1, load.day, schedule)
+  tank.runs_down(whole, schedule, load.day, day)
+  tank.runs_down(short, schedule, load.day, load.lasts_through)
+}
+
+proof fn is_the_mornings_water(
+  home: Forecast,
+  reading: Reading,
+  schedule: Schedule,
+  day: time.DayNumber,
+) {
+  require reading.day <= home.today and home.is_for(reading, schedule, home.today)
+  require home.tank_from <= day < home.next_water
+
+  claim water_before(home, day) == reading.water_on(day, schedule)
+
+  if day > home.tank_from {
+    forecast.hides_no_dry_day(home, reading, schedule, home.tank_from, day - 1)
+  }
 }
 
 // ## Bookings

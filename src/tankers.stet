@@ -37,10 +37,31 @@ fn in_need(db: State, today: Day) -> List<Summary> {
   claim queue.has_driest_first(result) and queue.has_fair_ties(result)
 
   rows = db.requests.all_with_key(it => it.open_or_repaired, state.open_key).to_list()
-  queue.ranked(rows.filter_map(((id, saved)) => summary_if_in_need(db, id, saved, today)))
+  var homes = List<Summary>()
+  for at, (id, saved) in rows {
+    invariant every it in homes { it.is_true_to(db, today) and is_in_need(db, it.id, today) }
+    invariant every it in homes {
+      any row in rows[..at] { row.0 == it.id }
+    }
+
+    invariant every row in rows[..at] {
+      if is_in_need(db, row.0, today) { queue.lists(homes, row.0) }
+    }
+
+    invariant queue.has_no_repeats(homes)
+
+    if summary_if_in_need(db, id, saved, today) is some(home) { homes.push(home) }
+  }
+
+  queue.ranked(homes)
 }
 
 fn summary_if_in_need(db: State, id: Str, saved: Request, today: Day) -> Summary? {
+  claim if db.requests.row(id) == saved { (result is not none) == is_in_need(db, id, today) }
+  claim if db.requests.row(id) == saved and result is some(home) {
+    home.id == id and home.is_true_to(db, today)
+  }
+
   place = db.neighborhoods.get(saved.neighborhood_id) else panic("an invariant keeps it there")
   if not (saved.is_open() or saved.is_followed(today, place.schedule)) { return none }
   home = summarize(db, id, saved, today)
@@ -49,9 +70,12 @@ fn summary_if_in_need(db: State, id: Str, saved: Request, today: Day) -> Summary
 
 spec fn is_in_need(db: State, id: Str, today: Day) -> Bool {
   saved = db.requests.row(id) else return false
-  home = summarize(db, id, saved, today)
-  (saved.status is :waiting | :taken(_) or home.is_followed)
-    and (home.forecast.dry_days() > 0 or saved.booking is not none)
+  place = db.neighborhoods.row(saved.neighborhood_id) else return false
+  is_followed = saved.status is :repaired
+    and saved.repair is some(made)
+    and (saved.booking is not none or made.awaits_water(today, place.schedule))
+  (saved.status is :waiting | :taken(_) or is_followed)
+    and (saved.booking is not none or summarize(db, id, saved, today).forecast.dry_days() > 0)
 }
 
 // This replaces any booking that the home has.
@@ -62,6 +86,12 @@ export mutation book(
   seen: Seen<Version>,
   booking: Booking,
 ) {
+  // Nothing that a forecast or a rank goes by is changed.
+  claim if succeeds {
+    (old db).requests.row(seen.value.id) is some(was)
+      and db.requests.row(seen.value.id) == Request { ..was, booking, revision: was.revision + 1 }
+  }
+
   today = jordan.today(tx.now)
   var changed = access.request_for_tanker(db, user, seen, :book, today)
   home = summarize(db, seen.value.id, changed, today).forecast
@@ -95,6 +125,18 @@ export mutation deliver(
   claim if succeeds {
     (old db).requests.row(seen.value.id)?.revision == seen.value.revision
       and db.requests.row(seen.value.id)?.revision == seen.value.revision + 1
+  }
+
+  // The forecast then starts from just the reading that `tanker.is_just_enough` is about.
+  claim if succeeds {
+    (old db).requests.row(seen.value.id) is some(was)
+      and db.requests.row(seen.value.id) is some(saved)
+      and db.neighborhoods.row(was.neighborhood_id) is some(place)
+      and saved.reading_in_force(place.schedule) == was.reading_in_force(place.schedule)
+        .topped_up(liters, jordan.today(tx.now), place.schedule)
+      and saved.reading.figures.daily_loss == was.reading.figures.daily_loss
+      and saved.estimated_by == was.estimated_by
+      and saved.status == was.status
   }
 
   today = jordan.today(tx.now)
