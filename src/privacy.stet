@@ -124,7 +124,6 @@ pub fn no_mutation_tells(
   prove if mutation is :cancel(_) | :reopen(_) { is_same }
   prove if mutation is :take_job(_) | :plan(_, _) { is_same }
   prove if mutation is :release(_) | :finish(_) { is_same }
-  prove is_same or access.may_see_address(db, user, home_id) by { cases mutation }
   proof_only(is_same or access.may_see_address(db, user, home_id))
 }
 
