@@ -47,7 +47,7 @@ address { display: grid; gap: 0.5rem; font-style: normal; white-space: pre-line;
 .optional-name { max-width: 13rem; overflow: hidden; text-overflow: ellipsis; white-space: nowrap }
 
 /* On a tablet, the links need all of the bar. */
-@media (40rem <= width < 66rem) {
+@media (40rem <= width < 75rem) {
   .optional-name { display: none }
 }
 

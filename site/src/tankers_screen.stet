@@ -72,7 +72,7 @@ view HomesTable(homes: List<Home>) {
     data_table.column("dry_days", translate("Facing"), has_data: false),
     data_table.column("deadline", translate("Repair by"), has_data: false),
     data_table.column("load", translate("Load"), cell_class: "wrap", has_data: false),
-    data_table.column("booking", translate("Booking"), has_data: false),
+    data_table.column("booking", translate("Booking"), cell_class: "wrap", has_data: false),
   ]
   live table = data_table.table(@rows, row => row.request.id, @columns)
 
