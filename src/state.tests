@@ -194,6 +194,12 @@ test "a booking ends if the dispatcher cancels it, or she or its customer record
   expect (tx.broken_rule is none) == may_end_it.contains(user_id)
 }
 
+test "a repair that an older build saved isn't followed" {
+  (saved, schedule) = (leak_at("huda", :repaired), neighborhood("Marka").schedule)
+  expect not saved.is_followed(0, schedule)
+  expect saved.reading_in_force(schedule) == saved.reading
+}
+
 test "a customer makes only 50 changes in a day" {
   (user_id, count) = (each("huda", "lina", "dina"), each(50, 51))
   is_saved = is_allowed(user_id, db => {
