@@ -2,6 +2,8 @@
 
 A request desk for a women's plumbing cooperative in Jordan, in Arabic and English. Customers report a leak with rough figures for their roof tank. The app works out how many dry days each home faces before its next turn of piped water, ranks the queue by that, and shows the last day on which a repair prevents them. Plumbers take jobs, plan visits and correct the figures. The dispatcher keeps each neighborhood's water days, and enters the requests that come by phone.
 
+A home that faces dry days is shown the load that it needs from a tanker, and a repaired home is followed until its next water. The dispatcher books loads and has them all on the Tankers page. She or the customer records each delivery.
+
 The ranking trusts the figures it's given. A customer can replace them whenever no plumber has the job, even after a correction, so each request shows whose figures it has.
 
     ADMIN_EMAIL=you@example.com ADMIN_PASSWORD=… stet run --watch    # then open http://127.0.0.1:8081
@@ -9,7 +11,7 @@ The ranking trusts the figures it's given. A customer can replace them whenever 
 
 That account is the dispatcher. Add a neighborhood under Water days, and invite plumbers under People. Anyone can join as a customer, with a code that's mailed to them, and `stet run` prints the mail. Dispatchers can rename anyone, and demote or disable each other. Both commands need Node 22.15 or later.
 
-NOTES.md has the rules and the open questions. In the code, start with share/forecast.stet for the sums, src/state.stet for the saved data and its rules, and src/access.stet for who may see and do what. The screens are in site/src/.
+NOTES.md has the rules and the open questions. In the code, start with share/forecast.stet, share/repair.stet and share/tanker.stet for the sums, src/state.stet for the saved data and its rules, and src/access.stet for who may see and do what. The screens are in site/src/.
 
 ## What's proved, and what's only tested
 | Proved | Only tested |
@@ -18,17 +20,21 @@ NOTES.md has the rules and the open questions. In the code, start with share/for
 | My jobs has just the plumber's own jobs, in the same order. A customer's list has just their own requests. Those, and a request's page, have the same forecasts as the queue | That a customer's list is newest first |
 | Projected water is never below zero or above the tank's size. Each day's water follows from the day before, all the way from the reading, however old that is. Water that has been and gone doesn't fill the tank again, and any later water day does | What day it is in Jordan, and when the box for today's water is offered and saved |
 | A repair on or before the last day shown leaves no dry day before the next water, and one a day later leaves at least one. Likewise, a repair by the last useful day saves at least one dry day, and a later one saves none. A visit after today is only reckoned to cost nothing if it leaves just the dry days that going now would | How many days going now saves and waiting costs, and when a visit is marked late |
+| A repair takes its day's loss from the tank unless that's a water day, and nothing leaks after it. That leaves just the dry days that the forecast had shown for a repair that day. The home then waits for the next water that a forecast on that day shows | That marking a repair saves today as its day, and what reopening does |
+| A home has a load just if it faces dry days and a full tank covers a day. It's for the first dry day, fits in the tank then, and lasts until the next water or for as many whole days as fit. Delivered that day, it leaves no dry day through the day it says, and a liter less leaves one | The words that show it |
+| The Tankers page gets each open or followed home that faces dry days or has a booking, once, and no other. They're in the queue's order, each with its own forecast and booking | The liters booked for each day |
+| A booking changes nothing that a forecast or a rank goes by. It's late or not needed just when NOTES.md says. A delivery adds its liters to today's water up to the tank's size, and leaves the other figures, whose they are, and the job. It's only saved against the request's latest version, and makes a new one, so two from the same screen can't both count | The limits on a booking's liters and day, that bookings and deliveries are refused at a home that's neither open nor followed, and that the page sends the version that was seen |
 | The next water is the first day of the next turn, however far off that is, or tomorrow if today and the seven days after it all have water. No water day is dry, and each other day before the next water is dry just if the tank can't cover it. Changing one day changes no other. New usual days leave the past 70 days alone, and the day that last filled each tank | Which dates the usual days fall on, and that the dispatcher's changes are saved |
 | A request's saved address is sent to its customer, the dispatcher and the plumber who has the job. For anyone else, no reply, refusal or saved change depends on it. Reporting or changing an address copies it into no other table | That sign-in finds the right person, that the dispatcher's exports refuse everyone else, and that joining and the other password calls give nothing away |
 | A request's summary doesn't depend on whose home it is. Given its events, its history names whoever did a plumber's or a dispatcher's work, and otherwise never names the customer | That no whole reply gives away whose home it is, even a plumber's or a dispatcher's |
 | No mutation lets anyone but a dispatcher change a name that a history shows, and no other name makes a difference to a history | That a plumber whom no history names yet is refused too, and that dispatchers and other customers can rename themselves |
-| No mutation can break the other rules that NOTES.md says must always hold: who takes a job, who changes what, a customer's daily limit, and that each change adds a lasting event under its maker's account | The finer permissions, such as who may cancel, an event's time and details, that allowed changes go through, and all that's done to accounts and invitations |
+| No mutation can break the other rules that NOTES.md says must always hold: who takes a job, who changes what, who books a load or records a delivery, what ends a booking, a customer's daily limit, and that each change adds a lasting event under its maker's account | The finer permissions, such as who may cancel, an event's time and details, that allowed changes go through, and all that's done to accounts and invitations |
 
 The proofs cover calls that return, and trust Stet's store. The address's proof is in src/privacy.stet, and covers the exports that are listed there, but not how long they take. A new export that reads an address won't compile until src/main.stet allows it.
 
 Four rules are checked at each change, and not proved: only the dispatcher sets someone else's name, whoever has a job is still a plumber, a request's neighborhood exists, and a neighborhood with requests isn't removed.
 
-Nothing about the screens is proved. Tests open them as several people at once, and try stale screens, races, lost replies and restarts. They also see that an address leaves the open screens of someone who may no longer have it.
+Nothing about the screens is proved. Tests open them as several people at once, and try stale screens, races, lost replies and restarts. One measures the queue on a phone, and needs Chromium. They also see that an address leaves the open screens of someone who may no longer have it.
 
 No native speaker has checked the Arabic, which is in site/catalogs/ar.json. The mail for accounts is in English.
 
