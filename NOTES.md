@@ -1,14 +1,19 @@
 # Notes
 
 ## Open questions for the owner
-- "Repair by" still reads "Too late" where stopping the leak now would save some dry days but not
-  all, since the ticket only renames the case that saves none. Should that one have other words too?
+- "Repair by" reads "At once" where stopping the leak now saves every dry day, and "Right away" where
+  it saves only some. The two mean much the same, in Arabic too. Should a reader be able to tell them
+  apart by these words alone?
 
 ## Rules that must always hold
 - A home facing more dry days always ranks above one facing fewer.
 - Projected water is never below zero or above the tank's size.
 - The load shown fits in the tank on its day. Delivered then, it leaves no dry day through the day it
   says, and a liter less would leave one.
+- A booking's line counts just the days that the chart shows dry, with the booked load and no repair
+  chosen.
+- Checking "With the booked load" or typing in the booking form saves nothing, and moves no home in
+  any list.
 - Every open or followed home facing dry days is on the Tankers page, above those facing fewer.
 - A repair on the last day shown leaves the home with no dry day, and a repair a day later doesn't.
 - An address is visible only to its customer, the dispatcher and the one plumber who has the job now.
@@ -76,6 +81,7 @@
   what stopping the leak at once would still save. A request's own page also shows the last day that
   saves at least one, if that's after today.
 - If a home faces dry days and stopping the leak now would save none, "Repair by" reads "Saves no day".
+  If it would save some but not all, it reads "Right away".
 - A job that's taken stays in the queue until it's repaired. A planned visit doesn't change its rank.
 - A visit can be planned for today or the 13 days after. It's marked late once it's been missed, or if
   it's after today and leaves more dry days before the next water than going now would.
@@ -102,6 +108,15 @@
 - A booking changes no forecast or rank. It's marked "not needed" if the home faces no dry days, and
   otherwise late if it was missed or comes after the first dry day. It outlasts a repair and a
   reopening. Whoever may see the request sees it on its page, and on its card in My home or My jobs.
+- On the request's page and the Tankers page, a booking has a line with the dry days that it leaves,
+  from today until the next water, and the date of the first. Its liters are added on the morning of
+  their day, up to the tank's size, so a load adds nothing on a day whose water is still to fill the
+  tank. An open request's leak counts throughout, whatever visit is planned.
+- A booking that was missed has no line. One that now falls on or after the next water adds nothing.
+- The booking form shows the line for the liters and day that are in it, unless they'd be refused.
+- Where there's a line, the request's chart has the box "With the booked load", for whoever sees the
+  request. It works together with the choice of a repair's day, which doesn't change the line. It starts
+  unchecked, and does so again at midnight, if the next water moves, or for a booking that's made afresh.
 - A delivery is 1 to 100,000 liters that came today, at an open or followed home, booked or not, even
   while a plumber has the job. They're added to today's water, up to the tank's size, and saved as
   today's figures. The other figures, whose they are, and today's "been and gone" box stay. The page
@@ -113,7 +128,7 @@
   its own.
 - Only the dispatcher has the Tankers page. It lists every open or followed home that faces dry days
   or has a booking, ranked as the queue is. The liters booked for each day are above, including a past
-  day whose booking was missed. Drivers have no accounts.
+  day whose booking was missed. Drivers have no accounts. No date on the page is broken across lines.
 
 ### Finding a caller
 - Records are newest first, but a request whose number is searched for comes before the rest.
