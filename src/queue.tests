@@ -35,7 +35,7 @@ test "a plumber sees the driest homes first, each with its last day to repair" w
     expect tab.texts(css(".dry-days"))
       == ["5 dry days", "3 dry days", "3 dry days", "1 dry day", "No dry days", "No dry days"]
     expect tab.texts(css(".deadline"))
-      == ["Too late", "Tomorrow", "Today", "Saves no day", "No deadline", "No deadline"]
+      == ["Right away", "Tomorrow", "Today", "Saves no day", "No deadline", "No deadline"]
     expect tab.texts(css(".saves")) == ["Going now saves 3 days", "Needs a tanker"]
     expect tab.texts(css(".next-water"))[2..4] == ["Sun, Mar 7", "Tomorrow"]
     expect tab.count(css(".strip i")) == 26 and tab.count(css(".strip .dry")) == 12

@@ -396,6 +396,23 @@ test "a repaired home with an empty tank is on the page until its water is deliv
   })
 }
 
+test "a repair that would save some dry days but not all is wanted right away" with test_tabs {
+  play(() => {
+    desk = dispatcher()
+    id = report_leak(desk, add_weekly(desk, "Marka", :sunday), figures(500, 300, 2_000))
+    _ = report_leak(desk, add_ajloun(desk), figures(2_000, 300, 20))
+    tab = desk.open_tab("/queue")
+    expect tab.texts(css(".deadline")) == ["Saves no day", "Right away"]
+    expect tab.texts(css(".saves")) == ["Needs a tanker", "Going now saves 1 day"]
+    tab.click("Tankers")
+    expect tab.texts(css(".deadline")) == ["Saves no day", "Right away"]
+    tab.visit("/requests/{id}")
+    expect tab.texts(css(".milestones dd"))[0] == "Right away"
+    tab.click("العربية")
+    expect tab.texts(css(".milestones dd"))[0] == "في الحال"
+  })
+}
+
 test "a booking keeps a repaired home on the page, even past its next water" with test_tabs {
   play(() => {
     Opening { desk, huda, id, .. } = opening()

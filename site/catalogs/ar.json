@@ -327,7 +327,7 @@
   "text: No deadline": "غير عاجل",
   "text: At once": "فورًا",
   "text: Saves no day": "لا يوفّر أي يوم",
-  "text: Too late": "فات الموعد",
+  "text: Right away": "في الحال",
   "text: Today": "اليوم",
   "text: Tomorrow": "غدًا",
   "text: today": "اليوم",

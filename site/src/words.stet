@@ -85,7 +85,7 @@ pub fn deadline(home: Forecast, is_repaired: Bool = false) -> Text {
     :repair_by(last_day) => day(last_day, home.today)
     :too_late if home.dry_days_if_stopped_now() == 0 => translate("At once")
     :too_late if home.dry_days_if_stopped_now() == home.dry_days() => translate("Saves no day")
-    :too_late => translate("Too late")
+    :too_late => translate("Right away")
   }
 }
 
