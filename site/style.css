@@ -46,6 +46,12 @@ address { display: grid; gap: 0.5rem; font-style: normal; white-space: pre-line;
 
 .optional-name { max-width: 13rem; overflow: hidden; text-overflow: ellipsis; white-space: nowrap }
 
+/* On a narrow phone, the app's name takes two lines, so that the buttons stay on the screen. */
+@media (width < 40rem) {
+  .brand { flex-shrink: 1; min-width: 0 }
+  .brand .optional-name { line-height: 1.25; white-space: normal }
+}
+
 /* On a tablet, the links need all of the bar. */
 @media (40rem <= width < 75rem) {
   .optional-name { display: none }

@@ -1,6 +1,6 @@
 // Scenes get their users from `joined`, `signed_in` and `join_by_form`, and from people.tests.
 import tasks
-import test_tabs { BrowserTab, open_tab }
+import test_tabs { BrowserTab, css, open_tab }
 import server/scenarios {
   Checkpoint, Reply, TestClient, anonymous, as_user, becomes_true, checkpoint, last_as_reply,
 }
@@ -174,5 +174,18 @@ test "a renaming that's under way as she becomes a plumber can't change her firs
 
       expect desk.send(Server.requests.one(id)).history[0].by == shown[0]
     })
+  })
+}
+
+test "on the narrowest phone, the header has room for the account button"
+    with scenarios, test_tabs {
+  play(() => {
+    tab = dispatcher().open_tab("/queue?lang={each("en", "ar")}")
+    for width in [320, 360, 375] {
+      tab.resize(width, 640)
+      button = tab.bounding_box(css(".account-link"))
+      expect button.x >= 0.0 and button.x + button.width <= F64(width)
+      expect not tab.overflows_horizontally(css("html, .shell > header, .brand, .brand span"))
+    }
   })
 }
