@@ -2,11 +2,13 @@
 // server ranks by this, and the page draws it.
 //
 // A `repair` is the day that the leak is mended, or none if it isn't. The leak is counted through
-// the whole of that day, since the plumber may come in the evening.
+// the whole of that day, since the plumber may come in the evening. A `booked` load is added
+// on the morning of its day. The dry days that a home faces, and so its rank, allow for neither.
 import time
 import ./days { Day }
 import ./supply { Schedule }
 import ./tank { Figures, Reading }
+import ./tanker { Booking }
 
 // `figures` are this morning's, or tonight's if they're from after today's water. The home has
 // piped water until the day `tank_from`, and then only its tank until `next_water`. If the water
@@ -69,15 +71,36 @@ fn Forecast.balance(self, day: Day, repair: Day?) -> Int {
   @first_water() - days_of_use * @figures.daily_use - days_of_loss * @figures.daily_loss
 }
 
-// The water in the tank at the end of `day`.
-pub fn Forecast.water_after(self, day: Day, repair: Day? = none) -> Int {
-  claim 0 <= result <= @figures.tank_size
+// The same, with a load. The dry days before it take none of its water, and what doesn't fit is
+// lost.
+fn Forecast.balance_with(self, day: Day, repair: Day?, booked: Booking?) -> Int {
+  without = @balance(day, repair)
+  booking = booked else return without
+  if not (@today <= booking.day <= day) { return without }
 
-  if day == @today and @has_water_today() and @figures.is_after_water { return @figures.water_left }
-  max(0, @balance(day, repair))
+  before = @balance(booking.day - 1, repair)
+  morning = min(max(0, before) + booking.liters, @figures.tank_size)
+  morning - (before - without)
 }
 
-pub fn Forecast.is_dry(self, day: Day, repair: Day? = none) -> Bool { @balance(day, repair) < 0 }
+// The water in the tank at the end of `day`.
+pub fn Forecast.water_after(self, day: Day, repair: Day? = none, booked: Booking? = none) -> Int {
+  claim 0 <= result <= @figures.tank_size
+
+  if day == @today and @has_water_today() and @figures.is_after_water {
+    return min(@figures.water_left + liters_on(day, booked), @figures.tank_size)
+  }
+
+  max(0, @balance_with(day, repair, booked))
+}
+
+fn liters_on(day: Day, booked: Booking?) -> Int {
+  if booked is some(booking) and booking.day == day { booking.liters } else { 0 }
+}
+
+pub fn Forecast.is_dry(self, day: Day, repair: Day? = none, booked: Booking? = none) -> Bool {
+  @balance_with(day, repair, booked) < 0
+}
 
 // The sums above agree with living through the days one at a time.
 pub proof fn follows_from_the_day_before(home: Forecast, day: time.DayNumber, repair: Day?) {

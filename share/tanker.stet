@@ -110,6 +110,14 @@ pub fn Booking.timing(self, home: Forecast) -> Timing {
   if home.today <= @day <= home.empties_on() { :in_time } else { :late }
 }
 
+pub fn Booking.is_missed(self, home: Forecast) -> Bool { @day < home.today }
+
+// The days until the next water that are dry even with this load, or none if it was missed.
+pub fn Booking.dry_days_left(self, home: Forecast) -> List<Day>? {
+  if @is_missed(home) { return none }
+  home.days().filter(day => home.is_dry(day, booked: self))
+}
+
 pub data DayTotal { key day: Day, liters: Int }
 
 // The days that have bookings, in order.
