@@ -25,6 +25,8 @@ dialog.roomy form { max-width: none }
 .lines { display: inline-grid; justify-items: start; gap: 0.1rem; white-space: normal }
 .lines small { color: var(--muted-foreground); font-weight: 400 }
 
+.date { white-space: nowrap }
+
 address { display: grid; gap: 0.5rem; font-style: normal; white-space: pre-line; overflow-wrap: anywhere }
 .with-icon { display: flex; gap: 0.6rem }
 .with-icon > svg { flex: none; margin-top: 0.2em; color: var(--muted-foreground) }

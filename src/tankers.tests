@@ -380,6 +380,22 @@ test "the page has the homes in need, driest first, and the liters booked for ea
   })
 }
 
+test "each date on the page stays on one line" with test_tabs {
+  play(() => {
+    Opening { desk, marka, id, .. } = opening()
+    book_for(desk, id, 1_200, 3)
+    book_for(desk, report_leak(desk, marka, figures(2_000, 200, 200)), 100, 5)
+    book_for(desk, report_leak(desk, add_ajloun(desk), figures(2_000, 300, 20)), 1_840, 24)
+    tab = desk.open_tab("/tankers?lang={each("en", "ar")}")
+    for width in [320, 390, 800, 1_024, 1_280] {
+      tab.resize(width, 900)
+      dates = tab.bounding_boxes(css(".date"))
+      expect dates.size == 15 and dates.all(it => it.height < 30.0)
+      expect not tab.overflows_horizontally(css("html, .stats dt, td"))
+    }
+  })
+}
+
 test "a repaired home with an empty tank is on the page until its water is delivered"
     with test_tabs {
   play(() => {

@@ -62,8 +62,8 @@
   "site/src/words.Say.has_job: {plumber} has the job": "تولّت {plumber} المهمة",
   "site/src/words.Say.is_coming: {plumber} plans to come on {day}": "تنوي {plumber} الحضور يوم {day}",
   "site/src/words.Say.was_due: {plumber} was due on {day}": "كان موعد {plumber} يوم {day}",
-  "site/src/words.Say.load: {liters, plural, one {# liter} other {# liters}} by {day}, lasting through {last_day}": "{liters, plural, one {لتر واحد} two {لتران} few {# لترات} many {# لترًا} other {# لتر}} في موعد أقصاه {day}، بما يكفي حتى نهاية {last_day}",
-  "site/src/words.Say.booked: {liters, plural, one {# liter} other {# liters}} booked for {day}": "حُجز صهريج يوم {day}: {liters, plural, one {لتر واحد} two {لتران} few {# لترات} many {# لترًا} other {# لتر}}",
+  "site/src/words.Say.load: {liters, plural, one {# liter} other {# liters}} by <date>{day}</date>, lasting through <date>{last_day}</date>": "{liters, plural, one {لتر واحد} two {لتران} few {# لترات} many {# لترًا} other {# لتر}} في موعد أقصاه <date>{day}</date>، بما يكفي حتى نهاية <date>{last_day}</date>",
+  "site/src/words.Say.booked: {liters, plural, one {# liter} other {# liters}} booked for <date>{day}</date>": "حُجز صهريج يوم <date>{day}</date>: {liters, plural, one {لتر واحد} two {لتران} few {# لترات} many {# لترًا} other {# لتر}}",
   "document: Before the Tank Runs Dry": "قبل أن يفرغ الخزان",
   "text: Keep mine": "إبقاء تعديلي",
   "text: Use theirs": "اعتماد تعديلهم",

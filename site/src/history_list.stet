@@ -50,7 +50,7 @@ fn title(what: Happening) -> Text {
     :repaired => translate("Repaired")
     :canceled => translate("Canceled")
     :reopened => translate("Reopened")
-    :booked(booking) => words.booking(booking)
+    :booked(booking) => messages.joined(words.booking(booking))
     :rebooked(booking) => say(:rebooked(booking.liters, words.date(booking.day)))
     :unbooked(booking) => say(:unbooked(booking.liters, words.date(booking.day)))
     :delivered(liters) => say(:delivered(liters))

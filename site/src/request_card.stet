@@ -6,7 +6,7 @@ import ../../src/queue
 import ../../src/summary { Stage, Summary }
 import ./outlook { Milestones }
 import ./tank_gauge { TankGauge }
-import ./words
+import ./words { Sentence }
 
 table Say                 | text: Literal? {
   place(number: Int)      | `Number {number, number} in the queue`
@@ -40,7 +40,8 @@ pub view BookingLine(request: Summary) {
     <p class="with-icon booking">
       <Icon name={icons.truck}/>
       <span>
-        "{words.booking(booking)} "<TimingBadge timing={booking.timing(request.forecast)}/>
+        <Sentence parts={words.booking(booking)}/>" "
+        <TimingBadge timing={booking.timing(request.forecast)}/>
       </span>
     </p>
   }

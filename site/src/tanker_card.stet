@@ -9,7 +9,7 @@ import ../../src/requests { Detail }
 import ../../src/tankers
 import ./layout { Field, SaveOrCancel }
 import ./request_card { BookingLine }
-import ./words
+import ./words { Sentence }
 
 pub view TankerCard(detail: Detail) {
   live home = detail.summary.forecast
@@ -27,7 +27,7 @@ pub view TankerCard(detail: Detail) {
 
   <div class="card stack tanker">
     <h2>{translate("Tanker")}</h2>
-    <p class="load" class.muted={@home.dry_days() == 0}>{words.need(@home)}</p>
+    <p class="load" class.muted={@home.dry_days() == 0}><Sentence parts={words.need(@home)}/></p>
     <BookingLine request={detail.summary}/>
     if detail.summary.booking is none and @home.dry_days() > 0 {
       <p class="muted">{translate("No tanker has been booked yet.")}</p>
@@ -81,7 +81,7 @@ view BookingDialog(home: Forecast, booked: Booking?, on.choose: Booking, on.clos
     // allow(unchecked-edit): the call also takes the version that was seen, and refuses an old one.
     <form on.submit={await choose(form)}>
       <h2>{booking_title(booked)}</h2>
-      <p class="muted">{words.need(home)}</p>
+      <p class="muted"><Sentence parts={words.need(home)}/></p>
       <Field
         label={translate("Liters")}
         name="liters"

@@ -12,7 +12,7 @@ import ../../src/summary { Summary }
 import ../../src/tankers { Home }
 import ./layout { Shell }
 import ./request_card { DryDaysBadge, TimingBadge }
-import ./words
+import ./words { Sentence }
 
 data Row { address: Text, number: Text, neighborhood: Text, phone: Text, request: Summary }
 
@@ -51,7 +51,10 @@ view BookedLiters(homes: List<Home>, today: Day) {
   } else {
     <dl class="stats">
       for total in @totals {
-        <div><dt>{words.day(total.day, today)}</dt><dd>{locale.number(total.liters)}</dd></div>
+        <div>
+          <dt class="date">{words.day(total.day, today)}</dt>
+          <dd>{locale.number(total.liters)}</dd>
+        </div>
       }
     </dl>
   }
@@ -90,8 +93,10 @@ view HomesTable(homes: List<Home>) {
         </div>
         "phone" => <a href="tel:{phones.dialed(row.phone)}" dir="ltr">{row.phone}</a>
         "dry_days" => <DryDaysBadge count={home.dry_days()}/>
-        "deadline" => <span class="deadline">{words.deadline(home, row.request.is_followed)}</span>
-        "load" => <span class="load">{words.need(home)}</span>
+        "deadline" => <span class="deadline date">
+          {words.deadline(home, row.request.is_followed)}
+        </span>
+        "load" => <span class="load"><Sentence parts={words.need(home)}/></span>
         "booking" => <BookingCell request={row.request}/>
         else => "{@table.cell_text(row, field)}"
       }
@@ -103,7 +108,8 @@ view BookingCell(request: Summary) {
   <div class="lines booking">
     if request.booking is some(booking) {
       <span>
-        "{words.booking(booking)} "<TimingBadge timing={booking.timing(request.forecast)}/>
+        <Sentence parts={words.booking(booking)}/>" "
+        <TimingBadge timing={booking.timing(request.forecast)}/>
       </span>
     } else {
       <span class="muted">{translate("Not booked")}</span>

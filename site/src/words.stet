@@ -1,6 +1,6 @@
 // Words that several screens use.
 import locale
-import messages { translate }
+import messages { Part, translate }
 import ../../share/days { Day, Weekday }
 import ../../share/forecast { Forecast }
 import ../../share/supply { Rota }
@@ -18,8 +18,8 @@ table Say                                      | text: Literal? {
   has_job(plumber: Text)                       | `{plumber} has the job`
   is_coming(plumber: Text, day: Text)          | `{plumber} plans to come on {day}`
   was_due(plumber: Text, day: Text)            | `{plumber} was due on {day}`
-  load(liters: Int, day: Text, last_day: Text) | `{liters, plural, one {# liter} other {# liters}} by {day}, lasting through {last_day}`
-  booked(liters: Int, day: Text)               | `{liters, plural, one {# liter} other {# liters}} booked for {day}`
+  load(liters: Int, day: Text, last_day: Text) | `{liters, plural, one {# liter} other {# liters}} by <date>{day}</date>, lasting through <date>{last_day}</date>`
+  booked(liters: Int, day: Text)               | `{liters, plural, one {# liter} other {# liters}} booked for <date>{day}</date>`
 }
 
 Say is translated
@@ -93,11 +93,19 @@ pub fn dry_from(home: Forecast) -> Text {
   if home.dry_days() == 0 { "–" } else { day(home.empties_on(), home.today) }
 }
 
-pub fn need(home: Forecast) -> Text {
+// A sentence whose dates each stay on one line.
+pub view Sentence(parts: List<Part>) {
+  for i, part in parts key i {
+    if part.tag == "date" { <span class="date">{part.text}</span> } else { {part.text} }
+  }
+}
+
+pub fn need(home: Forecast) -> List<Part> {
   match tanker.need_of(home) {
-    :no_load => translate("No load is needed.")
-    :tank_too_small => translate("A full tank won't last a day.")
-    :load(load) => say(:load(load.liters, by_day(load.day, home.today), date(load.lasts_through)))
+    :no_load => [Part { tag: "", text: translate("No load is needed.") }]
+    :tank_too_small => [Part { tag: "", text: translate("A full tank won't last a day.") }]
+    :load(load) =>
+      say_parts(:load(load.liters, by_day(load.day, home.today), date(load.lasts_through)))
   }
 }
 
@@ -105,7 +113,9 @@ fn by_day(of: Day, today: Day) -> Text {
   if of == today { translate("today") } else { date(of) }
 }
 
-pub fn booking(booked: Booking) -> Text { say(:booked(booked.liters, date(booked.day))) }
+pub fn booking(booked: Booking) -> List<Part> {
+  say_parts(:booked(booked.liters, date(booked.day)))
+}
 
 pub fn stage(reached: Stage) -> Text {
   match reached {
