@@ -361,7 +361,7 @@ test "the page has the homes in need, driest first, and the liters booked for ea
       "4 dry days",
       "Repaired",
       "1,500 liters by Wed, Mar 3, lasting through Sat, Mar 6",
-      "1,500 liters booked for Wed, Mar 3",
+      "1,500 liters booked for Wed, Mar 3 Leaves no dry day",
     ]
     expect bookings(tab)[0] == "Not booked"
 
@@ -390,7 +390,7 @@ test "each date on the page stays on one line" with test_tabs {
     for width in [320, 390, 800, 1_024, 1_280] {
       tab.resize(width, 900)
       dates = tab.bounding_boxes(css(".date"))
-      expect dates.size == 15 and dates.all(it => it.height < 30.0)
+      expect dates.size == 17 and dates.all(it => it.height < 30.0)
       expect not tab.overflows_horizontally(css("html, .stats dt, td"))
     }
   })
@@ -479,5 +479,69 @@ test "the page, a booking and a delivery can be read in Arabic" with test_tabs {
     tab.click("12 Olive Street")
     shown.append(tab.texts(css(".tanker, .source, .history b")))
     expect shown.size == 11 and not shown.join(" ").bytes.any(byte => byte is 'a'..='z')
+  })
+}
+
+// ## What a booked load will do
+
+fn leaves(tab: BrowserTab) -> List<Text> { tab.texts(css(".leaves")) }
+
+test "everyone who sees a request sees what its booking leaves, whatever visit is planned"
+    with test_tabs {
+  play(() => {
+    (Opening { desk, huda, id, .. }, rana, lina) = (opening(), plumber("Rana"), plumber("Lina"))
+    rana.send(Server.jobs.take_job(id))
+    rana.send(Server.jobs.plan(as_seen(rana, id), march(1)))
+    tabs = [copy desk, huda, rana, lina].map(it => it.open_tab("/requests/{id}"))
+    expect tabs.all(tab => leaves(tab).is_empty())
+
+    book_for(desk, id, 1_200, 4)
+    expect becomes_true(5s, () => tabs.all(tab => leaves(tab) == ["Leaves no dry day"]))
+    expect tabs.all(tab => tab.is_visible("3 dry days"))
+
+    book_for(desk, id, 1_199, 4)
+    wait(5s)
+    for tab in tabs { expect leaves(tab) == ["Leaves 1 dry day, from Sat, Mar 6"] }
+  })
+}
+
+test "the Tankers page says what each booking leaves, and still ranks by the dry days faced"
+    with test_tabs {
+  play(() => {
+    Opening { desk, id: a, .. } = opening()
+    b = report_leak(desk, add_ajloun(desk), figures(2_000, 300, 20))
+    book_for(desk, a, 1_200, 5)
+    book_for(desk, b, 1_840, 7)
+    tab = desk.open_tab("/tankers")
+    expect leaves(tab)
+      == ["Leaves 13 dry days, from Sat, Mar 13", "Leaves 1 dry day, from Thu, Mar 4"]
+    expect bookings(tab)
+      == ["1,840 liters booked for Sun, Mar 7", "1,200 liters booked for Fri, Mar 5 late"]
+    expect tab.texts(css(".dry-days")) == ["19 dry days", "3 dry days"]
+    expect tab.texts(css(".load"))[0] == "1,840 liters by Sun, Mar 7, lasting through Fri, Mar 12"
+  })
+}
+
+test "a booking has its line on its own day, and none once it's been missed" with test_tabs {
+  play(() => {
+    Opening { desk, id, .. } = opening()
+    book_for(desk, id, 1_200, 4)
+    wait(83h + 59m)
+    tabs = [desk.open_tab("/requests/{id}"), desk.open_tab("/tankers")]
+    for tab in tabs { expect leaves(tab) == ["Leaves no dry day"] }
+    wait(70s)
+    for tab in tabs {
+      expect bookings(tab) == ["1,200 liters booked for Thu, Mar 4 late"] and leaves(tab).is_empty()
+    }
+  })
+}
+
+test "a booking that now falls on or after the next water adds nothing" with test_tabs {
+  play(() => {
+    Opening { desk, marka, id, .. } = opening()
+    book_for(desk, id, 2_000, each(5, 6))
+    desk.send(Server.neighborhoods.set_day(marka, march(5), true))
+    tab = desk.open_tab("/requests/{id}")
+    expect tab.is_visible("1 dry day") and leaves(tab) == ["Leaves 1 dry day, from Thu, Mar 4"]
   })
 }

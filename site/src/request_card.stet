@@ -1,7 +1,8 @@
 // A request in a short list, such as a customer's own.
 import icons { Icon }
 import messages { translate }
-import ../../share/tanker { Timing }
+import ../../share/forecast { Forecast }
+import ../../share/tanker { Booking, Timing }
 import ../../src/queue
 import ../../src/summary { Stage, Summary }
 import ./outlook { Milestones }
@@ -11,6 +12,8 @@ import ./words { Sentence }
 table Say                 | text: Literal? {
   place(number: Int)      | `Number {number, number} in the queue`
   visit_costs(count: Int) | `Waiting until then costs {count, plural, one {# dry day} other {# dry days}}`
+  leaves_none | `Leaves no dry day`
+  leaves(count: Int, day: Text) | `Leaves {count, plural, one {# dry day} other {# dry days}}, from <date>{day}</date>`
 }
 
 Say is translated
@@ -35,15 +38,30 @@ pub view RequestCard(request: Summary, children: view()) {
   </li>
 }
 
-pub view BookingLine(request: Summary) {
+pub view BookingLine(request: Summary, shows_dry_days: Bool = false) {
   if request.booking is some(booking) {
-    <p class="with-icon booking">
+    <div class="with-icon">
       <Icon name={icons.truck}/>
-      <span>
-        <Sentence parts={words.booking(booking)}/>" "
-        <TimingBadge timing={booking.timing(request.forecast)}/>
-      </span>
-    </p>
+      <div>
+        <p class="booking">
+          <Sentence parts={words.booking(booking)}/>" "
+          <TimingBadge timing={booking.timing(request.forecast)}/>
+        </p>
+        if shows_dry_days { <DryDaysLeft booking={booking} home={request.forecast}/> }
+      </div>
+    </div>
+  }
+}
+
+// What a load will do. A booking that was missed has no such line.
+pub view DryDaysLeft(booking: Booking, home: Forecast) {
+  left = booking.dry_days_left(home) else return
+  if left.first() is some(first) {
+    <div class="leaves danger">
+      <Sentence parts={say_parts(:leaves(left.size, words.date(first)))}/>
+    </div>
+  } else {
+    <div class="leaves success">{say(:leaves_none)}</div>
   }
 }
 

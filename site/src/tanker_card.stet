@@ -28,7 +28,7 @@ pub view TankerCard(detail: Detail) {
   <div class="card stack tanker">
     <h2>{translate("Tanker")}</h2>
     <p class="load" class.muted={@home.dry_days() == 0}><Sentence parts={words.need(@home)}/></p>
-    <BookingLine request={detail.summary}/>
+    <BookingLine request={detail.summary} shows_dry_days={true}/>
     if detail.summary.booking is none and @home.dry_days() > 0 {
       <p class="muted">{translate("No tanker has been booked yet.")}</p>
     }

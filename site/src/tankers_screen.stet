@@ -11,7 +11,7 @@ import ../../src/neighborhoods
 import ../../src/summary { Summary }
 import ../../src/tankers { Home }
 import ./layout { Shell }
-import ./request_card { DryDaysBadge, TimingBadge }
+import ./request_card { DryDaysBadge, DryDaysLeft, TimingBadge }
 import ./words { Sentence }
 
 data Row { address: Text, number: Text, neighborhood: Text, phone: Text, request: Summary }
@@ -105,14 +105,15 @@ view HomesTable(homes: List<Home>) {
 }
 
 view BookingCell(request: Summary) {
-  <div class="lines booking">
+  <div class="lines">
     if request.booking is some(booking) {
-      <span>
+      <span class="booking">
         <Sentence parts={words.booking(booking)}/>" "
         <TimingBadge timing={booking.timing(request.forecast)}/>
       </span>
+      <DryDaysLeft booking={booking} home={request.forecast}/>
     } else {
-      <span class="muted">{translate("Not booked")}</span>
+      <span class="booking muted">{translate("Not booked")}</span>
     }
   </div>
 }
