@@ -486,6 +486,10 @@ test "the page, a booking and a delivery can be read in Arabic" with test_tabs {
 
 fn leaves(tab: BrowserTab) -> List<Text> { tab.texts(css(".leaves")) }
 
+fn evenings(tab: BrowserTab) -> Text { tab.texts(css(".chart b")).join(" ") }
+
+const the_box = "With the booked load"
+
 test "everyone who sees a request sees what its booking leaves, whatever visit is planned"
     with test_tabs {
   play(() => {
@@ -493,15 +497,24 @@ test "everyone who sees a request sees what its booking leaves, whatever visit i
     rana.send(Server.jobs.take_job(id))
     rana.send(Server.jobs.plan(as_seen(rana, id), march(1)))
     tabs = [copy desk, huda, rana, lina].map(it => it.open_tab("/requests/{id}"))
-    expect tabs.all(tab => leaves(tab).is_empty())
+    expect tabs.all(tab => leaves(tab).is_empty() and not tab.is_visible(the_box))
 
     book_for(desk, id, 1_200, 4)
     expect becomes_true(5s, () => tabs.all(tab => leaves(tab) == ["Leaves no dry day"]))
-    expect tabs.all(tab => tab.is_visible("3 dry days"))
+    for tab in tabs {
+      expect not tab.is_checked(the_box) and evenings(tab) == "1,300 800 300 Dry Dry Dry Water"
+      tab.click(the_box)
+      expect evenings(tab) == "1,300 800 300 1,000 500 0 Water" and tab.is_visible("3 dry days")
+    }
 
     book_for(desk, id, 1_199, 4)
     wait(5s)
-    for tab in tabs { expect leaves(tab) == ["Leaves 1 dry day, from Sat, Mar 6"] }
+    for tab in tabs {
+      expect leaves(tab) == ["Leaves 1 dry day, from Sat, Mar 6"]
+      expect evenings(tab) == "1,300 800 300 999 499 Dry Water"
+      tab.click(the_box)
+      expect evenings(tab) == "1,300 800 300 Dry Dry Dry Water"
+    }
   })
 }
 
@@ -522,14 +535,18 @@ test "the Tankers page says what each booking leaves, and still ranks by the dry
   })
 }
 
-test "a booking has its line on its own day, and none once it's been missed" with test_tabs {
+test "a booking has its line and box on its own day, and neither once it's been missed"
+    with test_tabs {
   play(() => {
     Opening { desk, id, .. } = opening()
     book_for(desk, id, 1_200, 4)
     wait(83h + 59m)
     tabs = [desk.open_tab("/requests/{id}"), desk.open_tab("/tankers")]
     for tab in tabs { expect leaves(tab) == ["Leaves no dry day"] }
+    tabs[0].click(the_box)
+    expect evenings(tabs[0]) == "1,000 500 0 Water"
     wait(70s)
+    expect evenings(tabs[0]) == "Dry Dry Water" and not tabs[0].is_visible(the_box)
     for tab in tabs {
       expect bookings(tab) == ["1,200 liters booked for Thu, Mar 4 late"] and leaves(tab).is_empty()
     }
@@ -543,5 +560,70 @@ test "a booking that now falls on or after the next water adds nothing" with tes
     desk.send(Server.neighborhoods.set_day(marka, march(5), true))
     tab = desk.open_tab("/requests/{id}")
     expect tab.is_visible("1 dry day") and leaves(tab) == ["Leaves 1 dry day, from Thu, Mar 4"]
+    tab.click(the_box)
+    expect evenings(tab) == "1,300 800 300 Dry Water"
+  })
+}
+
+test "a late load doesn't make up for the dry day before it" with test_tabs {
+  play(() => {
+    Opening { desk, huda, id, .. } = opening()
+    book_for(desk, id, 1_200, 5)
+    tab = huda.open_tab("/requests/{id}")
+    tab.click(the_box)
+    expect bookings(tab) == ["1,200 liters booked for Fri, Mar 5 late"]
+    expect leaves(tab) == ["Leaves 1 dry day, from Thu, Mar 4"]
+    expect evenings(tab) == "1,300 800 300 Dry 700 200 Water"
+  })
+}
+
+test "the box works together with a repair's day, which doesn't change the line" with test_tabs {
+  play(() => {
+    Opening { desk, huda, id, .. } = opening()
+    book_for(desk, id, 500, 4)
+    tab = huda.open_tab("/requests/{id}")
+    expect bookings(tab) == ["500 liters booked for Thu, Mar 4"]
+    tab.click(the_box)
+    expect evenings(tab) == "1,300 800 300 300 Dry Dry Water"
+    tab.type("Day of the repair", "If repaired on Wed, Mar 3")
+    expect evenings(tab) == "1,300 800 300 600 400 200 Water"
+    expect leaves(tab) == ["Leaves 2 dry days, from Fri, Mar 5"]
+  })
+}
+
+test "a load that comes after today's water is in tomorrow's tank" with test_tabs {
+  play(() => {
+    desk = dispatcher()
+    id = report_leak(desk, add_weekly(desk, "Sahab", :monday), after_water(500, 200, 50))
+    book_for(desk, id, 1_000, 1)
+    tab = desk.open_tab("/requests/{id}")
+    expect tab.is_visible("4 dry days") and leaves(tab) == ["Leaves no dry day"]
+    tab.click(the_box)
+    expect evenings(tab) == "Water 1,250 1,000 750 500 250 0 Water"
+  })
+}
+
+test "the box starts unchecked each time that it appears" with test_tabs {
+  play(() => {
+    Opening { desk, huda, id, .. } = opening()
+    book_for(desk, id, 1_200, 4)
+    tab = huda.open_tab("/requests/{id}")
+    tab.click(the_box)
+    match each("reload", "link", "new booking") {
+      "reload" => tab.reload()
+      "link" => {
+        tab.click("My home")
+        tab.click("Leaking pipe")
+      }
+      else => {
+        record(huda, id, 100)
+        wait(5s)
+        expect not tab.is_visible(the_box) and evenings(tab) == "1,400 900 400 Dry Dry Dry Water"
+        book_for(desk, id, 1_100, 4)
+      }
+    }
+
+    wait(5s)
+    expect not tab.is_checked(the_box) and evenings(tab).ends_with("Dry Dry Dry Water")
   })
 }

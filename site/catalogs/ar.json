@@ -235,6 +235,7 @@
   "text: Liters left each evening": "اللترات المتبقية كل مساء",
   "text: Day of the repair": "يوم الإصلاح",
   "text: With no repair": "دون إصلاح",
+  "text: With the booked load": "مع الحمولة المحجوزة",
   "text: Piped water comes today, so we count on a full tank tomorrow.": "تصل المياه اليوم، لذا نفترض أن الخزان ممتلئ غدًا.",
   "text: Today's water has been and gone, so tomorrow starts with what's in the tank now.": "وصلت مياه اليوم وانقطعت، لذا يبدأ الغد بما في الخزان الآن.",
   "text: This turn of water ends today.": "ينتهي دور المياه الحالي اليوم.",

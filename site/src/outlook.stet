@@ -4,6 +4,7 @@ import locale
 import messages { translate }
 import ../../share/days { Day }
 import ../../share/forecast { Forecast }
+import ../../share/tanker { Booking }
 import ./tank_gauge { TankGauge }
 import ./words
 
@@ -106,9 +107,19 @@ fn about_the_turn(forecast: Forecast) -> List<Text> {
   [tank, ending]
 }
 
-// A bar for each evening's water. Choosing a day shows what a repair on it would do.
-pub view WaterChart(forecast: Forecast, is_repaired: Bool) {
+// A bar for each evening's water. Choosing a day shows what a repair on it would do, and checking
+// the box what the booked load will.
+pub view WaterChart(forecast: Forecast, is_repaired: Bool, booking: Booking?) {
+  live is_load_due = booking is some(booked) and not booked.is_missed(forecast)
   var repair: Day? = none
+  var with_load = false
+
+  // The next booking's box starts unchecked too.
+  task uncheck_when_gone {
+    restart on @is_load_due
+
+    if not @is_load_due { @with_load = false }
+  }
 
   <div class="row">
     <h3>{translate("Liters left each evening")}</h3>
@@ -121,21 +132,32 @@ pub view WaterChart(forecast: Forecast, is_repaired: Bool) {
       </select>
     }
   </div>
+  if @is_load_due {
+    <label>
+      <input type="checkbox" checked={edit @with_load} data-never-store=""/>
+      {translate("With the booked load")}
+    </label>
+  }
   <ol class="chart">
     for day in forecast.days() {
       if day < forecast.tank_from {
         <WaterDay forecast={forecast} day={day}/>
       } else {
-        <TankDay forecast={forecast} day={day} repair={@repair}/>
+        <TankDay
+          forecast={forecast}
+          day={day}
+          repair={@repair}
+          booked={if @with_load { booking } else { none }}
+        />
       }
     }
     <WaterDay forecast={forecast} day={forecast.next_water}/>
   </ol>
 }
 
-view TankDay(forecast: Forecast, day: Day, repair: Day?) {
-  live liters = forecast.water_after(day, repair)
-  live is_dry = forecast.is_dry(day, repair)
+view TankDay(forecast: Forecast, day: Day, repair: Day?, booked: Booking?) {
+  live liters = forecast.water_after(day, repair, booked)
+  live is_dry = forecast.is_dry(day, repair, booked)
 
   <li class.dry={@is_dry}>
     <DayLabel day={day}/>

@@ -34,6 +34,7 @@ view RequestScreen(id: Text) at "/requests/{id}" in Shell {
             <WaterChart
               forecast={@request.forecast}
               is_repaired={@request.is_followed}
+              booking={@request.booking}
               key={(@request.forecast.today, @request.forecast.next_water)}
             />
           </div>
