@@ -110,6 +110,14 @@ pub fn Booking.timing(self, home: Forecast) -> Timing {
   if home.today <= @day <= home.empties_on() { :in_time } else { :late }
 }
 
+pub type Fault = too_large | wrong_day
+
+// Why this load can't be booked now, if it can't.
+pub fn Booking.fault(self, home: Forecast) -> Fault? {
+  if @liters > home.figures.tank_size { return :too_large }
+  if home.today <= @day < home.next_water { none } else { :wrong_day }
+}
+
 pub fn Booking.is_missed(self, home: Forecast) -> Bool { @day < home.today }
 
 // The days until the next water that are dry even with this load, or none if it was missed.

@@ -95,12 +95,12 @@ export mutation book(
   today = jordan.today(tx.now)
   var changed = access.request_for_tanker(db, user, seen, :book, today)
   home = summarize(db, seen.value.id, changed, today).forecast
-  if booking.liters > home.figures.tank_size {
-    fail calls.invalid("A load can't be more than the tank holds.", field: "liters")
-  }
-
-  if not (today <= booking.day < home.next_water) {
-    fail calls.invalid("Choose a day from today to the day before the next water.", field: "day")
+  match booking.fault(home) {
+    some(:too_large) =>
+      fail calls.invalid("A load can't be more than the tank holds.", field: "liters")
+    some(:wrong_day) =>
+      fail calls.invalid("Choose a day from today to the day before the next water.", field: "day")
+    none => {}
   }
 
   what: Happening = if changed.booking is none { :booked(booking) } else { :rebooked(booking) }

@@ -627,3 +627,109 @@ test "the box starts unchecked each time that it appears" with test_tabs {
     expect not tab.is_checked(the_box) and evenings(tab).ends_with("Dry Dry Dry Water")
   })
 }
+
+fn form_says(tab: BrowserTab) -> List<Text> { tab.texts(css("dialog .leaves")) }
+
+test "the form says what its load would leave, and neither it nor the box saves anything"
+    with test_tabs {
+  play(() => {
+    Opening { desk, huda, marka, .. } = opening()
+    id = report_leak(huda, marka, figures(1_000, 400, 100))
+    take_and_repair(plumber("Rana"), id)
+    book_for(desk, id, 1_000, 3)
+    (detail, homes) = (desk.send(Server.requests.one(id)), desk.send(Server.tankers.list()))
+    queued = desk.send(Server.queue.list())
+
+    tab = desk.open_tab("/requests/{id}")
+    tab.click(the_box)
+    expect evenings(tab) == "500 100 700 300 Dry Dry Water"
+    tab.click("Change the booking")
+    expect form_says(tab) == ["Leaves 2 dry days, from Fri, Mar 5"]
+    tab.type("Liters", "1,500")
+    expect form_says(tab) == ["Leaves no dry day"]
+    tab.type("Day of delivery", "Thu, Mar 4")
+    expect form_says(tab) == ["Leaves 1 dry day, from Wed, Mar 3"]
+    tab.type("Liters", "0")
+    expect form_says(tab).is_empty()
+    tab.click("Cancel")
+    wait(5s)
+
+    expect leaves(tab) == ["Leaves 2 dry days, from Fri, Mar 5"]
+    expect evenings(tab) == "500 100 700 300 Dry Dry Water"
+    expect desk.send(Server.requests.one(id)) == detail
+    expect desk.send(Server.tankers.list()) == homes and desk.send(Server.queue.list()) == queued
+    tab.click("Change the booking")
+    expect tab.value("Liters") == "1000"
+      and form_says(tab) == ["Leaves 2 dry days, from Fri, Mar 5"]
+  })
+}
+
+test "the form has a line just for what would be saved, and it's the one that the booking gets"
+    with test_tabs {
+  play(() => {
+    Opening { desk, id, .. } = opening()
+    tab = desk.open_tab("/requests/{id}")
+    tab.click("Book a load")
+    expect form_says(tab) == ["Leaves no dry day"]
+    for refused in ["", "0", "-5", "12.5", "lots", "2001", "100001"] {
+      tab.type("Liters", "1200")
+      tab.type("Liters", refused)
+      expect form_says(tab).is_empty()
+      tab.click("Save")
+      expect tab.value("Liters") == refused and bookings(tab).is_empty()
+    }
+
+    tab.type("Liters", "0")
+    tab.click("Save")
+    expect tab.has_text(css("dialog"), "Enter from 1 to 100,000 liters.")
+    tab.type("Liters", "2000")
+    expect form_says(tab) == ["Leaves no dry day"]
+    tab.type("Liters", " 1,199 ")
+    expect form_says(tab) == ["Leaves 1 dry day, from Sat, Mar 6"]
+    tab.click("Save")
+    expect bookings(tab) == ["1,199 liters booked for Thu, Mar 4"]
+    expect leaves(tab) == ["Leaves 1 dry day, from Sat, Mar 6"]
+  })
+}
+
+test "an open form's line follows the figures, and goes once its day has passed" with test_tabs {
+  play(() => {
+    Opening { desk, huda, id, .. } = opening()
+    wait(11h + 59m)
+    tab = desk.open_tab("/requests/{id}")
+    tab.click("Book a load")
+    record(huda, id, 200)
+    wait(5s)
+    expect tab.value("Liters") == "1000" and tab.value("Day of delivery") == "{march(5)}"
+    expect form_says(tab) == ["Leaves no dry day"]
+    tab.type("Day of delivery", "Today")
+    expect form_says(tab) == ["Leaves 2 dry days, from Fri, Mar 5"]
+    wait(70s)
+    expect form_says(tab).is_empty()
+    tab.click("Save")
+    expect tab.has_text(css("dialog"), "Choose one of the options.") and bookings(tab).is_empty()
+
+    // What she has typed stays, whatever the home then needs.
+    tab.type("Day of delivery", "Thu, Mar 4")
+    tab.type("Liters", "500")
+    expect form_says(tab) == ["Leaves 1 dry day, from Sat, Mar 6"]
+    record(huda, id, 500)
+    wait(5s)
+    expect tab.value("Liters") == "500" and tab.value("Day of delivery") == "{march(4)}"
+    expect form_says(tab) == ["Leaves no dry day"]
+  })
+}
+
+test "the line, the box and the form are in Arabic, and the form reads Arabic digits"
+    with test_tabs {
+  play(() => {
+    Opening { desk, id, .. } = opening()
+    book_for(desk, id, 500, 4)
+    tab = desk.open_tab("/requests/{id}?lang=ar")
+    expect leaves(tab) == ["يبقى معه يومان بلا ماء، بدءًا من الجمعة 5 مارس"]
+    tab.click("مع الحمولة المحجوزة")
+    tab.click("تعديل الحجز")
+    tab.type("اللترات", "١٢٠٠")
+    expect form_says(tab) == ["لا يبقى معه أي يوم بلا ماء"]
+  })
+}

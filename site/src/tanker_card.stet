@@ -8,7 +8,7 @@ import ../../share/tanker { Booking }
 import ../../src/requests { Detail }
 import ../../src/tankers
 import ./layout { Field, SaveOrCancel }
-import ./request_card { BookingLine }
+import ./request_card { BookingLine, DryDaysLeft }
 import ./words { Sentence }
 
 pub view TankerCard(detail: Detail) {
@@ -72,6 +72,19 @@ view BookingDialog(home: Forecast, booked: Booking?, on.choose: Booking, on.clos
     else => @load?.day else home.today
   }
 
+  var liters = @first_liters  // It's none while the field's text doesn't fit.
+  var day = @first_day
+  var has_typed_liters = false
+  var has_chosen_day = false
+
+  // Each field keeps up with the home until she changes it.
+  task follow_the_home {
+    restart on (@first_liters, @first_day)
+
+    if not @has_typed_liters { @liters = @first_liters }
+    if not @has_chosen_day { @day = @first_day }
+  }
+
   fn choose(booking: Booking) {
     await on.choose(booking)
     await on.close()
@@ -85,19 +98,27 @@ view BookingDialog(home: Forecast, booked: Booking?, on.choose: Booking, on.clos
       <Field
         label={translate("Liters")}
         name="liters"
-        value={@first_liters}
+        value={edit @liters}
+        on.input={@has_typed_liters = true}
         inputmode="numeric"
         required
       />
       <div>
         <label>
           {translate("Day of delivery")}
-          <select name="day" value={@first_day}>
-            for day in home.days() {
-              <option value={day}>{words.day(day, home.today)}</option>
+          <select name="day" value={edit @day} on.input={@has_chosen_day = true}>
+            for choice in home.days() {
+              <option value={choice}>{words.day(choice, home.today)}</option>
             }
           </select>
         </label>
+      </div>
+      // It keeps its room when it's empty, so that the form doesn't jump as she types.
+      <div role="status" style.min-height="1lh">
+        if @liters is some(liters) {
+          booking = Booking { liters, day: @day }
+          if booking.fault(home) is none { <DryDaysLeft booking={booking} home={home}/> }
+        }
       </div>
       <SaveOrCancel on.cancel={on.close()}/>
     </form>
