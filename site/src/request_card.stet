@@ -9,10 +9,10 @@ import ./outlook { Milestones }
 import ./tank_gauge { TankGauge }
 import ./words { Sentence }
 
-table Say                 | text: Literal? {
-  place(number: Int)      | `Number {number, number} in the queue`
-  visit_costs(count: Int) | `Waiting until then costs {count, plural, one {# dry day} other {# dry days}}`
-  leaves_none | `Leaves no dry day`
+table Say                       | text: Literal? {
+  place(number: Int)            | `Number {number, number} in the queue`
+  visit_costs(count: Int)       | `Waiting until then costs {count, plural, one {# dry day} other {# dry days}}`
+  leaves_none                   | `Leaves no dry day`
   leaves(count: Int, day: Text) | `Leaves {count, plural, one {# dry day} other {# dry days}}, from <date>{day}</date>`
 }
 
@@ -56,6 +56,7 @@ pub view BookingLine(request: Summary, shows_dry_days: Bool = false) {
 // What a load will do. A booking that was missed has no such line.
 pub view DryDaysLeft(booking: Booking, home: Forecast) {
   left = booking.dry_days_left(home) else return
+
   if left.first() is some(first) {
     <div class="leaves danger">
       <Sentence parts={say_parts(:leaves(left.size, words.date(first)))}/>
