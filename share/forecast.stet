@@ -103,22 +103,29 @@ pub fn Forecast.is_dry(self, day: Day, repair: Day? = none, booked: Booking? = n
 }
 
 // The sums above agree with living through the days one at a time.
-pub proof fn follows_from_the_day_before(home: Forecast, day: time.DayNumber, repair: Day?) {
+pub proof fn follows_from_the_day_before(
+  home: Forecast,
+  day: time.DayNumber,
+  repair: Day?,
+  booked: Booking?,
+) {
   require day >= home.today
 
-  spec morning = if day == home.today {
+  spec overnight = if day == home.today {
     home.figures.water_left
   } else {
-    home.water_after(day - 1, repair)
+    home.water_after(day - 1, repair, booked)
   }
 
+  spec delivered = if booked is some(booking) and booking.day == day { booking.liters } else { 0 }
+  spec morning = min(overnight + delivered, home.figures.tank_size)
   spec is_mended = repair is some(made) and made < day
   spec needed = home.figures.daily_use + if is_mended { 0 } else { home.figures.daily_loss }
   spec is_piped = day < home.tank_from
   spec had_come = day == home.today and home.figures.is_after_water
   spec after_water = if had_come { morning } else { home.figures.tank_size }
-  claim home.is_dry(day, repair) == (not is_piped and morning < needed)
-  claim home.water_after(day, repair)
+  claim home.is_dry(day, repair, booked) == (not is_piped and morning < needed)
+  claim home.water_after(day, repair, booked)
     == if is_piped { after_water } else { max(0, morning - needed) }
 }
 
@@ -143,7 +150,7 @@ pub proof fn hides_no_dry_day(
   decreases day - stops
 
   if day > stops { hides_no_dry_day(home, reading, schedule, stops, day - 1) }
-  follows_from_the_day_before(home, day, none)
+  follows_from_the_day_before(home, day, none, none)
 }
 
 pub fn Forecast.dry_days(self, repair: Day? = none) -> Int {

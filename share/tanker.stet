@@ -122,8 +122,64 @@ pub fn Booking.is_missed(self, home: Forecast) -> Bool { @day < home.today }
 
 // The days until the next water that are dry even with this load, or none if it was missed.
 pub fn Booking.dry_days_left(self, home: Forecast) -> List<Day>? {
+  claim (result is none) == (@day < home.today)
+
+  // They're just the days that the chart shows dry, with this load and no repair, once and in
+  // order.
+  claim if result is some(left) {
+    every day: Day {
+      left.has(day) == (home.tank_from <= day < home.next_water and home.is_dry(day, none, self))
+    }
+  }
+
+  claim if result is some(left) {
+    every i in 1..left.size { left[i - 1] < left[i] }
+  }
+
+  // A load never adds a dry day, and one that comes with the next water or after it saves none.
+  claim if result is some(left) {
+    every day in left { home.is_dry(day) }
+  }
+
+  claim if result is some(left) and @day >= home.next_water {
+    every day in home.today..home.next_water { left.has(day) == home.is_dry(day) }
+  }
+
   if @is_missed(home) { return none }
+  prove every day in home.today..home.next_water { home.days()[day - home.today] == day }
   home.days().filter(day => home.is_dry(day, booked: self))
+}
+
+// No home is promised water that it won't have. If the load is delivered as it was booked, each
+// `day` goes just as the line and the chart said. This follows the tank itself, and not the
+// forecast.
+pub proof fn does_what_it_says(
+  home: Forecast,
+  reading: Reading,
+  schedule: Schedule,
+  booking: Booking,
+  day: time.DayNumber,
+) {
+  require time.DayNumber.of(reading.day) is not none and reading.day <= home.today
+  require home.is_for(reading, schedule, home.today)
+  require home.today <= booking.day < home.next_water and home.tank_from <= day < home.next_water
+
+  spec morning = if day < booking.day {
+    reading.water_on(day, schedule)
+  } else {
+    reading.topped_up(booking.liters, booking.day, schedule).water_on(day, schedule)
+  }
+
+  spec left = morning - reading.figures.daily_use - reading.figures.daily_loss
+  claim home.is_dry(day, none, booking) == (left < 0)
+  claim home.water_after(day, none, booking) == max(0, left)
+
+  is_the_mornings_water(home, reading, schedule, day)
+  if day >= booking.day {
+    spec start = max(booking.day, home.tank_from)
+    is_the_mornings_water(home, reading, schedule, start)
+    tank.runs_down(reading.topped_up(booking.liters, booking.day, schedule), schedule, start, day)
+  }
 }
 
 pub data DayTotal { key day: Day, liters: Int }
