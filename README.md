@@ -2,7 +2,7 @@
 
 A request desk for a women's plumbing cooperative in Jordan, in Arabic and English. Customers report a leak with rough figures for their roof tank. The app works out how many dry days each home faces before its next turn of piped water, ranks the queue by that, and shows the last day on which a repair prevents them. Plumbers take jobs, plan visits and correct the figures. The dispatcher keeps each neighborhood's water days, and enters the requests that come by phone.
 
-A home that faces dry days is shown the load that it needs from a tanker, and a repaired home is followed until its next water. The dispatcher books loads and has them all on the Tankers page. She or the customer records each delivery.
+A home that faces dry days is shown the load that it needs from a tanker, and a repaired home is followed until its next water. The dispatcher books loads and has them all on the Tankers page. Each booking says what dry days it leaves, and the request's chart can show its water. She or the customer records each delivery.
 
 The ranking trusts the figures it's given. A customer can replace them whenever no plumber has the job, even after a correction, so each request shows whose figures it has.
 
@@ -22,6 +22,7 @@ NOTES.md has the rules and the open questions. In the code, start with share/for
 | A repair on or before the last day shown leaves no dry day before the next water, and one a day later leaves at least one. Likewise, a repair by the last useful day saves at least one dry day, and a later one saves none. A visit after today is only reckoned to cost nothing if it leaves just the dry days that going now would | How many days going now saves and waiting costs, and when a visit is marked late |
 | A repair takes its day's loss from the tank unless that's a water day, and nothing leaks after it. That leaves just the dry days that the forecast had shown for a repair that day. The home then waits for the next water that a forecast on that day shows | That marking a repair saves today as its day, and what reopening does |
 | A home has a load just if it faces dry days and a full tank covers a day. It's for the first dry day, fits in the tank then, and lasts until the next water or for as many whole days as fit. Delivered that day, it leaves no dry day through the day it says, and a liter less leaves one | The words that show it |
+| The dry days that a booking is said to leave are just those that the chart's sums give, with that load and no repair, each once and in order. Only a missed booking has no such answer. A load never adds a dry day, and one from the next water on saves none. With a load and any repair, each evening's water follows from the day before. If the load is delivered as booked and nothing else changes, the tank goes just as was shown | That the line and the chart draw those sums, that the form's line follows its fields and goes when they'd be refused, and that checking the box or typing saves nothing |
 | The Tankers page gets each open or followed home that faces dry days or has a booking, once, and no other. They're in the queue's order, each with its own forecast and booking | The liters booked for each day |
 | A booking changes nothing that a forecast or a rank goes by. It's late or not needed just when NOTES.md says. A delivery adds its liters to today's water up to the tank's size, and leaves the other figures, whose they are, and the job. It's only saved against the request's latest version, and makes a new one, so two from the same screen can't both count | The limits on a booking's liters and day, that bookings and deliveries are refused at a home that's neither open nor followed, and that the page sends the version that was seen |
 | The next water is the first day of the next turn, however far off that is, or tomorrow if today and the seven days after it all have water. No water day is dry, and each other day before the next water is dry just if the tank can't cover it. Changing one day changes no other. New usual days leave the past 70 days alone, and the day that last filled each tank | Which dates the usual days fall on, and that the dispatcher's changes are saved |
@@ -34,7 +35,7 @@ The proofs cover calls that return, and trust Stet's store. The address's proof 
 
 Four rules are checked at each change, and not proved: only the dispatcher sets someone else's name, whoever has a job is still a plumber, a request's neighborhood exists, and a neighborhood with requests isn't removed.
 
-Nothing about the screens is proved. Tests open them as several people at once, and try stale screens, races, lost replies and restarts. One measures the queue on a phone, and needs Chromium. They also see that an address leaves the open screens of someone who may no longer have it.
+Nothing about the screens is proved. Tests open them as several people at once, and try stale screens, races, lost replies and restarts. Three need Chromium, to measure the queue and the header on a phone, and the dates on the Tankers page. They also see that an address leaves the open screens of someone who may no longer have it.
 
 No native speaker has checked the Arabic, which is in site/catalogs/ar.json. The mail for accounts is in English.
 
