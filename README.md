@@ -11,29 +11,34 @@ The ranking trusts the figures it's given. A customer can replace them whenever 
 
 That account is the dispatcher. Add a neighborhood under Water days, and invite plumbers under People. Anyone can join as a customer, with a code that's mailed to them, and `stet run` prints the mail. Dispatchers can rename anyone, and demote or disable each other. Both commands need Node 22.15 or later.
 
-NOTES.md has the rules and the open questions. In the code, start with share/forecast.stet, share/repair.stet and share/tanker.stet for the sums, src/state.stet for the saved data and its rules, and src/access.stet for who may see and do what. The screens are in site/src/.
+NOTES.md has the rules and the open questions, and REVIEWS.md has what the last review found. In the code, start with share/forecast.stet, share/repair.stet and share/tanker.stet for the sums, src/state.stet for the saved data and its rules, and src/access.stet for who may see and do what. The screens are in site/src/.
 
 ## What's proved, and what's only tested
 | Proved | Only tested |
 |-|-|
-| Plumbers and the dispatcher, and nobody else, get the queue. It has each open request once, with a forecast from its own saved figures and water days. A home facing more dry days is above one facing fewer, and a tie goes to the tank that empties sooner, and then to the lower number. A request's place is its position in that queue | That a report or a correction saves the figures that were typed, and that requests are numbered by age |
+| Plumbers and the dispatcher, and nobody else, get the queue. It has each open request once, with a forecast from its own saved figures and water days. A home facing more dry days is above one facing fewer, and a tie goes to the tank that empties sooner, and then to the lower number. A request's place is its position in that queue | That a report or a correction saves the figures and address that were typed, and that requests are numbered by age |
 | My jobs has just the plumber's own jobs, in the same order. A customer's list has just their own requests. Those, and a request's page, have the same forecasts as the queue | That a customer's list is newest first |
-| Projected water is never below zero or above the tank's size. Each day's water follows from the day before, all the way from the reading, however old that is. Water that has been and gone doesn't fill the tank again, and any later water day does | What day it is in Jordan, and when the box for today's water is offered and saved |
-| A repair on or before the last day shown leaves no dry day before the next water, and one a day later leaves at least one. Likewise, a repair by the last useful day saves at least one dry day, and a later one saves none. A visit after today is only reckoned to cost nothing if it leaves just the dry days that going now would | How many days going now saves and waiting costs, and when a visit is marked late |
-| A repair takes its day's loss from the tank unless that's a water day, and nothing leaks after it. That leaves just the dry days that the forecast had shown for a repair that day. The home then waits for the next water that a forecast on that day shows | That marking a repair saves today as its day, and what reopening does |
-| A home has a load just if it faces dry days and a full tank covers a day. It's for the first dry day, fits in the tank then, and lasts until the next water or for as many whole days as fit. Delivered that day, it leaves no dry day through the day it says, and a liter less leaves one | The words that show it |
-| The dry days that a booking is said to leave are just those that the chart's sums give, with that load and no repair, each once and in order. Only a missed booking has no such answer. A load never adds a dry day, and one from the next water on saves none. With a load and any repair, each evening's water follows from the day before. If the load is delivered as booked and nothing else changes, the tank goes just as was shown | That the line and the chart draw those sums, that the form's line follows its fields and goes when they'd be refused, and that checking the box or typing saves nothing |
+| Projected water is never below zero or above the tank's size. Each day's water follows from the day before, back to the latest figures, however old they are. Water that has been and gone doesn't fill the tank again, and any later water day does | What day it is in Jordan, and when the box for today's water is offered and saved |
+| A repair on or before the last day shown leaves no dry day before the next water, and one a day later leaves at least one. Likewise, a repair by the last useful day saves at least one dry day, and a later one saves none. Waiting for a later visit is only said to cost nothing if it leaves the same dry days as going now | How many days going now saves and waiting costs, and when a visit is marked late |
+| A repair takes its day's loss from the tank unless that's a water day, and nothing leaks after it. The home is left with the dry days that were forecast for a repair on that day. Unless its water days change, it waits for the same next water | That marking a repair saves today as its day, and what reopening does |
+| A load is worked out for each home that faces dry days, unless a full tank can't cover one day, and for no other. It's for the first dry day, fits in the tank then, and lasts until the next water or for as many whole days as fit. Delivered that day, it leaves no dry day through the day it says, and a liter less leaves one | The words that show it |
+| Unless a booking was missed, the dry days that it leaves are the same as those worked out for the chart, with that load and no repair. A load never adds a dry day, and one that comes on or after the next water saves none. With a load and any repair, each evening's water follows from the day before. If the load comes as booked and nothing else changes, the home's later forecasts have the water that was shown | That the line and the chart show those numbers, that the form's line follows its fields and goes when they'd be refused, and that checking the box or typing saves nothing |
 | The Tankers page gets each open or followed home that faces dry days or has a booking, once, and no other. They're in the queue's order, each with its own forecast and booking | The liters booked for each day |
-| A booking changes nothing that a forecast or a rank goes by. It's late or not needed just when NOTES.md says. A delivery adds its liters to today's water up to the tank's size, and leaves the other figures, whose they are, and the job. It's only saved against the request's latest version, and makes a new one, so two from the same screen can't both count | The limits on a booking's liters and day, that bookings and deliveries are refused at a home that's neither open nor followed, and that the page sends the version that was seen |
-| The next water is the first day of the next turn, however far off that is, or tomorrow if today and the seven days after it all have water. No water day is dry, and each other day before the next water is dry just if the tank can't cover it. Changing one day changes no other. New usual days leave the past 70 days alone, and the day that last filled each tank | Which dates the usual days fall on, and that the dispatcher's changes are saved |
+| Making or changing a booking leaves the home's forecast and rank as they were. It's marked late or not needed just when NOTES.md says | The limits on a booking's liters and day |
+| A delivery adds its liters to today's water up to the tank's size, and leaves the other figures, whose they are, and the job. It's refused if the request has changed since the version that was seen, so two that are sent at once can't both count. Someone who opens the page later can still record the same water again | That the page sends the version that was seen, and that bookings and deliveries are refused at a home that's neither open nor followed |
+| The next water is the first day of the next turn, however far off that is, or tomorrow if today and the seven days after it all have water. No water day is dry. Any other day before the next water is dry if the tank can't cover it, and only then. Adding or canceling one day changes no other. Changing the usual days changes neither the past 70 days nor the day that last filled each tank | Which dates the usual days fall on, and that the dispatcher's changes are saved |
 | A request's saved address is sent to its customer, the dispatcher and the plumber who has the job. For anyone else, no reply, refusal or saved change depends on it. Reporting or changing an address copies it into no other table | That sign-in finds the right person, that the dispatcher's exports refuse everyone else, and that joining and the other password calls give nothing away |
-| A request's summary doesn't depend on whose home it is. Given its events, its history names whoever did a plumber's or a dispatcher's work, and otherwise never names the customer | That no whole reply gives away whose home it is, even a plumber's or a dispatcher's |
-| No mutation lets anyone but a dispatcher change a name that a history shows, and no other name makes a difference to a history | That a plumber whom no history names yet is refused too, and that dispatchers and other customers can rename themselves |
-| No mutation can break the other rules that NOTES.md says must always hold: who takes a job, who changes what, who books a load or records a delivery, what ends a booking, a customer's daily limit, and that each change adds a lasting event under its maker's account | The finer permissions, such as who may cancel, an event's time and details, that allowed changes go through, and all that's done to accounts and invitations |
+| A request's entry in the queue doesn't depend on which account is its customer's. Its history names whoever did a plumber's or a dispatcher's work, and otherwise never names the customer | That a request's page is given that history, and that nothing else in a reply gives away whose home it is, even a plumber's or a dispatcher's |
+| Only a dispatcher can change a name that a history shows | That a plumber whom no history names yet can't rename herself either, and that dispatchers and other customers can |
+| A plumber takes a job herself, and only while it's waiting. Otherwise only its customer, its plumber and the dispatcher change a request, and only its customer and the dispatcher change its address. Nobody reports in another's name, and no request is deleted or moved. Only the dispatcher changes neighborhoods | The finer permissions, such as who may cancel or correct, that allowed changes go through, and all that's done to accounts and invitations |
+| Only the dispatcher books, changes or cancels a load, and only she and the home's customer record a delivery. A booking otherwise ends only with a delivery or a canceled request | That each of these is entered in the history as what it is, since the proof goes by those entries |
+| Each change to a request's figures, job or booking adds a line to its history, under the account that made it. No line is ever changed or removed, and a customer adds at most 50 in a day | That a change to the address, name, phone or note adds a line, and so counts among the 50. Also each line's time and details |
 
-The proofs cover calls that return, and trust Stet's store. The address's proof is in src/privacy.stet, and covers the exports that are listed there, but not how long they take. A new export that reads an address won't compile until src/main.stet allows it.
+The proofs trust Stet's store, and don't show that a call finishes. The address's proof is in src/privacy.stet, and covers the exports that are listed there, but not how long they take. A new export that reads an address won't compile until src/main.stet allows it.
 
 Four rules are checked at each change, and not proved: only the dispatcher sets someone else's name, whoever has a job is still a plumber, a request's neighborhood exists, and a neighborhood with requests isn't removed.
+
+Canceling a booking should leave the home's forecast and rank alone, but that's neither proved nor tested.
 
 Nothing about the screens is proved. Tests open them as several people at once, and try stale screens, races, lost replies and restarts. Three need Chromium, to measure the queue and the header on a phone, and the dates on the Tankers page. They also see that an address leaves the open screens of someone who may no longer have it.
 
