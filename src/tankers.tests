@@ -193,6 +193,78 @@ test "deliveries count among a customer's 50 changes" {
   })
 }
 
+// ## Water days that change after a delivery
+
+fn set_water(desk: TestClient, neighborhood_id: Str, day: Int, has_water: Bool) {
+  desk.send(Server.neighborhoods.set_day(neighborhood_id, march(day), has_water))
+}
+
+test "a missed water day that's canceled after a delivery no longer fills the tank" with test_tabs {
+  play(() => {
+    Opening { desk, huda, marka, id } = opening()
+    wait(168h)
+    record(huda, id, 500)
+    expect outlook(huda, id) == (2_000, 2, load(1_000, 12, 13))
+    lines = huda.send(Server.requests.one(id)).history
+
+    set_water(desk, marka, 7, false)
+    expect outlook(huda, id) == (500, 5, load(2_000, 9, 12))
+    for page in ["/queue", "/tankers", "/requests/{id}"] {
+      expect desk.open_tab(page).is_visible("5 dry days")
+    }
+
+    tab = huda.open_tab("/requests/{id}")
+    expect tab.is_visible("About 500 liters in the tank today")
+    expect tab.texts(css(".source"))
+      == ["Estimated by the customer on Mon, Mar 1. A tanker's water was added on Mon, Mar 8."]
+    tab.click("Correct the figures")
+    expect tab.value("Water left (liters)") == "500"
+
+    set_water(desk, marka, 7, true)
+    expect outlook(huda, id) == (2_000, 2, load(1_000, 12, 13))
+    expect huda.send(Server.requests.one(id)).history == lines
+  })
+}
+
+test "each delivery counts on its own day, even after a restart" {
+  play(() => {
+    Opening { desk, huda, marka, id } = opening()
+    wait(168h)
+    record(huda, id, 500)
+    wait(24h)
+    record(huda, id, 1_200)
+    kill()
+    start([])
+    set_water(desk, marka, 7, false)
+    expect outlook(huda, id) == (1_200, 3, load(1_300, 11, 13))
+  })
+}
+
+test "a correction stands as given, whatever becomes of the water days before it" {
+  play(() => {
+    Opening { desk, huda, marka, id } = opening()
+    wait(168h)
+    typed = Edit.of(figures(2_000, 200, 300), figures(700, 200, 300))
+    _ = huda.send(Server.corrections.correct(id, typed))
+    record(huda, id, 500)
+    expect outlook(huda, id) == (1_200, 4, load(1_800, 10, 13))
+    set_water(desk, marka, 7, false)
+    expect outlook(huda, id) == (1_200, 4, load(1_800, 10, 13))
+  })
+}
+
+test "a water day that's added after a repair and a delivery fills the tank" {
+  play(() => {
+    Opening { desk, huda, marka, id } = opening()
+    wait(72h)
+    take_and_repair(plumber("Rana"), id)
+    record(huda, id, 100)
+    expect outlook(huda, id) == (100, 3, load(500, 4, 6)) and listed(desk) == [(1, 3)]
+    set_water(desk, marka, 3, true)
+    expect outlook(huda, id) == (1_800, 0, Need.no_load) and listed(desk).is_empty()
+  })
+}
+
 // ## Bookings
 
 test "a booking has to fit the tank and come before the next water, and changes no forecast" {
