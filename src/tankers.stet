@@ -3,6 +3,7 @@ import calls { Seen }
 import server/backend { Now, Staff, Tx, User }
 import ../share/days { Day }
 import ../share/repair { Repair }
+import ../share/supply { Schedule }
 import ../share/tank { Figures, Reading, SomeLiters }
 import ../share/tanker { Booking }
 import ./access
@@ -127,13 +128,15 @@ export mutation deliver(
       and db.requests.row(seen.value.id)?.revision == seen.value.revision + 1
   }
 
-  // The forecast then starts from just the reading that `tanker.is_just_enough` is about.
+  // Whatever the water days are, now or later, the forecast then starts from just the reading that
+  // `tanker.is_just_enough` is about. So it doesn't matter if one is changed before this or after.
   claim if succeeds {
     (old db).requests.row(seen.value.id) is some(was)
       and db.requests.row(seen.value.id) is some(saved)
-      and db.neighborhoods.row(was.neighborhood_id) is some(place)
-      and saved.reading_in_force(place.schedule) == was.reading_in_force(place.schedule)
-        .topped_up(liters, jordan.today(tx.now), place.schedule)
+      and (every schedule: Schedule {
+        saved.reading_in_force(schedule)
+          == was.reading_in_force(schedule).topped_up(liters, jordan.today(tx.now), schedule)
+      })
       and saved.reading.figures.daily_loss == was.reading.figures.daily_loss
       and saved.estimated_by == was.estimated_by
       and saved.status == was.status

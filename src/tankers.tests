@@ -1,4 +1,5 @@
 import calls { Edit }
+import random
 import tasks
 import test_tabs { BrowserTab, css }
 import server/scenarios { TestClient, becomes_true, kill, start, wait }
@@ -262,6 +263,92 @@ test "a water day that's added after a repair and a delivery fills the tank" {
     expect outlook(huda, id) == (100, 3, load(500, 4, 6)) and listed(desk) == [(1, 3)]
     set_water(desk, marka, 3, true)
     expect outlook(huda, id) == (1_800, 0, Need.no_load) and listed(desk).is_empty()
+  })
+}
+
+type Fact = came(Int) | mended | leaks_again
+
+// Home A as NOTES.md tells it, with days of March. It shares no sums with the program.
+data Diary {
+  today: Int = 1,
+  water_days: Set<Int>,
+  given: (Int, Figures) = (1, figures(1_800, 200, 300)),
+  since: List<(Int, Fact)> = [],
+}
+
+fn Diary.water(self) -> Int {
+  (first_day, given) = @given
+  var water = Int(given.water_left), loss = 300
+  for day in first_day..=@today {
+    for (_, fact) in @since.filter(it => it.0 == day) {
+      match fact {
+        :came(liters) => water = min(water + liters, 2_000)
+        :mended => {
+          if not @water_days.has(day) { water = max(0, water - loss) }
+          loss = 0
+        }
+        :leaks_again => loss = 300
+      }
+    }
+
+    if day == @today { break }
+    if not @water_days.has(day) {
+      water = max(0, water - 200 - loss)
+    } else if not (day == first_day and given.is_after_water) {
+      water = 2_000
+    }
+  }
+
+  water
+}
+
+// A repair that no delivery has followed is forgotten.
+fn Diary.reopen(edit self) {
+  (day, latest) = @since.last() else panic("only a repaired home is reopened")
+  if latest is :mended { _ = @since.pop() } else { @since.push((day, :leaks_again)) }
+}
+
+test "a home's water follows from all that has happened, by the water days as they now stand" {
+  set_time_limit(3m)
+  play(() => {
+    (Opening { desk, marka, id, .. }, rana) = (opening(), plumber("Rana"))
+    var diary = Diary { water_days: Set.of(List.filled_by(30, week => 7 * week)) }
+    var dice = random.new(each(1..=8))
+    for _ in 0..100 {
+      detail = desk.send(Server.requests.one(id))
+      match dice.below(10) {
+        0..=2 => {
+          wait(24h)
+          diary.today += 1
+        }
+        3..=5 => if detail.allowed.has(:deliver) {
+          liters = 1 + dice.below(900)
+          record(desk, id, liters)
+          diary.since.push((diary.today, :came(liters)))
+        }
+        6 => if detail.allowed.has(:reopen) {
+          desk.send(Server.requests.reopen(as_seen(desk, id)))
+          diary.reopen()
+        } else {
+          take_and_repair(rana, id)
+          diary.since.push((diary.today, :mended))
+        }
+        7 => if detail.allowed.has(:correct) {
+          is_after_water = diary.water_days.has(diary.today) and dice.below(3) > 0
+          given = Figures { ..figures(dice.below(2_001), 200, 300), is_after_water }
+          typed = Edit.of(detail.summary.forecast.figures, given)
+          _ = desk.send(Server.corrections.correct(id, typed))
+          (diary.given, diary.since) = ((diary.today, given), [])
+        }
+        else => {
+          day = diary.today - dice.below(4)
+          if not diary.water_days.swap_remove(day) { diary.water_days.add(day) }
+          set_water(desk, marka, day, diary.water_days.has(day))
+        }
+      }
+
+      expect outlook(desk, id).0 == diary.water()
+    }
   })
 }
 
