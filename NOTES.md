@@ -8,6 +8,8 @@
 ## Rules that must always hold
 - A home facing more dry days always ranks above one facing fewer.
 - Projected water is never below zero or above the tank's size.
+- A home has the same water whether a water day was added or canceled before its deliveries were
+  recorded, or after.
 - The load shown fits in the tank on its day. Delivered then, it leaves no dry day through the day it
   says, and a liter less would leave one.
 - A booking's line counts just the days that the chart shows dry, with the booked load and no repair
@@ -118,9 +120,12 @@
   request. It works together with the choice of a repair's day, which doesn't change the line. It starts
   unchecked, and does so again at midnight, if the next water moves, or for a booking that's made afresh.
 - A delivery is 1 to 100,000 liters that came today, at an open or followed home, booked or not, even
-  while a plumber has the job. They're added to today's water, up to the tank's size, and saved as
-  today's figures. The other figures, whose they are, and today's "been and gone" box stay. The page
-  still says when those were estimated, and adds the day of the delivery.
+  while a plumber has the job. They're added to today's water, up to the tank's size. The other
+  figures, whose they are, and today's "been and gone" box stay. The page still says when those were
+  estimated, and adds the day of the delivery.
+- A home's water follows from its last report or correction, which stands as given, with each delivery
+  since added on its day, by the water days as they now stand. A delivery that an older build saved
+  stands as the sum that it made then.
 - A delivery or a booking is refused if the request has changed since its page was opened. The person
   is told, and can send it again.
 - The history shows each booking, change, cancellation and delivery, with the liters given, even if

@@ -21,8 +21,10 @@ export mutation correct(
   var changed = access.request_for(db, user, id, :correct)
   today = jordan.today(tx.now)
   schedule = neighborhoods.find(db, changed.neighborhood_id).schedule
-  reading = Reading(typed.over(changed.reading.as_of(today, schedule)), today, schedule)
+  shown = changed.reading_in_force(schedule).as_of(today, schedule)
+  reading = Reading(typed.over(shown), today, schedule)
   changed.reading = reading
+  changed.deliveries = []
   changed.estimated_by = access.standing(user, changed)
   history.save(edit db, tx, id, changed, :corrected(reading.figures))
   reading.figures

@@ -1,5 +1,6 @@
 // What's saved about one leak.
 import ../share/days { Day }
+import ../share/delivery { Delivery }
 import ../share/repair { Repair }
 import ../share/supply { Schedule }
 import ../share/tank { Figures, Reading, SomeLiters }
@@ -20,12 +21,13 @@ pub data Request {
   neighborhood_id: Text,
   leak: Leak,
   reported_at: Moment,
-  reading: Reading,
+  reading: Reading,  // The last report or correction.
   estimated_by: Role,
   status: Status = :waiting,
   revision: Int = 0,       // The number of its latest event.
   repair: Repair? = none,  // Older repairs weren't saved here, so those homes aren't followed.
   booking: Booking? = none,
+  deliveries: List<Delivery> = [],  // Since `reading`. Older builds added theirs into that instead.
 }
 
 pub fn Request.is_open(self) -> Bool { @status is :waiting | :taken(_) }
@@ -37,15 +39,27 @@ pub fn Request.is_followed(self, today: Day, schedule: Schedule) -> Bool {
     and (@booking is not none or made.awaits_water(today, schedule))
 }
 
+// The figures after its last report, correction or delivery, which still have the leak.
+pub fn Request.latest_reading(self, schedule: Schedule) -> Reading {
+  claim if @deliveries.is_empty() { result == @reading }
+  claim result.figures.daily_loss == @reading.figures.daily_loss
+
+  delivery.replay(@reading, @deliveries, schedule)
+}
+
+pub fn Request.repair_in_force(self) -> Repair? {
+  if @status is :repaired { @repair } else { none }
+}
+
 // What its forecast starts from.
 pub fn Request.reading_in_force(self, schedule: Schedule) -> Reading {
-  claim if @is_open() { result == @reading }
+  claim if @is_open() { result == @latest_reading(schedule) }
   claim if @status is :repaired and @repair is some(made) {
-    result == made.applied_to(@reading, schedule)
+    result == made.applied_to(@latest_reading(schedule), schedule)
   }
 
-  if @status is :repaired and @repair is some(made) { return made.applied_to(@reading, schedule) }
-  @reading
+  latest = @latest_reading(schedule)
+  if @repair_in_force() is some(made) { made.applied_to(latest, schedule) } else { latest }
 }
 
 pub fn Request.plumber_id(self) -> Text? {

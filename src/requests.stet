@@ -58,13 +58,14 @@ export query one(user: User, now: Now, db: State, id: Text) -> Detail {
   estimate = entries.find_where(it => it.what is :reported(_) | :corrected(_))
     else panic("a history begins with the report")
   has_delivery = entries[..estimate].any(it => it.what is :delivered(_))
+  latest = saved.latest_reading(schedule)
   Detail {
     summary: summarize(db, id, saved, today),
     contact: access.contact(db, user, id),
     estimated_on: jordan.today(entries[estimate].at),
-    delivered_on: if has_delivery { saved.reading.day } else { none },
-    was_after_water: saved.reading.figures.is_after_water,
-    refilled_on: saved.reading.refilled_on(today, schedule),
+    delivered_on: if has_delivery { latest.day } else { none },
+    was_after_water: latest.figures.is_after_water,
+    refilled_on: latest.refilled_on(today, schedule),
     history: entries,
     version: Version { id, revision: saved.revision },
     allowed: access.allowed(user, saved, saved.is_followed(today, schedule)),

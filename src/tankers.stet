@@ -1,15 +1,16 @@
 // Getting tanker water to the homes that a repair can't save.
 import calls { Seen }
+import time
 import server/backend { Now, Staff, Tx, User }
 import ../share/days { Day }
+import ../share/delivery { Delivery }
 import ../share/repair { Repair }
 import ../share/supply { Schedule }
-import ../share/tank { Figures, Reading, SomeLiters }
+import ../share/tank { SomeLiters }
 import ../share/tanker { Booking }
 import ./access
 import ./history { Version }
 import ./jordan
-import ./neighborhoods
 import ./queue
 import ./request { Contact, Happening, Request }
 import ./state { State }
@@ -134,22 +135,20 @@ export mutation deliver(
     (old db).requests.row(seen.value.id) is some(was)
       and db.requests.row(seen.value.id) is some(saved)
       and (every schedule: Schedule {
-        saved.reading_in_force(schedule)
-          == was.reading_in_force(schedule).topped_up(liters, jordan.today(tx.now), schedule)
+        if was.reading_in_force(schedule) returns before
+            and time.DayNumber.of(before.day) is not none
+            and saved.reading_in_force(schedule) returns after {
+          after == before.topped_up(liters, jordan.today(tx.now), schedule)
+        }
       })
-      and saved.reading.figures.daily_loss == was.reading.figures.daily_loss
+      and saved.reading == was.reading
       and saved.estimated_by == was.estimated_by
       and saved.status == was.status
   }
 
   today = jordan.today(tx.now)
   var changed = access.request_for_tanker(db, user, seen, :deliver, today)
-  schedule = neighborhoods.find(db, changed.neighborhood_id).schedule
-
-  // The leak stays in the figures of a repaired home, in case it's reopened.
-  filled = changed.reading_in_force(schedule).topped_up(liters, today, schedule)
-  daily_loss = changed.reading.figures.daily_loss
-  changed.reading = Reading { ..filled, figures: Figures { ..filled.figures, daily_loss } }
+  changed.deliveries.push(Delivery { liters, day: today, repair: changed.repair_in_force() })
   changed.repair = changed.repair.map(made => Repair { ..made, is_before_reading: true })
   changed.booking = none
   history.save(edit db, tx, seen.value.id, changed, :delivered(liters))

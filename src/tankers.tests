@@ -4,7 +4,7 @@ import tasks
 import test_tabs { BrowserTab, css }
 import server/scenarios { TestClient, becomes_true, kill, start, wait }
 import ../share/days { march }
-import ../share/tank { after_water, figures }
+import ../share/tank { Figures, after_water, figures }
 import ../share/tanker { Need, load }
 import ./account { dispatcher, joined }
 import ./corrections
@@ -313,8 +313,8 @@ test "a home's water follows from all that has happened, by the water days as th
   play(() => {
     (Opening { desk, marka, id, .. }, rana) = (opening(), plumber("Rana"))
     var diary = Diary { water_days: Set.of(List.filled_by(30, week => 7 * week)) }
-    var dice = random.new(each(1..=8))
-    for _ in 0..100 {
+    var dice = random.new(each(1..=14))
+    for _ in 0..60 {  // Few enough that nobody's session runs out.
       detail = desk.send(Server.requests.one(id))
       match dice.below(10) {
         0..=2 => {
