@@ -194,6 +194,68 @@ test "deliveries count among a customer's 50 changes" {
   })
 }
 
+// ## A second delivery in one day
+
+const another = "This is another delivery"
+const why_refused = "This home already has a delivery today."
+
+fn deliveries(person: TestClient, id: Str) -> Int {
+  person.send(Server.requests.one(id)).history.count(it => it.what is :delivered(_))
+}
+
+test "a day's second delivery only counts if it's said to be another" with test_tabs {
+  play(() => {
+    Opening { desk, huda, id, .. } = opening()
+    wait(72h)
+    home = huda.open_tab("/requests/{id}")
+    type_delivery(home, "600")
+    expect home.count(css("dialog :is(li, [type=checkbox])")) == 0
+    home.click("Save")
+    home.close()
+
+    wait(2h)
+    office = desk.open_tab("/requests/{id}")
+    type_delivery(office, "600")
+    office.click("Save")
+    expect outlook(huda, id) == (900, 2, load(600, 5, 6)) and deliveries(huda, id) == 1
+    expect office.has_text(css("dialog"), why_refused)
+    expect office.texts(css("dialog li")) == ["600 liters at 12:00 PM"]
+
+    office.click(another)
+    office.click("Save")
+    expect outlook(huda, id) == (1_500, 0, Need.no_load) and deliveries(huda, id) == 2
+    office.click("Record a delivery")
+    expect office.texts(css("dialog li")) == ["600 liters at 12:00 PM", "600 liters at 2:00 PM"]
+    expect not office.is_checked(another)
+    office.close()
+
+    wait(24h)
+    friday = desk.open_tab("/requests/{id}")
+    type_delivery(friday, "100")
+    expect friday.count(css("dialog :is(li, [type=checkbox])")) == 0
+    friday.click("Save")
+    expect deliveries(huda, id) == 3
+  })
+}
+
+test "a form that was open when the delivery was recorded is refused each time" with test_tabs {
+  play(() => {
+    Opening { desk, huda, id, .. } = opening()
+    wait(72h)
+    office = desk.open_tab("/requests/{id}")
+    type_delivery(office, "600")
+    record(huda, id, 600)
+    wait(each(0s, 5s))
+    for _ in 0..2 {
+      office.click("Save")
+      wait(1s)
+      expect outlook(huda, id).0 == 900
+    }
+
+    expect office.has_text(css("dialog"), why_refused) and not office.is_checked(another)
+  })
+}
+
 // ## Water days that change after a delivery
 
 fn set_water(desk: TestClient, neighborhood_id: Str, day: Int, has_water: Bool) {
