@@ -122,7 +122,25 @@ export mutation deliver(
   edit tx: Tx,
   seen: Seen<Version>,
   liters: SomeLiters,
+  is_another: Bool = false,
 ) {
+  // Nobody can tell a second load from the first one recorded again, unless they're told.
+  claim if succeeds and not is_another {
+    every revision: Int {
+      if (old db).history.row((seen.value.id, revision)) is some(event) {
+        event.what is not :delivered(_) or jordan.today(event.at) != jordan.today(tx.now)
+      }
+    }
+  }
+
+  // Each is in the history, for the next one to find.
+  claim if succeeds {
+    db.requests.row(seen.value.id) is some(saved)
+      and db.history.row((seen.value.id, saved.revision)) is some(event)
+      and event.what == :delivered(liters)
+      and event.at == tx.now
+  }
+
   // A second person who saw the same page can't add the same water again.
   claim if succeeds {
     (old db).requests.row(seen.value.id)?.revision == seen.value.revision
