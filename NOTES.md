@@ -33,7 +33,8 @@
 - Only the dispatcher changes neighborhoods and their water days.
 - Only the dispatcher books, changes or cancels a load. Otherwise a booking only ends with a delivery,
   or when its request is canceled.
-- Only a home's customer and the dispatcher record a delivery, and it's never counted twice.
+- Only a home's customer and the dispatcher record a delivery.
+- A request's second delivery of a day counts only if whoever records it says that it's another.
 
 ## Other rules that a user would notice
 ### Who may do what
@@ -128,6 +129,9 @@
   stands as the sum that it made then.
 - A delivery or a booking is refused if the request has changed since its page was opened. The person
   is told, and can send it again.
+- Where a request already has a delivery today, the form lists today's, with their liters and times,
+  and has the box "This is another delivery". Without it, the delivery is refused and nothing is saved.
+  It's unchecked each time that the form opens, and again if one more is listed while it's open.
 - The history shows each booking, change, cancellation and delivery, with the liters given, even if
   the tank couldn't take them all. A booking that ends with a delivery or its request has no line of
   its own.

@@ -1,7 +1,10 @@
 // Each request's record of who did what.
 import server/backend { Tx }
+import ../share/days { Day }
+import ../share/tank { SomeLiters }
 import ./access
 import ./account
+import ./jordan
 import ./request { Event, Happening, Request }
 import ./state { History, Requests, State }
 
@@ -10,6 +13,8 @@ pub data Entry { at: Moment, by: Text?, what: Happening }
 
 // What someone had seen when they decided something.
 pub data Version { id: Text, revision: Int }
+
+pub data Arrival { at: Moment, liters: SomeLiters }
 
 // Saves a request, along with what has just happened to it.
 pub fn save(edit db: State, tx: Tx, id: Str, take changed: Request, take what: Happening) {
@@ -22,6 +27,14 @@ pub fn save(edit db: State, tx: Tx, id: Str, take changed: Request, take what: H
 // Newest first.
 pub fn entries(db: State, id: Str, saved: Request) -> List<Entry> {
   credited(db, db.history.all().under(id).values(), saved.customer_id).reversed()
+}
+
+// The deliveries that were recorded on `day`, oldest first, even if a correction has followed them.
+pub fn arrivals(db: State, id: Str, day: Day) -> List<Arrival> {
+  db.history.all().under(id).values().filter_map(event => {
+    :delivered(liters) = event.what else return none
+    if jordan.today(event.at) == day { Arrival { at: event.at, liters } } else { none }
+  })
 }
 
 // Whether any request's history shows this person's name. It's given just these two tables, so its

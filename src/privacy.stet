@@ -97,7 +97,7 @@ pub type Mutation =
   | readdress(id: Text, typed: Edit<Contact>)
   | book(seen: Seen<Version>, booking: Booking)
   | unbook(Seen<Version>)
-  | deliver(seen: Seen<Version>, liters: SomeLiters)
+  | deliver(seen: Seen<Version>, liters: SomeLiters, is_another: Bool)
 
 // An outsider's reply, and what she saves, are the same wherever the home is.
 pub fn no_mutation_tells(
@@ -120,7 +120,7 @@ pub fn no_mutation_tells(
   prove if mutation is :correct(_, _) { is_same }
   prove if mutation is :book(_, _) { is_same }
   prove if mutation is :unbook(_) { is_same }
-  prove if mutation is :deliver(_, _) { is_same }
+  prove if mutation is :deliver(_, _, _) { is_same }
   prove if mutation is :cancel(_) | :reopen(_) { is_same }
   prove if mutation is :take_job(_) | :plan(_, _) { is_same }
   prove if mutation is :release(_) | :finish(_) { is_same }
@@ -219,7 +219,8 @@ fn send(edit db: State, edit tx: Tx, user: User, mutation: Mutation) -> Reply {
       return :contact(corrections.readdress(user, edit db, edit tx, id, typed))
     :book(seen, booking) => tankers.book(user, edit db, edit tx, seen, booking)
     :unbook(seen) => tankers.unbook(user, edit db, edit tx, seen)
-    :deliver(seen, liters) => tankers.deliver(user, edit db, edit tx, seen, liters)
+    :deliver(seen, liters, is_another) =>
+      tankers.deliver(user, edit db, edit tx, seen, liters, is_another)
   }
 
   :done

@@ -5,7 +5,7 @@ import server/private_rows { Private }
 import ../share/days { Day }
 import ../share/tank { Figures, Reading }
 import ./access { Action }
-import ./history { Entry, Version }
+import ./history { Arrival, Entry, Version }
 import ./jordan
 import ./neighborhoods
 import ./queue
@@ -22,6 +22,7 @@ pub data Detail {
   contact: Contact?,
   estimated_on: Day,
   delivered_on: Day?,  // The latest delivery since then.
+  delivered_today: List<Arrival>,
   was_after_water: Bool,
   refilled_on: Day?,
   history: List<Entry>,
@@ -64,6 +65,7 @@ export query one(user: User, now: Now, db: State, id: Text) -> Detail {
     contact: access.contact(db, user, id),
     estimated_on: jordan.today(entries[estimate].at),
     delivered_on: if has_delivery { latest.day } else { none },
+    delivered_today: history.arrivals(db, id, today),
     was_after_water: latest.figures.is_after_water,
     refilled_on: latest.refilled_on(today, schedule),
     history: entries,

@@ -166,6 +166,13 @@ export mutation deliver(
 
   today = jordan.today(tx.now)
   var changed = access.request_for_tanker(db, user, seen, :deliver, today)
+  if not is_another and not history.arrivals(db, seen.value.id, today).is_empty() {
+    fail calls.invalid(
+      "This home already has a delivery today. If yours is another one, check the box.",
+      field: "is_another",
+    )
+  }
+
   changed.deliveries.push(Delivery { liters, day: today, repair: changed.repair_in_force() })
   changed.repair = changed.repair.map(made => Repair { ..made, is_before_reading: true })
   changed.booking = none

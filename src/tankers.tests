@@ -17,8 +17,8 @@ import ./requests { Opening, as_seen, been_and_gone, opening, report_leak }
 
 with scenarios
 
-fn record(person: TestClient, id: Str, liters: SomeLiters) {
-  person.send(Server.tankers.deliver(as_seen(person, id), liters))
+fn record(person: TestClient, id: Str, liters: SomeLiters, is_another: Bool = false) {
+  person.send(Server.tankers.deliver(as_seen(person, id), liters, is_another))
 }
 
 fn book_for(person: TestClient, id: Str, liters: SomeLiters, day: Int) {
@@ -162,7 +162,8 @@ test "a delivery is refused once a repaired home's next water has come" {
 test "two people record one delivery at once, and it's counted once" {
   play(() => {
     Opening { desk, huda, id, .. } = opening()
-    (both, recording) = ([desk, copy huda], Server.tankers.deliver(as_seen(huda, id), 50))
+    recording = Server.tankers.deliver(as_seen(huda, id), 50, each(false, true))
+    both = [desk, copy huda]
     simulate(only: [], () => {
       replies = tasks.map_index(4, i => both[i % 2].post_call(recording))
       expect replies.count(reply => reply.status() == 200) == 1
@@ -187,9 +188,9 @@ test "deliveries count among a customer's 50 changes" {
   set_time_limit(2m)
   play(() => {
     Opening { desk, huda, id, .. } = opening()
-    for _ in 0..49 { record(huda, id, 1) }
-    expect record(huda, id, 1) fails e and e.message.contains("too many changes")
-    record(desk, id, 1)
+    for _ in 0..49 { record(huda, id, 1, is_another: true) }
+    expect record(huda, id, 1, is_another: true) fails e and e.message.contains("too many changes")
+    record(desk, id, 1, is_another: true)
     expect outlook(huda, id).0 == 1_850
   })
 }
@@ -253,6 +254,63 @@ test "a form that was open when the delivery was recorded is refused each time" 
     }
 
     expect office.has_text(css("dialog"), why_refused) and not office.is_checked(another)
+  })
+}
+
+test "the box is unchecked each time that the form opens, and when one more is listed"
+    with test_tabs {
+  play(() => {
+    Opening { desk, huda, id, .. } = opening()
+    record(huda, id, 50)
+    tab = desk.open_tab("/requests/{id}")
+    type_delivery(tab, "60")
+    tab.click(another)
+    match each("cancel", "reload", "back", "one more") {
+      "cancel" => tab.click("Cancel")
+      "reload" => tab.reload()
+      "back" => {
+        tab.visit("/queue")
+        tab.back()
+      }
+      else => record(huda, id, 60, is_another: true)
+    }
+
+    wait(5s)
+    if not tab.is_visible(another) { tab.click("Record a delivery") }
+    expect not tab.is_checked(another)
+  })
+}
+
+test "a day's deliveries outlast a correction, a repair and a reopening, and end at Jordan's midnight" {
+  play(() => {
+    Opening { desk, huda, marka, id } = opening()
+    record(huda, id, 100)
+    typed = Edit.of(figures(1_900, 200, 300), figures(900, 200, 300))
+    _ = huda.send(Server.corrections.correct(id, typed))
+    take_and_repair(plumber("Rana"), id)
+    huda.send(Server.requests.reopen(as_seen(huda, id)))
+    book_for(desk, id, 1_200, 4)
+    wait(11h + 59m)
+    before = desk.send(Server.requests.one(id))
+    expect record(each(huda, desk), id, 5) fails e and e.message.starts_with(why_refused)
+    expect desk.send(Server.requests.one(id)) == before
+    record(desk, report_leak(desk, marka, figures(900, 200, 100)), 100)
+    wait(1m)
+    record(desk, id, 5)
+  })
+}
+
+test "the list, the box and the refusal are in Arabic" with test_tabs {
+  play(() => {
+    Opening { desk, id, .. } = opening()
+    record(desk, id, 600)
+    tab = desk.open_tab("/requests/{id}?lang=ar")
+    tab.click("تسجيل وصول الماء")
+    tab.type("اللترات التي وصلت اليوم", "٦٠٠")
+    tab.click("حفظ")
+    expect tab.texts(css("dialog li")) == ["600 لتر في الساعة 12:00 م"]
+    expect tab.is_visible("هذه حمولة أخرى") and tab.has_text(css("dialog"), "سبق تسجيل وصول ماء")
+    expect not tab.texts(css("dialog form"))[0].bytes.any(byte => byte is 'a'..='z')
   })
 }
 
@@ -385,7 +443,7 @@ test "a home's water follows from all that has happened, by the water days as th
         }
         3..=5 => if detail.allowed.has(:deliver) {
           liters = 1 + dice.below(900)
-          record(desk, id, liters)
+          record(desk, id, liters, is_another: true)
           diary.since.push((diary.today, :came(liters)))
         }
         6 => if detail.allowed.has(:reopen) {

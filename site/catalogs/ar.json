@@ -358,6 +358,10 @@
   "text: The delivery": "وصول الماء",
   "text: Liters that came today": "اللترات التي وصلت اليوم",
   "text: They're added to the water in the tank, up to its size.": "تُضاف إلى ماء الخزان في حدود سعته.",
+  "text: Already recorded today": "ما سُجّل وصوله اليوم",
+  "text: This is another delivery": "هذه حمولة أخرى",
+  "text: This home already has a delivery today. If yours is another one, check the box.": "سبق تسجيل وصول ماء إلى هذا البيت اليوم. إن كانت هذه حمولة أخرى فيُرجى تحديد المربع.",
+  "site/src/tanker_card.Say.arrival: {liters, plural, one {# liter} other {# liters}} at {time}": "{liters, plural, one {لتر واحد} two {لتران} few {# لترات} many {# لترًا} other {# لتر}} في الساعة {time}",
   "text: OK": "حسنًا",
   "text: Notifications": "الإشعارات",
   "text: This browser is too old for this page, so parts of it may not work.": "هذا المتصفح قديم، فقد لا تعمل أجزاء من الصفحة.",

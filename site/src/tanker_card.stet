@@ -1,15 +1,23 @@
 // The water that a home needs from a tanker, what has been booked, and what has come.
 import calls
+import locale
 import messages { translate }
 import widgets/dialog
 import ../../share/forecast { Forecast }
 import ../../share/tank { SomeLiters }
 import ../../share/tanker { Booking }
+import ../../src/history { Arrival }
 import ../../src/requests { Detail }
 import ../../src/tankers
 import ./layout { Field, SaveOrCancel }
 import ./request_card { BookingLine, DryDaysLeft }
 import ./words { Sentence }
+
+table Say                          | text: Literal? {
+  arrival(liters: Int, time: Text) | `{liters, plural, one {# liter} other {# liters}} at {time}`
+}
+
+Say is translated
 
 pub view TankerCard(detail: Detail) {
   live home = detail.summary.forecast
@@ -53,7 +61,8 @@ pub view TankerCard(detail: Detail) {
     }
     if @is_recording {
       <DeliveryDialog
-        on.record={await Server.tankers.deliver(@decision.seen, value)}
+        earlier={detail.delivered_today}
+        on.record={await Server.tankers.deliver(@decision.seen, value.liters, value.is_another)}
         on.close={@is_recording = false}
       />
     }
@@ -125,13 +134,16 @@ view BookingDialog(home: Forecast, booked: Booking?, on.choose: Booking, on.clos
   </dialog.Dialog>
 }
 
-view DeliveryDialog(on.record: SomeLiters, on.close) {
-  fn record(liters: SomeLiters) {
-    await on.record(liters)
+data TypedDelivery { liters: SomeLiters, is_another: Bool = false }
+
+view DeliveryDialog(earlier: List<Arrival>, on.record: TypedDelivery, on.close) {
+  fn record(typed: TypedDelivery) {
+    await on.record(typed)
     await on.close()
   }
 
   <dialog.Dialog aria-label={translate("The delivery")} on.close={on.close()}>
+    // allow(unchecked-edit): its fields start blank, and it replaces nothing.
     <form on.submit={await record(form)}>
       <h2>{translate("Record a delivery")}</h2>
       <Field
@@ -141,7 +153,24 @@ view DeliveryDialog(on.record: SomeLiters, on.close) {
         inputmode="numeric"
         required
       />
+      // Whoever checked the box before one more was listed has to look again.
+      if not earlier.is_empty() { <EarlierToday earlier={earlier} key={earlier}/> }
       <SaveOrCancel on.cancel={on.close()}/>
     </form>
   </dialog.Dialog>
+}
+
+view EarlierToday(earlier: List<Arrival>) {
+  <div>
+    <b>{translate("Already recorded today")}</b>
+    <ul>
+      for i, arrival in earlier key i {
+        <li>{say(:arrival(arrival.liters, locale.moment_time(arrival.at, zone: words.jordan)))}</li>
+      }
+    </ul>
+    <label>
+      <input type="checkbox" name="is_another" data-never-store=""/>
+      {translate("This is another delivery")}
+    </label>
+  </div>
 }
