@@ -315,6 +315,35 @@ test "a tank that didn't fill on its water day isn't taken to be full" with test
   })
 }
 
+// Huda starts a report for Zarqa, which has water today and tomorrow, and checks the box.
+fn start_report_after_water(huda: TestClient) -> BrowserTab {
+  tab = huda.open_tab("/report")
+  fill_in_report(tab)
+  tab.type("Neighborhood", "Zarqa")
+  tab.type("Water left (liters)", "500")
+  tab.type("Daily use (liters)", "200")
+  tab.type("Daily loss (liters)", "50")
+  tab.click(been_and_gone)
+  tab
+}
+
+test "a box that was checked last night is unchecked when the form is opened again" with test_tabs {
+  play(() => {
+    Opening { desk, huda, .. } = opening()
+    _ = add_zarqa(desk)
+    wait(11h)
+    start_report_after_water(huda).close()
+    wait(9h)
+    tab = huda.open_tab("/report")
+    expect tab.value("Water left (liters)") == "500" and not tab.is_checked(been_and_gone)
+    checks_again = each(false, true)
+    if checks_again { tab.click(been_and_gone) }
+    tab.click("Send the request")
+    expect tab.address().starts_with("/requests/")
+    expect tab.is_visible(if checks_again { "3 dry days" } else { "No dry days" })
+  })
+}
+
 test "figures that can't be right are explained, and what was typed stays" with test_tabs {
   play(() => {
     tab = opening().huda.open_tab("/report")
