@@ -6,7 +6,7 @@ import ./account { joined }
 import ./main { play }
 import ./neighborhoods { add_weekly, add_zarqa }
 import ./people { plumber }
-import ./requests { Opening, been_and_gone, opening, report_leak }
+import ./requests { Opening, been_and_gone, opening, report_leak, start_report_after_water }
 import ./jobs
 import ./queue
 
@@ -86,6 +86,32 @@ test "a box that was checked before midnight isn't taken to be about the next da
     for tab in [reporting, correcting] { tab.click(been_and_gone) }
     wait(70s)
     for tab in [reporting, correcting] { expect not tab.is_checked(been_and_gone) }
+  })
+}
+
+test "a box that's sent before midnight, and arrives after it, isn't saved for the new day"
+    with test_tabs {
+  play(() => {
+    Opening { desk, huda, .. } = opening()
+    id = report_leak(huda, add_zarqa(desk), figures(2_000, 200, 50))
+    wait(11h + 59m + 50s)
+    is_new = each(true, false)
+    tab = if is_new { start_report_after_water(huda) } else { huda.open_tab("/requests/{id}") }
+    if not is_new {
+      tab.click("Correct the figures")
+      tab.type("Water left (liters)", "500")
+      tab.click(been_and_gone)
+    }
+
+    tab.set_network(:offline)
+    tab.click(if is_new { "Send the request" } else { "Save" })
+    wait(15s)
+    tab.set_network(:ok)
+    wait(15s)
+    saved = huda.send(Server.requests.one(huda.send(Server.requests.mine())[0].id))
+    expect saved.estimated_on == march(2)
+      and saved.history[0].what
+        == if is_new { :reported(figures(500, 200, 50)) } else { :corrected(figures(500, 200, 50)) }
   })
 }
 

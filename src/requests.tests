@@ -316,7 +316,7 @@ test "a tank that didn't fill on its water day isn't taken to be full" with test
 }
 
 // Huda starts a report for Zarqa, which has water today and tomorrow, and checks the box.
-fn start_report_after_water(huda: TestClient) -> BrowserTab {
+pub fn start_report_after_water(huda: TestClient) -> BrowserTab {
   tab = huda.open_tab("/report")
   fill_in_report(tab)
   tab.type("Neighborhood", "Zarqa")
@@ -341,6 +341,46 @@ test "a box that was checked last night is unchecked when the form is opened aga
     tab.click("Send the request")
     expect tab.address().starts_with("/requests/")
     expect tab.is_visible(if checks_again { "3 dry days" } else { "No dry days" })
+  })
+}
+
+type Return = closed_tab | reload | back | hidden_tab | offline
+
+test "however the form comes back, the box is only checked on the day that she checked it"
+    with test_tabs {
+  set_time_limit(3m)
+  play(() => {
+    Opening { desk, huda, .. } = opening()
+    _ = add_zarqa(desk)
+    wait(11h + 58m)
+    var tab = start_report_after_water(huda)
+    (way, away) = (each(Return.all), each(30s, 3m, 8h))
+    match way {
+      :closed_tab => tab.close()
+      :reload | :hidden_tab => tab.hide()
+      :back => tab.click("My home")
+      :offline => tab.set_network(:offline)
+    }
+
+    wait(away)
+    match way {
+      :closed_tab => tab = huda.open_tab("/report")
+      :reload => {
+        tab.reload()
+        tab.show()
+      }
+      :back => tab.back()
+      :hidden_tab => tab.show()
+      :offline => tab.set_network(:ok)
+    }
+
+    wait(5s)
+    is_monday = away == 30s
+    expect tab.is_checked(been_and_gone) == is_monday
+    expect tab.value("Water left (liters)") == "500" and tab.value("Address") == "4 Fig Lane"
+    tab.click("Send the request")
+    saved = huda.send(Server.requests.mine())[0].forecast.figures
+    expect saved == Figures { ..figures(500, 200, 50), is_after_water: is_monday }
   })
 }
 
