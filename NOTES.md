@@ -10,6 +10,7 @@
 - Projected water is never below zero or above the tank's size.
 - A home has the same water whether a water day was added or canceled before its deliveries were
   recorded, or after.
+- "Today's water has been and gone" is never saved for a day on which nobody checked it.
 - The load shown fits in the tank on its day. Delivered then, it leaves no dry day through the day it
   says, and a liter less would leave one.
 - A booking's line counts just the days that the chart shows dry, with the booked load and no repair
@@ -69,8 +70,10 @@
 - On a water day, each form for figures offers "Today's water has been and gone". If that's checked,
   the liters given are what the tank holds tonight and tomorrow morning. Today still isn't dry, and any
   later water day fills the tank. If that day is canceled, the figures count from its morning.
-- The box starts unchecked, unless the figures being corrected were given today with it checked. It's
-  cleared at midnight in an open form, and isn't saved if the neighborhood has no water that day.
+- The box starts unchecked, unless the figures being corrected were given today with it checked. If it
+  was checked on an earlier day, it's unchecked however the form comes back, and the rest of what was
+  typed stays. It isn't saved if the form arrives after midnight, or the neighborhood has no water that
+  day.
 - A request's page and its history say that the box was checked, even if the day is then canceled.
 - A dry day is one with no piped water on which the tank can't cover the whole day's use and loss.
   They're counted from today until the next turn begins, which is shown as "Next water".

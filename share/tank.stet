@@ -18,9 +18,10 @@ pub data Figures {
 // water.
 pub data Reading { figures: Figures, day: Day }
 
-// A form that's out of date may say that the water has come on a day that has none.
-pub fn Reading.new(given: Figures, today: Day, schedule: Schedule) -> Reading {
-  is_after_water = given.is_after_water and schedule.has_water(today)
+// A form that's out of date may say that the water has come on a day that has none, or may mean an
+// earlier day's. `checked_on` is the day on which its box was checked.
+pub fn Reading.new(given: Figures, checked_on: Day?, today: Day, schedule: Schedule) -> Reading {
+  is_after_water = given.is_after_water and checked_on == today and schedule.has_water(today)
   Reading { figures: Figures { ..given, is_after_water }, day: today }
 }
 

@@ -2,6 +2,7 @@
 import calls { Edit }
 import server/backend { Tx, User }
 import server/private_rows { Private }
+import ../share/days { Day }
 import ../share/tank { Figures, Reading }
 import ./access
 import ./history
@@ -17,12 +18,19 @@ export mutation correct(
   edit tx: Tx,
   id: Text,
   typed: Edit<Figures>,
+  checked_on: Day? = none,
 ) -> Figures {
+  // "Today's water has been and gone" is only saved for the day on which it was checked.
+  claim if succeeds {
+    db.requests.row(id) is some(saved)
+      and (not saved.reading.figures.is_after_water or checked_on == saved.reading.day)
+  }
+
   var changed = access.request_for(db, user, id, :correct)
   today = jordan.today(tx.now)
   schedule = neighborhoods.find(db, changed.neighborhood_id).schedule
   shown = changed.reading_in_force(schedule).as_of(today, schedule)
-  reading = Reading(typed.over(shown), today, schedule)
+  reading = Reading(typed.over(shown), checked_on, today, schedule)
   changed.reading = reading
   changed.deliveries = []
   changed.estimated_by = access.standing(user, changed)

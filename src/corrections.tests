@@ -67,7 +67,8 @@ test "the box isn't saved as checked on a day without water" {
     Opening { desk, huda, marka, .. } = opening()
     (checked, unchecked) = (after_water(500, 200, 50), figures(500, 200, 50))
     id = report_leak(huda, marka, checked)
-    expect huda.send(Server.corrections.correct(id, Edit.of(unchecked, checked))) == unchecked
+    expect huda.send(Server.corrections.correct(id, Edit.of(unchecked, checked), march(1)))
+      == unchecked
     desk.send(Server.neighborhoods.set_day(marka, march(1), true))
     detail = huda.send(Server.requests.one(id))
     expect detail.summary.forecast.dry_days() == 0 and not detail.was_after_water
@@ -86,6 +87,25 @@ test "a box that was checked before midnight isn't taken to be about the next da
     for tab in [reporting, correcting] { tab.click(been_and_gone) }
     wait(70s)
     for tab in [reporting, correcting] { expect not tab.is_checked(been_and_gone) }
+  })
+}
+
+test "a box that's checked again after midnight is saved for the new day" with test_tabs {
+  play(() => {
+    Opening { desk, huda, .. } = opening()
+    id = report_leak(huda, add_zarqa(desk), after_water(500, 200, 50))
+    wait(11h + 59m)
+    tab = huda.open_tab("/requests/{id}")
+    tab.click("Correct the figures")
+    expect tab.is_checked(been_and_gone)
+    wait(70s)
+    expect not tab.is_checked(been_and_gone)
+    tab.click(been_and_gone)
+    tab.click("Save")
+    tab.click("Keep mine")  // Midnight has changed the figures under the form.
+    tab.click("Save")
+    saved = huda.send(Server.requests.one(id))
+    expect saved.estimated_on == march(2) and saved.summary.forecast.dry_days() == 3
   })
 }
 

@@ -86,14 +86,14 @@ fn agree<T, E>(db: State, other: State, ask: fn(State) -> T fails E) -> ProofOnl
 // Every mutation that takes the data and isn't just for the dispatcher. Add a case for a new one.
 pub type Mutation =
   | rename(Edit<Name>)
-  | report(Report)
+  | report(given: Report, checked_on: Day?)
   | cancel(Seen<Version>)
   | reopen(Seen<Version>)
   | take_job(id: Text)
   | plan(seen: Seen<Version>, day: Day)
   | release(Seen<Version>)
   | finish(Seen<Version>)
-  | correct(id: Text, typed: Edit<Figures>)
+  | correct(id: Text, typed: Edit<Figures>, checked_on: Day?)
   | readdress(id: Text, typed: Edit<Contact>)
   | book(seen: Seen<Version>, booking: Booking)
   | unbook(Seen<Version>)
@@ -116,8 +116,8 @@ pub fn no_mutation_tells(
 
   // These go first, since one search for all the cases takes too long.
   prove if mutation is :rename(_) { is_same }
-  prove if mutation is :report(_) { is_same }
-  prove if mutation is :correct(_, _) { is_same }
+  prove if mutation is :report(_, _) { is_same }
+  prove if mutation is :correct(_, _, _) { is_same }
   prove if mutation is :book(_, _) { is_same }
   prove if mutation is :unbook(_) { is_same }
   prove if mutation is :deliver(_, _, _) { is_same }
@@ -153,12 +153,14 @@ pub fn report_keeps_no_copy(
   tx: Tx,
   user: User,
   given: Report,
+  checked_on: Day?,
   elsewhere: Contact,
 ) -> ProofOnly<Bool> fails nothing {
   claim result
 
-  (_, after) = dry_run(db, tx, user, :report(given))
-  (_, other_after) = dry_run(db, tx, user, :report(Report { ..given, contact: elsewhere }))
+  (_, after) = dry_run(db, tx, user, :report(given, checked_on))
+  (_, other_after) =
+    dry_run(db, tx, user, :report(Report { ..given, contact: elsewhere }, checked_on))
   proof_only(differ_only_in_addresses(after, other_after))
 }
 
@@ -207,14 +209,16 @@ fn dry_run(db: State, tx: Tx, user: User, mutation: Mutation) -> (Reply, State) 
 fn send(edit db: State, edit tx: Tx, user: User, mutation: Mutation) -> Reply {
   match mutation {
     :rename(typed) => return :text(account.rename(user, edit db, typed))
-    :report(given) => return :text(requests.report(user, edit db, edit tx, given))
+    :report(given, checked_on) =>
+      return :text(requests.report(user, edit db, edit tx, given, checked_on))
     :cancel(seen) => requests.cancel(user, edit db, edit tx, seen)
     :reopen(seen) => requests.reopen(user, edit db, edit tx, seen)
     :take_job(id) => jobs.take_job(user, edit db, edit tx, id)
     :plan(seen, day) => jobs.plan(user, edit db, edit tx, seen, day)
     :release(seen) => jobs.release(user, edit db, edit tx, seen)
     :finish(seen) => jobs.finish(user, edit db, edit tx, seen)
-    :correct(id, typed) => return :figures(corrections.correct(user, edit db, edit tx, id, typed))
+    :correct(id, typed, checked_on) =>
+      return :figures(corrections.correct(user, edit db, edit tx, id, typed, checked_on))
     :readdress(id, typed) =>
       return :contact(corrections.readdress(user, edit db, edit tx, id, typed))
     :book(seen, booking) => tankers.book(user, edit db, edit tx, seen, booking)

@@ -74,7 +74,19 @@ export query one(user: User, now: Now, db: State, id: Text) -> Detail {
   }
 }
 
-export mutation report(user: User, edit db: State, edit tx: Tx, given: Report) -> Text {
+export mutation report(
+  user: User,
+  edit db: State,
+  edit tx: Tx,
+  given: Report,
+  checked_on: Day? = none,
+) -> Text {
+  // "Today's water has been and gone" is only saved for the day on which it was checked.
+  claim if succeeds {
+    db.requests.row(result) is some(saved)
+      and (not saved.reading.figures.is_after_water or checked_on == saved.reading.day)
+  }
+
   schedule = neighborhoods.find(db, given.neighborhood_id).schedule
   check_has_room(db, user)
   reported = Request {
@@ -83,7 +95,7 @@ export mutation report(user: User, edit db: State, edit tx: Tx, given: Report) -
     neighborhood_id: given.neighborhood_id,
     leak: given.leak,
     reported_at: tx.now,
-    reading: Reading(given.figures, jordan.today(tx.now), schedule),
+    reading: Reading(given.figures, checked_on, jordan.today(tx.now), schedule),
     estimated_by: :customer,
   }
 

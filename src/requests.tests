@@ -14,19 +14,15 @@ pub fn contact_at(address: Str) -> Contact {
   Contact { name: "Umm Khaled", phone: "079 555 0101", address, note: "The blue gate" }
 }
 
-// Reports a leak, and returns the request's id.
+// Reports a leak, and returns the request's id. Any box was checked on the scene's first day.
 pub fn report_leak(
   customer: TestClient,
   neighborhood_id: Str,
   figures: Figures,
   address: Str = "12 Olive Street",
 ) -> Text {
-  customer.send(Server.requests.report(Report {
-    neighborhood_id,
-    leak: :pipe,
-    figures,
-    contact: contact_at(address),
-  }))
+  given = Report { neighborhood_id, leak: :pipe, figures, contact: contact_at(address) }
+  customer.send(Server.requests.report(given, march(1)))
 }
 
 pub fn as_seen(person: TestClient, id: Str) -> Seen<Version> {
@@ -281,7 +277,7 @@ test "a tank that didn't fill on its water day isn't taken to be full" with test
     _ = add_weekly(desk, "Sahab", :monday)
     var tab = huda.open_tab("/report")
     fill_in_report(tab)
-    expect tab.count(css("input[type=checkbox]")) == 0  // Marka has no water today.
+    expect tab.texts(css("label:has([type=checkbox])")).is_empty()  // Marka has no water today.
     tab.type("Neighborhood", "Sahab")
     tab.type("Water left (liters)", "500")
     tab.type("Daily use (liters)", "200")
@@ -304,7 +300,7 @@ test "a tank that didn't fill on its water day isn't taken to be full" with test
     expect tab.is_visible("About 500 liters in the tank today")
     expect not tab.has_text(css(".source"), "having filled")
     tab.click("Correct the figures")
-    expect tab.count(css("input[type=checkbox]")) == 0
+    expect tab.texts(css("label:has([type=checkbox])")).is_empty()
     tab.close()
 
     wait(144h)
@@ -324,6 +320,7 @@ pub fn start_report_after_water(huda: TestClient) -> BrowserTab {
   tab.type("Daily use (liters)", "200")
   tab.type("Daily loss (liters)", "50")
   tab.click(been_and_gone)
+  wait(3s)  // A real browser takes a moment to store what's typed.
   tab
 }
 
@@ -351,10 +348,11 @@ test "however the form comes back, the box is only checked on the day that she c
   set_time_limit(3m)
   play(() => {
     Opening { desk, huda, .. } = opening()
-    _ = add_zarqa(desk)
+    has_two_days = each(true, false)
+    _ = if has_two_days { add_zarqa(desk) } else { add_weekly(desk, "Zarqa", :monday) }
     wait(11h + 58m)
     var tab = start_report_after_water(huda)
-    (way, away) = (each(Return.all), each(30s, 3m, 8h))
+    (way, away) = (each(Return.all), each(30s, 3m, 10m))  // Back waits for new data after 5m.
     match way {
       :closed_tab => tab.close()
       :reload | :hidden_tab => tab.hide()
@@ -376,11 +374,27 @@ test "however the form comes back, the box is only checked on the day that she c
 
     wait(5s)
     is_monday = away == 30s
-    expect tab.is_checked(been_and_gone) == is_monday
+    if is_monday or has_two_days { expect tab.is_checked(been_and_gone) == is_monday }
+    tab.reload()  // It holds a second time too.
     expect tab.value("Water left (liters)") == "500" and tab.value("Address") == "4 Fig Lane"
     tab.click("Send the request")
     saved = huda.send(Server.requests.mine())[0].forecast.figures
     expect saved == Figures { ..figures(500, 200, 50), is_after_water: is_monday }
+  })
+}
+
+test "a week later, Back still has what she typed, and not the box" with test_tabs {
+  set_time_limit(3m)
+  play(() => {
+    Opening { desk, huda, .. } = opening()
+    _ = add_zarqa(desk)
+    tab = start_report_after_water(huda)
+    tab.click("My home")
+    tab.hide()
+    wait(168h)
+    tab.show()
+    tab.back()
+    expect tab.value("Water left (liters)") == "500" and not tab.is_checked(been_and_gone)
   })
 }
 

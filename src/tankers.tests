@@ -457,7 +457,7 @@ test "a home's water follows from all that has happened, by the water days as th
           is_after_water = diary.water_days.has(diary.today) and dice.below(3) > 0
           given = Figures { ..figures(dice.below(2_001), 200, 300), is_after_water }
           typed = Edit.of(detail.summary.forecast.figures, given)
-          _ = desk.send(Server.corrections.correct(id, typed))
+          _ = desk.send(Server.corrections.correct(id, typed, march(diary.today)))
           (diary.given, diary.since) = ((diary.today, given), [])
         }
         else => {

@@ -80,6 +80,7 @@ view FiguresEditor(id: Text, home: Forecast, on.close) {
 
 pub view FigureFields(edit figures: Draft<Figures>, today: Day, has_water_today: Bool) {
   var opened_on = today
+  var old_boxes = List.filled(7, Draft.of(false))
 
   // A box that was checked before midnight was about yesterday's water.
   task uncheck_at_midnight {
@@ -118,13 +119,30 @@ pub view FigureFields(edit figures: Draft<Figures>, today: Day, has_water_today:
       required
     />
   </div>
-  if has_water_today {
-    <div>
-      <label>
-        <input type="checkbox" checked={edit @figures.is_after_water}/>
-        {translate("Today's water has been and gone")}
-      </label>
-      <small class="muted">{translate("If so, give the water that's in the tank now.")}</small>
-    </div>
+
+  // The server needs the box's day, since the form may arrive after midnight.
+  <input type="hidden" name="checked_on" value={today}/>
+
+  // The page puts unsent typing back in the fields that it came from, so each day has its own box.
+  // The last week's are there too, hidden, since nothing is put back if one of its fields has gone.
+  for ago in 0..=7 key today - ago {
+    if ago == 0 {
+      <AfterWaterBox is_checked={edit @figures.is_after_water} is_shown={has_water_today}/>
+    } else {
+      // allow(old-index): the list never moves, and nothing reads it.
+      <AfterWaterBox is_checked={edit @old_boxes[ago - 1]} is_shown={false}/>
+    }
   }
+}
+
+view AfterWaterBox(edit is_checked: Draft<Bool>, is_shown: Bool) {
+  <div hidden={not is_shown}>
+    <label>
+      <input type="checkbox" checked={edit @is_checked}/>
+      if is_shown { {translate("Today's water has been and gone")} }
+    </label>
+    if is_shown {
+      <small class="muted">{translate("If so, give the water that's in the tank now.")}</small>
+    }
+  </div>
 }

@@ -109,7 +109,8 @@ view ReportForm(places: List<Neighborhood>, today: Day, own_name: Name?) {
 
 view Preview(place: Neighborhood?, figures: Figures?, today: Day) {
   if place is some(chosen) and figures is some(typed) {
-    <Outlook forecast={Forecast(Reading(typed, today, chosen.schedule), chosen.schedule, today)}/>
+    reading = Reading(typed, checked_on: today, today: today, schedule: chosen.schedule)
+    <Outlook forecast={Forecast(reading, chosen.schedule, today)}/>
   } else {
     <h2>{translate("Will the water last?")}</h2>
     <p class="muted">{translate("Choose the neighborhood and fill in the figures to find out.")}</p>
