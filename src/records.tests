@@ -1,10 +1,12 @@
-import test_tabs { css }
-import server/scenarios { wait }
+import test_tabs { BrowserTab, css }
+import server/scenarios { TestClient, wait }
 import ../share/phones { Line, Spelling }
 import ../share/tank { figures }
+import ./account { dispatcher }
 import ./main { play }
+import ./neighborhoods { add_weekly }
 import ./people { invited, plumber }
-import ./requests { Opening, as_seen, opening, report_leak }
+import ./requests { Opening, Report, as_seen, opening, report_leak }
 
 with scenarios
 
@@ -52,6 +54,37 @@ test "a search finds just the same number, however each of them is written" (
 
   next_door = Line { ..line, rest: (line.rest + 1) % 10_000_000 }
   expect not record.mentions(next_door.written(Spelling { ..typed, prefix: :zeros, gap: :dash }))
+}
+
+// Whether each of the number's groups of digits is drawn to the right of the one before.
+fn reads_in_order(tab: BrowserTab, groups: [Str]) -> Bool {
+  lefts = groups.map(group => tab.bounding_box(css("main *", text: group)).x)
+  lefts == lefts.sorted() and lefts[0] < lefts[1]
+}
+
+fn report_with_phone(customer: TestClient, neighborhood_id: Str, phone: Str) -> Text {
+  customer.send(Server.requests.report(Report {
+    neighborhood_id,
+    leak: :pipe,
+    figures: figures(900, 200, 100),
+    contact: Contact { name: "Umm Khaled", phone, address: "4 Fig Lane" },
+  }))
+}
+
+test "a number in Arabic digits reads from left to right, and dials as it did" with test_tabs {
+  play(() => {
+    desk = dispatcher()
+    phone = each("٠٧٩ ٥٥٥ ٠١٢٣", "٠٧٩-٥٥٥-٠١٢٣")
+    id = report_with_phone(desk, add_weekly(desk, "Marka", :sunday), phone)
+    tab = desk.open_tab("/tankers?lang={each("en", "ar")}")
+    expect reads_in_order(tab, ["٠٧٩", "٥٥٥", "٠١٢٣"])
+    expect tab.attribute(phone, "href") == "tel:0795550123"
+    tab.visit("/requests/{id}")
+    expect reads_in_order(tab, ["٠٧٩", "٥٥٥", "٠١٢٣"])
+    expect tab.attribute(phone, "href") == "tel:0795550123"
+    tab.visit("/records")
+    expect reads_in_order(tab, ["٠٧٩", "٥٥٥", "٠١٢٣"])
+  })
 }
 
 test "request 7 comes before those that only have a 7 in their phone numbers" {
