@@ -3,6 +3,7 @@ import server/scenarios { TestClient, wait }
 import ../share/phones { Line, Spelling }
 import ../share/tank { figures }
 import ./account { dispatcher }
+import ./jobs
 import ./main { play }
 import ./neighborhoods { add_weekly }
 import ./people { invited, plumber }
@@ -84,6 +85,26 @@ test "a number in Arabic digits reads from left to right, and dials as it did" w
     expect tab.attribute(phone, "href") == "tel:0795550123"
     tab.visit("/records")
     expect reads_in_order(tab, ["٠٧٩", "٥٥٥", "٠١٢٣"])
+  })
+}
+
+test "every screen shows a number's groups in the order typed, whatever is around them"
+    with test_tabs {
+  set_time_limit(2m)
+  play(() => {
+    (desk, rana) = (dispatcher(), plumber("Rana"))
+    (pattern, language) =
+      (each("+A (B) C", "A/B.C بعد 5", "بيت A B-C", "A أو B أو C"), each("en", "ar"))
+    groups: [Str] = each(["٠٧٩", "٥٥٥", "٠١٢٣"], ["079", "555", "0123"], ["۰۷۹", "555", "٠١٢٣"])
+    phone = pattern.replace("A", groups[0]).replace("B", groups[1]).replace("C", groups[2])
+    id = report_with_phone(desk, add_weekly(desk, "Marka", :sunday), phone)
+    rana.send(Server.jobs.take_job(id))
+    expect reads_in_order(rana.open_tab("/my-jobs?lang={language}"), groups)
+    tab = desk.open_tab("/?lang={language}")
+    for page in ["/tankers", "/records", "/requests/{id}"] {
+      tab.visit(page)
+      expect tab.is_visible(phone) and reads_in_order(tab, groups)
+    }
   })
 }
 
