@@ -146,6 +146,8 @@
 - Records are newest first, but a request whose number is searched for comes before the rest.
 - A Jordanian phone number is found with or without +962. If a customer gives two, either is found,
   and the link dials the first.
+- A saved number reads from left to right in the order typed, in any digits and either language. It
+  does in its field too, where any Arabic words that are mixed in with it then run that way as well.
 
 ### Water days
 - A neighborhood gets water on chosen weekdays, every one to four weeks.

@@ -20,6 +20,29 @@ pub fn mentions(typed: Str, word: Str) -> Bool {
   })
 }
 
+// The field's groups of digits, and what's between them, in the order typed.
+pub fn parts(typed: Str) -> List<Text> {
+  var found = List<Text>(), was_digit: Bool? = none
+  for char in typed.chars {
+    if was_digit != unicode.is_digit(char) { found.push("") }
+    found[found.size - 1].push_char(char)
+    was_digit = unicode.is_digit(char)
+  }
+
+  found
+}
+
+// Whether a browser might reverse its groups, as it does if they're Arabic or follow Arabic words.
+pub fn may_be_reversed(typed: Str) -> Bool {
+  var is_ascii = true
+  for char in typed.chars {
+    if Int(char) > 127 { is_ascii = false }
+    if unicode.is_digit(char) and not is_ascii { return true }
+  }
+
+  false
+}
+
 // Each is in ASCII digits, with 00 for a plus. A space or a slash may be inside a number or between
 // two, so it only ends one that's complete.
 fn numbers_in(typed: Str) -> List<Text> {
@@ -61,3 +84,6 @@ expect dialed("0795550101 / 0785550199") == "0795550101"
 expect dialed("+966 50 123 4567") == "00966501234567"
 expect mentions("0795550101 / 0785550199", "+962785550199")
 expect not mentions("0795550101", "5b")
+expect parts("+٩٦٢ 79 بعد 5") == ["+", "٩٦٢", " ", "79", " بعد ", "5"]
+expect may_be_reversed("٠٧٩ ٥٥٥") and may_be_reversed("بيت 079 555")
+expect not may_be_reversed("079 555 0101 بعد الخامسة")

@@ -27,6 +27,9 @@ dialog.roomy form { max-width: none }
 
 .date { white-space: nowrap }
 
+/* A field can't set its groups of digits apart, so all of its text goes from left to right. */
+.as-typed { direction: ltr; unicode-bidi: bidi-override }
+
 address { display: grid; gap: 0.5rem; font-style: normal; white-space: pre-line; overflow-wrap: anywhere }
 .with-icon { display: flex; gap: 0.6rem }
 .with-icon > svg { flex: none; margin-top: 0.2em; color: var(--muted-foreground) }

@@ -56,12 +56,23 @@ pub view ContactLines(contact: Contact) {
     <p class="with-icon"><Icon name={icons.map_pin}/><bdi>{contact.address}</bdi></p>
     <p class="with-icon">
       <Icon name={icons.phone}/>
-      <a href="tel:{phones.dialed(contact.phone)}" dir="ltr">{contact.phone}</a>
+      <PhoneLink phone={contact.phone}/>
     </p>
     if not contact.note.is_blank() {
       <p class="with-icon"><Icon name={icons.sticky_note}/><bdi>{contact.note}</bdi></p>
     }
   </address>
+}
+
+pub view PhoneLink(phone: Str) {
+  <a href="tel:{phones.dialed(phone)}"><PhoneNumber phone={phone}/></a>
+}
+
+// A browser reverses groups of Arabic digits even in left-to-right text, unless each stands alone.
+pub view PhoneNumber(phone: Str) {
+  <span class="phone" dir="ltr">
+    for i, part in phones.parts(phone) key i { <bdi dir="ltr">{part}</bdi> }
+  </span>
 }
 
 pub view PrivacyNote() {
@@ -78,7 +89,7 @@ pub view PrivacyNote() {
 pub view ContactFields(edit contact: Draft<Contact>) {
   <div class="field-pairs">
     <Field label={translate("Who to ask for")} value={edit @contact.name} required/>
-    <Field label={translate("Phone")} type="tel" value={edit @contact.phone} required/>
+    <Field label={translate("Phone")} type="tel" class.as-typed={phones.may_be_reversed(@contact.phone.text())} value={edit @contact.phone} required/>
   </div>
   <Field
     label={translate("Address")}

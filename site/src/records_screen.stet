@@ -5,6 +5,7 @@ import messages { translate }
 import extra/data_table { FilterOption, Query }
 import ../../src/records
 import ../../src/summary { Stage }
+import ./contact_card { PhoneNumber }
 import ./layout { Refusal, Shell }
 import ./request_card { StageBadge }
 import ./words
@@ -59,7 +60,7 @@ view RecordsScreen() at "/records" in Shell {
             <small>{words.request_number(record.number)}</small>
           </div>
           "name" => <div class="lines">
-            <bdi>{record.contact.name}</bdi><small dir="ltr">{record.contact.phone}</small>
+            <bdi>{record.contact.name}</bdi><small><PhoneNumber phone={record.contact.phone}/></small>
           </div>
           "address" => <div class="lines">
             <bdi>{record.contact.address}</bdi><small>{record.neighborhood}</small>

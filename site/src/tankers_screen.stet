@@ -5,11 +5,11 @@ import locale
 import messages { translate }
 import extra/data_table
 import ../../share/days { Day }
-import ../../share/phones
 import ../../share/tanker
 import ../../src/neighborhoods
 import ../../src/summary { Summary }
 import ../../src/tankers { Home }
+import ./contact_card { PhoneLink }
 import ./layout { Shell }
 import ./request_card { DryDaysBadge, DryDaysLeft, TimingBadge }
 import ./words { Sentence }
@@ -91,7 +91,7 @@ view HomesTable(homes: List<Home>) {
           <a class="row-link" href="/requests/{row.request.id}"><bdi>{row.address}</bdi></a>
           <small class="request-number">{row.number}</small>
         </div>
-        "phone" => <a href="tel:{phones.dialed(row.phone)}" dir="ltr">{row.phone}</a>
+        "phone" => <PhoneLink phone={row.phone}/>
         "dry_days" => <DryDaysBadge count={home.dry_days()}/>
         "deadline" => <span class="deadline date">
           {words.deadline(home, row.request.is_followed)}
