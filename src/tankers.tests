@@ -675,6 +675,36 @@ test "each date on the page stays on one line" with test_tabs {
   })
 }
 
+const map_link = "https://www.google.com/maps/place/31%C2%B058'12.3%22N+35%C2%B059'01.2%22E/@31.9700833,35.9836667,17z"
+
+// Whether each match can be seen without scrolling sideways, in a window that's this wide.
+fn is_in_view(tab: BrowserTab, selector: Str, width: Int) -> Bool {
+  table = tab.bounding_box(css("div:has(> table)"))
+  (left, right) = (max(0.0, table.x), min(F64(width), table.x + table.width))
+  tab.bounding_boxes(css(selector)).all(it => left <= it.x + 0.5 and it.x + it.width <= right + 0.5)
+}
+
+test "a long address pushes nothing out of view, here or in Records" with test_tabs {
+  set_time_limit(2m)
+  play(() => {
+    Opening { desk, marka, id, .. } = opening()
+    book_for(desk, id, 1_200, 4)
+    for address in [Text(map_link), "w".repeat(300)] {
+      _ = report_leak(desk, marka, figures(1_800, 200, 300), address)
+    }
+
+    (page, parts) = each(("tankers", ".load, .booking, .leaves"), ("records", "tbody .badge"))
+    tab = desk.open_tab("/{page}?lang={each("en", "ar")}")
+    for width in [1_280, 960, 820, 770, 320] {
+      tab.resize(width, 900)
+      expect is_in_view(tab, parts, width)
+      if page == "tankers" {
+        expect tab.bounding_boxes(css(".date")).all(it => it.height < 30.0)
+      }
+    }
+  })
+}
+
 test "a repaired home with an empty tank is on the page until its water is delivered"
     with test_tabs {
   play(() => {
