@@ -10,10 +10,10 @@ import ./account { dispatcher, joined }
 import ./corrections
 import ./jobs { take_and_repair }
 import ./main { play }
-import ./neighborhoods { add_ajloun, add_weekly }
+import ./neighborhoods { Details, add_ajloun, add_weekly }
 import ./people { plumber }
 import ./queue { numbers }
-import ./requests { Opening, as_seen, been_and_gone, opening, report_leak }
+import ./requests { Opening, Report, as_seen, been_and_gone, opening, report_leak }
 
 with scenarios
 
@@ -701,6 +701,41 @@ test "a long address pushes nothing out of view, here or in Records" with test_t
       if page == "tankers" {
         expect tab.bounding_boxes(css(".date")).all(it => it.height < 30.0)
       }
+    }
+  })
+}
+
+test "all of each row is in view at any width, with the longest that each field allows"
+    with test_tabs {
+  set_time_limit(3m)
+  play(() => {
+    desk = dispatcher()
+    for (i, word) in [(1, "W"), (2, "ش"), (3, "٥٥٥ ")] {
+      rota = supply.Rota { weekdays: [:friday], every_weeks: 4, counted_from: days.date(march(26)) }
+      text = word.repeat(30 / word.char_count())
+      name = "{text.repeat(3)}{word.repeat(9 / word.char_count())}{i}"
+      id = desk.send(Server.requests.report(Report {
+        neighborhood_id: desk.send(Server.neighborhoods.add(Details { name, rota })),
+        leak: :heater,
+        figures: Figures {
+          tank_size: 100_000,
+          water_left: 90_000,
+          daily_use: 1_500 * i,
+          daily_loss: 4_000,
+        },
+        contact: Contact { name, phone: text, address: text.repeat(10) },
+      }))
+
+      book_for(desk, id, 10_000, 24)
+    }
+
+    tab = desk.open_tab("/{each("tankers", "records")}?lang={each("en", "ar")}")
+    for width in [
+      320, 390, 640, 768, 769, 800, 820, 850, 880, 920, 960, 1_024, 1_100, 1_280, 1_920,
+    ] {
+      tab.resize(width, 900)
+      expect (width, is_in_view(tab, "tbody *", width)) == (width, true)
+      expect not tab.overflows_horizontally(css("html, div:has(> table), tbody :is(th, td)"))
     }
   })
 }
