@@ -141,6 +141,8 @@
 - Only the dispatcher has the Tankers page. It lists every open or followed home that faces dry days
   or has a booking, ranked as the queue is. The liters booked for each day are above, including a past
   day whose booking was missed. Drivers have no accounts. No date on the page is broken across lines.
+- On the Tankers page and in Records, all of each row is in view without scrolling sideways, from 320
+  pixels up, whatever was typed. Below 1,088 pixels, the Tankers page shows each home as a card.
 
 ### Finding a caller
 - Records are newest first, but a request whose number is searched for comes before the rest.

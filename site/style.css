@@ -27,6 +27,28 @@ dialog.roomy form { max-width: none }
 
 .date { white-space: nowrap }
 
+/* Cells that wrap, so that a table needn't scroll sideways. What people type may break anywhere. */
+:is(th, td):is(.typed, .sentence) { white-space: normal }
+:is(th, td).typed { min-width: 6em; overflow-wrap: anywhere }
+
+:is(th, td) .phone {
+  display: inline-block;
+  width: max-content;
+  max-width: 10em;
+  overflow-wrap: anywhere;
+  white-space: normal;
+  text-decoration: inherit;
+}
+
+/* The Tankers table needs a wide window. Otherwise it's kept narrow enough for its rows to be cards. */
+@media (width < 68rem) {
+  .tankers { max-width: 48rem }
+}
+
+@media (width >= 68rem) {
+  .tankers .sentence { width: 19% }
+}
+
 /* A field can't set its groups of digits apart, so all of its text goes from left to right. */
 .as-typed { direction: ltr; unicode-bidi: bidi-override }
 

@@ -709,9 +709,15 @@ test "all of each row is in view at any width, with the longest that each field 
     with test_tabs {
   set_time_limit(3m)
   play(() => {
-    desk = dispatcher()
+    wait(24h * 245)  // Monday, November 1, since Jordan's name for that month is the longest.
+    (desk, today) = (dispatcher(), march(1) + 245)
     for (i, word) in [(1, "W"), (2, "ش"), (3, "٥٥٥ ")] {
-      rota = supply.Rota { weekdays: [:friday], every_weeks: 4, counted_from: days.date(march(26)) }
+      rota = supply.Rota {
+        weekdays: [:friday],
+        every_weeks: 4,
+        counted_from: days.date(today + 25),
+      }
+
       text = word.repeat(30 / word.char_count())
       name = "{text.repeat(3)}{word.repeat(9 / word.char_count())}{i}"
       id = desk.send(Server.requests.report(Report {
@@ -720,18 +726,21 @@ test "all of each row is in view at any width, with the longest that each field 
         figures: Figures {
           tank_size: 100_000,
           water_left: 90_000,
-          daily_use: 1_500 * i,
+          daily_use: 500 * i,
           daily_loss: 4_000,
         },
         contact: Contact { name, phone: text, address: text.repeat(10) },
       }))
 
-      book_for(desk, id, 10_000, 24)
+      book_for(desk, id, 10_000, 245 + 24)
     }
 
-    tab = desk.open_tab("/{each("tankers", "records")}?lang={each("en", "ar")}")
+    desk.open_tab("/", browser: "office").close()  // This signs that browser in.
+    tab = test_tabs.open_blank_tab(browser: "office")
+    tab.set_language(each("en-US", "ar-JO"))
+    tab.visit(each("/tankers", "/records"))
     for width in [
-      320, 390, 640, 768, 769, 800, 820, 850, 880, 920, 960, 1_024, 1_100, 1_280, 1_920,
+      320, 390, 640, 768, 769, 800, 820, 850, 880, 920, 960, 1_087, 1_088, 1_280, 1_920,
     ] {
       tab.resize(width, 900)
       expect (width, is_in_view(tab, "tbody *", width)) == (width, true)

@@ -89,7 +89,13 @@ pub view PrivacyNote() {
 pub view ContactFields(edit contact: Draft<Contact>) {
   <div class="field-pairs">
     <Field label={translate("Who to ask for")} value={edit @contact.name} required/>
-    <Field label={translate("Phone")} type="tel" class.as-typed={phones.may_be_reversed(@contact.phone.text())} value={edit @contact.phone} required/>
+    <Field
+      label={translate("Phone")}
+      type="tel"
+      class.as-typed={phones.may_be_reversed(@contact.phone.text())}
+      value={edit @contact.phone}
+      required
+    />
   </div>
   <Field
     label={translate("Address")}

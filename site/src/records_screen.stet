@@ -19,8 +19,8 @@ view RecordsScreen() at "/records" in Shell {
     Stage.all.map(stage => FilterOption { value: stage.name, label: words.stage(stage) })
   live columns = [
     data_table.column("number", translate("Request"), sortable: false, has_data: false),
-    data_table.column("name", translate("Customer"), sortable: false),
-    data_table.column("address", translate("Address"), sortable: false, cell_class: "wrap"),
+    data_table.column("name", translate("Customer"), sortable: false, cell_class: "typed"),
+    data_table.column("address", translate("Address"), sortable: false, cell_class: "typed"),
     data_table.column("reported_at", translate("Reported"), sortable: false),
     data_table.column("stage", translate("Status"), sortable: false, options: @stages),
   ]
@@ -60,7 +60,8 @@ view RecordsScreen() at "/records" in Shell {
             <small>{words.request_number(record.number)}</small>
           </div>
           "name" => <div class="lines">
-            <bdi>{record.contact.name}</bdi><small><PhoneNumber phone={record.contact.phone}/></small>
+            <bdi>{record.contact.name}</bdi>
+            <small><PhoneNumber phone={record.contact.phone}/></small>
           </div>
           "address" => <div class="lines">
             <bdi>{record.contact.address}</bdi><small>{record.neighborhood}</small>

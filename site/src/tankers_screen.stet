@@ -67,19 +67,26 @@ view HomesTable(homes: List<Home>) {
       "address",
       translate("Address"),
       sortable: false,
-      cell_class: "wrap",
+      cell_class: "typed",
       also_shows: ["number"],
     ),
-    data_table.column("neighborhood", translate("Neighborhood"), sortable: false, filter: true),
+    data_table.column(
+      "neighborhood",
+      translate("Neighborhood"),
+      sortable: false,
+      filter: true,
+      cell_class: "typed",
+    ),
     data_table.column("phone", translate("Phone"), sortable: false),
     data_table.column("dry_days", translate("Facing"), has_data: false),
     data_table.column("deadline", translate("Repair by"), has_data: false),
-    data_table.column("load", translate("Load"), cell_class: "wrap", has_data: false),
-    data_table.column("booking", translate("Booking"), cell_class: "wrap", has_data: false),
+    data_table.column("load", translate("Load"), cell_class: "sentence", has_data: false),
+    data_table.column("booking", translate("Booking"), cell_class: "sentence", has_data: false),
   ]
   live table = data_table.table(@rows, row => row.request.id, @columns)
 
   <data_table.DataTable
+    class="in-pane tankers"
     table={@table}
     label={translate("Tankers")}
     empty={translate("No home needs a tanker now.")}
