@@ -1,9 +1,7 @@
 # Notes
 
 ## Open questions for the owner
-- "Repair by" reads "At once" where stopping the leak now saves every dry day, and "Right away" where
-  it saves only some. The two mean much the same, in Arabic too. Should a reader be able to tell them
-  apart by these words alone?
+None.
 
 ## Rules that must always hold
 - A home facing more dry days always ranks above one facing fewer.
@@ -72,8 +70,8 @@
   later water day fills the tank. If that day is canceled, the figures count from its morning.
 - The box starts unchecked, unless the figures being corrected were given today with it checked. If it
   was checked on an earlier day, it's unchecked however the form comes back, and the rest of what was
-  typed stays. It isn't saved if the form arrives after midnight, or the neighborhood has no water that
-  day.
+  typed stays, for up to a week. It isn't saved if the form arrives after midnight, or the neighborhood
+  has no water that day.
 - A request's page and its history say that the box was checked, even if the day is then canceled.
 - A dry day is one with no piped water on which the tank can't cover the whole day's use and loss.
   They're counted from today until the next turn begins, which is shown as "Next water".
@@ -87,7 +85,7 @@
   what stopping the leak at once would still save. A request's own page also shows the last day that
   saves at least one, if that's after today.
 - If a home faces dry days and stopping the leak now would save none, "Repair by" reads "Saves no day".
-  If it would save some but not all, it reads "Right away".
+  If it would save them all, it reads "At once", and if only some, "Right away". Each says to go now.
 - A job that's taken stays in the queue until it's repaired. A planned visit doesn't change its rank.
 - A visit can be planned for today or the 13 days after. It's marked late once it's been missed, or if
   it's after today and leaves more dry days before the next water than going now would.
