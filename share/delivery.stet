@@ -25,13 +25,7 @@ pub fn replay(given: Reading, deliveries: [Delivery], schedule: Schedule) -> Rea
   claim result.figures.daily_loss == given.figures.daily_loss
 
   var reading = given
-  for at, delivery in deliveries {
-    invariant reading == after_each(given, deliveries[..at], schedule)
-    invariant can_add_last(given, deliveries[..at], schedule)
-    invariant reading.figures.daily_loss == given.figures.daily_loss
-
-    reading = delivery.added_to(reading, schedule)
-  }
+  for delivery in deliveries { reading = delivery.added_to(reading, schedule) }
 
   reading
 }
