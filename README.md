@@ -42,7 +42,7 @@ Four rules are checked at each change, and not proved: only the dispatcher sets 
 
 Canceling a booking should leave the home's forecast and rank alone, but that's neither proved nor tested.
 
-Nothing about the screens is proved. Tests open them as several people at once, and try stale screens, races, lost replies and restarts. They also see that an address leaves the open screens of someone who may no longer have it. Seven need Chromium, to measure the queue and the header on a phone, the rows of the Tankers page and Records, and the order of a phone number's groups. That order in the Phone field was only checked by eye.
+Nothing about the screens is proved. Tests open them as several people at once, and try stale screens, races, lost replies and restarts. They also see that an address leaves the open screens of someone who may no longer have it. Some need Chromium, to open the Tankers page, and to measure its rows and those of Records, the queue and the header on a phone, and the order of a phone number's groups. That order in the Phone field was only checked by eye.
 
 No native speaker has checked the Arabic, which is in site/catalogs/ar.json. The mail for accounts is in English.
 
