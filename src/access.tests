@@ -8,13 +8,16 @@ import ../share/days { march }
 import ../share/supply { weekly }
 import ../share/tank { Figures, figures }
 import ../share/tanker { Booking }
-import ./account { dispatcher, joined }
 import ./corrections
+import ./helpers {
+  Opening, add_weekly, as_seen, contact_at, dispatcher, invited, joined, opening, plumber,
+  report_leak,
+}
 import ./jobs
 import ./main { play }
-import ./neighborhoods { Details, add_weekly }
-import ./people { invited, plumber }
-import ./requests { Opening, as_seen, contact_at, opening, report_leak }
+import ./neighborhoods { Details }
+import ./people
+import ./requests
 import ./tankers
 
 // This fails if a user can see or change what's another's, or use what's only for staff. It finds

@@ -2,13 +2,13 @@ import test_tabs { css }
 import server/scenarios { kill, start, wait }
 import ../share/days { march }
 import ../share/tank { after_water, figures }
-import ./account { joined }
-import ./main { play }
-import ./neighborhoods { add_weekly, add_zarqa }
-import ./people { plumber }
-import ./requests { Opening, been_and_gone, opening, report_leak, start_report_after_water }
+import ./helpers {
+  Opening, add_weekly, add_zarqa, been_and_gone, joined, opening, plumber, report_leak, set_water,
+}
 import ./jobs
+import ./main { play }
 import ./queue
+import ./requests { start_report_after_water }
 
 with scenarios
 
@@ -53,7 +53,7 @@ test "a correction on the same day keeps the box checked, and a canceled day out
     expect tab.is_visible("5 dry days") and tab.texts(css(".milestones dd"))[1] == "Wed, Mar 3"
     expect tab.texts(css(".history p")).count(line => line.contains(been_and_gone)) == 2
 
-    desk.send(Server.neighborhoods.set_day(sahab, march(1), false))
+    set_water(desk, sahab, 1, false)
     wait(5s)
     expect tab.is_visible("6 dry days") and tab.texts(css(".milestones dd"))[1] == "Tomorrow"
     tab.close()
@@ -69,7 +69,7 @@ test "the box isn't saved as checked on a day without water" {
     id = report_leak(huda, marka, checked)
     expect huda.send(Server.corrections.correct(id, Edit.of(unchecked, checked), march(1)))
       == unchecked
-    desk.send(Server.neighborhoods.set_day(marka, march(1), true))
+    set_water(desk, marka, 1, true)
     detail = huda.send(Server.requests.one(id))
     expect detail.summary.forecast.dry_days() == 0 and not detail.was_after_water
     expect detail.history.map(it => it.what) == [:corrected(unchecked), :reported(unchecked)]

@@ -3,22 +3,18 @@ import test_tabs { css }
 import server/scenarios { TestClient, becomes_true, wait }
 import ../share/days { march }
 import ../share/tank { figures }
-import ./account { joined }
+import ./helpers {
+  Opening, as_seen, invited, joined, opening, plumber, report_leak, set_water, take_and_repair,
+}
 import ./main { play }
-import ./neighborhoods
-import ./people { invited, plumber }
-import ./requests { Opening, as_seen, opening, report_leak }
+import ./people
+import ./requests
 
 with scenarios
 
 fn sees_address(person: TestClient, id: Str) -> Bool {
   person.post_call(Server.requests.one(id)).contains("Olive")
     or person.post_call(Server.jobs.mine()).contains("Olive")
-}
-
-pub fn take_and_repair(fitter: TestClient, id: Str) {
-  fitter.send(Server.jobs.take_job(id))
-  fitter.send(Server.jobs.finish(as_seen(fitter, id)))
 }
 
 test "a plumber has the address only while she has the job" {
@@ -264,7 +260,7 @@ test "a repaired home keeps its forecast until its next water, as the water days
     tab = omar.open_tab("/")
     expect tab.texts(css(".list .badge")) == ["Repaired"] and tab.count(css(".cards")) == 0
     expect omar.open_tab("/requests/{id}").count(css(".chart")) == 0
-    desk.send(Server.neighborhoods.set_day(marka, march(7), false))
+    set_water(desk, marka, 7, false)
     expect becomes_true(5s, () => tab.is_visible("7 dry days"))
     tab.click("Leaking pipe")
     expect tab.is_visible("2,000 liters by today, lasting through Thu, Mar 11")

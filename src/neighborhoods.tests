@@ -2,27 +2,10 @@ import test_tabs { css }
 import server/scenarios { TestClient, anonymous, wait }
 import ../share/days { Weekday, march }
 import ../share/supply { weekly }
-import ./account { dispatcher, joined }
+import ./helpers { add_weekly, dispatcher, joined, plumber }
 import ./main { play }
-import ./people { plumber }
 
 with scenarios
-
-// Adds a neighborhood that gets water once a week, and returns its id.
-pub fn add_weekly(desk: TestClient, name: Name, weekday: Weekday) -> Text {
-  desk.send(Server.neighborhoods.add(Details { name, rota: weekly([weekday]) }))
-}
-
-// Zarqa has water on the Monday when scenes start, and on the day after.
-pub fn add_zarqa(desk: TestClient) -> Text {
-  desk.send(Server.neighborhoods.add(Details { name: "Zarqa", rota: weekly([:monday, :tuesday]) }))
-}
-
-// Ajloun's next water is on Friday the 26th.
-pub fn add_ajloun(desk: TestClient) -> Text {
-  rota = Rota { weekdays: [:friday], every_weeks: 4, counted_from: days.date(march(26)) }
-  desk.send(Server.neighborhoods.add(Details { name: "Ajloun", rota }))
-}
 
 test "the dispatcher adds a neighborhood that gets water every other week" with test_tabs {
   play(() => {

@@ -1,27 +1,13 @@
 import test_tabs { css }
-import server/scenarios { TestClient, anonymous, checkpoint }
-import ./account { dispatcher, joined, mailed_code, signed_in }
+import server/scenarios { anonymous, checkpoint }
+import ./account
+import ./helpers {
+  Opening, as_seen, dispatcher, id_of, invited, joined, mailed_code, opening, plumber, signed_in,
+}
 import ./jobs
 import ./main { play }
 import ./people
-import ./requests { Opening, as_seen, opening }
 import ./reset
-import ./roles { Role }
-
-// Returns someone whom the dispatcher has invited, and their account's id.
-pub fn invited(name: Str, role: Role = :customer) -> (TestClient, Text) {
-  (desk, since) = (dispatcher(), checkpoint())
-  desk.send(Server.people.invite(name, "{name.lower_ascii()}@example.com", role))
-  anonymous().send(Server.reset.set_password(mailed_code(name, since), "a-password"))
-  (signed_in(name), id_of(desk, name.lower_ascii()))
-}
-
-pub fn plumber(name: Str) -> TestClient { invited(name, :plumber).0 }
-
-fn id_of(staff: TestClient, name: Str) -> Text {
-  everyone = staff.send(Server.people.list())
-  copy (everyone.first_where(it => it.email == "{name}@example.com") else panic("not listed")).id
-}
 
 test "the dispatcher invites a plumber, promotes her, and disables her" with scenarios, test_tabs {
   play(() => {

@@ -1,13 +1,14 @@
-import test_tabs { BrowserTab, css }
+import test_tabs { css }
 import server/scenarios { becomes_true, wait }
 import ../share/days { march }
 import ../share/tank { figures }
-import ./account { dispatcher, joined }
-import ./main { play }
-import ./neighborhoods { add_ajloun, add_weekly, add_zarqa }
-import ./people { plumber }
-import ./requests { Opening, as_seen, opening, report_leak }
+import ./helpers {
+  Opening, add_ajloun, add_weekly, add_zarqa, as_seen, dispatcher, joined, numbers, opening,
+  plumber, report_leak, set_water,
+}
 import ./jobs
+import ./main { play }
+import ./neighborhoods
 
 with scenarios
 
@@ -21,10 +22,6 @@ fn busy_monday() -> Opening {
   _ = report_leak(scene.desk, scene.marka, figures(1_500, 200, 300))  // It ties with Huda's.
   _ = report_leak(scene.desk, sahab, figures(500, 200, 20))  // It only just lasts.
   scene
-}
-
-pub fn numbers(tab: BrowserTab) -> Text {
-  tab.texts(css(".request-number")).map(text => text.replace("Request ", "")).join(" ")
 }
 
 test "a plumber sees the driest homes first, each with its last day to repair" with test_tabs {
@@ -52,7 +49,7 @@ test "an open queue reorders itself when a water day is canceled" with test_tabs
     desk = busy_monday().desk
     tab = plumber("Rana").open_tab("/queue")
     sahab = copy desk.send(Server.neighborhoods.list())[1].id
-    desk.send(Server.neighborhoods.set_day(sahab, march(2), false))
+    set_water(desk, sahab, 2, false)
     expect becomes_true(5s, () => numbers(tab) == "2 6 4 1 5 3")
   })
 }

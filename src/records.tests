@@ -2,12 +2,13 @@ import test_tabs { BrowserTab, css }
 import server/scenarios { TestClient, wait }
 import ../share/phones { Line, Spelling }
 import ../share/tank { figures }
-import ./account { dispatcher }
+import ./helpers {
+  Opening, add_weekly, as_seen, dispatcher, invited, opening, plumber, report_leak,
+}
 import ./jobs
 import ./main { play }
-import ./neighborhoods { add_weekly }
-import ./people { invited, plumber }
-import ./requests { Opening, Report, as_seen, opening, report_leak }
+import ./people
+import ./requests { Report }
 
 with scenarios
 

@@ -2,43 +2,15 @@ import test_tabs { BrowserTab, css }
 import server/scenarios { TestClient, anonymous, kill, start, wait }
 import ../share/days { march }
 import ../share/tank { figures }
-import ./account { dispatcher, joined }
+import ./helpers {
+  Opening, add_ajloun, add_weekly, add_zarqa, as_seen, been_and_gone, contact_at, dispatcher,
+  fill_in_report, joined, opening, plumber, report_leak, set_water,
+}
 import ./jobs
 import ./main { play }
-import ./neighborhoods { add_ajloun, add_weekly, add_zarqa }
-import ./people { plumber }
+import ./neighborhoods
 
 with scenarios
-
-pub fn contact_at(address: Str) -> Contact {
-  Contact { name: "Umm Khaled", phone: "079 555 0101", address, note: "The blue gate" }
-}
-
-// Reports a leak, and returns the request's id. Any box was checked on the scene's first day.
-pub fn report_leak(
-  customer: TestClient,
-  neighborhood_id: Str,
-  figures: Figures,
-  address: Str = "12 Olive Street",
-) -> Text {
-  given = Report { neighborhood_id, leak: :pipe, figures, contact: contact_at(address) }
-  customer.send(Server.requests.report(given, march(1)))
-}
-
-pub fn as_seen(person: TestClient, id: Str) -> Seen<Version> {
-  Seen.of(person.send(Server.requests.one(id)).version)
-}
-
-// Where most scenes begin. It's Monday the 1st, and Marka gets water on Sunday the 7th. Huda's tank
-// will be dry from Thursday, unless her leak is repaired by Tuesday.
-pub data Opening { desk: TestClient, huda: TestClient, marka: Text, id: Text }
-
-pub fn opening() -> Opening {
-  (desk, huda) = (dispatcher(), joined("Huda"))
-  marka = add_weekly(desk, "Marka", :sunday)
-  id = report_leak(huda, marka, figures(1_800, 200, 300))
-  Opening { desk, huda, marka, id }
-}
 
 test "a request is seen whole by its customer and the dispatcher, in part by a plumber, and by nobody else" {
   play(() => {
@@ -188,9 +160,7 @@ test "a request's page shows the whole turn of water, and says when it ends" wit
     expect tab.is_visible("1 dry day") and tab.texts(css(".milestones dd")) == milestones
     expect tab.has_text(css(".advice"), "This turn of water ends today.")
 
-    for day in 3..=7 {
-      desk.send(Server.neighborhoods.set_day(zarqa, march(day), true))
-    }
+    for day in 3..=7 { set_water(desk, zarqa, day, true) }
 
     wait(5s)
     expect tab.texts(css(".milestones dd")) == ["No deadline", "–", "Tomorrow"]
@@ -237,16 +207,6 @@ test "a repair that would save no day isn't called too late" with test_tabs {
   })
 }
 
-fn fill_in_report(tab: BrowserTab) {
-  tab.type("Neighborhood", "Marka")
-  tab.type("What's wrong", "Running toilet")
-  tab.type("Water left (liters)", "1500")
-  tab.type("Daily use (liters)", "160")
-  tab.type("Daily loss (liters)", "150")
-  tab.type("Phone", "078 555 0199")
-  tab.type("Address", "4 Fig Lane")
-}
-
 test "a customer sees the forecast while typing, and then follows the request" with test_tabs {
   play(() => {
     tab = joined("Omar").open_tab("/")
@@ -268,8 +228,6 @@ test "a customer sees the forecast while typing, and then follows the request" w
     expect tab.is_visible("Waiting for a plumber")
   })
 }
-
-pub const been_and_gone = "Today's water has been and gone"
 
 test "a tank that didn't fill on its water day isn't taken to be full" with test_tabs {
   play(() => {

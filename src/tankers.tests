@@ -6,30 +6,19 @@ import server/scenarios { TestClient, becomes_true, kill, start, wait }
 import ../share/days { march }
 import ../share/tank { Figures, after_water, figures }
 import ../share/tanker { Need, load }
-import ./account { dispatcher, joined }
 import ./corrections
-import ./jobs { take_and_repair }
+import ./helpers {
+  Opening, add_ajloun, add_weekly, as_seen, been_and_gone, book_load, bookings, dispatcher, joined,
+  numbers, on_tankers_page, opening, outlook, plumber, record_delivery, report_leak, set_water,
+  take_and_repair,
+}
+import ./jobs
 import ./main { play }
-import ./neighborhoods { Details, add_ajloun, add_weekly }
-import ./people { plumber }
-import ./queue { numbers }
-import ./requests { Opening, Report, as_seen, been_and_gone, opening, report_leak }
+import ./neighborhoods { Details }
+import ./queue
+import ./requests { Report }
 
 with scenarios
-
-fn record(person: TestClient, id: Str, liters: SomeLiters, is_another: Bool = false) {
-  person.send(Server.tankers.deliver(as_seen(person, id), liters, is_another))
-}
-
-fn book_for(person: TestClient, id: Str, liters: SomeLiters, day: Int) {
-  person.send(Server.tankers.book(as_seen(person, id), Booking { liters, day: march(day) }))
-}
-
-// The water in the tank, the dry days that the home faces, and its load.
-fn outlook(person: TestClient, id: Str) -> (Int, Int, Need) {
-  home = person.send(Server.requests.one(id)).summary.forecast
-  (home.figures.water_left, home.dry_days(), tanker.need_of(home))
-}
 
 fn type_delivery(tab: BrowserTab, liters: Str) {
   tab.click("Record a delivery")
@@ -44,10 +33,10 @@ test "the load on its day leaves no dry day, and a liter less leaves one" {
     expect outlook(huda, id) == (1_800, 3, load(1_200, 4, 6))
     wait(72h)
     if each(true, false) {
-      record(huda, id, 1_200)
+      record_delivery(huda, id, 1_200)
       expect outlook(huda, id) == (1_500, 0, Need.no_load)
     } else {
-      record(huda, id, 1_199)
+      record_delivery(huda, id, 1_199)
       expect outlook(huda, id) == (1_499, 1, load(1, 6, 6))
     }
   })
@@ -75,7 +64,7 @@ test "a home that's far from its next water needs one load after another" {
     id = report_leak(desk, add_ajloun(desk), figures(2_000, 300, 20))
     expect outlook(desk, id) == (2_000, 19, load(1_840, 7, 12))
     wait(144h)
-    record(desk, id, 1_840)
+    record_delivery(desk, id, 1_840)
     expect outlook(desk, id) == (1_920, 13, load(1_920, 13, 18))
   })
 }
@@ -87,7 +76,7 @@ test "water that comes after a repair stays in the tank, unless the request is r
     expect outlook(huda, id).2 == :tank_too_small
     take_and_repair(plumber("Rana"), id)
     expect outlook(huda, id) == (0, 6, load(1_800, 1, 6))
-    record(huda, id, 1_800)
+    record_delivery(huda, id, 1_800)
     expect outlook(huda, id) == (1_800, 0, Need.no_load)
     wait(24h)
     expect outlook(huda, id) == (1_500, 0, Need.no_load)
@@ -99,11 +88,11 @@ test "water that comes after a repair stays in the tank, unless the request is r
 test "water that comes before a repair loses that day's leak, and a second repair takes it again" {
   play(() => {
     (Opening { huda, id, .. }, rana) = (opening(), plumber("Rana"))
-    record(huda, id, 100)
+    record_delivery(huda, id, 100)
     take_and_repair(rana, id)
     expect outlook(huda, id).0 == 1_600
     wait(48h)
-    record(huda, id, 50)
+    record_delivery(huda, id, 50)
     expect outlook(huda, id).0 == 1_250
     huda.send(Server.requests.reopen(as_seen(huda, id)))
     take_and_repair(rana, id)
@@ -119,7 +108,7 @@ test "a delivery on a water day keeps the box checked" with test_tabs {
     take_and_repair(plumber("Rana"), id)
     expect outlook(huda, id) == (500, 4, load(700, 4, 7))
     wait(9h)
-    record(huda, id, 300)
+    record_delivery(huda, id, 300)
     wait(12h)
     expect outlook(huda, id) == (800, 2, load(400, 6, 7))
     expect huda.open_tab("/requests/{id}").has_text(css(".source"), been_and_gone)
@@ -133,7 +122,7 @@ test "a delivery leaves the other figures, and says whose they are" with test_ta
     typed = Edit.of(figures(1_800, 200, 300), figures(900, 150, 250))
     _ = rana.send(Server.corrections.correct(id, typed))
     wait(24h)
-    record(huda, id, 1_000)
+    record_delivery(huda, id, 1_000)
     tab = huda.open_tab("/requests/{id}")
     expect tab.texts(css(".figures dd")) == ["1,500 L", "150 L", "250 L", "2,000 L"]
     expect tab.texts(css(".source"))
@@ -152,9 +141,9 @@ test "a delivery is refused once a repaired home's next water has come" {
     take_and_repair(plumber("Rana"), id)
     wait(144h)
     expect huda.send(Server.requests.one(id)).allowed == [:reopen]
-    expect record(each(huda, desk), id, 100) fails e and e.kind is :forbidden
-    desk.send(Server.neighborhoods.set_day(marka, march(7), false))
-    record(huda, id, 100)
+    expect record_delivery(each(huda, desk), id, 100) fails e and e.kind is :forbidden
+    set_water(desk, marka, 7, false)
+    record_delivery(huda, id, 100)
     expect outlook(huda, id).0 == 400
   })
 }
@@ -188,9 +177,10 @@ test "deliveries count among a customer's 50 changes" {
   set_time_limit(2m)
   play(() => {
     Opening { desk, huda, id, .. } = opening()
-    for _ in 0..49 { record(huda, id, 1, is_another: true) }
-    expect record(huda, id, 1, is_another: true) fails e and e.message.contains("too many changes")
-    record(desk, id, 1, is_another: true)
+    for _ in 0..49 { record_delivery(huda, id, 1, is_another: true) }
+    expect record_delivery(huda, id, 1, is_another: true) fails e
+      and e.message.contains("too many changes")
+    record_delivery(desk, id, 1, is_another: true)
     expect outlook(huda, id).0 == 1_850
   })
 }
@@ -245,7 +235,7 @@ test "a form that was open when the delivery was recorded is refused each time" 
     wait(72h)
     office = desk.open_tab("/requests/{id}")
     type_delivery(office, "600")
-    record(huda, id, 600)
+    record_delivery(huda, id, 600)
     wait(each(0s, 5s))
     for _ in 0..2 {
       office.click("Save")
@@ -261,7 +251,7 @@ test "the box is unchecked each time that the form opens, and when one more is l
     with test_tabs {
   play(() => {
     Opening { desk, huda, id, .. } = opening()
-    record(huda, id, 50)
+    record_delivery(huda, id, 50)
     tab = desk.open_tab("/requests/{id}")
     type_delivery(tab, "60")
     tab.click(another)
@@ -272,7 +262,7 @@ test "the box is unchecked each time that the form opens, and when one more is l
         tab.visit("/queue")
         tab.back()
       }
-      else => record(huda, id, 60, is_another: true)
+      else => record_delivery(huda, id, 60, is_another: true)
     }
 
     wait(5s)
@@ -284,26 +274,26 @@ test "the box is unchecked each time that the form opens, and when one more is l
 test "a day's deliveries outlast a correction, a repair and a reopening, and end at Jordan's midnight" {
   play(() => {
     Opening { desk, huda, marka, id } = opening()
-    record(huda, id, 100)
+    record_delivery(huda, id, 100)
     typed = Edit.of(figures(1_900, 200, 300), figures(900, 200, 300))
     _ = huda.send(Server.corrections.correct(id, typed))
     take_and_repair(plumber("Rana"), id)
     huda.send(Server.requests.reopen(as_seen(huda, id)))
-    book_for(desk, id, 1_200, 4)
+    book_load(desk, id, 1_200, 4)
     wait(11h + 59m)
     before = desk.send(Server.requests.one(id))
-    expect record(each(huda, desk), id, 5) fails e and e.message.starts_with(why_refused)
+    expect record_delivery(each(huda, desk), id, 5) fails e and e.message.starts_with(why_refused)
     expect desk.send(Server.requests.one(id)) == before
-    record(desk, report_leak(desk, marka, figures(900, 200, 100)), 100)
+    record_delivery(desk, report_leak(desk, marka, figures(900, 200, 100)), 100)
     wait(1m)
-    record(desk, id, 5)
+    record_delivery(desk, id, 5)
   })
 }
 
 test "the list, the box and the refusal are in Arabic" with test_tabs {
   play(() => {
     Opening { desk, id, .. } = opening()
-    record(desk, id, 600)
+    record_delivery(desk, id, 600)
     tab = desk.open_tab("/requests/{id}?lang=ar")
     tab.click("تسجيل وصول الماء")
     tab.type("اللترات التي وصلت اليوم", "٦٠٠")
@@ -316,15 +306,11 @@ test "the list, the box and the refusal are in Arabic" with test_tabs {
 
 // ## Water days that change after a delivery
 
-fn set_water(desk: TestClient, neighborhood_id: Str, day: Int, has_water: Bool) {
-  desk.send(Server.neighborhoods.set_day(neighborhood_id, march(day), has_water))
-}
-
 test "a missed water day that's canceled after a delivery no longer fills the tank" with test_tabs {
   play(() => {
     Opening { desk, huda, marka, id } = opening()
     wait(168h)
-    record(huda, id, 500)
+    record_delivery(huda, id, 500)
     expect outlook(huda, id) == (2_000, 2, load(1_000, 12, 13))
     lines = huda.send(Server.requests.one(id)).history
 
@@ -351,9 +337,9 @@ test "each delivery counts on its own day, even after a restart" {
   play(() => {
     Opening { desk, huda, marka, id } = opening()
     wait(168h)
-    record(huda, id, 500)
+    record_delivery(huda, id, 500)
     wait(24h)
-    record(huda, id, 1_200)
+    record_delivery(huda, id, 1_200)
     kill()
     start([])
     set_water(desk, marka, 7, false)
@@ -367,7 +353,7 @@ test "a correction stands as given, whatever becomes of the water days before it
     wait(168h)
     typed = Edit.of(figures(2_000, 200, 300), figures(700, 200, 300))
     _ = huda.send(Server.corrections.correct(id, typed))
-    record(huda, id, 500)
+    record_delivery(huda, id, 500)
     expect outlook(huda, id) == (1_200, 4, load(1_800, 10, 13))
     set_water(desk, marka, 7, false)
     expect outlook(huda, id) == (1_200, 4, load(1_800, 10, 13))
@@ -379,10 +365,10 @@ test "a water day that's added after a repair and a delivery fills the tank" {
     Opening { desk, huda, marka, id } = opening()
     wait(72h)
     take_and_repair(plumber("Rana"), id)
-    record(huda, id, 100)
-    expect outlook(huda, id) == (100, 3, load(500, 4, 6)) and listed(desk) == [(1, 3)]
+    record_delivery(huda, id, 100)
+    expect outlook(huda, id) == (100, 3, load(500, 4, 6)) and on_tankers_page(desk) == [(1, 3)]
     set_water(desk, marka, 3, true)
-    expect outlook(huda, id) == (1_800, 0, Need.no_load) and listed(desk).is_empty()
+    expect outlook(huda, id) == (1_800, 0, Need.no_load) and on_tankers_page(desk).is_empty()
   })
 }
 
@@ -443,7 +429,7 @@ test "a home's water follows from all that has happened, by the water days as th
         }
         3..=5 => if detail.allowed.has(:deliver) {
           liters = 1 + dice.below(900)
-          record(desk, id, liters, is_another: true)
+          record_delivery(desk, id, liters, is_another: true)
           diary.since.push((diary.today, :came(liters)))
         }
         6 => if detail.allowed.has(:reopen) {
@@ -478,15 +464,15 @@ test "a booking has to fit the tank and come before the next water, and changes 
   play(() => {
     Opening { desk, huda, id, .. } = opening()
     for (liters, day) in [(1_200, 0), (1_200, 7), (2_001, 4)] {
-      expect book_for(desk, id, liters, day) fails e and e.kind is :invalid
+      expect book_load(desk, id, liters, day) fails e and e.kind is :invalid
     }
 
     for person in [copy huda, plumber("Rana")] {
-      expect book_for(person, id, 1_200, 4) fails e and e.kind is :forbidden
+      expect book_load(person, id, 1_200, 4) fails e and e.kind is :forbidden
     }
 
     expect desk.send(Server.tankers.unbook(as_seen(desk, id))) fails e and e.kind is :forbidden
-    for (liters, day) in [(1, 1), (2_000, 6)] { book_for(desk, id, liters, day) }
+    for (liters, day) in [(1, 1), (2_000, 6)] { book_load(desk, id, liters, day) }
     expect huda.send(Server.requests.one(id)).summary.booking
       == Booking { liters: 2_000, day: march(6) }
     expect outlook(huda, id) == (1_800, 3, load(1_200, 4, 6))
@@ -496,7 +482,7 @@ test "a booking has to fit the tank and come before the next water, and changes 
 test "a booking outlasts a repair, a reopening and a restart, and ends with its request" {
   play(() => {
     Opening { desk, huda, id, .. } = opening()
-    book_for(desk, id, 1_200, 4)
+    book_load(desk, id, 1_200, 4)
     take_and_repair(plumber("Rana"), id)
     huda.send(Server.requests.reopen(as_seen(huda, id)))
     kill()
@@ -511,9 +497,9 @@ test "a booking outlasts a repair, a reopening and a restart, and ends with its 
 test "a booking that's sent from an old screen can't bring back a load that has come" {
   play(() => {
     Opening { desk, huda, id, .. } = opening()
-    book_for(desk, id, 1_200, 4)
+    book_load(desk, id, 1_200, 4)
     moving = Server.tankers.book(as_seen(desk, id), Booking { liters: 1_200, day: march(3) })
-    record(huda, id, 1_200)
+    record_delivery(huda, id, 1_200)
     expect desk.send(moving) fails e and e.code == "changed_elsewhere"
   })
 }
@@ -554,13 +540,11 @@ test "the dispatcher books a load, moves it and cancels it, and the customer see
   })
 }
 
-fn bookings(tab: BrowserTab) -> List<Text> { tab.texts(css(".booking")) }
-
 test "a booking that was missed is late, and changing it starts from a day that's left"
     with test_tabs {
   play(() => {
     Opening { desk, id, .. } = opening()
-    book_for(desk, id, 900, 1)
+    book_load(desk, id, 900, 1)
     wait(24h)
     tab = desk.open_tab("/requests/{id}")
     expect bookings(tab) == ["900 liters booked for Mon, Mar 1 late"]
@@ -586,9 +570,9 @@ test "two people with the page open each record the load, and the slower is told
   play(() => {
     (Opening { desk, huda, id, .. }, rana) = (opening(), plumber("Rana"))
     rana.send(Server.jobs.take_job(id))
-    book_for(desk, id, 1_200, 4)
+    book_load(desk, id, 1_200, 4)
     wait(72h)
-    for person in [copy rana, joined("Omar")] { expect record(person, id, 1_200) fails _ }
+    for person in [copy rana, joined("Omar")] { expect record_delivery(person, id, 1_200) fails _ }
     (home, office) = (huda.open_tab("/requests/{id}"), desk.open_tab("/requests/{id}"))
 
     // Her page may or may not have caught up, and her form may or may not be open.
@@ -611,11 +595,6 @@ test "two people with the page open each record the load, and the slower is told
 
 // ## The Tankers page
 
-// Each home on the page, as its request's number and its dry days.
-fn listed(desk: TestClient) -> List<(Int, Int)> {
-  desk.send(Server.tankers.list()).map(it => (it.summary.number, it.summary.forecast.dry_days()))
-}
-
 test "the page has the homes in need, driest first, and the liters booked for each day"
     with test_tabs {
   play(() => {
@@ -629,8 +608,8 @@ test "the page has the homes in need, driest first, and the liters booked for ea
     tab.click("Tankers")
     expect numbers(tab) == "2 3 1" and tab.is_visible("No loads are booked.")
 
-    book_for(desk, a, 1_200, 3)
-    book_for(desk, c, 1_500, 3)
+    book_load(desk, a, 1_200, 3)
+    book_load(desk, c, 1_500, 3)
     expect becomes_true(5s, () => tab.texts(css(".stats :is(dt, dd)")) == ["Wed, Mar 3", "2,700"])
     expect tab.texts(css(".row-link")) == ["3 Castle Road", "4 Fig Lane", "12 Olive Street"]
     expect tab.texts(css(".deadline")) == ["Saves no day", "Repaired", "Tomorrow"]
@@ -662,9 +641,9 @@ test "the page has the homes in need, driest first, and the liters booked for ea
 test "each date on the page stays on one line" with test_tabs {
   play(() => {
     Opening { desk, marka, id, .. } = opening()
-    book_for(desk, id, 1_200, 3)
-    book_for(desk, report_leak(desk, marka, figures(2_000, 200, 200)), 100, 5)
-    book_for(desk, report_leak(desk, add_ajloun(desk), figures(2_000, 300, 20)), 1_840, 24)
+    book_load(desk, id, 1_200, 3)
+    book_load(desk, report_leak(desk, marka, figures(2_000, 200, 200)), 100, 5)
+    book_load(desk, report_leak(desk, add_ajloun(desk), figures(2_000, 300, 20)), 1_840, 24)
     tab = desk.open_tab("/tankers?lang={each("en", "ar")}")
     for width in [320, 390, 800, 1_024, 1_280] {
       tab.resize(width, 900)
@@ -688,7 +667,7 @@ test "a long address pushes nothing out of view, here or in Records" with test_t
   set_time_limit(2m)
   play(() => {
     Opening { desk, marka, id, .. } = opening()
-    book_for(desk, id, 1_200, 4)
+    book_load(desk, id, 1_200, 4)
     for address in [Text(map_link), "w".repeat(300)] {
       _ = report_leak(desk, marka, figures(1_800, 200, 300), address)
     }
@@ -732,7 +711,7 @@ test "all of each row is in view at any width, with the longest that each field 
         contact: Contact { name, phone: text, address: text.repeat(10) },
       }))
 
-      book_for(desk, id, 10_000, 245 + 24)
+      book_load(desk, id, 10_000, 245 + 24)
     }
 
     desk.open_tab("/", browser: "office").close()  // This signs that browser in.
@@ -759,8 +738,8 @@ test "a repaired home with an empty tank is on the page until its water is deliv
     take_and_repair(plumber("Rana"), id)
     wait(5s)
     expect tab.texts(css(".load")) == ["1,800 liters by today, lasting through Sat, Mar 6"]
-    expect desk.send(Server.queue.list()).is_empty() and listed(desk) == [(1, 6)]
-    record(huda, id, 1_800)
+    expect desk.send(Server.queue.list()).is_empty() and on_tankers_page(desk) == [(1, 6)]
+    record_delivery(huda, id, 1_800)
     expect becomes_true(5s, () => tab.is_visible("No home needs a tanker now."))
   })
 }
@@ -785,7 +764,7 @@ test "a repair that would save some dry days but not all is wanted right away" w
 test "a booking keeps a repaired home on the page, even past its next water" with test_tabs {
   play(() => {
     Opening { desk, huda, id, .. } = opening()
-    book_for(desk, id, 1_200, 4)
+    book_load(desk, id, 1_200, 4)
     wait(24h)
     take_and_repair(plumber("Rana"), id)
     expect outlook(huda, id) == (1_000, 0, Need.no_load)
@@ -800,7 +779,7 @@ test "a booking keeps a repaired home on the page, even past its next water" wit
     tab.click("12 Olive Street")
     tab.click("Cancel the booking")
     tab.click("Cancel it")
-    expect tab.count(css(".tanker")) == 0 and listed(desk).is_empty()
+    expect tab.count(css(".tanker")) == 0 and on_tankers_page(desk).is_empty()
     expect not huda.send(Server.requests.mine())[0].is_followed
   })
 }
@@ -812,20 +791,20 @@ test "a repaired home leaves the page on its water day, and is back if that's ca
     id = report_leak(desk, marka, figures(1_000, 400, 100))
     take_and_repair(plumber("Rana"), id)
     wait(120h)
-    expect listed(desk) == [(1, 1)]
+    expect on_tankers_page(desk) == [(1, 1)]
     wait(24h)
-    expect listed(desk).is_empty()
-    expect record(desk, id, 100) fails e and e.kind is :forbidden
-    desk.send(Server.neighborhoods.set_day(marka, march(7), false))
-    expect listed(desk) == [(1, 7)] and outlook(desk, id).2 == load(2_000, 7, 11)
+    expect on_tankers_page(desk).is_empty()
+    expect record_delivery(desk, id, 100) fails e and e.kind is :forbidden
+    set_water(desk, marka, 7, false)
+    expect on_tankers_page(desk) == [(1, 7)] and outlook(desk, id).2 == load(2_000, 7, 11)
   })
 }
 
 test "the page, a booking and a delivery can be read in Arabic" with test_tabs {
   play(() => {
     Opening { desk, id, .. } = opening()
-    record(desk, id, 1)
-    book_for(desk, id, 1_200, 5)
+    record_delivery(desk, id, 1)
+    book_load(desk, id, 1_200, 5)
     tab = desk.open_tab("/tankers")
     tab.click("العربية")
     var shown = tab.texts(css("h1, h2, thead, .stats, .load, .booking"))
@@ -852,7 +831,7 @@ test "everyone who sees a request sees what its booking leaves, whatever visit i
     tabs = [copy desk, huda, rana, lina].map(it => it.open_tab("/requests/{id}"))
     expect tabs.all(tab => leaves(tab).is_empty() and not tab.is_visible(the_box))
 
-    book_for(desk, id, 1_200, 4)
+    book_load(desk, id, 1_200, 4)
     expect becomes_true(5s, () => tabs.all(tab => leaves(tab) == ["Leaves no dry day"]))
     for tab in tabs {
       expect not tab.is_checked(the_box) and evenings(tab) == "1,300 800 300 Dry Dry Dry Water"
@@ -860,7 +839,7 @@ test "everyone who sees a request sees what its booking leaves, whatever visit i
       expect evenings(tab) == "1,300 800 300 1,000 500 0 Water" and tab.is_visible("3 dry days")
     }
 
-    book_for(desk, id, 1_199, 4)
+    book_load(desk, id, 1_199, 4)
     wait(5s)
     for tab in tabs {
       expect leaves(tab) == ["Leaves 1 dry day, from Sat, Mar 6"]
@@ -876,8 +855,8 @@ test "the Tankers page says what each booking leaves, and still ranks by the dry
   play(() => {
     Opening { desk, id: a, .. } = opening()
     b = report_leak(desk, add_ajloun(desk), figures(2_000, 300, 20))
-    book_for(desk, a, 1_200, 5)
-    book_for(desk, b, 1_840, 7)
+    book_load(desk, a, 1_200, 5)
+    book_load(desk, b, 1_840, 7)
     tab = desk.open_tab("/tankers")
     expect leaves(tab)
       == ["Leaves 13 dry days, from Sat, Mar 13", "Leaves 1 dry day, from Thu, Mar 4"]
@@ -892,7 +871,7 @@ test "a booking has its line and box on its own day, and neither once it's been 
     with test_tabs {
   play(() => {
     Opening { desk, id, .. } = opening()
-    book_for(desk, id, 1_200, 4)
+    book_load(desk, id, 1_200, 4)
     wait(83h + 59m)
     tabs = [desk.open_tab("/requests/{id}"), desk.open_tab("/tankers")]
     for tab in tabs { expect leaves(tab) == ["Leaves no dry day"] }
@@ -909,8 +888,8 @@ test "a booking has its line and box on its own day, and neither once it's been 
 test "a booking that now falls on or after the next water adds nothing" with test_tabs {
   play(() => {
     Opening { desk, marka, id, .. } = opening()
-    book_for(desk, id, 2_000, each(5, 6))
-    desk.send(Server.neighborhoods.set_day(marka, march(5), true))
+    book_load(desk, id, 2_000, each(5, 6))
+    set_water(desk, marka, 5, true)
     tab = desk.open_tab("/requests/{id}")
     expect tab.is_visible("1 dry day") and leaves(tab) == ["Leaves 1 dry day, from Thu, Mar 4"]
     tab.click(the_box)
@@ -921,7 +900,7 @@ test "a booking that now falls on or after the next water adds nothing" with tes
 test "a late load doesn't make up for the dry day before it" with test_tabs {
   play(() => {
     Opening { desk, huda, id, .. } = opening()
-    book_for(desk, id, 1_200, 5)
+    book_load(desk, id, 1_200, 5)
     tab = huda.open_tab("/requests/{id}")
     tab.click(the_box)
     expect bookings(tab) == ["1,200 liters booked for Fri, Mar 5 late"]
@@ -933,7 +912,7 @@ test "a late load doesn't make up for the dry day before it" with test_tabs {
 test "the box works together with a repair's day, which doesn't change the line" with test_tabs {
   play(() => {
     Opening { desk, huda, id, .. } = opening()
-    book_for(desk, id, 500, 4)
+    book_load(desk, id, 500, 4)
     tab = huda.open_tab("/requests/{id}")
     expect bookings(tab) == ["500 liters booked for Thu, Mar 4"]
     tab.click(the_box)
@@ -948,7 +927,7 @@ test "a load that comes after today's water is in tomorrow's tank" with test_tab
   play(() => {
     desk = dispatcher()
     id = report_leak(desk, add_weekly(desk, "Sahab", :monday), after_water(500, 200, 50))
-    book_for(desk, id, 1_000, 1)
+    book_load(desk, id, 1_000, 1)
     tab = desk.open_tab("/requests/{id}")
     expect tab.is_visible("4 dry days") and leaves(tab) == ["Leaves no dry day"]
     tab.click(the_box)
@@ -959,7 +938,7 @@ test "a load that comes after today's water is in tomorrow's tank" with test_tab
 test "the box starts unchecked each time that it appears" with test_tabs {
   play(() => {
     Opening { desk, huda, id, .. } = opening()
-    book_for(desk, id, 1_200, 4)
+    book_load(desk, id, 1_200, 4)
     tab = huda.open_tab("/requests/{id}")
     tab.click(the_box)
     match each("reload", "link", "new booking") {
@@ -969,10 +948,10 @@ test "the box starts unchecked each time that it appears" with test_tabs {
         tab.click("Leaking pipe")
       }
       else => {
-        record(huda, id, 100)
+        record_delivery(huda, id, 100)
         wait(5s)
         expect not tab.is_visible(the_box) and evenings(tab) == "1,400 900 400 Dry Dry Dry Water"
-        book_for(desk, id, 1_100, 4)
+        book_load(desk, id, 1_100, 4)
       }
     }
 
@@ -989,7 +968,7 @@ test "the form says what its load would leave, and neither it nor the box saves 
     Opening { desk, huda, marka, .. } = opening()
     id = report_leak(huda, marka, figures(1_000, 400, 100))
     take_and_repair(plumber("Rana"), id)
-    book_for(desk, id, 1_000, 3)
+    book_load(desk, id, 1_000, 3)
     (detail, homes) = (desk.send(Server.requests.one(id)), desk.send(Server.tankers.list()))
     queued = desk.send(Server.queue.list())
 
@@ -1051,7 +1030,7 @@ test "an open form's line follows the figures, and goes once its day has passed"
     wait(11h + 59m)
     tab = desk.open_tab("/requests/{id}")
     tab.click("Book a load")
-    record(huda, id, 200)
+    record_delivery(huda, id, 200)
     wait(5s)
     expect tab.value("Liters") == "1000" and tab.value("Day of delivery") == "{march(5)}"
     expect form_says(tab) == ["Leaves no dry day"]
@@ -1066,7 +1045,7 @@ test "an open form's line follows the figures, and goes once its day has passed"
     tab.type("Day of delivery", "Thu, Mar 4")
     tab.type("Liters", "500")
     expect form_says(tab) == ["Leaves 1 dry day, from Sat, Mar 6"]
-    record(huda, id, 500)
+    record_delivery(huda, id, 500)
     wait(5s)
     expect tab.value("Liters") == "500" and tab.value("Day of delivery") == "{march(4)}"
     expect form_says(tab) == ["Leaves no dry day"]
@@ -1077,7 +1056,7 @@ test "the line, the box and the form are in Arabic, and the form reads Arabic di
     with test_tabs {
   play(() => {
     Opening { desk, id, .. } = opening()
-    book_for(desk, id, 500, 4)
+    book_load(desk, id, 500, 4)
     tab = desk.open_tab("/requests/{id}?lang=ar")
     expect leaves(tab) == ["يبقى معه يومان بلا ماء، بدءًا من الجمعة 5 مارس"]
     tab.click("مع الحمولة المحجوزة")
