@@ -182,15 +182,13 @@ fn report_and_promote(
   desk.post_call(Server.requests.one(id))
 }
 
+// Does each of these from a fresh screen. A correction takes a liter off the water that's shown.
 fn take_turn(person: TestClient, id: Str, actions: [Action]) {
   for action in actions {
-    if action is :correct {
-      shown = person.send(Server.requests.one(id)).summary.forecast.figures
-      lower = Figures { ..shown, water_left: shown.water_left - 1 }
-      _ = person.send(Server.corrections.correct(id, Edit.of(shown, lower)))
-    } else {
-      attempt(person, action, as_seen(person, id))
-    }
+    detail = person.send(Server.requests.one(id))
+    shown = detail.summary.forecast.figures
+    lower = Figures { ..shown, water_left: shown.water_left - 1 }
+    attempt(person, action, Seen.of(detail.version), new_figures: Edit.of(shown, lower))
   }
 }
 
@@ -239,9 +237,13 @@ test "the page offers what the notes allow, and the server refuses the rest" wit
   })
 }
 
-fn attempt(person: TestClient, action: Action, seen: Seen<Version>) {
+fn attempt(
+  person: TestClient,
+  action: Action,
+  seen: Seen<Version>,
+  new_figures: Edit<Figures> = Edit.of(figures(1_800, 200, 300), figures(0, 200, 300)),
+) {
   id = seen.value.id
-  new_figures = Edit.of(figures(1_800, 200, 300), figures(0, 200, 300))
   new_address = Edit.of(contact_at("12 Olive Street"), contact_at("4 Fig Lane"))
   match action {
     :take_job => person.send(Server.jobs.take_job(id))
@@ -271,7 +273,7 @@ fn set_up_users(name: Str) -> Customer {
 
   // Neighborhoods are public, so this one is named for no more than its customer's initial.
   area = add_weekly(desk, "Area {name[..1]}", :sunday)
-  id = report_leak(user, area, figures(900, 200, 100), "{name} Street")
+  id = report_leak(user, area, figures(900, 200, 100), contact_at("{name} Street"))
   for action in [Action.take_job, :plan, :release, :take_job, :finish] {
     attempt(fitter, action, as_seen(desk, id))
   }

@@ -6,7 +6,7 @@ import test_tabs { BrowserTab, css }
 import server/scenarios {
   Checkpoint, Reply, TestClient, anonymous, as_user, becomes_true, checkpoint, last_as_reply,
 }
-import ../share/days { Weekday, march }
+import ../share/days { Day, Weekday, march }
 import ../share/supply { Rota, weekly }
 import ../share/tank { Figures, SomeLiters, figures }
 import ../share/tanker { Booking, Need }
@@ -15,7 +15,7 @@ import ./history { Version }
 import ./jobs
 import ./neighborhoods { Details }
 import ./people
-import ./request { Contact, Name }
+import ./request { Contact, Leak, Name }
 import ./requests { Report }
 import ./reset
 import ./roles { Role }
@@ -106,15 +106,17 @@ pub fn contact_at(address: Str) -> Contact {
   Contact { name: "Umm Khaled", phone: "079 555 0101", address, note: "The blue gate" }
 }
 
-// Reports a leak, and returns the request's id. Any box was checked on the scene's first day.
+// Reports a leak, and returns the request's id.
 pub fn report_leak(
   customer: TestClient,
   neighborhood_id: Str,
   figures: Figures,
-  address: Str = "12 Olive Street",
+  contact: Contact = contact_at("12 Olive Street"),
+  leak: Leak = :pipe,
+  checked_on: Day? = march(1),
 ) -> Text {
-  given = Report { neighborhood_id, leak: :pipe, figures, contact: contact_at(address) }
-  customer.send(Server.requests.report(given, march(1)))
+  given = Report { neighborhood_id, leak, figures, contact }
+  customer.send(Server.requests.report(given, checked_on))
 }
 
 pub fn as_seen(person: TestClient, id: Str) -> Seen<Version> {
@@ -171,3 +173,6 @@ pub fn numbers(tab: BrowserTab) -> Text {
 }
 
 pub fn bookings(tab: BrowserTab) -> List<Text> { tab.texts(css(".booking")) }
+
+// Whether any of it was left in English.
+pub fn is_untranslated(text: Str) -> Bool { text.bytes.any(byte => byte is 'a'..='z') }

@@ -4,7 +4,8 @@ import server/scenarios { TestClient, becomes_true, wait }
 import ../share/days { march }
 import ../share/tank { figures }
 import ./helpers {
-  Opening, as_seen, invited, joined, opening, plumber, report_leak, set_water, take_and_repair,
+  Opening, as_seen, contact_at, invited, joined, opening, plumber, report_leak, set_water,
+  take_and_repair,
 }
 import ./main { play }
 import ./people
@@ -202,7 +203,8 @@ test "a plumber whose reply is lost isn't told that her own job is taken" with t
 test "a plumber's jobs are driest first, and one that's put back leaves her screen" with test_tabs {
   play(() => {
     Opening { desk, marka, id, .. } = opening()
-    (rana, drier) = (plumber("Rana"), report_leak(desk, marka, figures(0, 200, 50), "4 Fig Lane"))
+    (rana, drier) =
+      (plumber("Rana"), report_leak(desk, marka, figures(0, 200, 50), contact_at("4 Fig Lane")))
     tab = rana.open_tab("/my-jobs")
     expect tab.is_visible("You have no jobs now.")
     for job in [copy id, drier] { rana.send(Server.jobs.take_job(job)) }

@@ -1,21 +1,21 @@
 import test_tabs { BrowserTab, css }
-import server/scenarios { TestClient, wait }
+import server/scenarios { wait }
 import ../share/phones { Line, Spelling }
 import ../share/tank { figures }
 import ./helpers {
-  Opening, add_weekly, as_seen, dispatcher, invited, opening, plumber, report_leak,
+  Opening, add_weekly, as_seen, contact_at, dispatcher, invited, opening, plumber, report_leak,
 }
 import ./jobs
 import ./main { play }
 import ./people
-import ./requests { Report }
+import ./requests
 
 with scenarios
 
 test "the dispatcher finds a closed request by its street" with test_tabs {
   play(() => {
     Opening { desk, marka, id, .. } = opening()
-    _ = report_leak(desk, marka, figures(900, 200, 100), "4 Fig Lane")
+    _ = report_leak(desk, marka, figures(900, 200, 100), contact_at("4 Fig Lane"))
     desk.send(Server.requests.cancel(as_seen(desk, id)))
     tab = desk.open_tab("/records")
     expect tab.texts(css("tbody .badge")) == ["Waiting", "Canceled"]
@@ -64,20 +64,16 @@ fn reads_in_order(tab: BrowserTab, groups: [Str]) -> Bool {
   lefts == lefts.sorted() and lefts[0] < lefts[1]
 }
 
-fn report_with_phone(customer: TestClient, neighborhood_id: Str, phone: Str) -> Text {
-  customer.send(Server.requests.report(Report {
-    neighborhood_id,
-    leak: :pipe,
-    figures: figures(900, 200, 100),
-    contact: Contact { name: "Umm Khaled", phone, address: "4 Fig Lane" },
-  }))
+fn with_phone(phone: Str) -> Contact {
+  Contact { name: "Umm Khaled", phone, address: "4 Fig Lane" }
 }
 
 test "a number in Arabic digits reads from left to right, and dials as it did" with test_tabs {
   play(() => {
     desk = dispatcher()
     phone = each("٠٧٩ ٥٥٥ ٠١٢٣", "٠٧٩-٥٥٥-٠١٢٣")
-    id = report_with_phone(desk, add_weekly(desk, "Marka", :sunday), phone)
+    marka = add_weekly(desk, "Marka", :sunday)
+    id = report_leak(desk, marka, figures(900, 200, 100), with_phone(phone), checked_on: none)
     tab = desk.open_tab("/tankers?lang={each("en", "ar")}")
     expect reads_in_order(tab, ["٠٧٩", "٥٥٥", "٠١٢٣"])
     expect tab.attribute(phone, "href") == "tel:0795550123"
@@ -98,7 +94,8 @@ test "every screen shows a number's groups in the order typed, whatever is aroun
       (each("+A (B) C", "A/B.C بعد 5", "بيت A B-C", "A أو B أو C"), each("en", "ar"))
     groups: [Str] = each(["٠٧٩", "٥٥٥", "٠١٢٣"], ["079", "555", "0123"], ["۰۷۹", "555", "٠١٢٣"])
     phone = pattern.replace("A", groups[0]).replace("B", groups[1]).replace("C", groups[2])
-    id = report_with_phone(desk, add_weekly(desk, "Marka", :sunday), phone)
+    marka = add_weekly(desk, "Marka", :sunday)
+    id = report_leak(desk, marka, figures(900, 200, 100), with_phone(phone), checked_on: none)
     rana.send(Server.jobs.take_job(id))
     expect reads_in_order(rana.open_tab("/my-jobs?lang={language}"), groups)
     tab = desk.open_tab("/?lang={language}")
@@ -123,7 +120,7 @@ test "every request is first in a search for its number, wherever else that numb
     Opening { desk, marka, .. } = opening()
     every_number = List.filled_by(13, i => Text("{i + 1}")).join(" ")
     for _ in 2..=13 {
-      _ = report_leak(desk, marka, figures(900, 200, 100), every_number)
+      _ = report_leak(desk, marka, figures(900, 200, 100), contact_at(every_number))
     }
 
     for number in 1..=13 {

@@ -4,7 +4,7 @@ import ../share/days { march }
 import ../share/tank { figures }
 import ./helpers {
   Opening, add_ajloun, add_weekly, add_zarqa, as_seen, been_and_gone, contact_at, dispatcher,
-  fill_in_report, joined, opening, plumber, report_leak, set_water,
+  fill_in_report, is_untranslated, joined, opening, plumber, report_leak, set_water,
 }
 import ./jobs
 import ./main { play }
@@ -404,7 +404,7 @@ test "each screen that a customer may not open refuses her in Arabic" with test_
     for page in ["/queue", "/my-jobs", "/records", "/people", "/tankers"] {
       tab.visit(page)
       expect tab.is_visible("إلى الصفحة الأولى")
-      expect not tab.texts(css("h1"))[0].bytes.any(byte => byte is 'a'..='z')
+      expect not is_untranslated(tab.texts(css("h1"))[0])
     }
   })
 }

@@ -8,15 +8,15 @@ import ../share/tank { Figures, after_water, figures }
 import ../share/tanker { Need, load }
 import ./corrections
 import ./helpers {
-  Opening, add_ajloun, add_weekly, as_seen, been_and_gone, book_load, bookings, dispatcher, joined,
-  numbers, on_tankers_page, opening, outlook, plumber, record_delivery, report_leak, set_water,
-  take_and_repair,
+  Opening, add_ajloun, add_weekly, as_seen, been_and_gone, book_load, bookings, contact_at,
+  dispatcher, is_untranslated, joined, numbers, on_tankers_page, opening, outlook, plumber,
+  record_delivery, report_leak, set_water, take_and_repair,
 }
 import ./jobs
 import ./main { play }
 import ./neighborhoods { Details }
 import ./queue
-import ./requests { Report }
+import ./requests
 
 with scenarios
 
@@ -187,7 +187,7 @@ test "deliveries count among a customer's 50 changes" {
 
 // ## A second delivery in one day
 
-const another = "This is another delivery"
+const another_delivery = "This is another delivery"
 const why_refused = "This home already has a delivery today."
 
 fn deliveries(person: TestClient, id: Str) -> Int {
@@ -212,12 +212,12 @@ test "a day's second delivery only counts if it's said to be another" with test_
     expect office.has_text(css("dialog"), why_refused)
     expect office.texts(css("dialog li")) == ["600 liters at 12:00 PM"]
 
-    office.click(another)
+    office.click(another_delivery)
     office.click("Save")
     expect outlook(huda, id) == (1_500, 0, Need.no_load) and deliveries(huda, id) == 2
     office.click("Record a delivery")
     expect office.texts(css("dialog li")) == ["600 liters at 12:00 PM", "600 liters at 2:00 PM"]
-    expect not office.is_checked(another)
+    expect not office.is_checked(another_delivery)
     office.close()
 
     wait(24h)
@@ -243,7 +243,7 @@ test "a form that was open when the delivery was recorded is refused each time" 
       expect outlook(huda, id).0 == 900
     }
 
-    expect office.has_text(css("dialog"), why_refused) and not office.is_checked(another)
+    expect office.has_text(css("dialog"), why_refused) and not office.is_checked(another_delivery)
   })
 }
 
@@ -254,7 +254,7 @@ test "the box is unchecked each time that the form opens, and when one more is l
     record_delivery(huda, id, 50)
     tab = desk.open_tab("/requests/{id}")
     type_delivery(tab, "60")
-    tab.click(another)
+    tab.click(another_delivery)
     match each("cancel", "reload", "back", "one more") {
       "cancel" => tab.click("Cancel")
       "reload" => tab.reload()
@@ -266,8 +266,8 @@ test "the box is unchecked each time that the form opens, and when one more is l
     }
 
     wait(5s)
-    if not tab.is_visible(another) { tab.click("Record a delivery") }
-    expect not tab.is_checked(another)
+    if not tab.is_visible(another_delivery) { tab.click("Record a delivery") }
+    expect not tab.is_checked(another_delivery)
   })
 }
 
@@ -300,7 +300,7 @@ test "the list, the box and the refusal are in Arabic" with test_tabs {
     tab.click("حفظ")
     expect tab.texts(css("dialog li")) == ["600 لتر في الساعة 12:00 م"]
     expect tab.is_visible("هذه حمولة أخرى") and tab.has_text(css("dialog"), "سبق تسجيل وصول ماء")
-    expect not tab.texts(css("dialog form"))[0].bytes.any(byte => byte is 'a'..='z')
+    expect not is_untranslated(tab.texts(css("dialog form"))[0])
   })
 }
 
@@ -599,8 +599,8 @@ test "the page has the homes in need, driest first, and the liters booked for ea
     with test_tabs {
   play(() => {
     (Opening { desk, huda, marka, id: a }, rana) = (opening(), plumber("Rana"))
-    _ = report_leak(desk, add_ajloun(desk), figures(2_000, 300, 20), "3 Castle Road")
-    c = report_leak(huda, marka, figures(1_000, 400, 100), "4 Fig Lane")
+    _ = report_leak(desk, add_ajloun(desk), figures(2_000, 300, 20), contact_at("3 Castle Road"))
+    c = report_leak(huda, marka, figures(1_000, 400, 100), contact_at("4 Fig Lane"))
     _ = report_leak(desk, marka, figures(2_000, 200, 20))
     take_and_repair(rana, c)
     tab = desk.open_tab("/")
@@ -669,7 +669,7 @@ test "a long address pushes nothing out of view, here or in Records" with test_t
     Opening { desk, marka, id, .. } = opening()
     book_load(desk, id, 1_200, 4)
     for address in [Text(map_link), "w".repeat(300)] {
-      _ = report_leak(desk, marka, figures(1_800, 200, 300), address)
+      _ = report_leak(desk, marka, figures(1_800, 200, 300), contact_at(address))
     }
 
     (page, parts) = each(("tankers", ".load, .booking, .leaves"), ("records", "tbody .badge"))
@@ -699,18 +699,16 @@ test "all of each row is in view at any width, with the longest that each field 
 
       text = word.repeat(30 / word.char_count())
       name = "{text.repeat(3)}{word.repeat(9 / word.char_count())}{i}"
-      id = desk.send(Server.requests.report(Report {
-        neighborhood_id: desk.send(Server.neighborhoods.add(Details { name, rota })),
-        leak: :heater,
-        figures: Figures {
-          tank_size: 100_000,
-          water_left: 90_000,
-          daily_use: 500 * i,
-          daily_loss: 4_000,
-        },
-        contact: Contact { name, phone: text, address: text.repeat(10) },
-      }))
+      place = desk.send(Server.neighborhoods.add(Details { name, rota }))
+      cistern = Figures {
+        tank_size: 100_000,
+        water_left: 90_000,
+        daily_use: 500 * i,
+        daily_loss: 4_000,
+      }
 
+      contact = Contact { name, phone: text, address: text.repeat(10) }
+      id = report_leak(desk, place, cistern, contact, leak: :heater, checked_on: none)
       book_load(desk, id, 10_000, 245 + 24)
     }
 
@@ -810,7 +808,7 @@ test "the page, a booking and a delivery can be read in Arabic" with test_tabs {
     var shown = tab.texts(css("h1, h2, thead, .stats, .load, .booking"))
     tab.click("12 Olive Street")
     shown.append(tab.texts(css(".tanker, .source, .history b")))
-    expect shown.size == 11 and not shown.join(" ").bytes.any(byte => byte is 'a'..='z')
+    expect shown.size == 11 and not is_untranslated(shown.join(" "))
   })
 }
 
@@ -820,7 +818,7 @@ fn leaves(tab: BrowserTab) -> List<Text> { tab.texts(css(".leaves")) }
 
 fn evenings(tab: BrowserTab) -> Text { tab.texts(css(".chart b")).join(" ") }
 
-const the_box = "With the booked load"
+const with_booked_load = "With the booked load"
 
 test "everyone who sees a request sees what its booking leaves, whatever visit is planned"
     with test_tabs {
@@ -829,13 +827,14 @@ test "everyone who sees a request sees what its booking leaves, whatever visit i
     rana.send(Server.jobs.take_job(id))
     rana.send(Server.jobs.plan(as_seen(rana, id), march(1)))
     tabs = [copy desk, huda, rana, lina].map(it => it.open_tab("/requests/{id}"))
-    expect tabs.all(tab => leaves(tab).is_empty() and not tab.is_visible(the_box))
+    expect tabs.all(tab => leaves(tab).is_empty() and not tab.is_visible(with_booked_load))
 
     book_load(desk, id, 1_200, 4)
     expect becomes_true(5s, () => tabs.all(tab => leaves(tab) == ["Leaves no dry day"]))
     for tab in tabs {
-      expect not tab.is_checked(the_box) and evenings(tab) == "1,300 800 300 Dry Dry Dry Water"
-      tab.click(the_box)
+      expect not tab.is_checked(with_booked_load)
+        and evenings(tab) == "1,300 800 300 Dry Dry Dry Water"
+      tab.click(with_booked_load)
       expect evenings(tab) == "1,300 800 300 1,000 500 0 Water" and tab.is_visible("3 dry days")
     }
 
@@ -844,7 +843,7 @@ test "everyone who sees a request sees what its booking leaves, whatever visit i
     for tab in tabs {
       expect leaves(tab) == ["Leaves 1 dry day, from Sat, Mar 6"]
       expect evenings(tab) == "1,300 800 300 999 499 Dry Water"
-      tab.click(the_box)
+      tab.click(with_booked_load)
       expect evenings(tab) == "1,300 800 300 Dry Dry Dry Water"
     }
   })
@@ -875,10 +874,10 @@ test "a booking has its line and box on its own day, and neither once it's been 
     wait(83h + 59m)
     tabs = [desk.open_tab("/requests/{id}"), desk.open_tab("/tankers")]
     for tab in tabs { expect leaves(tab) == ["Leaves no dry day"] }
-    tabs[0].click(the_box)
+    tabs[0].click(with_booked_load)
     expect evenings(tabs[0]) == "1,000 500 0 Water"
     wait(70s)
-    expect evenings(tabs[0]) == "Dry Dry Water" and not tabs[0].is_visible(the_box)
+    expect evenings(tabs[0]) == "Dry Dry Water" and not tabs[0].is_visible(with_booked_load)
     for tab in tabs {
       expect bookings(tab) == ["1,200 liters booked for Thu, Mar 4 late"] and leaves(tab).is_empty()
     }
@@ -892,7 +891,7 @@ test "a booking that now falls on or after the next water adds nothing" with tes
     set_water(desk, marka, 5, true)
     tab = desk.open_tab("/requests/{id}")
     expect tab.is_visible("1 dry day") and leaves(tab) == ["Leaves 1 dry day, from Thu, Mar 4"]
-    tab.click(the_box)
+    tab.click(with_booked_load)
     expect evenings(tab) == "1,300 800 300 Dry Water"
   })
 }
@@ -902,7 +901,7 @@ test "a late load doesn't make up for the dry day before it" with test_tabs {
     Opening { desk, huda, id, .. } = opening()
     book_load(desk, id, 1_200, 5)
     tab = huda.open_tab("/requests/{id}")
-    tab.click(the_box)
+    tab.click(with_booked_load)
     expect bookings(tab) == ["1,200 liters booked for Fri, Mar 5 late"]
     expect leaves(tab) == ["Leaves 1 dry day, from Thu, Mar 4"]
     expect evenings(tab) == "1,300 800 300 Dry 700 200 Water"
@@ -915,7 +914,7 @@ test "the box works together with a repair's day, which doesn't change the line"
     book_load(desk, id, 500, 4)
     tab = huda.open_tab("/requests/{id}")
     expect bookings(tab) == ["500 liters booked for Thu, Mar 4"]
-    tab.click(the_box)
+    tab.click(with_booked_load)
     expect evenings(tab) == "1,300 800 300 300 Dry Dry Water"
     tab.type("Day of the repair", "If repaired on Wed, Mar 3")
     expect evenings(tab) == "1,300 800 300 600 400 200 Water"
@@ -930,7 +929,7 @@ test "a load that comes after today's water is in tomorrow's tank" with test_tab
     book_load(desk, id, 1_000, 1)
     tab = desk.open_tab("/requests/{id}")
     expect tab.is_visible("4 dry days") and leaves(tab) == ["Leaves no dry day"]
-    tab.click(the_box)
+    tab.click(with_booked_load)
     expect evenings(tab) == "Water 1,250 1,000 750 500 250 0 Water"
   })
 }
@@ -940,7 +939,7 @@ test "the box starts unchecked each time that it appears" with test_tabs {
     Opening { desk, huda, id, .. } = opening()
     book_load(desk, id, 1_200, 4)
     tab = huda.open_tab("/requests/{id}")
-    tab.click(the_box)
+    tab.click(with_booked_load)
     match each("reload", "link", "new booking") {
       "reload" => tab.reload()
       "link" => {
@@ -950,13 +949,14 @@ test "the box starts unchecked each time that it appears" with test_tabs {
       else => {
         record_delivery(huda, id, 100)
         wait(5s)
-        expect not tab.is_visible(the_box) and evenings(tab) == "1,400 900 400 Dry Dry Dry Water"
+        expect not tab.is_visible(with_booked_load)
+          and evenings(tab) == "1,400 900 400 Dry Dry Dry Water"
         book_load(desk, id, 1_100, 4)
       }
     }
 
     wait(5s)
-    expect not tab.is_checked(the_box) and evenings(tab).ends_with("Dry Dry Dry Water")
+    expect not tab.is_checked(with_booked_load) and evenings(tab).ends_with("Dry Dry Dry Water")
   })
 }
 
@@ -973,7 +973,7 @@ test "the form says what its load would leave, and neither it nor the box saves 
     queued = desk.send(Server.queue.list())
 
     tab = desk.open_tab("/requests/{id}")
-    tab.click(the_box)
+    tab.click(with_booked_load)
     expect evenings(tab) == "500 100 700 300 Dry Dry Water"
     tab.click("Change the booking")
     expect form_says(tab) == ["Leaves 2 dry days, from Fri, Mar 5"]
