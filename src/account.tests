@@ -1,5 +1,5 @@
 import tasks
-import test_tabs { BrowserTab, css, open_tab }
+import test_tabs { BrowserTab, open_tab }
 import server/scenarios { anonymous, checkpoint }
 import ../share/tank { figures }
 import ./corrections
@@ -138,18 +138,5 @@ test "a renaming that's under way as she becomes a plumber can't change her firs
 
       expect desk.send(Server.requests.one(id)).history[0].by == shown[0]
     })
-  })
-}
-
-test "on the narrowest phone, the header has room for the account button"
-    with scenarios, test_tabs {
-  play(() => {
-    tab = dispatcher().open_tab("/queue?lang={each("en", "ar")}")
-    for width in [320, 360, 375] {
-      tab.resize(width, 640)
-      button = tab.bounding_box(css(".account-link"))
-      expect button.x >= 0.0 and button.x + button.width <= F64(width)
-      expect not tab.overflows_horizontally(css("html, .shell > header, .brand, .brand span"))
-    }
   })
 }

@@ -32,6 +32,18 @@ pub fn opening() -> Opening {
   Opening { desk, huda, marka, id }
 }
 
+// Adds five requests to Huda's. Sorting them by age, water left or loss gives the wrong order.
+pub fn busy_monday() -> Opening {
+  scene = opening()
+  sahab = add_weekly(scene.desk, "Sahab", :tuesday)
+  _ = report_leak(scene.desk, sahab, figures(0, 200, 900))  // Empty, but water comes tomorrow.
+  _ = report_leak(scene.desk, scene.marka, figures(2_000, 200, 20))  // It lasts.
+  _ = report_leak(scene.desk, scene.marka, figures(900, 200, 400))  // Dry from Tuesday.
+  _ = report_leak(scene.desk, scene.marka, figures(1_500, 200, 300))  // It ties with Huda's.
+  _ = report_leak(scene.desk, sahab, figures(500, 200, 20))  // It only just lasts.
+  scene
+}
+
 // ## People
 
 // The settings in `play` add her account.

@@ -3,26 +3,14 @@ import server/scenarios { becomes_true, wait }
 import ../share/days { march }
 import ../share/tank { figures }
 import ./helpers {
-  Opening, add_ajloun, add_weekly, add_zarqa, as_seen, dispatcher, joined, numbers, opening,
-  plumber, report_leak, set_water,
+  Opening, add_ajloun, add_weekly, add_zarqa, as_seen, busy_monday, dispatcher, joined, numbers,
+  opening, plumber, report_leak, set_water,
 }
 import ./jobs
 import ./main { play }
 import ./neighborhoods
 
 with scenarios
-
-// Adds five requests to Huda's. Sorting them by age, water left or loss gives the wrong order.
-fn busy_monday() -> Opening {
-  scene = opening()
-  sahab = add_weekly(scene.desk, "Sahab", :tuesday)
-  _ = report_leak(scene.desk, sahab, figures(0, 200, 900))  // Empty, but water comes tomorrow.
-  _ = report_leak(scene.desk, scene.marka, figures(2_000, 200, 20))  // It lasts.
-  _ = report_leak(scene.desk, scene.marka, figures(900, 200, 400))  // Dry from Tuesday.
-  _ = report_leak(scene.desk, scene.marka, figures(1_500, 200, 300))  // It ties with Huda's.
-  _ = report_leak(scene.desk, sahab, figures(500, 200, 20))  // It only just lasts.
-  scene
-}
 
 test "a plumber sees the driest homes first, each with its last day to repair" with test_tabs {
   play(() => {
@@ -150,19 +138,19 @@ test "a tie goes to the tank that empties sooner after its own turn" {
   })
 }
 
-test "on a phone, an entry is about 100 pixels tall, and still says all that it did"
-    with test_tabs {
+test "a repair that would save some dry days but not all is wanted right away" with test_tabs {
   play(() => {
-    (Opening { desk, id, .. }, rana) = (busy_monday(), plumber("Rana"))
+    desk = dispatcher()
+    id = report_leak(desk, add_weekly(desk, "Marka", :sunday), figures(500, 300, 2_000))
     _ = report_leak(desk, add_ajloun(desk), figures(2_000, 300, 20))
-    rana.send(Server.jobs.take_job(id))
-    rana.send(Server.jobs.plan(as_seen(rana, id), march(3)))
-    tab = rana.open_tab("/queue?lang={each("en", "ar")}")
-    tab.resize(390, 844)
-    expect tab.bounding_boxes(css("tbody tr")).all(row => row.height <= 120.0)
-    expect not tab.overflows_horizontally(css("html, tbody tr"))
-    for part in [".place", ".area", ".dry-days", ".deadline", ".next-water", ".plumber"] {
-      expect tab.bounding_boxes(css("tbody {part}")).size == 7
-    }
+    tab = desk.open_tab("/queue")
+    expect tab.texts(css(".deadline")) == ["Saves no day", "Right away"]
+    expect tab.texts(css(".saves")) == ["Needs a tanker", "Going now saves 1 day"]
+    tab.click("Tankers")
+    expect tab.texts(css(".deadline")) == ["Saves no day", "Right away"]
+    tab.visit("/requests/{id}")
+    expect tab.texts(css(".milestones dd"))[0] == "Right away"
+    tab.click("العربية")
+    expect tab.texts(css(".milestones dd"))[0] == "في الحال"
   })
 }

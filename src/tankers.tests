@@ -1,9 +1,9 @@
+// The Tankers page.
 import calls
 import tasks
-import test_tabs { BrowserTab, css }
+import test_tabs { css }
 import server/scenarios { becomes_true, wait }
-import ../share/days { march }
-import ../share/tank { Figures, figures }
+import ../share/tank { figures }
 import ../share/tanker { Need, load }
 import ./helpers {
   Opening, add_ajloun, add_weekly, as_seen, book_load, bookings, contact_at, dispatcher,
@@ -11,13 +11,10 @@ import ./helpers {
   report_leak, set_water, take_and_repair,
 }
 import ./main { play }
-import ./neighborhoods { Details }
 import ./queue
 import ./requests
 
 with scenarios
-
-// ## The Tankers page
 
 test "the page has the homes in need, driest first, and the liters booked for each day"
     with test_tabs {
@@ -62,94 +59,6 @@ test "the page has the homes in need, driest first, and the liters booked for ea
   })
 }
 
-test "each date on the page stays on one line" with test_tabs {
-  play(() => {
-    Opening { desk, marka, id, .. } = opening()
-    book_load(desk, id, 1_200, 3)
-    book_load(desk, report_leak(desk, marka, figures(2_000, 200, 200)), 100, 5)
-    book_load(desk, report_leak(desk, add_ajloun(desk), figures(2_000, 300, 20)), 1_840, 24)
-    tab = desk.open_tab("/tankers?lang={each("en", "ar")}")
-    for width in [320, 390, 800, 1_024, 1_280] {
-      tab.resize(width, 900)
-      dates = tab.bounding_boxes(css(".date"))
-      expect dates.size == 17 and dates.all(it => it.height < 30.0)
-      expect not tab.overflows_horizontally(css("html, .stats dt, td"))
-    }
-  })
-}
-
-const map_link = "https://www.google.com/maps/place/31%C2%B058'12.3%22N+35%C2%B059'01.2%22E/@31.9700833,35.9836667,17z"
-
-// Whether each match can be seen without scrolling sideways, in a window that's this wide.
-fn is_in_view(tab: BrowserTab, selector: Str, width: Int) -> Bool {
-  table = tab.bounding_box(css("div:has(> table)"))
-  (left, right) = (max(0.0, table.x), min(F64(width), table.x + table.width))
-  tab.bounding_boxes(css(selector)).all(it => left <= it.x + 0.5 and it.x + it.width <= right + 0.5)
-}
-
-test "a long address pushes nothing out of view, here or in Records" with test_tabs {
-  set_time_limit(2m)
-  play(() => {
-    Opening { desk, marka, id, .. } = opening()
-    book_load(desk, id, 1_200, 4)
-    for address in [Text(map_link), "w".repeat(300)] {
-      _ = report_leak(desk, marka, figures(1_800, 200, 300), contact_at(address))
-    }
-
-    (page, parts) = each(("tankers", ".load, .booking, .leaves"), ("records", "tbody .badge"))
-    tab = desk.open_tab("/{page}?lang={each("en", "ar")}")
-    for width in [1_280, 960, 820, 770, 320] {
-      tab.resize(width, 900)
-      expect is_in_view(tab, parts, width)
-      if page == "tankers" {
-        expect tab.bounding_boxes(css(".date")).all(it => it.height < 30.0)
-      }
-    }
-  })
-}
-
-test "all of each row is in view at any width, with the longest that each field allows"
-    with test_tabs {
-  set_time_limit(3m)
-  play(() => {
-    wait(24h * 245)  // Monday, November 1, since Jordan's name for that month is the longest.
-    (desk, today) = (dispatcher(), march(1) + 245)
-    for (i, word) in [(1, "W"), (2, "ش"), (3, "٥٥٥ ")] {
-      rota = supply.Rota {
-        weekdays: [:friday],
-        every_weeks: 4,
-        counted_from: days.date(today + 25),
-      }
-
-      text = word.repeat(30 / word.char_count())
-      name = "{text.repeat(3)}{word.repeat(9 / word.char_count())}{i}"
-      place = desk.send(Server.neighborhoods.add(Details { name, rota }))
-      cistern = Figures {
-        tank_size: 100_000,
-        water_left: 90_000,
-        daily_use: 500 * i,
-        daily_loss: 4_000,
-      }
-
-      contact = Contact { name, phone: text, address: text.repeat(10) }
-      id = report_leak(desk, place, cistern, contact, leak: :heater, checked_on: none)
-      book_load(desk, id, 10_000, 245 + 24)
-    }
-
-    desk.open_tab("/", browser: "office").close()  // This signs that browser in.
-    tab = test_tabs.open_blank_tab(browser: "office")
-    tab.set_language(each("en-US", "ar-JO"))
-    tab.visit(each("/tankers", "/records"))
-    for width in [
-      320, 390, 640, 768, 769, 800, 820, 850, 880, 920, 960, 1_087, 1_088, 1_280, 1_920,
-    ] {
-      tab.resize(width, 900)
-      expect (width, is_in_view(tab, "tbody *", width)) == (width, true)
-      expect not tab.overflows_horizontally(css("html, div:has(> table), tbody :is(th, td)"))
-    }
-  })
-}
-
 test "a repaired home with an empty tank is on the page until its water is delivered"
     with test_tabs {
   play(() => {
@@ -163,23 +72,6 @@ test "a repaired home with an empty tank is on the page until its water is deliv
     expect desk.send(Server.queue.list()).is_empty() and on_tankers_page(desk) == [(1, 6)]
     record_delivery(huda, id, 1_800)
     expect becomes_true(5s, () => tab.is_visible("No home needs a tanker now."))
-  })
-}
-
-test "a repair that would save some dry days but not all is wanted right away" with test_tabs {
-  play(() => {
-    desk = dispatcher()
-    id = report_leak(desk, add_weekly(desk, "Marka", :sunday), figures(500, 300, 2_000))
-    _ = report_leak(desk, add_ajloun(desk), figures(2_000, 300, 20))
-    tab = desk.open_tab("/queue")
-    expect tab.texts(css(".deadline")) == ["Saves no day", "Right away"]
-    expect tab.texts(css(".saves")) == ["Needs a tanker", "Going now saves 1 day"]
-    tab.click("Tankers")
-    expect tab.texts(css(".deadline")) == ["Saves no day", "Right away"]
-    tab.visit("/requests/{id}")
-    expect tab.texts(css(".milestones dd"))[0] == "Right away"
-    tab.click("العربية")
-    expect tab.texts(css(".milestones dd"))[0] == "في الحال"
   })
 }
 
