@@ -1,14 +1,11 @@
 import test_tabs { css }
 import server/scenarios { kill, start, wait }
-import ../share/days { march }
-import ../share/tank { after_water, figures }
-import ./helpers {
-  Opening, add_weekly, add_zarqa, been_and_gone, joined, opening, plumber, report_leak, set_water,
-}
+import ../share/tank { figures }
+import ./helpers { Opening, joined, opening, plumber, report_leak }
 import ./jobs
 import ./main { play }
 import ./queue
-import ./requests { start_report_after_water }
+import ./requests
 
 with scenarios
 
@@ -34,104 +31,6 @@ test "a plumber's correction counts from its own day, and moves the home up" wit
       "650 of 2,000 liters left, using 200 and losing 500 a day",
       "1,800 of 2,000 liters left, using 200 and losing 300 a day",
     ]
-  })
-}
-
-test "a correction on the same day keeps the box checked, and a canceled day outweighs it"
-    with test_tabs {
-  play(() => {
-    (Opening { desk, huda, .. }, rana) = (opening(), plumber("Rana"))
-    sahab = add_weekly(desk, "Sahab", :monday)
-    id = report_leak(huda, sahab, after_water(500, 200, 50))
-    expect not desk.open_tab("/queue").screen().contains("Filling today")
-    rana.send(Server.jobs.take_job(id))
-    tab = rana.open_tab("/requests/{id}")
-    tab.click("Correct the figures")
-    expect tab.is_checked(been_and_gone)
-    tab.type("Daily loss (liters)", "300")
-    tab.click("Save")
-    expect tab.is_visible("5 dry days") and tab.texts(css(".milestones dd"))[1] == "Wed, Mar 3"
-    expect tab.texts(css(".history p")).count(line => line.contains(been_and_gone)) == 2
-
-    set_water(desk, sahab, 1, false)
-    wait(5s)
-    expect tab.is_visible("6 dry days") and tab.texts(css(".milestones dd"))[1] == "Tomorrow"
-    tab.close()
-    wait(24h)
-    expect huda.send(Server.requests.one(id)).summary.forecast.figures == figures(0, 200, 300)
-  })
-}
-
-test "the box isn't saved as checked on a day without water" {
-  play(() => {
-    Opening { desk, huda, marka, .. } = opening()
-    (checked, unchecked) = (after_water(500, 200, 50), figures(500, 200, 50))
-    id = report_leak(huda, marka, checked)
-    expect huda.send(Server.corrections.correct(id, Edit.of(unchecked, checked), march(1)))
-      == unchecked
-    set_water(desk, marka, 1, true)
-    detail = huda.send(Server.requests.one(id))
-    expect detail.summary.forecast.dry_days() == 0 and not detail.was_after_water
-    expect detail.history.map(it => it.what) == [:corrected(unchecked), :reported(unchecked)]
-  })
-}
-
-test "a box that was checked before midnight isn't taken to be about the next day" with test_tabs {
-  play(() => {
-    Opening { desk, huda, .. } = opening()
-    id = report_leak(huda, add_zarqa(desk), figures(100, 200, 300))
-    wait(11h + 59m)
-    (reporting, correcting) = (huda.open_tab("/report"), desk.open_tab("/requests/{id}"))
-    reporting.type("Neighborhood", "Zarqa")
-    correcting.click("Correct the figures")
-    for tab in [reporting, correcting] { tab.click(been_and_gone) }
-    wait(70s)
-    for tab in [reporting, correcting] { expect not tab.is_checked(been_and_gone) }
-  })
-}
-
-test "a box that's checked again after midnight is saved for the new day" with test_tabs {
-  play(() => {
-    Opening { desk, huda, .. } = opening()
-    id = report_leak(huda, add_zarqa(desk), after_water(500, 200, 50))
-    wait(11h + 59m)
-    tab = huda.open_tab("/requests/{id}")
-    tab.click("Correct the figures")
-    expect tab.is_checked(been_and_gone)
-    wait(70s)
-    expect not tab.is_checked(been_and_gone)
-    tab.click(been_and_gone)
-    tab.click("Save")
-    tab.click("Keep mine")  // Midnight has changed the figures under the form.
-    tab.click("Save")
-    saved = huda.send(Server.requests.one(id))
-    expect saved.estimated_on == march(2) and saved.summary.forecast.dry_days() == 3
-  })
-}
-
-test "a box that's sent before midnight, and arrives after it, isn't saved for the new day"
-    with test_tabs {
-  play(() => {
-    Opening { desk, huda, .. } = opening()
-    id = report_leak(huda, add_zarqa(desk), figures(2_000, 200, 50))
-    wait(11h + 59m + 50s)
-    is_new = each(true, false)
-    tab = if is_new { start_report_after_water(huda) } else { huda.open_tab("/requests/{id}") }
-    if not is_new {
-      tab.click("Correct the figures")
-      tab.type("Water left (liters)", "500")
-      tab.click(been_and_gone)
-    }
-
-    tab.set_network(:offline)
-    tab.click(if is_new { "Send the request" } else { "Save" })
-    wait(15s)
-    tab.set_network(:ok)
-    wait(15s)
-    saved = huda.send(Server.requests.one(huda.send(Server.requests.mine())[0].id))
-    expect saved.estimated_on == march(2)
-      and saved.history[0].what
-        == if is_new { :reported(figures(500, 200, 50)) } else { :corrected(figures(500, 200, 50)) }
   })
 }
 

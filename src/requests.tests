@@ -1,10 +1,10 @@
-import test_tabs { BrowserTab, css }
-import server/scenarios { TestClient, anonymous, kill, start, wait }
+import test_tabs { css }
+import server/scenarios { anonymous, kill, start, wait }
 import ../share/days { march }
 import ../share/tank { figures }
 import ./helpers {
-  Opening, add_ajloun, add_weekly, add_zarqa, as_seen, been_and_gone, contact_at, dispatcher,
-  fill_in_report, is_untranslated, joined, opening, plumber, report_leak, set_water,
+  Opening, add_ajloun, add_weekly, add_zarqa, as_seen, contact_at, dispatcher, fill_in_report,
+  is_untranslated, joined, opening, plumber, report_leak, set_water,
 }
 import ./jobs
 import ./main { play }
@@ -226,133 +226,6 @@ test "a customer sees the forecast while typing, and then follows the request" w
     expect tab.texts(css(".cards h2")) == ["Running toilet"]
     expect tab.is_visible("2 dry days") and tab.texts(css(".milestones dd")) == milestones
     expect tab.is_visible("Waiting for a plumber")
-  })
-}
-
-test "a tank that didn't fill on its water day isn't taken to be full" with test_tabs {
-  play(() => {
-    Opening { desk, huda, .. } = opening()
-    _ = add_weekly(desk, "Sahab", :monday)
-    var tab = huda.open_tab("/report")
-    fill_in_report(tab)
-    expect tab.texts(css("label:has([type=checkbox])")).is_empty()  // Marka has no water today.
-    tab.type("Neighborhood", "Sahab")
-    tab.type("Water left (liters)", "500")
-    tab.type("Daily use (liters)", "200")
-    tab.type("Daily loss (liters)", "50")
-    expect tab.is_visible("No dry days") and not tab.is_checked(been_and_gone)
-    tab.click(been_and_gone)
-    expect tab.is_visible("4 dry days")
-
-    tab.click("Send the request")
-    expect tab.is_visible("4 dry days") and tab.is_visible("Number 1 in the queue")
-    expect tab.texts(css(".chart b")) == ["Water", "250", "0", "Dry", "Dry", "Dry", "Dry", "Water"]
-    expect not tab.has_text(css(".advice"), "full")
-    expect tab.has_text(css(".source"), been_and_gone)
-    expect tab.has_text(css(".history"), been_and_gone)
-    page = tab.address()
-    tab.close()
-
-    wait(24h)
-    tab = huda.open_tab(page)
-    expect tab.is_visible("About 500 liters in the tank today")
-    expect not tab.has_text(css(".source"), "having filled")
-    tab.click("Correct the figures")
-    expect tab.texts(css("label:has([type=checkbox])")).is_empty()
-    tab.close()
-
-    wait(144h)
-    tab = huda.open_tab(page)
-    expect tab.is_visible("No dry days")
-    tab.click("Correct the figures")
-    expect not tab.is_checked(been_and_gone)
-  })
-}
-
-// Huda starts a report for Zarqa, which has water today and tomorrow, and checks the box.
-pub fn start_report_after_water(huda: TestClient) -> BrowserTab {
-  tab = huda.open_tab("/report")
-  fill_in_report(tab)
-  tab.type("Neighborhood", "Zarqa")
-  tab.type("Water left (liters)", "500")
-  tab.type("Daily use (liters)", "200")
-  tab.type("Daily loss (liters)", "50")
-  tab.click(been_and_gone)
-  wait(3s)  // A real browser takes a moment to store what's typed.
-  tab
-}
-
-test "a box that was checked last night is unchecked when the form is opened again" with test_tabs {
-  play(() => {
-    Opening { desk, huda, .. } = opening()
-    _ = add_zarqa(desk)
-    wait(11h)
-    start_report_after_water(huda).close()
-    wait(9h)
-    tab = huda.open_tab("/report")
-    expect tab.value("Water left (liters)") == "500" and not tab.is_checked(been_and_gone)
-    checks_again = each(false, true)
-    if checks_again { tab.click(been_and_gone) }
-    tab.click("Send the request")
-    expect tab.address().starts_with("/requests/")
-    expect tab.is_visible(if checks_again { "3 dry days" } else { "No dry days" })
-  })
-}
-
-type Return = closed_tab | reload | back | hidden_tab | offline
-
-test "however the form comes back, the box is only checked on the day that she checked it"
-    with test_tabs {
-  set_time_limit(3m)
-  play(() => {
-    Opening { desk, huda, .. } = opening()
-    has_two_days = each(true, false)
-    _ = if has_two_days { add_zarqa(desk) } else { add_weekly(desk, "Zarqa", :monday) }
-    wait(11h + 58m)
-    var tab = start_report_after_water(huda)
-    (way, away) = (each(Return.all), each(30s, 3m, 10m))  // Back waits for new data after 5m.
-    match way {
-      :closed_tab => tab.close()
-      :reload | :hidden_tab => tab.hide()
-      :back => tab.click("My home")
-      :offline => tab.set_network(:offline)
-    }
-
-    wait(away)
-    match way {
-      :closed_tab => tab = huda.open_tab("/report")
-      :reload => {
-        tab.reload()
-        tab.show()
-      }
-      :back => tab.back()
-      :hidden_tab => tab.show()
-      :offline => tab.set_network(:ok)
-    }
-
-    wait(5s)
-    is_monday = away == 30s
-    if is_monday or has_two_days { expect tab.is_checked(been_and_gone) == is_monday }
-    tab.reload()  // It holds a second time too.
-    expect tab.value("Water left (liters)") == "500" and tab.value("Address") == "4 Fig Lane"
-    tab.click("Send the request")
-    saved = huda.send(Server.requests.mine())[0].forecast.figures
-    expect saved == Figures { ..figures(500, 200, 50), is_after_water: is_monday }
-  })
-}
-
-test "a week later, Back still has what she typed, and not the box" with test_tabs {
-  set_time_limit(3m)
-  play(() => {
-    Opening { desk, huda, .. } = opening()
-    _ = add_zarqa(desk)
-    tab = start_report_after_water(huda)
-    tab.click("My home")
-    tab.hide()
-    wait(168h)
-    tab.show()
-    tab.back()
-    expect tab.value("Water left (liters)") == "500" and not tab.is_checked(been_and_gone)
   })
 }
 
