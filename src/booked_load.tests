@@ -52,6 +52,20 @@ test "everyone who sees a request sees what its booking leaves, whatever visit i
   })
 }
 
+test "a card in My home or My jobs has the booking, and not what it leaves" with test_tabs {
+  play(() => {
+    (Opening { desk, huda, id, .. }, rana) = (opening(), plumber("Rana"))
+    book_load(desk, id, 1_200, 4)
+    rana.send(Server.jobs.take_job(id))
+    for tab in [huda.open_tab("/my-home"), rana.open_tab("/my-jobs")] {
+      expect bookings(tab) == ["1,200 liters booked for Thu, Mar 4"] and leaves(tab).is_empty()
+      tab.click("Leaking pipe")
+      expect bookings(tab) == ["1,200 liters booked for Thu, Mar 4"]
+      expect leaves(tab) == ["Leaves no dry day"]
+    }
+  })
+}
+
 test "the Tankers page says what each booking leaves, and still ranks by the dry days faced"
     with test_tabs {
   play(() => {
@@ -96,6 +110,26 @@ test "a booking that now falls on or after the next water adds nothing" with tes
     expect tab.is_visible("1 dry day") and leaves(tab) == ["Leaves 1 dry day, from Thu, Mar 4"]
     tab.click(with_booked_load)
     expect evenings(tab) == "1,300 800 300 Dry Water"
+  })
+}
+
+test "a booking stays as it is if the tank turns out smaller, and can't be saved again"
+    with test_tabs {
+  play(() => {
+    Opening { desk, id, .. } = opening()
+    book_load(desk, id, 2_000, 2)
+    tab = desk.open_tab("/requests/{id}")
+    tab.click("Correct the figures")
+    tab.type("Tank size (liters)", "1000")
+    tab.type("Water left (liters)", "900")
+    tab.click("Save")
+    expect tab.is_visible("5 dry days") and bookings(tab) == ["2,000 liters booked for Tue, Mar 2"]
+    expect leaves(tab) == ["Leaves 3 dry days, from Thu, Mar 4"]
+    tab.click(with_booked_load)
+    expect evenings(tab) == "400 500 0 Dry Dry Dry Water"
+    tab.click("Change the booking")
+    tab.click("Save")
+    expect tab.has_text(css("dialog"), "A load can't be more than the tank holds.")
   })
 }
 

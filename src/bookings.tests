@@ -7,12 +7,13 @@ import ../share/days { march }
 import ../share/tank { figures }
 import ../share/tanker { Booking, load }
 import ./helpers {
-  Opening, as_seen, book_load, bookings, opening, outlook, plumber, record_delivery, report_leak,
-  take_and_repair,
+  Opening, as_seen, book_load, bookings, numbers, opening, outlook, plumber, record_delivery,
+  report_leak, take_and_repair,
 }
 import ./main { play }
 import ./requests
 import ./tankers
+import ./jobs
 
 with scenarios
 
@@ -32,6 +33,24 @@ test "a booking has to fit the tank and come before the next water, and changes 
     expect huda.send(Server.requests.one(id)).summary.booking
       == Booking { liters: 2_000, day: march(6) }
     expect outlook(huda, id) == (1_800, 3, load(1_200, 4, 6))
+  })
+}
+
+test "canceling a booking leaves the home's forecast and rank as they were" with test_tabs {
+  play(() => {
+    Opening { desk, marka, id, .. } = opening()
+    _ = report_leak(desk, marka, figures(900, 200, 400))
+    _ = report_leak(desk, marka, figures(1_800, 200, 200))
+    book_load(desk, id, 1_200, 4)
+    for is_canceled in [false, true] {
+      if is_canceled { desk.send(Server.tankers.unbook(as_seen(desk, id))) }
+      expect (desk.send(Server.requests.one(id)).summary.booking is none) == is_canceled
+      expect outlook(desk, id) == (1_800, 3, load(1_200, 4, 6))
+      for page in ["/queue", "/tankers"] {
+        tab = desk.open_tab(page)
+        expect numbers(tab) == "2 1 3" and tab.texts(css(".deadline"))[1] == "Tomorrow"
+      }
+    }
   })
 }
 
@@ -57,6 +76,23 @@ test "a booking that's sent from an old screen can't bring back a load that has 
     moving = Server.tankers.book(as_seen(desk, id), Booking { liters: 1_200, day: march(3) })
     record_delivery(huda, id, 1_200)
     expect desk.send(moving) fails e and e.code == "changed_elsewhere"
+  })
+}
+
+test "a screen from before the repair is told that it has changed, until the home isn't followed" {
+  play(() => {
+    (Opening { desk, id, .. }, rana) = (opening(), plumber("Rana"))
+    rana.send(Server.jobs.take_job(id))
+    old_screen = as_seen(desk, id)
+    rana.send(Server.jobs.finish(as_seen(rana, id)))
+    for_thursday = Server.tankers.book(old_screen, Booking { liters: 1_200, day: march(4) })
+    expect desk.send(for_thursday) fails e and e.code == "changed_elsewhere"
+    expect desk.send(Server.jobs.plan(old_screen, march(2))) fails e
+      and e.message == "This leak has already been repaired."
+
+    wait(144h)
+    for_monday = Server.tankers.book(old_screen, Booking { liters: 1_200, day: march(8) })
+    expect desk.send(for_monday) fails e and e.message == "This leak has already been repaired."
   })
 }
 

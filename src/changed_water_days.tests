@@ -5,6 +5,7 @@ import tasks
 import test_tabs { css }
 import server/scenarios { kill, start, wait }
 import ../share/days { march }
+import ../share/supply { weekly }
 import ../share/tank { Figures, figures }
 import ../share/tanker { Need, load }
 import ./corrections
@@ -13,6 +14,7 @@ import ./helpers {
   take_and_repair,
 }
 import ./main { play }
+import ./neighborhoods { Details }
 import ./requests
 
 with scenarios
@@ -41,6 +43,21 @@ test "a missed water day that's canceled after a delivery no longer fills the ta
     set_water(desk, marka, 7, true)
     expect outlook(huda, id) == (2_000, 2, load(1_000, 12, 13))
     expect huda.send(Server.requests.one(id)).history == lines
+  })
+}
+
+test "a past water day can be canceled after a delivery and a change of the usual days" {
+  play(() => {
+    Opening { desk, huda, marka, id } = opening()
+    wait(168h)
+    record_delivery(huda, id, 500)
+    was = Details { name: "Marka", rota: weekly([:sunday]) }
+    typed = Edit.of(was, Details { ..was, rota: weekly([:thursday]) })
+    _ = desk.send(Server.neighborhoods.change(marka, typed))
+    expect outlook(huda, id) == (2_000, 0, Need.no_load)
+    expect huda.send(Server.requests.one(id)).summary.forecast.next_water == march(11)
+    set_water(desk, marka, 7, false)
+    expect outlook(huda, id) == (500, 2, load(1_000, 9, 10))
   })
 }
 

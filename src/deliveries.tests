@@ -312,6 +312,41 @@ test "a day's deliveries outlast a correction, a repair and a reopening, and end
   })
 }
 
+test "a canceled request takes no delivery, and still has the day's first when it's reopened" {
+  play(() => {
+    Opening { huda, id, .. } = opening()
+    wait(72h)
+    record_delivery(huda, id, 600)
+    huda.send(Server.requests.cancel(as_seen(huda, id)))
+    for is_another in [false, true] {
+      expect record_delivery(huda, id, 100, is_another) fails e
+        and e.message == "This request has been canceled."
+    }
+
+    huda.send(Server.requests.reopen(as_seen(huda, id)))
+    expect outlook(huda, id) == (900, 2, load(600, 5, 6))
+    expect record_delivery(huda, id, 100) fails e and e.message.starts_with(why_refused)
+  })
+}
+
+test "a correction takes a delivery's place under the figures, but not in the form" with test_tabs {
+  play(() => {
+    Opening { huda, id, .. } = opening()
+    wait(24h)
+    record_delivery(huda, id, 200)
+    tab = huda.open_tab("/requests/{id}")
+    tab.click("Correct the figures")
+    expect tab.value("Water left (liters)") == "1500"
+    tab.type("Water left (liters)", "1000")
+    tab.click("Save")
+    expect tab.is_visible("3 dry days")
+    expect tab.texts(css(".source")) == ["Estimated by the customer on Tue, Mar 2."]
+    tab.click("Record a delivery")
+    expect tab.texts(css("dialog li")) == ["200 liters at 12:00 PM"]
+    expect tab.is_visible(another_delivery)
+  })
+}
+
 test "the list, the box and the refusal are in Arabic" with test_tabs {
   play(() => {
     Opening { desk, id, .. } = opening()

@@ -59,6 +59,21 @@ test "the page has the homes in need, driest first, and the liters booked for ea
   })
 }
 
+test "a search narrows the homes, and not the liters booked" with test_tabs {
+  play(() => {
+    Opening { desk, id, .. } = opening()
+    far = report_leak(desk, add_ajloun(desk), figures(2_000, 300, 20), contact_at("3 Castle Road"))
+    book_load(desk, id, 1_200, 4)
+    book_load(desk, far, 1_840, 7)
+    tab = desk.open_tab("/tankers")
+    for (search, found) in [("", "2 1"), ("olive", "1"), ("ajloun", "2"), ("nowhere", "")] {
+      tab.type("Search", search)
+      wait(1s)
+      expect numbers(tab) == found and tab.texts(css(".stats dd")) == ["1,200", "1,840"]
+    }
+  })
+}
+
 test "a repaired home with an empty tank is on the page until its water is delivered"
     with test_tabs {
   play(() => {
