@@ -1,34 +1,35 @@
 // A home once its leak is mended.
+import bytes { Bytes }
 import time
 import ./days { Day }
 import ./forecast { Forecast }
 import ./supply { Schedule }
 import ./tank { Figures, Reading }
 
-// A repair leaves the home's reading alone, since the leak may turn out to have gone on.
-pub data Repair {
-  day: Day,
-  is_before_reading: Bool = false,  // The reading came later, so it allows for this day's loss.
-}
+// A repair takes its day's loss from the tank once. If a delivery has come since, the reading that
+// it left is already short of that water.
+pub data Repair { day: Day, has_delivery_since: Bool = false }
+
+pub Repair is Bytes { has_delivery_since as "is_before_reading" }
 
 // The reading to forecast from, in which nothing leaks.
 pub fn Repair.applied_to(self, reading: Reading, schedule: Schedule) -> Reading {
   claim result.figures.daily_loss == 0
   claim result.figures.tank_size == reading.figures.tank_size
     and result.figures.daily_use == reading.figures.daily_use
-  claim result.day == if @is_before_reading { reading.day } else { @day }
+  claim result.day == if @has_delivery_since { reading.day } else { @day }
   claim result.figures.is_after_water
     == (reading.figures.is_after_water and result.day == reading.day)
 
   // The repair's day loses its water at once, unless it's a water day.
   claim result.figures.water_left
-    == if @is_before_reading or schedule.has_water(@day) {
+    == if @has_delivery_since or schedule.has_water(@day) {
       reading.water_on(result.day, schedule)
     } else {
       max(0, reading.water_on(@day, schedule) - reading.figures.daily_loss)
     }
 
-  if @is_before_reading {
+  if @has_delivery_since {
     return Reading { ..reading, figures: Figures { ..reading.figures, daily_loss: 0 } }
   }
 

@@ -16,8 +16,8 @@ test "a repair takes its day's loss at once, and nothing leaks after it" {
   expect mornings(figures(500, 300, 2_000), Repair { day: march(1) }, sundays()) == [0, 0, 0]
 }
 
-test "a reading from after the repair doesn't lose that day's water again" {
-  repair = Repair { day: march(1), is_before_reading: true }
+test "the reading that a later delivery left doesn't lose that day's water again" {
+  repair = Repair { day: march(1), has_delivery_since: true }
   expect mornings(figures(1_800, 300, 2_000), repair, sundays()) == [1_800, 1_500, 1_200]
 }
 

@@ -23,15 +23,15 @@ export mutation correct(
   // "Today's water has been and gone" is only saved for the day on which it was checked.
   claim if succeeds {
     db.requests.row(id) is some(saved)
-      and (not saved.reading.figures.is_after_water or checked_on == saved.reading.day)
+      and (not saved.estimate.figures.is_after_water or checked_on == saved.estimate.day)
   }
 
   var changed = access.request_for(db, user, id, :correct)
   today = jordan.today(tx.now)
   schedule = neighborhoods.find(db, changed.neighborhood_id).schedule
-  shown = changed.reading_in_force(schedule).as_of(today, schedule)
+  shown = changed.forecast_start(schedule).as_of(today, schedule)
   reading = Reading(typed.over(shown), checked_on, today, schedule)
-  changed.reading = reading
+  changed.estimate = reading
   changed.deliveries = []
   changed.estimated_by = access.standing(user, changed)
   history.save(edit db, tx, id, changed, :corrected(reading.figures))

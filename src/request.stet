@@ -1,4 +1,5 @@
 // What's saved about one leak.
+import server/store
 import ../share/days { Day }
 import ../share/delivery { Delivery }
 import ../share/repair { Repair }
@@ -21,14 +22,17 @@ pub data Request {
   neighborhood_id: Text,
   leak: Leak,
   reported_at: Moment,
-  reading: Reading,  // The last report or correction.
+  estimate: Reading,  // The last report or correction.
   estimated_by: Role,
   status: Status = :waiting,
   revision: Int = 0,       // The number of its latest event.
   repair: Repair? = none,  // Older repairs weren't saved here, so those homes aren't followed.
   booking: Booking? = none,
-  deliveries: List<Delivery> = [],  // Since `reading`. Older builds added theirs into that instead.
+  // Since `estimate`. Older builds added theirs into that instead.
+  deliveries: List<Delivery> = [],
 }
+
+pub Request is store.Row { estimate as "reading" }
 
 pub fn Request.is_open(self) -> Bool { @status is :waiting | :taken(_) }
 
@@ -40,11 +44,11 @@ pub fn Request.is_followed(self, today: Day, schedule: Schedule) -> Bool {
 }
 
 // The figures after its last report, correction or delivery, which still have the leak.
-pub fn Request.latest_reading(self, schedule: Schedule) -> Reading {
-  claim if @deliveries.is_empty() { result == @reading }
-  claim result.figures.daily_loss == @reading.figures.daily_loss
+pub fn Request.after_deliveries(self, schedule: Schedule) -> Reading {
+  claim if @deliveries.is_empty() { result == @estimate }
+  claim result.figures.daily_loss == @estimate.figures.daily_loss
 
-  delivery.replay(@reading, @deliveries, schedule)
+  delivery.replay(@estimate, @deliveries, schedule)
 }
 
 pub fn Request.repair_in_force(self) -> Repair? {
@@ -52,13 +56,13 @@ pub fn Request.repair_in_force(self) -> Repair? {
 }
 
 // What its forecast starts from.
-pub fn Request.reading_in_force(self, schedule: Schedule) -> Reading {
-  claim if @is_open() { result == @latest_reading(schedule) }
+pub fn Request.forecast_start(self, schedule: Schedule) -> Reading {
+  claim if @is_open() { result == @after_deliveries(schedule) }
   claim if @status is :repaired and @repair is some(made) {
-    result == made.applied_to(@latest_reading(schedule), schedule)
+    result == made.applied_to(@after_deliveries(schedule), schedule)
   }
 
-  latest = @latest_reading(schedule)
+  latest = @after_deliveries(schedule)
   if @repair_in_force() is some(made) { made.applied_to(latest, schedule) } else { latest }
 }
 

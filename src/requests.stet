@@ -59,7 +59,7 @@ export query one(user: User, now: Now, db: State, id: Text) -> Detail {
   estimate = entries.find_where(it => it.what is :reported(_) | :corrected(_))
     else panic("a history begins with the report")
   has_delivery = entries[..estimate].any(it => it.what is :delivered(_))
-  latest = saved.latest_reading(schedule)
+  latest = saved.after_deliveries(schedule)
   Detail {
     summary: summarize(db, id, saved, today),
     contact: access.contact(db, user, id),
@@ -84,7 +84,7 @@ export mutation report(
   // "Today's water has been and gone" is only saved for the day on which it was checked.
   claim if succeeds {
     db.requests.row(result) is some(saved)
-      and (not saved.reading.figures.is_after_water or checked_on == saved.reading.day)
+      and (not saved.estimate.figures.is_after_water or checked_on == saved.estimate.day)
   }
 
   schedule = neighborhoods.find(db, given.neighborhood_id).schedule
@@ -95,14 +95,14 @@ export mutation report(
     neighborhood_id: given.neighborhood_id,
     leak: given.leak,
     reported_at: tx.now,
-    reading: Reading(given.figures, checked_on, jordan.today(tx.now), schedule),
+    estimate: Reading(given.figures, checked_on, jordan.today(tx.now), schedule),
     estimated_by: :customer,
   }
 
   id = tx.new_id()
   if db.requests.has(id) { panic("a new id isn't in use") }
   db.households.insert(id, Private(id, Household { contact: given.contact }))
-  history.save(edit db, tx, id, reported, :reported(reported.reading.figures))
+  history.save(edit db, tx, id, reported, :reported(reported.estimate.figures))
   id
 }
 

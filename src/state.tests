@@ -23,7 +23,7 @@ fn leak_at(customer_id: Text?, status: Status = :waiting) -> Request {
     neighborhood_id: "marka",
     leak: :pipe,
     reported_at: Moment.epoch(),
-    reading: Reading { figures: figures(900, 200, 100), day: 0 },
+    estimate: Reading { figures: figures(900, 200, 100), day: 0 },
     estimated_by: :customer,
     status,
   }
@@ -197,7 +197,7 @@ test "a booking ends if the dispatcher cancels it, or she or its customer record
 test "a repair that an older build saved isn't followed" {
   (saved, schedule) = (leak_at("huda", :repaired), neighborhood("Marka").schedule)
   expect not saved.is_followed(0, schedule)
-  expect saved.reading_in_force(schedule) == saved.reading
+  expect saved.forecast_start(schedule) == saved.estimate
 }
 
 test "a customer makes only 50 changes in a day" {

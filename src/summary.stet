@@ -33,7 +33,7 @@ pub spec fn Summary.is_true_to(self, db: State, today: Day) -> Bool {
     and @number == saved.number
     and @booking == saved.booking
     and @is_followed == saved.is_followed(today, place.schedule)
-    and @forecast.is_for(saved.reading_in_force(place.schedule), place.schedule, today)
+    and @forecast.is_for(saved.forecast_start(place.schedule), place.schedule, today)
 }
 
 pub fn summarize(db: State, id: Str, saved: Request, today: Day) -> Summary {
@@ -54,7 +54,7 @@ pub fn summarize(db: State, id: Str, saved: Request, today: Day) -> Summary {
     visit: if saved.status is :taken(job) { job.visit } else { none },
     is_followed: saved.is_followed(today, place.schedule),
     booking: saved.booking,
-    forecast: Forecast(saved.reading_in_force(place.schedule), place.schedule, today),
+    forecast: Forecast(saved.forecast_start(place.schedule), place.schedule, today),
   }
 }
 

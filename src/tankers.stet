@@ -153,13 +153,13 @@ export mutation deliver(
     (old db).requests.row(seen.value.id) is some(was)
       and db.requests.row(seen.value.id) is some(saved)
       and (every schedule: Schedule {
-        if was.reading_in_force(schedule) returns before
+        if was.forecast_start(schedule) returns before
             and time.DayNumber.of(before.day) is not none
-            and saved.reading_in_force(schedule) returns after {
+            and saved.forecast_start(schedule) returns after {
           after == before.topped_up(liters, jordan.today(tx.now), schedule)
         }
       })
-      and saved.reading == was.reading
+      and saved.estimate == was.estimate
       and saved.estimated_by == was.estimated_by
       and saved.status == was.status
   }
@@ -174,7 +174,7 @@ export mutation deliver(
   }
 
   changed.deliveries.push(Delivery { liters, day: today, repair: changed.repair_in_force() })
-  changed.repair = changed.repair.map(made => Repair { ..made, is_before_reading: true })
+  changed.repair = changed.repair.map(made => Repair { ..made, has_delivery_since: true })
   changed.booking = none
   history.save(edit db, tx, seen.value.id, changed, :delivered(liters))
 }
