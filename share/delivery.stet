@@ -5,17 +5,17 @@ import ./repair { Repair }
 import ./supply { Schedule }
 import ./tank { Figures, Reading, SomeLiters }
 
-// `repair` is the one that was in force when it came, which a later reopening doesn't undo.
+// `repair` is the request's as it stood when the water came, or none if the home was still leaking.
+// It's kept here because a reopening clears the request's, and only undoes it from the last
+// delivery on.
 pub data Delivery { liters: SomeLiters, day: Day, repair: Repair? }
 
-// The leak stays in the figures of a repaired home, in case it's reopened.
-fn Delivery.added_to(self, reading: Reading, schedule: Schedule) -> Reading {
-  before = if @repair is some(made) { made.applied_to(reading, schedule) } else { reading }
-  filled = before.topped_up(@liters, @day, schedule)
-  Reading {
-    ..filled,
-    figures: Figures { ..filled.figures, daily_loss: reading.figures.daily_loss },
-  }
+// The reading that it leaves. The repair only decides how much water it finds in the tank, and the
+// tank's size, daily use and daily loss stay as they were estimated.
+fn Delivery.added_to(self, before: Reading, schedule: Schedule) -> Reading {
+  filled = repair.allow_for(@repair, before, schedule).topped_up(@liters, @day, schedule)
+  Figures { water_left, is_after_water, .. } = filled.figures
+  Reading { figures: Figures { ..before.figures, water_left, is_after_water }, day: @day }
 }
 
 // The reading on the day of the last of these, with each added in its turn.

@@ -12,7 +12,12 @@ pub data Repair { day: Day, has_delivery_since: Bool = false }
 
 pub Repair is Bytes { has_delivery_since as "is_before_reading" }
 
-// The reading to forecast from, in which nothing leaks.
+// What a tank runs down from, whether or not its leak has been repaired.
+pub fn allow_for(repair: Repair?, reading: Reading, schedule: Schedule) -> Reading {
+  if repair is some(made) { made.applied_to(reading, schedule) } else { reading }
+}
+
+// The reading once this repair is made, in which nothing leaks.
 pub fn Repair.applied_to(self, reading: Reading, schedule: Schedule) -> Reading {
   claim result.figures.daily_loss == 0
   claim result.figures.tank_size == reading.figures.tank_size

@@ -31,8 +31,7 @@ export mutation correct(
   schedule = neighborhoods.find(db, changed.neighborhood_id).schedule
   shown = changed.forecast_start(schedule).as_of(today, schedule)
   reading = Reading(typed.over(shown), checked_on, today, schedule)
-  changed.estimate = reading
-  changed.deliveries = []
+  changed.correct(reading)
   changed.estimated_by = access.standing(user, changed)
   history.save(edit db, tx, id, changed, :corrected(reading.figures))
   reading.figures

@@ -70,8 +70,7 @@ export mutation release(user: User, edit db: State, edit tx: Tx, seen: Seen<Vers
 
 export mutation finish(user: User, edit db: State, edit tx: Tx, seen: Seen<Version>) {
   var changed = access.request_as_seen(db, user, seen, :finish)
-  changed.status = :repaired
-  changed.repair = Repair { day: jordan.today(tx.now) }
+  changed.mark_repaired(jordan.today(tx.now))
   history.save(edit db, tx, seen.value.id, changed, :repaired)
 }
 

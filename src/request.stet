@@ -28,8 +28,7 @@ pub data Request {
   revision: Int = 0,       // The number of its latest event.
   repair: Repair? = none,  // Older repairs weren't saved here, so those homes aren't followed.
   booking: Booking? = none,
-  // Since `estimate`. Older builds added theirs into that instead.
-  deliveries: List<Delivery> = [],
+  deliveries: List<Delivery> = [],  // Since `estimate`, into which older builds added theirs.
 }
 
 pub Request is store.Row { estimate as "reading" }
@@ -43,7 +42,20 @@ pub fn Request.is_followed(self, today: Day, schedule: Schedule) -> Bool {
     and (@booking is not none or made.awaits_water(today, schedule))
 }
 
-// The figures after its last report, correction or delivery, which still have the leak.
+pub fn Request.plumber_id(self) -> Text? {
+  if @status is :taken(job) { job.plumber_id } else { none }
+}
+
+// ## The home's water
+//
+// It's worked out afresh for each query, by the water days as they now stand, in three steps:
+// 1. `estimate` is the last report or correction, which stands as given.
+// 2. `after_deliveries` adds each delivery since, on its day.
+// 3. `forecast_start` stops the leak, if the home is repaired now.
+//
+// A repair comes last because it isn't new figures. If the home is reopened, it has leaked ever
+// since the reading of step 2.
+
 pub fn Request.after_deliveries(self, schedule: Schedule) -> Reading {
   claim if @deliveries.is_empty() { result == @estimate }
   claim result.figures.daily_loss == @estimate.figures.daily_loss
@@ -51,24 +63,41 @@ pub fn Request.after_deliveries(self, schedule: Schedule) -> Reading {
   delivery.replay(@estimate, @deliveries, schedule)
 }
 
-pub fn Request.repair_in_force(self) -> Repair? {
-  if @status is :repaired { @repair } else { none }
-}
-
-// What its forecast starts from.
 pub fn Request.forecast_start(self, schedule: Schedule) -> Reading {
   claim if @is_open() { result == @after_deliveries(schedule) }
   claim if @status is :repaired and @repair is some(made) {
     result == made.applied_to(@after_deliveries(schedule), schedule)
   }
 
-  latest = @after_deliveries(schedule)
-  if @repair_in_force() is some(made) { made.applied_to(latest, schedule) } else { latest }
+  repair.allow_for(@repair_in_force(), @after_deliveries(schedule), schedule)
 }
 
-pub fn Request.plumber_id(self) -> Text? {
-  if @status is :taken(job) { job.plumber_id } else { none }
+fn Request.repair_in_force(self) -> Repair? {
+  if @status is :repaired { @repair } else { none }
 }
+
+// Only these four change what the steps go by.
+pub fn Request.correct(edit self, estimate: Reading) {
+  @estimate = estimate
+  @deliveries = []
+}
+
+pub fn Request.add_delivery(edit self, liters: SomeLiters, day: Day) {
+  @deliveries.push(Delivery { liters, day, repair: @repair_in_force() })
+  @repair = @repair.map(made => Repair { ..made, has_delivery_since: true })
+}
+
+pub fn Request.mark_repaired(edit self, day: Day) {
+  @status = :repaired
+  @repair = Repair { day }
+}
+
+pub fn Request.reopen(edit self) {
+  @status = :waiting
+  @repair = none
+}
+
+// ## Its address and its history
 
 // A form shows the message that follows each `where`.
 pub type Name = Text

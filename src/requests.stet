@@ -56,15 +56,13 @@ export query one(user: User, now: Now, db: State, id: Text) -> Detail {
   today = jordan.today(now)
   schedule = neighborhoods.find(db, saved.neighborhood_id).schedule
   entries = history.entries(db, id, saved)
-  estimate = entries.find_where(it => it.what is :reported(_) | :corrected(_))
-    else panic("a history begins with the report")
-  has_delivery = entries[..estimate].any(it => it.what is :delivered(_))
+  (estimated_on, delivered_on) = dates_of_figures(entries)
   latest = saved.after_deliveries(schedule)
   Detail {
     summary: summarize(db, id, saved, today),
     contact: access.contact(db, user, id),
-    estimated_on: jordan.today(entries[estimate].at),
-    delivered_on: if has_delivery { latest.day } else { none },
+    estimated_on,
+    delivered_on,
     delivered_today: history.arrivals(db, id, today),
     was_after_water: latest.figures.is_after_water,
     refilled_on: latest.refilled_on(today, schedule),
@@ -72,6 +70,16 @@ export query one(user: User, now: Now, db: State, id: Text) -> Detail {
     version: Version { id, revision: saved.revision },
     allowed: access.allowed(user, saved, saved.is_followed(today, schedule)),
   }
+}
+
+// The day of the last report or correction, and of the latest delivery since. These come from the
+// history because an older build added each delivery into `Request.estimate`, and moved its day. So
+// such a request has neither the day that it was estimated nor that delivery in `deliveries`.
+fn dates_of_figures(newest_first: [Entry]) -> (Day, Day?) {
+  estimate = newest_first.find_where(it => it.what is :reported(_) | :corrected(_))
+    else panic("a history begins with the report")
+  delivery = newest_first[..estimate].first_where(it => it.what is :delivered(_))
+  (jordan.today(newest_first[estimate].at), delivery.map(it => jordan.today(it.at)))
 }
 
 export mutation report(
@@ -116,8 +124,7 @@ export mutation cancel(user: User, edit db: State, edit tx: Tx, seen: Seen<Versi
 export mutation reopen(user: User, edit db: State, edit tx: Tx, seen: Seen<Version>) {
   var changed = access.request_as_seen(db, user, seen, :reopen)
   check_has_room(db, user)
-  changed.status = :waiting
-  changed.repair = none
+  changed.reopen()
   history.save(edit db, tx, seen.value.id, changed, :reopened)
 }
 

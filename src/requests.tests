@@ -8,7 +8,7 @@ import ./helpers {
 }
 import ./jobs
 import ./main { play }
-import ./neighborhoods
+import ./request { Happening }
 
 with scenarios
 
@@ -83,6 +83,25 @@ test "a report is saved once, even if it's sent again after the server is killed
     expect huda.send(Server.requests.mine()).size == 2
     expect huda.send(Server.requests.one(id)).contact?.address == "12 Olive Street"
   })
+}
+
+test "the days of the estimate and of its last delivery are found from the history alone" {
+  given = figures(900, 200, 100)
+  oldest_first: List<Happening> = [
+    :reported(given),
+    :delivered(5),
+    :corrected(given),
+    :delivered(5),
+    :delivered(5),
+    :taken,
+  ]
+  entries = List.filled_by(6, day => {
+    Entry { at: Moment.epoch() + 24h * day, by: none, what: oldest_first[day] }
+  })
+
+  expect dates_of_figures(entries[..2].reversed()) == (0, some(1))
+  expect dates_of_figures(entries[..3].reversed()) == (2, none)
+  expect dates_of_figures(entries.reversed()) == (2, some(4))
 }
 
 // ## Through the page

@@ -1,5 +1,7 @@
 // These tests break each rule in `State.rules` on purpose. The mutations never do, so nothing else
 // would notice if a rule were weakened or removed.
+import ../share/days { march }
+import ../share/repair { Repair }
 import ../share/supply { weekly }
 import ../share/tank { Reading, figures }
 import ../share/tanker { Booking }
@@ -198,6 +200,21 @@ test "a repair that an older build saved isn't followed" {
   (saved, schedule) = (leak_at("huda", :repaired), neighborhood("Marka").schedule)
   expect not saved.is_followed(0, schedule)
   expect saved.forecast_start(schedule) == saved.estimate
+}
+
+test "a delivery that an older build added into the estimate stands, as does the repair before it" {
+  schedule = neighborhood("Marka").schedule
+  var saved = Request {
+    ..leak_at("huda", :repaired),
+    estimate: Reading { figures: figures(900, 200, 100), day: march(2) },
+    repair: Repair { day: march(1), has_delivery_since: true },
+  }
+
+  expect saved.forecast_start(schedule) == Reading { figures: figures(900, 200, 0), day: march(2) }
+  saved.add_delivery(50, march(3))
+  expect saved.forecast_start(schedule).figures == figures(750, 200, 0)
+  saved.reopen()
+  expect saved.forecast_start(schedule).figures == figures(750, 200, 100)
 }
 
 test "a customer makes only 50 changes in a day" {

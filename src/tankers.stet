@@ -173,8 +173,7 @@ export mutation deliver(
     )
   }
 
-  changed.deliveries.push(Delivery { liters, day: today, repair: changed.repair_in_force() })
-  changed.repair = changed.repair.map(made => Repair { ..made, has_delivery_since: true })
+  changed.add_delivery(liters, today)
   changed.booking = none
   history.save(edit db, tx, seen.value.id, changed, :delivered(liters))
 }
