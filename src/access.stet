@@ -4,8 +4,8 @@ import calls { CallError, Seen }
 import time
 import server/backend { Tx, User }
 import server/private_rows
-import ../share/days { Day }
 import ./history { Version }
+import ./jordan
 import ./neighborhoods
 import ./request { Contact, Request, Status }
 import ./roles { Role }
@@ -98,30 +98,25 @@ pub fn allowed(user: User, found: Request, is_followed: Bool) -> List<Action> {
 }
 
 // Returns the request if the user may do `action` to it. Otherwise the page shows why not.
-pub fn request_for(db: State, user: User, id: Str, action: Action) -> Request {
+pub fn request_for(db: State, user: User, now: Moment, id: Str, action: Action) -> Request {
   found = visible_request(db, user, id)
-  if refusal(user, found, action) is some(reason) { fail reason }
+
+  // Only a repaired home needs its water days looked up.
+  is_followed = found.status is :repaired
+    and found.is_followed(jordan.today(now), neighborhoods.find(db, found.neighborhood_id).schedule)
+  if refusal(user, found, action, is_followed) is some(reason) { fail reason }
   found
 }
 
 // The same, but it's also refused if the request has changed since the user saw it.
-pub fn request_as_seen(db: State, user: User, seen: Seen<Version>, action: Action) -> Request {
-  found = request_for(db, user, seen.value.id, action)
-  seen.check_unchanged(Version { id: seen.value.id, revision: found.revision })
-  found
-}
-
-// The same again, for what can also be done at a repaired home while it's followed.
-pub fn request_for_tanker(
+pub fn request_as_seen(
   db: State,
   user: User,
+  now: Moment,
   seen: Seen<Version>,
   action: Action,
-  today: Day,
 ) -> Request {
-  found = visible_request(db, user, seen.value.id)
-  is_followed = found.is_followed(today, neighborhoods.find(db, found.neighborhood_id).schedule)
-  if refusal(user, found, action, is_followed) is some(reason) { fail reason }
+  found = request_for(db, user, now, seen.value.id, action)
   seen.check_unchanged(Version { id: seen.value.id, revision: found.revision })
   found
 }
@@ -159,9 +154,8 @@ pub fn standing(user: User, found: Request) -> Role {
 }
 
 // The status comes first, since it's what explains a button on a screen that's out of date.
-fn refusal(user: User, found: Request, action: Action, is_followed: Bool = false) -> CallError? {
-  outlasts_repair = is_followed and action is :book | :unbook | :deliver
-  if not outlasts_repair and status_refusal(action, found.status) is some(reason) { return reason }
+fn refusal(user: User, found: Request, action: Action, is_followed: Bool) -> CallError? {
+  if status_refusal(action, found.status, is_followed) is some(reason) { return reason }
 
   role = role_of(user)
   speaks_for_home = found.customer_id == user.id or role is :dispatcher
@@ -187,12 +181,14 @@ fn refusal(user: User, found: Request, action: Action, is_followed: Bool = false
   }
 }
 
-table status_refusal(action: Action, status: Status) -> CallError? {
-  :reopen                      | :repaired or :canceled => none
-  :reopen                      | _                      => calls.forbidden("This request is already open.")
-  _                            | :repaired              => calls.forbidden("This leak has already been repaired.")
-  _                            | :canceled              => calls.forbidden("This request has been canceled.")
-  :take_job                    | :taken(_)              => calls.forbidden("This job has already been taken.")
-  :plan or :release or :finish | :waiting               => calls.forbidden("No plumber has this job now.")
-  _                            | _                      => none
+// A closed request can only be reopened, except that a followed home can still get a tanker.
+table status_refusal(action: Action, status: Status, is_followed: Bool) -> CallError? {
+  :reopen                      | :repaired or :canceled | _    => none
+  :reopen                      | _                      | _    => calls.forbidden("This request is already open.")
+  :book or :unbook or :deliver | :repaired              | true => none
+  _                            | :repaired              | _    => calls.forbidden("This leak has already been repaired.")
+  _                            | :canceled              | _    => calls.forbidden("This request has been canceled.")
+  :take_job                    | :taken(_)              | _    => calls.forbidden("This job has already been taken.")
+  :plan or :release or :finish | :waiting               | _    => calls.forbidden("No plumber has this job now.")
+  _                            | _                      | _    => none
 }

@@ -26,7 +26,7 @@ export mutation correct(
       and (not saved.estimate.figures.is_after_water or checked_on == saved.estimate.day)
   }
 
-  var changed = access.request_for(db, user, id, :correct)
+  var changed = access.request_for(db, user, tx.now, id, :correct)
   today = jordan.today(tx.now)
   schedule = neighborhoods.find(db, changed.neighborhood_id).schedule
   shown = changed.forecast_start(schedule).as_of(today, schedule)
@@ -44,7 +44,7 @@ export mutation readdress(
   id: Text,
   typed: Edit<Contact>,
 ) -> Contact {
-  saved = access.request_for(db, user, id, :readdress)
+  saved = access.request_for(db, user, tx.now, id, :readdress)
   current = access.contact(db, user, id) else panic("whoever may change an address may see it")
   contact = typed.over(current)
   if contact != current {

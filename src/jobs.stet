@@ -45,14 +45,14 @@ fn held_by(db: State, user: User, today: Day) -> List<Summary> {
 }
 
 export mutation take_job(user: User, edit db: State, edit tx: Tx, id: Text) {
-  var changed = access.request_for(db, user, id, :take_job)
+  var changed = access.request_for(db, user, tx.now, id, :take_job)
   access.check_still_plumber(tx)
   changed.status = :taken(Job { plumber_id: tx.user_id })
   history.save(edit db, tx, id, changed, :taken)
 }
 
 export mutation plan(user: User, edit db: State, edit tx: Tx, seen: Seen<Version>, day: Day) {
-  var changed = access.request_as_seen(db, user, seen, :plan)
+  var changed = access.request_as_seen(db, user, tx.now, seen, :plan)
   if not visits.possible_days(jordan.today(tx.now)).has(day) {
     fail calls.invalid("Choose a day in the next two weeks.", field: "day")
   }
@@ -63,13 +63,13 @@ export mutation plan(user: User, edit db: State, edit tx: Tx, seen: Seen<Version
 }
 
 export mutation release(user: User, edit db: State, edit tx: Tx, seen: Seen<Version>) {
-  var changed = access.request_as_seen(db, user, seen, :release)
+  var changed = access.request_as_seen(db, user, tx.now, seen, :release)
   changed.status = :waiting
   history.save(edit db, tx, seen.value.id, changed, :released)
 }
 
 export mutation finish(user: User, edit db: State, edit tx: Tx, seen: Seen<Version>) {
-  var changed = access.request_as_seen(db, user, seen, :finish)
+  var changed = access.request_as_seen(db, user, tx.now, seen, :finish)
   changed.mark_repaired(jordan.today(tx.now))
   history.save(edit db, tx, seen.value.id, changed, :repaired)
 }

@@ -115,14 +115,14 @@ export mutation report(
 }
 
 export mutation cancel(user: User, edit db: State, edit tx: Tx, seen: Seen<Version>) {
-  var changed = access.request_as_seen(db, user, seen, :cancel)
+  var changed = access.request_as_seen(db, user, tx.now, seen, :cancel)
   changed.status = :canceled
   changed.booking = none
   history.save(edit db, tx, seen.value.id, changed, :canceled)
 }
 
 export mutation reopen(user: User, edit db: State, edit tx: Tx, seen: Seen<Version>) {
-  var changed = access.request_as_seen(db, user, seen, :reopen)
+  var changed = access.request_as_seen(db, user, tx.now, seen, :reopen)
   check_has_room(db, user)
   changed.reopen()
   history.save(edit db, tx, seen.value.id, changed, :reopened)

@@ -94,8 +94,8 @@ export mutation book(
       and db.requests.row(seen.value.id) == Request { ..was, booking, revision: was.revision + 1 }
   }
 
+  var changed = access.request_as_seen(db, user, tx.now, seen, :book)
   today = jordan.today(tx.now)
-  var changed = access.request_for_tanker(db, user, seen, :book, today)
   home = summarize(db, seen.value.id, changed, today).forecast
   match booking.fault(home) {
     some(:too_large) =>
@@ -111,7 +111,7 @@ export mutation book(
 }
 
 export mutation unbook(user: User, edit db: State, edit tx: Tx, seen: Seen<Version>) {
-  var changed = access.request_for_tanker(db, user, seen, :unbook, jordan.today(tx.now))
+  var changed = access.request_as_seen(db, user, tx.now, seen, :unbook)
   booking = changed.booking.take() else panic("only a booking that's there can be canceled")
   history.save(edit db, tx, seen.value.id, changed, :unbooked(booking))
 }
@@ -164,8 +164,8 @@ export mutation deliver(
       and saved.status == was.status
   }
 
+  var changed = access.request_as_seen(db, user, tx.now, seen, :deliver)
   today = jordan.today(tx.now)
-  var changed = access.request_for_tanker(db, user, seen, :deliver, today)
   if not is_another and not history.arrivals(db, seen.value.id, today).is_empty() {
     fail calls.invalid(
       "This home already has a delivery today. If yours is another one, check the box.",
