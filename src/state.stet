@@ -7,9 +7,9 @@ import server/private_rows { Private }
 import server/saved_state
 import server/store
 import ../share/supply { Schedule }
-import ./history { is_named }
-import ./request { Event, Household, Job, Name, Request }
+import ./request { Event, Household, Name, Request }
 import ./roles { Role }
+import ./rules
 
 pub data Neighborhood { name: Name, schedule: Schedule }
 
@@ -92,159 +92,99 @@ pub State is saved_state.Stored {
   staff_role = Role.dispatcher.rank()  // The lowest rank for an export that takes `Staff`.
 
   // This runs after every change, whichever mutation, job or sign-up made it. If a rule is broken,
-  // nothing is saved.
+  // nothing is saved. Those with `proved require` are also proved of every route. rules.stet has
+  // what each one tests.
   fn rules(before: State, after: State, edit tx: saved_state.Tx) {
-    State { names, neighborhoods, requests, households, history } = after
-    role = roles.with_rank(tx.role)
-    is_dispatcher = role is :dispatcher
+    // A new table won't compile until it's listed here, so that its rules aren't forgotten.
+    State { names: _, neighborhoods: _, requests: _, households: _, history: _ } = after
+    is_dispatcher = rules.is_by_dispatcher(tx)
 
-    only_own_name = names.all_changes(before.names, (member_id, _, _) => member_id == tx.user_id)
-    tx.guard_rule("only the dispatcher can set someone else's name", only_own_name or is_dispatcher)
-
-    is_unnamed = names.all_changes(before.names, (member_id, old_name, _) => {
-      old_name is none or not is_named(before.requests, before.history, member_id)
-    })
+    // Names and neighborhoods
+    tx.guard_rule(
+      "only the dispatcher can set someone else's name",
+      is_dispatcher or rules.sets_only_own_name(before, after, tx),
+    )
 
     kept_names = tx.keeps_rule(
       "only the dispatcher changes a name that a history shows",
-      is_dispatcher or is_unnamed,
+      is_dispatcher or rules.keeps_shown_names(before, after),
     )
     proved require kept_names
 
     kept_neighborhoods = tx.keeps_rule(
       "only the dispatcher changes neighborhoods",
-      is_dispatcher or neighborhoods.all_changes(before.neighborhoods, (_, _, _) => false),
+      is_dispatcher or rules.keeps_neighborhoods(before, after),
     )
     proved require kept_neighborhoods
 
-    is_own_report = requests.all_new_values(
-      before.requests,
-      request => request.customer_id,
-      customer_id => if customer_id is some(id) { id == tx.user_id } else { is_dispatcher },
+    // Requests
+    kept_reporters = tx.keeps_rule(
+      "nobody reports a leak in another's name",
+      rules.reports_in_own_name(before, after, tx),
     )
-    kept_reporters = tx.keeps_rule("nobody reports a leak in another's name", is_own_report)
     proved require kept_reporters
 
-    stays_put = requests.all_changes(before.requests, (_, old_request, new_request) => {
-      was = old_request else return true
-      new_request is some(request)
-        and request.customer_id == was.customer_id
-        and request.neighborhood_id == was.neighborhood_id
-    })
-
-    kept_in_place = tx.keeps_rule("a request is never deleted or moved", stays_put)
+    kept_in_place = tx.keeps_rule(
+      "a request is never deleted or moved",
+      rules.keeps_requests_in_place(before, after),
+    )
     proved require kept_in_place
 
-    taken_fairly = requests.all_changes(before.requests, (_, old_request, new_request) => {
-      plumber_id = new_request?.plumber_id() else return true
-      was = old_request else return false
-      was.plumber_id() == plumber_id
-        or (was.status is :waiting and plumber_id == tx.user_id and role is :plumber)
-    })
-
-    kept_taking = tx.keeps_rule("a plumber takes a job herself, while it's waiting", taken_fairly)
+    kept_taking = tx.keeps_rule(
+      "a plumber takes a job herself, while it's waiting",
+      rules.takes_jobs_fairly(before, after, tx),
+    )
     proved require kept_taking
 
-    // `tx.role` is from when the call arrived, so this goes by the accounts as they are now.
-    goes_to_plumber = requests.all_new_values(
-      before.requests,
-      it => it.plumber_id(),
-      holder => {
-        id = holder else return true
-        roles.with_rank(tx.members.get(id)?.role else tx.role) is :plumber
-      },
-    )
-
-    leaves_no_job = tx.members.new_roles().all(given => {
-      roles.with_rank(given.role) is :plumber or requests.count_by(it => it.plumber, given.id) == 0
-    })
-
-    tx.guard_rule("only a plumber has a job", goes_to_plumber and leaves_no_job)
-
-    by_its_people = requests.all_changes(before.requests, (_, old_request, new_request) => {
-      was = old_request else return true
-      job = Job { plumber_id: tx.user_id }
-      taken = Request { ..was, status: :taken(job), revision: was.revision + 1 }
-      was.customer_id == tx.user_id or was.plumber_id() == tx.user_id or new_request == taken
-    })
+    tx.guard_rule("only a plumber has a job", rules.leaves_jobs_with_plumbers(before, after, tx))
 
     kept_requests = tx.keeps_rule(
       "only its customer, its plumber and the dispatcher change a request",
-      is_dispatcher or by_its_people,
+      is_dispatcher or rules.changes_only_own_requests(before, after, tx),
     )
     proved require kept_requests
 
-    by_its_customer = households.all_changes(
-      before.households,
-      (id, _, _) => requests.get(id)?.customer_id == tx.user_id,
-    )
     kept_households = tx.keeps_rule(
       "only its customer and the dispatcher change an address",
-      is_dispatcher or by_its_customer,
+      is_dispatcher or rules.changes_only_own_addresses(before, after, tx),
     )
     proved require kept_households
 
-    is_recorded = requests.all_changes(before.requests, (id, _, new_request) => {
-      revision = new_request?.revision else return false
-      history.has((id, revision)) and not before.history.has((id, revision))
-    })
-
-    kept_recording = tx.keeps_rule("every change to a request is in its history", is_recorded)
+    // The history
+    kept_recording = tx.keeps_rule(
+      "every change to a request is in its history",
+      rules.records_each_change(before, after),
+    )
     proved require kept_recording
 
-    is_signed = history.all_new_values(before.history, it => it.user_id, id => id == tx.user_id)
-    kept_signing = tx.keeps_rule("an event is in the name of whoever caused it", is_signed)
+    kept_signing = tx.keeps_rule(
+      "an event is in the name of whoever caused it",
+      rules.signs_each_event(before, after, tx),
+    )
     proved require kept_signing
 
-    // `history.credited` goes by these events to decide whom it may name.
-    follows_the_job = requests.all_changes(before.requests, (id, old_request, new_request) => {
-      request = new_request else return true
-      event = history.get((id, request.revision)) else return true
-      is_taken = request.status is :taken(_)
-      match event.what {
-        :taken => is_taken
-        :released | :repaired | :canceled => not is_taken
-        else => is_taken == (old_request?.status is some(:taken(_)))
-      }
-    })
-
-    kept_jobs =
-      tx.keeps_rule("the history says when a job is taken and when it ends", follows_the_job)
+    kept_jobs = tx.keeps_rule(
+      "the history says when a job is taken and when it ends",
+      rules.job_matches_its_event(before, after),
+    )
     proved require kept_jobs
 
-    follows_the_booking = requests.all_changes(before.requests, (id, old_request, new_request) => {
-      request = new_request else return true
-      event = history.get((id, request.revision)) else return true
-      match event.what {
-        :booked(booking) | :rebooked(booking) => is_dispatcher and request.booking == booking
-        :unbooked(_) => is_dispatcher and request.booking is none
-        :delivered(_) =>
-          (is_dispatcher or request.customer_id == tx.user_id) and request.booking is none
-        :canceled => request.booking is none
-        else => request.booking == old_request?.booking
-      }
-    })
-
-    kept_bookings = tx.keeps_rule(
-      "the dispatcher keeps a booking, until she or its customer records a delivery or cancels",
-      follows_the_booking,
-    )
-    proved require kept_bookings
-
-    is_within_limit = history.all_new_values(
-      before.history,
-      event => (event.user_id, time.date(event.at)),
-      key => history.count_by(it => it.user_and_day, key) <= max_daily_changes,
-    )
     kept_limit = tx.keeps_rule(
       "a customer makes only so many changes in a day",
-      role is not :customer or is_within_limit,
+      roles.with_rank(tx.role) is not :customer or rules.is_within_daily_limit(before, after),
     )
     proved require kept_limit
 
-    is_fixed = history.all_old_rows(before.history, _ => false)
-    kept_history = tx.keeps_rule("the history is never rewritten", is_fixed)
+    kept_history =
+      tx.keeps_rule("the history is never rewritten", rules.keeps_old_events(before, after))
     proved require kept_history
+
+    // Bookings
+    kept_bookings = tx.keeps_rule(
+      "only the dispatcher makes or cancels a booking, and she or its customer records a delivery",
+      rules.booking_matches_its_event(before, after, tx),
+    )
+    proved require kept_bookings
   }
 
   fn invariants(before: State, after: State, edit checks: saved_state.Checks) {

@@ -5,7 +5,7 @@ import ../share/repair { Repair }
 import ../share/supply { weekly }
 import ../share/tank { Reading, figures }
 import ../share/tanker { Booking }
-import ./request { Contact, Happening, Status }
+import ./request { Contact, Happening, Job, Status }
 
 // Dina is the dispatcher, Rana and Lina are plumbers, and everyone else is a customer.
 table role_of(user_id: Str) -> Role {
