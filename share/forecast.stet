@@ -208,16 +208,22 @@ pub fn Forecast.empties_on(self) -> Day {
   @tank_from + @first_water() / (@figures.daily_use + @figures.daily_loss)
 }
 
+// In the last two cases, even a repair by tonight leaves a dry day.
 pub type Deadline =
   | not_needed  // The water lasts even with the leak.
   | repair_by(Day)
-  | too_late  // A repair that takes until tonight leaves a dry day.
+  | stop_now(saves: Int, leaves: Int)  // Dry days, if the leak is stopped at once.
+  | saves_no_day
 
 pub fn Forecast.deadline(self) -> Deadline {
   claim match result {
     :not_needed => @dry_days() == 0
     :repair_by(day) => day >= @today and @dry_days(day) == 0 and @dry_days(day + 1) > 0
-    :too_late => @dry_days(@today) > 0
+    :stop_now(saves, leaves) => @dry_days(@today) > 0
+      and saves > 0
+      and leaves == @dry_days(@today - 1)
+      and saves + leaves == @dry_days()
+    :saves_no_day => @dry_days(@today) > 0 and @dry_days(@today - 1) == @dry_days()
   }
 
   // Nobody who comes before the deadline is too late either.
@@ -227,7 +233,11 @@ pub fn Forecast.deadline(self) -> Deadline {
 
   last_day = @next_water - 1
   if not @is_dry(last_day) { return :not_needed }
-  if @is_dry(last_day, repair: @today) { return :too_late }
+  if @is_dry(last_day, repair: @today) {
+    leaves = @dry_days_if_stopped_now()
+    saves = @dry_days() - leaves
+    return if saves == 0 { :saves_no_day } else { :stop_now(saves, leaves) }
+  }
 
   // The leak costs nothing while the piped water lasts.
   safe = max(@today, @tank_from - 1)

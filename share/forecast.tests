@@ -26,12 +26,12 @@ test "a tank that lasts to the last liter has no dry day" {
 
 test "no repair helps a tank that's empty, or one that doesn't leak" {
   home = six_days_on(each(figures(0, 200, 300), figures(500, 200, 0)))
-  expect home.deadline() == :too_late and home.last_useful_repair() is none
+  expect home.deadline() == :saves_no_day and home.last_useful_repair() is none
 }
 
 test "a burst pipe can't wait for tonight, but stopping it now saves every day" {
   home = six_days_on(figures(2_000, 200, 5_000))
-  expect home.deadline() == :too_late and home.dry_days(march(1)) == 6
+  expect home.deadline() == :stop_now(6, 0) and home.dry_days(march(1)) == 6
   expect home.dry_days_if_stopped_now() == 0 and home.is_last_chance()
 }
 
@@ -128,7 +128,7 @@ test "the forecast agrees with living through each day" (
     expect (dry_days == 0) == match home.deadline() {
       :not_needed => true
       :repair_by(last) => repair <= last
-      :too_late => false
+      :stop_now(_, _) | :saves_no_day => false
     }
   }
 }

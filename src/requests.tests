@@ -217,7 +217,7 @@ test "a request's page shows its load, whatever visit is planned" with test_tabs
   })
 }
 
-test "a repair that would save no day isn't called too late" with test_tabs {
+test "a repair that would save no day says so" with test_tabs {
   play(() => {
     desk = dispatcher()
     tab = desk.open_tab("/requests/{report_leak(desk, add_ajloun(desk), figures(2_000, 300, 20))}")

@@ -49,7 +49,7 @@
   "site/src/outlook.Say.if_repaired: If repaired on {day}": "إن أُصلح يوم {day}",
   "site/src/people_screen.Say.change: Change {email}": "تعديل {email}",
   "site/src/people_screen.Say.make: {role, select, customer {Make a customer} plumber {Make a plumber} other {Make a dispatcher}}": "{role, select, customer {تحويل إلى زبون} plumber {تعيين سبّاكة} other {تعيين منسّقة}}",
-  "site/src/queue_screen.Say.saves: {count, plural, =0 {Needs a tanker} one {Going now saves # day} other {Going now saves # days}}": "{count, plural, =0 {يحتاج صهريج ماء} one {الذهاب الآن يوفّر يومًا} two {الذهاب الآن يوفّر يومين} few {الذهاب الآن يوفّر # أيام} many {الذهاب الآن يوفّر # يومًا} other {الذهاب الآن يوفّر # يوم}}",
+  "site/src/queue_screen.Say.saves: {count, plural, one {Going now saves # day} other {Going now saves # days}}": "{count, plural, one {الذهاب الآن يوفّر يومًا} two {الذهاب الآن يوفّر يومين} few {الذهاب الآن يوفّر # أيام} many {الذهاب الآن يوفّر # يومًا} other {الذهاب الآن يوفّر # يوم}}",
   "site/src/queue_screen.Say.late: {day} (late)": "{day} (متأخر)",
   "site/src/request_card.Say.place: Number {number, number} in the queue": "رقم {number, number} في الدور",
   "site/src/request_card.Say.visit_costs: Waiting until then costs {count, plural, one {# dry day} other {# dry days}}": "ثمن الانتظار حتى ذلك الموعد: {count, plural, one {يوم واحد بلا ماء} two {يومان بلا ماء} few {# أيام بلا ماء} many {# يومًا بلا ماء} other {# يوم بلا ماء}}",
@@ -246,6 +246,7 @@
   "text: The leak is repaired, but the home needs a tanker, or to use less.": "أُصلح التسريب، لكن البيت يحتاج إلى صهريج ماء أو إلى تقليل الاستهلاك.",
   "text: Repair by": "آخر موعد للإصلاح",
   "text: Dry from": "ينفد الماء",
+  "text: Needs a tanker": "يحتاج صهريج ماء",
   "text: Next water": "الضخ القادم",
   "text: Dry": "فارغ",
   "text: Water": "ضخ",

@@ -3,7 +3,7 @@ import icons { Icon }
 import locale
 import messages { translate }
 import ../../share/days { Day }
-import ../../share/forecast { Forecast }
+import ../../share/forecast { Deadline, Forecast }
 import ../../share/tanker { Booking }
 import ./tank_gauge { TankGauge }
 import ./words
@@ -66,13 +66,12 @@ fn advice(forecast: Forecast, is_repaired: Bool) -> List<Text> {
     return sentences
   }
 
-  at_best = forecast.dry_days_if_stopped_now()
   deadline = forecast.deadline()
   sentences.push(match deadline {
     :not_needed => translate("Even with the leak, the water should last until the next water day.")
     :repair_by(day) => say(:repair_by(words.date(day)))
-    :too_late if at_best < forecast.dry_days() => say(:stop_now(at_best))
-    :too_late => translate(
+    :stop_now(_, leaves) => say(:stop_now(leaves))
+    :saves_no_day => translate(
       "A repair alone can't save any of these days. The home needs a tanker, or to use less."
     )
   })
@@ -110,6 +109,7 @@ fn about_the_turn(forecast: Forecast) -> List<Text> {
 // A bar for each evening's water. Choosing a day shows what a repair on it would do, and checking
 // the box what the booked load will.
 pub view WaterChart(forecast: Forecast, is_repaired: Bool, booking: Booking?) {
+  live deadline = forecast.deadline()
   live is_load_due = booking is some(booked) and not booked.is_missed(forecast)
   var repair: Day? = none
   var with_load = false
@@ -141,21 +141,22 @@ pub view WaterChart(forecast: Forecast, is_repaired: Bool, booking: Booking?) {
   <ol class="chart">
     for day in forecast.days() {
       if day < forecast.tank_from {
-        <WaterDay forecast={forecast} day={day}/>
+        <WaterDay deadline={@deadline} day={day}/>
       } else {
         <TankDay
           forecast={forecast}
+          deadline={@deadline}
           day={day}
           repair={@repair}
           booked={if @with_load { booking } else { none }}
         />
       }
     }
-    <WaterDay forecast={forecast} day={forecast.next_water}/>
+    <WaterDay deadline={@deadline} day={forecast.next_water}/>
   </ol>
 }
 
-view TankDay(forecast: Forecast, day: Day, repair: Day?, booked: Booking?) {
+view TankDay(forecast: Forecast, deadline: Deadline, day: Day, repair: Day?, booked: Booking?) {
   live liters = forecast.water_after(day, repair, booked)
   live is_dry = forecast.is_dry(day, repair, booked)
 
@@ -167,7 +168,7 @@ view TankDay(forecast: Forecast, day: Day, repair: Day?, booked: Booking?) {
         style.height="{(@liters * 100).ceil_div(forecast.figures.tank_size)}%"
       ></div>
       if @is_dry { <Icon name={icons.sun}/> }
-      <DeadlineMark forecast={forecast} day={day}/>
+      <DeadlineMark deadline={deadline} day={day}/>
     </div>
     <b>
       {if @is_dry { translate("Dry") } else { locale.number(@liters) }}
@@ -175,19 +176,19 @@ view TankDay(forecast: Forecast, day: Day, repair: Day?, booked: Booking?) {
   </li>
 }
 
-view WaterDay(forecast: Forecast, day: Day) {
+view WaterDay(deadline: Deadline, day: Day) {
   <li class="piped">
     <DayLabel day={day}/>
     <div class="bar">
       <Icon name={icons.droplet}/>
-      <DeadlineMark forecast={forecast} day={day}/>
+      <DeadlineMark deadline={deadline} day={day}/>
     </div>
     <b>{translate("Water")}</b>
   </li>
 }
 
-view DeadlineMark(forecast: Forecast, day: Day) {
-  if forecast.deadline() == :repair_by(day) {
+view DeadlineMark(deadline: Deadline, day: Day) {
+  if deadline == :repair_by(day) {
     <span role="img" aria-label={translate("Repair by")}><Icon name={icons.wrench}/></span>
   }
 }

@@ -17,7 +17,7 @@ import ./tank_gauge { TankGauge }
 import ./words
 
 table Say           | text: Literal? {
-  saves(count: Int) | `{count, plural, =0 {Needs a tanker} one {Going now saves # day} other {Going now saves # days}}`
+  saves(count: Int) | `{count, plural, one {Going now saves # day} other {Going now saves # days}}`
   late(day: Text)   | `{day} (late)`
 }
 
@@ -162,8 +162,10 @@ view DeadlineCell(home: Forecast) {
     >
       {words.deadline(home)}
     </span>
-    if home.deadline() is :too_late {
-      <small class="saves">{say(:saves(home.dry_days() - home.dry_days_if_stopped_now()))}</small>
+    match home.deadline() {
+      :stop_now(saves, _) => <small class="saves">{say(:saves(saves))}</small>
+      :saves_no_day => <small class="saves">{translate("Needs a tanker")}</small>
+      :not_needed | :repair_by(_) => {}
     }
   </div>
 }

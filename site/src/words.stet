@@ -83,9 +83,9 @@ pub fn deadline(home: Forecast, is_repaired: Bool = false) -> Text {
   match home.deadline() {
     :not_needed => translate("No deadline")
     :repair_by(last_day) => day(last_day, home.today)
-    :too_late if home.dry_days_if_stopped_now() == 0 => translate("At once")
-    :too_late if home.dry_days_if_stopped_now() == home.dry_days() => translate("Saves no day")
-    :too_late => translate("Right away")
+    :stop_now(_, 0) => translate("At once")
+    :stop_now(_, _) => translate("Right away")
+    :saves_no_day => translate("Saves no day")
   }
 }
 
