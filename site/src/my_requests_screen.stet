@@ -5,13 +5,14 @@ import messages { translate }
 import ../../src/requests
 import ../../src/summary { Summary }
 import ./layout { Shell }
+import ./outlook { has_forecast }
 import ./request_card { Progress, RequestCard, StageBadge }
 import ./words
 
 view MyRequestsScreen() at "/my-home" in Shell {
   live own = await Server.requests.mine()
-  live current = @own.filter(it => it.stage is :waiting | :taken or it.is_followed)
-  live closed = @own.filter(it => it.stage is :repaired | :canceled and not it.is_followed)
+  live current = @own.filter(it => has_forecast(it))
+  live closed = @own.filter(it => not has_forecast(it))
 
   <title>{translate("My home")}</title>
   <main class="flow">

@@ -5,6 +5,7 @@ import messages { translate }
 import ../../share/days { Day }
 import ../../share/forecast { Deadline, Forecast }
 import ../../share/tanker { Booking }
+import ../../src/summary { Summary }
 import ./tank_gauge { TankGauge }
 import ./words
 
@@ -19,7 +20,12 @@ table Say                | text: Literal? {
 
 Say is translated
 
-pub view Outlook(forecast: Forecast, is_repaired: Bool = false) {
+// A request's forecast is shown while it's open, and while its home is followed after the repair.
+pub fn has_forecast(request: Summary) -> Bool {
+  request.stage is :waiting | :taken or request.is_followed
+}
+
+pub view Outlook(forecast: Forecast, is_followed: Bool = false) {
   live dry_days = forecast.dry_days()
 
   <div class="verdict">
@@ -31,15 +37,15 @@ pub view Outlook(forecast: Forecast, is_repaired: Bool = false) {
       <p class="muted">{say(:left_now(forecast.figures.water_left))}</p>
     </div>
   </div>
-  <Milestones forecast={forecast} is_repaired={is_repaired}/>
-  <p class="advice">{advice(forecast, is_repaired).join(" ")}</p>
+  <Milestones forecast={forecast} is_followed={is_followed}/>
+  <p class="advice">{advice(forecast, is_followed).join(" ")}</p>
 }
 
-pub view Milestones(forecast: Forecast, is_repaired: Bool) {
+pub view Milestones(forecast: Forecast, is_followed: Bool) {
   <dl class="facts milestones">
     <div>
       <dt>{translate("Repair by")}</dt>
-      <dd>{words.deadline(forecast, is_repaired)}</dd>
+      <dd>{words.deadline(forecast, is_followed)}</dd>
     </div>
     <div>
       <dt>{translate("Dry from")}</dt>
@@ -52,9 +58,9 @@ pub view Milestones(forecast: Forecast, is_repaired: Bool) {
   </dl>
 }
 
-fn advice(forecast: Forecast, is_repaired: Bool) -> List<Text> {
+fn advice(forecast: Forecast, is_followed: Bool) -> List<Text> {
   var sentences = about_the_turn(forecast)
-  if is_repaired {
+  if is_followed {
     sentences.push(
       if forecast.dry_days() == 0 {
         translate("The leak is repaired, and the water should last until the next water day.")
@@ -108,7 +114,7 @@ fn about_the_turn(forecast: Forecast) -> List<Text> {
 
 // A bar for each evening's water. Choosing a day shows what a repair on it would do, and checking
 // the box what the booked load will.
-pub view WaterChart(forecast: Forecast, is_repaired: Bool, booking: Booking?) {
+pub view WaterChart(forecast: Forecast, is_followed: Bool, booking: Booking?) {
   live deadline = forecast.deadline()
   live is_load_due = booking is some(booked) and not booked.is_missed(forecast)
   var repair: Day? = none
@@ -123,7 +129,7 @@ pub view WaterChart(forecast: Forecast, is_repaired: Bool, booking: Booking?) {
 
   <div class="row">
     <h3>{translate("Liters left each evening")}</h3>
-    if not is_repaired {
+    if not is_followed {
       <select class="end" aria-label={translate("Day of the repair")} value={edit @repair}>
         <option value="">{translate("With no repair")}</option>
         for day in forecast.days() {

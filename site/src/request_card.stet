@@ -32,7 +32,7 @@ pub view RequestCard(request: Summary, children: view()) {
         <DryDaysBadge count={@home.dry_days()}/>
       </div>
     </div>
-    <Milestones forecast={@home} is_repaired={request.is_followed}/>
+    <Milestones forecast={@home} is_followed={request.is_followed}/>
     <BookingLine request={request}/>
     children()
   </li>

@@ -5,14 +5,13 @@ import ./figures_card { FiguresCard }
 import ./history_list { HistoryList }
 import ./job_bar { JobBar }
 import ./layout { Shell }
-import ./outlook { Outlook, WaterChart }
+import ./outlook { Outlook, WaterChart, has_forecast }
 import ./tanker_card { TankerCard }
 import ./words
 
 view RequestScreen(id: Text) at "/requests/{id}" in Shell {
   live detail = await Server.requests.one(id)
   live request = @detail.summary
-  live has_forecast = @request.stage is :waiting | :taken or @request.is_followed
 
   <title>{words.request_number(@request.number)}</title>
   <main class="flow">
@@ -28,12 +27,12 @@ view RequestScreen(id: Text) at "/requests/{id}" in Shell {
     <JobBar detail={@detail}/>
     <div class="two-panes">
       <div class="stack">
-        if @has_forecast {
+        if has_forecast(@request) {
           <div class="card stack">
-            <Outlook forecast={@request.forecast} is_repaired={@request.is_followed}/>
+            <Outlook forecast={@request.forecast} is_followed={@request.is_followed}/>
             <WaterChart
               forecast={@request.forecast}
-              is_repaired={@request.is_followed}
+              is_followed={@request.is_followed}
               booking={@request.booking}
               key={(@request.forecast.today, @request.forecast.next_water)}
             />
@@ -46,7 +45,7 @@ view RequestScreen(id: Text) at "/requests/{id}" in Shell {
       </div>
       <div class="stack">
         <ContactCard detail={@detail}/>
-        if @has_forecast { <HistoryList entries={@detail.history}/> }
+        if has_forecast(@request) { <HistoryList entries={@detail.history}/> }
       </div>
     </div>
   </main>

@@ -78,8 +78,8 @@ pub fn box_was_checked() -> Text { translate("“Today's water has been and gone
 
 pub fn dry_days(count: Int) -> Text { say(:dry_days(count)) }
 
-pub fn deadline(home: Forecast, is_repaired: Bool = false) -> Text {
-  if is_repaired { return stage(:repaired) }
+pub fn deadline(home: Forecast, is_followed: Bool = false) -> Text {
+  if is_followed { return stage(:repaired) }
   match home.deadline() {
     :not_needed => translate("No deadline")
     :repair_by(last_day) => day(last_day, home.today)
