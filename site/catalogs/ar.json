@@ -51,10 +51,10 @@
   "site/src/people_screen.Say.make: {role, select, customer {Make a customer} plumber {Make a plumber} other {Make a dispatcher}}": "{role, select, customer {تحويل إلى زبون} plumber {تعيين سبّاكة} other {تعيين منسّقة}}",
   "site/src/queue_screen.Say.saves: {count, plural, one {Going now saves # day} other {Going now saves # days}}": "{count, plural, one {الذهاب الآن يوفّر يومًا} two {الذهاب الآن يوفّر يومين} few {الذهاب الآن يوفّر # أيام} many {الذهاب الآن يوفّر # يومًا} other {الذهاب الآن يوفّر # يوم}}",
   "site/src/queue_screen.Say.late: {day} (late)": "{day} (متأخر)",
-  "site/src/request_card.Say.place: Number {number, number} in the queue": "رقم {number, number} في الدور",
-  "site/src/request_card.Say.visit_costs: Waiting until then costs {count, plural, one {# dry day} other {# dry days}}": "ثمن الانتظار حتى ذلك الموعد: {count, plural, one {يوم واحد بلا ماء} two {يومان بلا ماء} few {# أيام بلا ماء} many {# يومًا بلا ماء} other {# يوم بلا ماء}}",
-  "site/src/request_card.Say.leaves_none: Leaves no dry day": "لا يبقى معه أي يوم بلا ماء",
-  "site/src/request_card.Say.leaves: Leaves {count, plural, one {# dry day} other {# dry days}}, from <date>{day}</date>": "يبقى معه {count, plural, one {يوم واحد بلا ماء} two {يومان بلا ماء} few {# أيام بلا ماء} many {# يومًا بلا ماء} other {# يوم بلا ماء}}، بدءًا من <date>{day}</date>",
+  "site/src/progress.Say.place: Number {number, number} in the queue": "رقم {number, number} في الدور",
+  "site/src/progress.Say.visit_costs: Waiting until then costs {count, plural, one {# dry day} other {# dry days}}": "ثمن الانتظار حتى ذلك الموعد: {count, plural, one {يوم واحد بلا ماء} two {يومان بلا ماء} few {# أيام بلا ماء} many {# يومًا بلا ماء} other {# يوم بلا ماء}}",
+  "site/src/booking_lines.Say.leaves_none: Leaves no dry day": "لا يبقى معه أي يوم بلا ماء",
+  "site/src/booking_lines.Say.leaves: Leaves {count, plural, one {# dry day} other {# dry days}}, from <date>{day}</date>": "يبقى معه {count, plural, one {يوم واحد بلا ماء} two {يومان بلا ماء} few {# أيام بلا ماء} many {# يومًا بلا ماء} other {# يوم بلا ماء}}، بدءًا من <date>{day}</date>",
   "site/src/tank_gauge.Say.level: {left, number} of {size, number} liters": "{left, number} من {size, number} لتر",
   "site/src/words.Say.date: {weekday}, {date}": "{weekday} {date}",
   "site/src/words.Say.how_often: {weeks, plural, one {Every week} other {Every # weeks}}": "{weeks, plural, one {كل أسبوع} two {كل أسبوعين} few {كل # أسابيع} many {كل # أسبوعًا} other {كل # أسبوع}}",

@@ -8,7 +8,7 @@ import ../../src/jobs
 import ../../src/requests { Detail }
 import ../../src/summary { Summary }
 import ./layout { SaveOrCancel }
-import ./request_card { Progress }
+import ./progress { Progress }
 import ./words
 
 table Say                       | text: Literal? {

@@ -3,7 +3,8 @@ import messages { translate }
 import ../../src/jobs
 import ./contact_card { ContactLines }
 import ./layout { Shell }
-import ./request_card { Progress, RequestCard }
+import ./progress { Progress }
+import ./request_card { RequestCard }
 
 view MyJobsScreen() at "/my-jobs" in Shell {
   live own = await Server.jobs.mine()

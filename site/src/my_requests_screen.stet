@@ -4,9 +4,11 @@ import locale
 import messages { translate }
 import ../../src/requests
 import ../../src/summary { Summary }
+import ./badges { StageBadge }
 import ./layout { Shell }
 import ./outlook { has_forecast }
-import ./request_card { Progress, RequestCard, StageBadge }
+import ./progress { Progress }
+import ./request_card { RequestCard }
 import ./words
 
 view MyRequestsScreen() at "/my-home" in Shell {

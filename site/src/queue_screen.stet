@@ -11,8 +11,8 @@ import ../../src/account
 import ../../src/neighborhoods
 import ../../src/queue
 import ../../src/summary { Summary }
+import ./badges { DryDaysBadge, StageBadge }
 import ./layout { Shell }
-import ./request_card { DryDaysBadge, StageBadge }
 import ./tank_gauge { TankGauge }
 import ./words
 

@@ -5,9 +5,9 @@ import messages { translate }
 import extra/data_table { FilterOption, Query }
 import ../../src/records
 import ../../src/summary { Stage }
+import ./badges { StageBadge }
 import ./contact_card { PhoneNumber }
 import ./layout { Refusal, Shell }
-import ./request_card { StageBadge }
 import ./words
 
 view RecordsScreen() at "/records" in Shell {

@@ -9,8 +9,8 @@ import ../../share/tanker { Booking }
 import ../../src/history { Arrival }
 import ../../src/requests { Detail }
 import ../../src/tankers
+import ./booking_lines { BookingWithIcon, DryDaysLeft }
 import ./layout { Field, SaveOrCancel }
-import ./request_card { BookingLine, DryDaysLeft }
 import ./words { Sentence }
 
 table Say                          | text: Literal? {
@@ -36,7 +36,7 @@ pub view TankerCard(detail: Detail) {
   <div class="card stack tanker">
     <h2>{translate("Tanker")}</h2>
     <p class="load" class.muted={@home.dry_days() == 0}><Sentence parts={words.need(@home)}/></p>
-    <BookingLine request={detail.summary} shows_dry_days={true}/>
+    <BookingWithIcon request={detail.summary} shows_dry_days={true}/>
     if detail.summary.booking is none and @home.dry_days() > 0 {
       <p class="muted">{translate("No tanker has been booked yet.")}</p>
     }

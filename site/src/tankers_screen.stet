@@ -9,9 +9,10 @@ import ../../share/tanker
 import ../../src/neighborhoods
 import ../../src/summary { Summary }
 import ../../src/tankers { Home }
+import ./badges { DryDaysBadge }
+import ./booking_lines { BookingLines }
 import ./contact_card { PhoneLink }
 import ./layout { Shell }
-import ./request_card { DryDaysBadge, DryDaysLeft, TimingBadge }
 import ./words { Sentence }
 
 data Row { address: Text, number: Text, neighborhood: Text, phone: Text, request: Summary }
@@ -104,23 +105,15 @@ view HomesTable(homes: List<Home>) {
           {words.deadline(home, row.request.is_followed)}
         </span>
         "load" => <span class="load"><Sentence parts={words.need(home)}/></span>
-        "booking" => <BookingCell request={row.request}/>
+        "booking" => <div class="lines">
+          if row.request.booking is some(booking) {
+            <BookingLines booking={booking} home={home} shows_dry_days={true}/>
+          } else {
+            <span class="booking muted">{translate("Not booked")}</span>
+          }
+        </div>
         else => "{@table.cell_text(row, field)}"
       }
     }
   </data_table.DataTable>
-}
-
-view BookingCell(request: Summary) {
-  <div class="lines">
-    if request.booking is some(booking) {
-      <span class="booking">
-        <Sentence parts={words.booking(booking)}/>" "
-        <TimingBadge timing={booking.timing(request.forecast)}/>
-      </span>
-      <DryDaysLeft booking={booking} home={request.forecast}/>
-    } else {
-      <span class="booking muted">{translate("Not booked")}</span>
-    }
-  </div>
 }

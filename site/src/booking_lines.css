@@ -1,0 +1,1 @@
+.booking { margin-block: 0 }

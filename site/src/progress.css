@@ -1,0 +1,1 @@
+.progress { gap: 0.5rem }
