@@ -8,6 +8,7 @@ import ../../share/forecast { Forecast }
 import ../../share/tank { Figures }
 import ../../src/requests { Detail }
 import ../../src/roles { Role }
+import ./after_water_box { AfterWaterBox }
 import ./layout { Field, SaveOrCancel }
 import ./words
 
@@ -42,7 +43,7 @@ pub view FiguresCard(detail: Detail) {
     <p class="muted source">
       {say(:source(detail.summary.estimated_by, words.date(detail.estimated_on)))}
       if detail.delivered_on is some(day) { " {say(:delivered(words.date(day)))}" }
-      if detail.was_after_water { " {words.box_was_checked()}" }
+      if detail.was_after_water { " {words.after_water_was_checked()}" }
       if detail.refilled_on is some(day) { " {say(:refilled(words.date(day)))}" }
     </p>
     if @is_editing {
@@ -79,16 +80,6 @@ view FiguresEditor(id: Text, home: Forecast, on.close) {
 }
 
 pub view FigureFields(edit figures: Draft<Figures>, today: Day, has_water_today: Bool) {
-  var opened_on = today
-  var old_boxes = List.filled(7, Draft.of(false))
-
-  // A box that was checked before midnight was about yesterday's water.
-  task uncheck_at_midnight {
-    restart on today
-
-    if today != @opened_on { @figures.is_after_water.set(false) }
-  }
-
   <div class="field-pairs">
     <Field
       label={translate("Tank size (liters)")}
@@ -119,30 +110,9 @@ pub view FigureFields(edit figures: Draft<Figures>, today: Day, has_water_today:
       required
     />
   </div>
-
-  // The server needs the box's day, since the form may arrive after midnight.
-  <input type="hidden" name="checked_on" value={today}/>
-
-  // The page puts unsent typing back in the fields that it came from, so each day has its own box.
-  // The last week's are there too, hidden, since nothing is put back if one of its fields has gone.
-  for ago in 0..=7 key today - ago {
-    if ago == 0 {
-      <AfterWaterBox is_checked={edit @figures.is_after_water} is_shown={has_water_today}/>
-    } else {
-      // allow(old-index): the list never moves, and nothing reads it.
-      <AfterWaterBox is_checked={edit @old_boxes[ago - 1]} is_shown={false}/>
-    }
-  }
-}
-
-view AfterWaterBox(edit is_checked: Draft<Bool>, is_shown: Bool) {
-  <div hidden={not is_shown}>
-    <label>
-      <input type="checkbox" checked={edit @is_checked}/>
-      if is_shown { {translate("Today's water has been and gone")} }
-    </label>
-    if is_shown {
-      <small class="muted">{translate("If so, give the water that's in the tank now.")}</small>
-    }
-  </div>
+  <AfterWaterBox
+    is_checked={edit @figures.is_after_water}
+    today={today}
+    has_water_today={has_water_today}
+  />
 }

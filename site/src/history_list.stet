@@ -26,7 +26,7 @@ pub view HistoryList(entries: List<Entry>) {
             <b>{title(entry.what)}</b>
             if entry.what is :reported(figures) | :corrected(figures) {
               <p>{describe(figures)}</p>
-              if figures.is_after_water { <p>{words.box_was_checked()}</p> }
+              if figures.is_after_water { <p>{words.after_water_was_checked()}</p> }
             }
             <small>
               <bdi>{entry.by else translate("The customer")}</bdi>

@@ -74,7 +74,9 @@ pub fn leak(kind: Leak) -> Text {
   }
 }
 
-pub fn box_was_checked() -> Text { translate("“Today's water has been and gone” was checked.") }
+pub fn after_water_was_checked() -> Text {
+  translate("“Today's water has been and gone” was checked.")
+}
 
 pub fn dry_days(count: Int) -> Text { say(:dry_days(count)) }
 
