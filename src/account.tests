@@ -1,31 +1,30 @@
 import tasks
-import test_tabs { BrowserTab, open_tab }
+import test_tabs { open_tab }
 import server/scenarios { anonymous, checkpoint }
 import ../share/tank { figures }
 import ./corrections
 import ./helpers {
   Opening, as_seen, dispatcher, invited, joined, mailed_code, opening, plumber, post_join,
-  report_leak, sign_in_by_form,
+  report_leak, sign_in_by_form, signed_in,
 }
 import ./jobs
 import ./main { play }
 import ./people
 import ./requests
 
-pub fn join_by_form(tab: BrowserTab, name: Str) {
-  if not anyone_may_join {
-    _ = invited(name)
-    return sign_in_by_form(tab, name, "a-password")
-  }
-
-  tab.click("Create an account")
-  tab.type("Email", "{name}@example.com")
-  tab.type("Name", name)
-  tab.type("Password", "a-password")
-  since = checkpoint()
-  tab.click("Join")
-  tab.type("Code", mailed_code(name, since))
-  tab.click("Join")
+test "a visitor joins as a customer, with the code that's mailed to her" with scenarios, test_tabs {
+  play(() => {
+    (tab, since) = (open_tab("/"), checkpoint())
+    tab.click("Create an account")
+    tab.type("Email", "ann@example.com")
+    tab.type("Name", "Ann")
+    tab.type("Password", "a-password")
+    tab.click("Join")
+    tab.type("Code", mailed_code("ann", since))
+    tab.click("Join")
+    expect tab.address() == "/my-home"
+    expect signed_in("ann").send(Server.account.me()) == Me { name: "Ann", role: :customer }
+  })
 }
 
 test "signing in takes the right password, which its owner can change" with scenarios, test_tabs {
@@ -46,9 +45,7 @@ test "nobody joins without the code that was mailed to their address" with scena
   play(() => {
     since = checkpoint()
     _ = post_join("ann", none)
-    code = if anyone_may_join { mailed_code("ann", since) } else { "" }
-    refusal = if anyone_may_join { "That code is wrong" } else { "You need an invitation" }
-    expect post_join("bo", code).contains(refusal)
+    expect post_join("bo", mailed_code("ann", since)).contains("That code is wrong")
     expect anonymous().send(Server.account.sign_in("bo@example.com", "a-password")) fails _
   })
 }

@@ -406,7 +406,6 @@
   "text: You've made too many changes today. Call us, or try again tomorrow.": "أجريتم تعديلات كثيرة اليوم. اتصلوا بنا أو حاولوا غدًا.",
   "text: You don't have enough storage left for that.": "لا تكفي مساحة التخزين المتبقية لذلك.",
   "text: You don't have permission to do that.": "ليست لديك صلاحية لذلك.",
-  "text: You need an invitation to join.": "التسجيل يحتاج إلى دعوة.",
   "text: You sign in with your organization's account, so you can't add another way to sign in.": "دخولك يتم بحساب مؤسستك، فلا يمكن إضافة طريقة أخرى.",
   "text: You've already been invited. To choose a password, open the link in your invitation. If that's lost or has expired, ask to be invited again.": "سبق أن أُرسلت إليك دعوة، وفيها رابط لاختيار كلمة المرور. إن ضاعت أو انتهت صلاحيتها فيُرجى طلب دعوة جديدة.",
   "text: Your account has been created. Please sign in.": "أُنشئ حسابك. يُرجى تسجيل الدخول.",
