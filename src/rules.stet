@@ -28,10 +28,11 @@ pub fn keeps_neighborhoods(before: State, after: State) -> Bool {
 // ## Requests
 
 pub fn reports_in_own_name(before: State, after: State, tx: Tx) -> Bool {
+  is_dispatcher = is_by_dispatcher(tx)
   after.requests.all_new_values(
     before.requests,
     it => it.customer_id,
-    customer_id => if customer_id is some(id) { id == tx.user_id } else { is_by_dispatcher(tx) },
+    customer_id => if customer_id is some(id) { id == tx.user_id } else { is_dispatcher },
   )
 }
 
