@@ -197,7 +197,7 @@ test "no request breaks a rule" (seed: request_search.Seed) with scenarios {
   request_search.run(play, seed, set_up_users)
 }
 
-// What NOTES.md lets each person do to Huda's request, whose plumber is Rana. A load was booked.
+// What each person may do to Huda's request, whose plumber is Rana. A load was booked.
 table may_do(stage: Str, name: Str) -> Str {
   "waiting"  | "huda"           => "cancel correct readdress deliver"
   "waiting"  | "desk"           => "cancel correct readdress book unbook deliver"
@@ -211,7 +211,7 @@ table may_do(stage: Str, name: Str) -> Str {
   _          | _                => ""
 }
 
-test "the page offers what the notes allow, and the server refuses the rest" with scenarios {
+test "the page offers what each person may do, and the server refuses the rest" with scenarios {
   set_time_limit(2m)
   play(() => {
     Opening { desk, huda, id, .. } = opening()
