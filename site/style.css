@@ -40,6 +40,9 @@ dialog.roomy form { max-width: none }
   text-decoration: inherit;
 }
 
+/* A booking is a paragraph, but in the table it's spaced and wrapped as the other cells' text is. */
+.tankers .booking { margin-block: 0; text-wrap: inherit }
+
 /* The Tankers table needs a wide window. Otherwise it's kept narrow enough for its rows to be cards. */
 @media (width < 68rem) {
   .tankers { max-width: 48rem }

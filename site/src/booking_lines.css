@@ -1,1 +1,0 @@
-.booking { margin-block: 0 }
