@@ -1,6 +1,5 @@
 // The box "Today's water has been and gone", in a report and in a correction.
 import calls { Edit }
-import tasks
 import test_tabs { BrowserTab, css }
 import server/scenarios { TestClient, wait }
 import ../share/days { march }

@@ -1,6 +1,4 @@
 // What a booked load will do: its line about the dry days that it leaves, and its box on the chart.
-import calls
-import tasks
 import test_tabs { BrowserTab, css }
 import server/scenarios { becomes_true, wait }
 import ../share/days { march }

@@ -1,6 +1,4 @@
 // Booking a load, changing it and canceling it.
-import calls
-import tasks
 import test_tabs { css }
 import server/scenarios { becomes_true, kill, start, wait }
 import ../share/days { march }

@@ -1,7 +1,6 @@
 // A home's water when a water day is added or canceled after its deliveries and repairs.
 import calls { Edit }
 import random
-import tasks
 import test_tabs { css }
 import server/scenarios { kill, start, wait }
 import ../share/days { march }

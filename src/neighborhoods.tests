@@ -1,6 +1,6 @@
 import test_tabs { css }
-import server/scenarios { TestClient, anonymous, wait }
-import ../share/days { Weekday, march }
+import server/scenarios { anonymous, wait }
+import ../share/days { march }
 import ../share/supply { weekly }
 import ./helpers { add_weekly, dispatcher, joined, plumber }
 import ./main { play }

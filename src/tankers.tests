@@ -1,6 +1,4 @@
 // The Tankers page.
-import calls
-import tasks
 import test_tabs { css }
 import server/scenarios { becomes_true, wait }
 import ../share/tank { figures }

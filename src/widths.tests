@@ -1,6 +1,4 @@
 // How the screens fit in narrow and wide windows. These tests need Chromium.
-import calls
-import tasks
 import test_tabs { BrowserTab, css }
 import server/scenarios { wait }
 import ../share/days { march }
